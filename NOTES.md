@@ -1,0 +1,22 @@
+# Notes
+
+## Open questions
+SPEC.md leaves these open. Each has the answer that the package gives today.
+- **How do pulses that reach a timer in the same tick combine?** One after another, each looking up the phase that the last one left. Their shifts aren't looked up once and added.
+- **How far can a timer be held back?** To the start of its cycle, and no further.
+- **Which timers "fire together" in a run that hasn't locked?** Those that fired on exactly the same ticks in its second half.
+- **Are "the pulses" that it returns the firings, or their deliveries along each link?** The firings. A snapshot lists the deliveries that are on their way.
+
+## Rules that must always hold
+1. No timer fires twice in one tick.
+2. The order in which links were declared never matters.
+3. An unlinked timer keeps its exact period.
+4. A pattern is declared locked only when all phases and pulses in flight have recurred.
+5. A repetition that a run reaches is never missed.
+6. Jumping between events gives the same firings as playing every tick would.
+7. Two timers are in one group only if they fire on exactly the same ticks.
+
+## Other rules
+- A network with no timers is refused.
+- Pulses in flight count as the same only if their links have the same sender, receiver and delay, and they have as long to go.
+- Of several mistakes in a network, the first timer's is reported. Links come after timers, by sender, delay and receiver.
