@@ -1,0 +1,57 @@
+// One timer, and what a pulse does to its cycle.
+
+// The longest period, delay or run. A few of these have to add up within an Int.
+pub const max_tick = 1_000_000_000_000_000_000
+
+// A row of a timer's table. It covers the phases from `from_phase` up to the next row's, or to the
+// end of the cycle. A positive shift advances the cycle by that many ticks, and a negative one
+// holds it back.
+pub data Response { from_phase: Int, shift: Int }
+
+// A timer's phase grows by one each tick. When it reaches the period, the timer fires and the phase
+// goes back to 0. `phase` is where it stands at tick 0.
+pub data Timer { period: Int, phase: Int = 0, responses: List<Response> = [] }
+
+// `bad_response` holds the position of the row.
+pub type TimerProblem = bad_period | bad_phase | bad_response(Int)
+
+pub TimerProblem is Shown {
+  fn text(self) -> Text {
+    match self {
+      :bad_period => "its period must be from 1 to {max_tick}"
+      :bad_phase => "its phase must be at least 0 and less than its period"
+      :bad_response(row) => "response {row} must start inside the cycle, after any row before it"
+    }
+  }
+}
+
+internal fn Timer.problem(self) -> TimerProblem? {
+  claim (result is none) == @is_valid()
+
+  if not 1 <= @period <= max_tick { return :bad_period }
+  if not 0 <= @phase < @period { return :bad_phase }
+  for row, response in @responses {
+    is_in_order = row == 0 or @responses[row - 1].from_phase < response.from_phase
+    if not is_in_order or not 0 <= response.from_phase < @period { return :bad_response(row) }
+  }
+
+  none
+}
+
+// Returns the phase after one pulse. If that's the whole period, the timer has been triggered.
+internal fn Timer.nudged(self, phase: Int) -> Int {
+  require 0 <= phase < @period
+  claim 0 <= result <= @period
+
+  rows_begun = @responses.partition_point(response => response.from_phase <= phase)
+  if rows_begun == 0 { return phase }
+  phase + @responses[rows_begun - 1].shift.clamp(-phase, @period - phase)
+}
+
+pub spec fn Timer.is_valid(self) -> Bool {
+  0 <= @phase < @period <= max_tick
+    and (every response in @responses { 0 <= response.from_phase < @period })
+    and every row in 1..@responses.size {
+      @responses[row - 1].from_phase < @responses[row].from_phase
+    }
+}

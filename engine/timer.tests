@@ -1,0 +1,26 @@
+fn with_rows(rows: [(Int, Int)]) -> Timer {
+  Timer { period: 10, responses: rows.map(((from_phase, shift)) => Response { from_phase, shift }) }
+}
+
+test "a row lasts until the next, and phases before the first are deaf" {
+  timer = with_rows([(2, -1), (5, 0), (7, 2)])
+  expect List.filled_by(10, phase => timer.nudged(phase)) == [0, 1, 1, 2, 3, 5, 6, 9, 10, 10]
+}
+
+test "the largest shifts stop at the ends of the cycle" {
+  phase = each(0..10)
+  expect with_rows([(0, Int.max_value())]).nudged(phase) == 10
+  expect with_rows([(0, Int.min_value())]).nudged(phase) == 0
+}
+
+test "a period or a phase that's out of range is a problem" {
+  expect Timer { period: each(-1, 0, max_tick + 1) }.problem() == :bad_period
+  expect Timer { period: 4, phase: each(-1, 4) }.problem() == :bad_phase
+  expect Timer { period: each(1, max_tick) }.problem() is none
+}
+
+test "rows have to rise, and stay inside the cycle" {
+  expect with_rows([(0, 1), (9, 1)]).problem() is none
+  expect with_rows([(-1, 1)]).problem() == :bad_response(0)
+  expect with_rows([(3, 1), (each(2, 3, 10), 1)]).problem() == :bad_response(1)
+}
