@@ -2,6 +2,7 @@
 
 pub module
 
+import ./engine/network
 import ./engine/timer
 
 pub const max_tick = timer.max_tick
@@ -9,3 +10,6 @@ pub const max_tick = timer.max_tick
 pub type Timer = timer.Timer
 pub type Response = timer.Response
 pub type TimerProblem = timer.TimerProblem
+pub type Link = network.Link
+pub type Network = network.Network
+pub type Problem = network.Problem

@@ -1,0 +1,90 @@
+// The tick at which each timer is due to fire. Every pulse may move one, so they're kept in a
+// tournament tree, which takes a change in place, where a heap would pile up stale entries.
+
+// The second half of `nodes` has the timers' ticks. Each node before that, apart from the unused
+// first, has the earlier of its two children's.
+internal type Agenda { nodes: List<Int> }
+  claim @nodes.size >= 2 and @nodes.size % 2 == 0
+  claim every node in 1..@nodes.size / 2 { holds_earlier_child(@nodes, node) }
+
+internal fn Agenda.new(ticks: [Int]) -> Agenda {
+  require ticks.size > 0
+  claim result.ticks() == ticks
+
+  var nodes = List.filled(ticks.size, 0)
+  nodes.extend(ticks)
+  for node in reverse 1..ticks.size {
+    invariant nodes.size == 2 * ticks.size and nodes[ticks.size..] == ticks
+    invariant every done in node..ticks.size { holds_earlier_child(nodes, done) }
+
+    nodes[node] = min(nodes[2 * node], nodes[2 * node + 1])
+  }
+
+  Agenda { nodes }
+}
+
+// Returns each timer's tick.
+internal fn Agenda.ticks(self) -> [Int] { @nodes[@nodes.size / 2..] }
+
+internal fn Agenda.earliest_tick(self) -> Int {
+  claim every tick in @ticks() { result <= tick }
+
+  prove every node in 1..@nodes.size { @nodes[1] <= @nodes[node] } by {
+    root_is_earliest(self, node)
+  }
+
+  @nodes[1]
+}
+
+// Returns one of the timers that are due at the earliest tick.
+internal fn Agenda.earliest_timer(self) -> Int {
+  claim 0 <= result < @ticks().size and @ticks()[result] == @earliest_tick()
+
+  var node = 1
+  while node < @nodes.size / 2 {
+    invariant 1 <= node < @nodes.size and @nodes[node] == @nodes[1]
+    decreases @nodes.size - node
+
+    node = if @nodes[2 * node] == @nodes[node] { 2 * node } else { 2 * node + 1 }
+  }
+
+  node - @nodes.size / 2
+}
+
+internal fn Agenda.reschedule(edit self, timer: Int, tick: Int) {
+  require 0 <= timer < @ticks().size
+  claim @ticks() == (old self).ticks().with_item_at(timer, tick)
+
+  leaf = @nodes.size / 2 + timer
+  @nodes[leaf] = tick
+  spec changed = @nodes
+  var node = leaf / 2
+  while node >= 1 {
+    invariant @nodes.size == changed.size and 0 <= node < @nodes.size / 2
+    invariant @nodes[@nodes.size / 2..] == changed[@nodes.size / 2..]
+    invariant every other in 1..@nodes.size / 2 {
+      other == node or holds_earlier_child(@nodes, other)
+    }
+
+    decreases node
+
+    earlier = min(@nodes[2 * node], @nodes[2 * node + 1])
+    if @nodes[node] == earlier { break }
+    @nodes[node] = earlier
+    node /= 2
+  }
+}
+
+spec fn holds_earlier_child(nodes: [Int], node: Int) -> Bool {
+  0 <= node < nodes.size / 2 and nodes[node] == min(nodes[2 * node], nodes[2 * node + 1])
+}
+
+proof fn root_is_earliest(agenda: Agenda, node: Int) {
+  require 1 <= node < agenda.nodes.size
+  claim agenda.nodes[1] <= agenda.nodes[node]
+
+  if node > 1 {
+    prove holds_earlier_child(agenda.nodes, node / 2)
+    root_is_earliest(agenda, node / 2)
+  }
+}
