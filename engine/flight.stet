@@ -1,0 +1,71 @@
+// The pulses that have been sent and haven't arrived yet.
+
+import ./network { Link, Network }
+
+// A pulse on its way along a link.
+pub data Pulse { link: Link, ticks_left: Int }
+
+// What's left of one firing. A network keeps a sender's links together and in order of delay, so a
+// firing only has to remember the position of its next link, and when that one's pulse arrives.
+type Wave { arrival: Int, next_link: Int }
+
+// Every call has to be given the network that it was made for.
+internal type Flight {
+  waves: Heap<Wave>,
+  // For each timer that sends to any, the position of its first link.
+  first_links: List<Int?>,
+}
+
+internal fn Flight.new(network: Network) -> Flight {
+  var first_links = List<Int?>.filled(network.timers.size, none)
+  for position, link in reverse network.links { first_links[link.from] = position }
+  Flight { waves: Heap(), first_links }
+}
+
+internal fn Flight.next_arrival(self) -> Int? { @waves.peek()?.arrival }
+
+// Sends a pulse along each of the sender's links.
+internal fn Flight.launch(edit self, network: Network, sender: Int, tick: Int) {
+  next_link = @first_links[sender] else return
+  @waves.push(Wave { arrival: tick + network.links[next_link].delay, next_link }, arrives_before)
+}
+
+// Removes one firing's pulses that are due at the next arrival, and returns their links.
+internal fn Flight.land(edit self, network: Network) -> [Link] {
+  from network
+
+  wave = copy (@waves.peek() else panic("land is only called when a pulse is due"))
+  links = network.links
+  first = links[wave.next_link]
+  var end = wave.next_link + 1
+  while end < links.size and links[end].from == first.from and links[end].delay == first.delay {
+    end += 1
+  }
+
+  if end < links.size and links[end].from == first.from {
+    arrival = wave.arrival - first.delay + links[end].delay
+    @waves.replace_first(Wave { arrival, next_link: end }, arrives_before)
+  } else {
+    @waves.pop(arrives_before)
+  }
+
+  links[wave.next_link..end]
+}
+
+// Lists the pulses by how soon they arrive, and then in the order of the network's links.
+internal fn Flight.pulses(self, network: Network, now: Int) -> List<Pulse> {
+  var pulses = List<Pulse>()
+  for wave in @waves.unordered() {
+    first = network.links[wave.next_link]
+    age = now - (wave.arrival - first.delay)
+    for link in network.links[wave.next_link..] {
+      if link.from != first.from { break }
+      pulses.push(Pulse { link, ticks_left: link.delay - age })
+    }
+  }
+
+  pulses.sort_by(pulse => (pulse.ticks_left, pulse.link.from, pulse.link.delay, pulse.link.to))
+  pulses
+}
+
+fn arrives_before(a: Wave, b: Wave) -> Bool { a.arrival < b.arrival }
