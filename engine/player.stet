@@ -1,0 +1,108 @@
+// Plays a network, jumping from each event to the next.
+
+import ./agenda { Agenda }
+import ./flight { Flight, Pulse }
+import ./network { Network }
+import ./timer { max_tick }
+
+pub type Tick = Int where 0 <= it <= max_tick
+
+// The timers that fired in one tick, in ascending order.
+pub data Beat { tick: Int, timers: List<Int> }
+
+// All that decides what a network does next: each timer's phase, and the pulses in flight.
+pub data Snapshot { phases: List<Int>, in_flight: List<Pulse> }
+
+// A network in motion. A copy plays on by itself.
+pub type Player {
+  network: Frozen<Network>,
+  // Everything up to and including this tick has happened.
+  pub readonly now: Int,
+  agenda: Agenda,
+  last_fired: List<Int>,
+  flight: Flight,
+}
+
+pub fn Player.new(take network: Network) -> Player {
+  Player {
+    now: 0,
+    agenda: Agenda(network.timers.map(timer => timer.period - timer.phase)),
+    last_fired: List.filled(network.timers.size, 0),
+    flight: Flight(network),
+    network: Frozen.of(network),
+  }
+}
+
+// Moves to the next tick at which any timer fires. If none fires by `until`, it moves up to that
+// tick and returns none.
+pub fn Player.next_beat(edit self, until: Tick = max_tick) -> Beat? {
+  while @next_event() <= until {
+    timers = @play_next_event()
+    if not timers.is_empty() { return Beat { tick: @now, timers } }
+  }
+
+  @now = max(@now, until)
+  none
+}
+
+// Returns the beats after `now`, up to and including `until`. A player never goes back.
+pub fn Player.play(edit self, until: Tick) -> List<Beat> {
+  var beats = List<Beat>()
+  while @next_beat(until) is some(beat) { beats.push(beat) }
+  beats
+}
+
+pub fn Player.snapshot(self) -> Snapshot {
+  Snapshot {
+    phases: List.filled_by(@network.timers.size, timer => @phase(timer)),
+    in_flight: @flight.pulses(@network, @now),
+  }
+}
+
+fn Player.phase(self, timer: Int) -> Int {
+  @network.timers[timer].period - (@agenda.ticks()[timer] - @now)
+}
+
+// Returns the next tick at which a timer is due or a pulse arrives.
+fn Player.next_event(self) -> Int {
+  due = @agenda.earliest_tick()
+  if @flight.next_arrival() is some(arrival) { min(due, arrival) } else { due }
+}
+
+// Plays the whole of the next event's tick, and returns the timers that fired. A pulse with no
+// delay is due as soon as it's launched, so this loop also follows chains of triggers.
+//
+// The order of the work within a tick can't matter, because every pulse that reaches a timer goes
+// through the same table. Only their number counts, and more of them never undo a firing.
+fn Player.play_next_event(edit self) -> List<Int> {
+  tick = @next_event()
+  var fired = List<Int>()
+  loop {
+    if @agenda.earliest_tick() == tick {
+      timer = @agenda.earliest_timer()
+      @agenda.reschedule(timer, tick + @network.timers[timer].period)
+      @last_fired[timer] = tick
+      @flight.launch(@network, timer, tick)
+      fired.push(timer)
+    } else if @flight.next_arrival() == tick {
+      for link in @flight.land(@network) {
+        if @last_fired[link.to] < tick { nudge(edit @agenda, @network, link.to, tick) }
+      }
+    } else {
+      break
+    }
+  }
+
+  @now = tick
+  fired.sort()
+  fired
+}
+
+// Gives a pulse to a timer that hasn't fired in this tick. One that's about to fire ignores it.
+fn nudge(edit agenda: Agenda, network: Network, receiver: Int, tick: Int) {
+  timer = network.timers[receiver]
+  ticks_left = agenda.ticks()[receiver] - tick
+  if ticks_left == 0 { return }
+  phase = timer.nudged(timer.period - ticks_left)
+  agenda.reschedule(receiver, tick + timer.period - phase)
+}

@@ -1,0 +1,57 @@
+import pulses { Beat, Link, Network, Player, Pulse, Response, Snapshot, Timer, max_tick }
+import ./networks { eager, shifted_by }
+
+fn firings(timers: List<Timer>, links: [Link], until: Int) -> List<(Int, List<Int>)> {
+  var player = Player(Network(timers, links))
+  player.play(until).map(beat => (beat.tick, beat.timers))
+}
+
+test "unlinked timers fire on their own periods, from their starting phases" {
+  expect firings([Timer { period: 3 }, Timer { period: 4, phase: 2 }], [], 10)
+    == [(2, [1]), (3, [0]), (6, [0, 1]), (9, [0]), (10, [1])]
+}
+
+test "a pulse advances or holds back its receiver when it arrives" {
+  sender = Timer { period: 100, phase: 98 }
+  links = [Link { from: 0, to: 1, delay: 3 }]
+  expect firings([sender, shifted_by(2, 10)], links, 20) == [(2, [0]), (8, [1]), (18, [1])]
+  expect firings([sender, shifted_by(-2, 10)], links, 20) == [(2, [0]), (12, [1])]
+  expect firings([sender, shifted_by(-50, 10)], links, 20) == [(2, [0]), (15, [1])]
+  expect firings([sender, shifted_by(50, 10)], links, 20) == [(2, [0]), (5, [1]), (15, [1])]
+}
+
+test "a chain of triggers around a ring fires each timer once" {
+  links = [Link { from: 2, to: 1 }, Link { from: 1, to: 0 }, Link { from: 0, to: 2 }]
+  expect firings([eager(9), eager(7), eager(5)], links, 10) == [(5, [0, 1, 2]), (10, [0, 1, 2])]
+}
+
+test "a timer that's due can't be held back in that tick" {
+  expect firings([Timer { period: 5 }, shifted_by(-3, 5)], [Link { from: 0, to: 1 }], 10)
+    == [(5, [0, 1]), (10, [0, 1])]
+}
+
+test "the second of two pulses sees the phase that the first left" {
+  responses: List<Response> = [
+    Response { from_phase: 0, shift: 4 },
+    Response { from_phase: 5, shift: -1 },
+  ]
+  timers: List<Timer> = [Timer { period: 100, phase: 98 }, Timer { period: 10, responses }]
+  expect firings(timers, [Link { from: 0, to: 1 }; 2], 10) == [(2, [0]), (7, [1])]
+}
+
+test "a player stops between events, and never goes back" {
+  link = Link { from: 0, to: 1, delay: 5 }
+  var player = Player(Network([Timer { period: 10 }, eager(50)], [link]))
+  expect player.next_beat() == Beat { tick: 10, timers: [0] }
+  expect player.next_beat(until: 12) is none
+  expect player.play(until: 3) == [] and player.now == 12
+  expect player.snapshot()
+    == Snapshot { phases: [2, 12], in_flight: [Pulse { link, ticks_left: 3 }] }
+  expect player.next_beat() == Beat { tick: 15, timers: [1] }
+}
+
+test "the longest periods and delays take no longer, and don't overflow" {
+  timers: List<Timer> = [Timer { period: max_tick, phase: max_tick - 1 }, eager(max_tick, 1)]
+  links = [Link { from: 0, to: 1, delay: max_tick - 1 }, Link { from: 1, to: 0, delay: max_tick }]
+  expect firings(timers, links, max_tick) == [(1, [0]), (max_tick - 1, [1]), (max_tick, [1])]
+}
