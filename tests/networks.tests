@@ -1,6 +1,7 @@
 // Networks for the other tests to use.
 
-import pulses { Response, Timer }
+import pulses { Link, Response, Timer }
+import random
 
 // A timer that gives every pulse the same response.
 pub fn shifted_by(shift: Int, period: Int, phase: Int = 0) -> Timer {
@@ -9,3 +10,32 @@ pub fn shifted_by(shift: Int, period: Int, phase: Int = 0) -> Timer {
 
 // A timer that any pulse triggers.
 pub fn eager(period: Int, phase: Int = 0) -> Timer { shifted_by(period, period, phase) }
+
+// Draws a network that's small enough for its events to collide often, and for most runs to lock.
+// It may have repeated links, links from a timer to itself, and delays of several periods.
+pub fn draw(seed: u64) -> (List<Timer>, List<Link>) {
+  var rng = random.new(seed)
+  count = rng.between(1, 6)
+  longest_period = rng.between(2, 14)
+  longest_delay = [0, 2, 5, 25][rng.below(4)]
+  timers = List.filled_by(count, _ => draw_timer(edit rng, longest_period))
+  links = List.filled_by(rng.below(3 * count), _ => Link {
+    from: rng.below(count),
+    to: rng.below(count),
+    delay: rng.between(0, longest_delay),
+  })
+
+  (timers, links)
+}
+
+fn draw_timer(edit rng: random.Rng, longest_period: Int) -> Timer {
+  period = rng.between(1, longest_period)
+  var responses = List<Response>()
+  for from_phase in 0..period {
+    if rng.chance(0.4) {
+      responses.push(Response { from_phase, shift: rng.between(-period, period) })
+    }
+  }
+
+  Timer { period, phase: rng.below(period), responses }
+}

@@ -1,0 +1,54 @@
+// A slow, plain version that plays every tick and remembers every state. It shares only its record
+// types with the package.
+
+import pulses { Beat, Link, Pulse, Snapshot, Timer }
+
+// `states` has the state after each tick, starting with tick 0.
+pub data History { states: List<Snapshot>, beats: List<Beat> }
+
+pub fn play(timers: [Timer], links: [Link], until: Int) -> History {
+  var state = Snapshot { phases: timers.map(timer => timer.phase), in_flight: [] }
+  var history = History { states: [state], beats: [] }
+  for tick in 1..=until {
+    fired = play_tick(edit state, timers, links)
+    if not fired.is_empty() { history.beats.push(Beat { tick, timers: fired }) }
+    history.states.push(state)
+  }
+
+  history
+}
+
+fn play_tick(edit state: Snapshot, timers: [Timer], links: [Link]) -> List<Int> {
+  for edit phase in state.phases { phase += 1 }
+  for edit pulse in state.in_flight { pulse.ticks_left -= 1 }
+
+  // The package fires timers before it delivers pulses. This does the opposite, which mustn't
+  // matter.
+  var fired = List<Int>()
+  everyone = List.filled_by(timers.size, index => index)
+  loop {
+    while state.in_flight.find_where(pulse => pulse.ticks_left == 0) is some(at) {
+      to = state.in_flight.remove(at).link.to
+      if state.phases[to] < timers[to].period {
+        row = timers[to].responses.last_where(response => response.from_phase <= state.phases[to])
+        state.phases[to] = max(0, state.phases[to] + (row?.shift else 0))
+      }
+    }
+
+    ripe = everyone.filter(index => state.phases[index] >= timers[index].period)
+    if ripe == fired { break }
+    for link in links {
+      if ripe.has(link.from) and not fired.has(link.from) {
+        state.in_flight.push(Pulse { link, ticks_left: link.delay })
+      }
+    }
+
+    fired = ripe
+  }
+
+  for index in fired { state.phases[index] = 0 }
+  state.in_flight.sort_by(
+    pulse => (pulse.ticks_left, pulse.link.from, pulse.link.delay, pulse.link.to)
+  )
+  fired
+}
