@@ -52,11 +52,55 @@ pub fn Player.play(edit self, until: Tick) -> List<Beat> {
   beats
 }
 
+// Moves up to `until` as `play` does, without keeping the beats.
+pub fn Player.skip(edit self, until: Tick) {
+  while @next_beat(until) is not none {}
+}
+
 pub fn Player.snapshot(self) -> Snapshot {
   Snapshot {
     phases: List.filled_by(@network.timers.size, timer => @phase(timer)),
     in_flight: @flight.pulses(@network, @now),
   }
+}
+
+// Moves to the first tick after `now` at which its state is the target's, and returns true. It
+// gives up at `until`, or once it has played `max_events`. The two have to play the same network.
+internal fn Player.seek(
+  edit self,
+  target: Player,
+  until: Tick,
+  max_events: Int = max_tick,
+) -> Bool {
+  // Equal states have equally long to wait, so only one tick before each event can match.
+  wait = target.next_event() - target.now
+  start = @now
+  var events = 0
+  loop {
+    event = @next_event()
+    candidate = event - wait
+    if start < candidate and @now <= candidate <= until {
+      @now = candidate
+      if @has_same_state(target) { return true }
+    }
+
+    if event > until { break }
+    if events >= max_events { return false }
+    _ = @play_next_event()
+    events += 1
+  }
+
+  @now = max(@now, until)
+  false
+}
+
+// Says whether two players of one network have equal snapshots, usually without making them.
+internal fn Player.has_same_state(self, other: Player) -> Bool {
+  for timer in 0..@network.timers.size {
+    if @phase(timer) != other.phase(timer) { return false }
+  }
+
+  @flight.pulses(@network, @now) == other.flight.pulses(other.network, other.now)
 }
 
 fn Player.phase(self, timer: Int) -> Int {

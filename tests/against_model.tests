@@ -1,4 +1,4 @@
-import pulses { Beat, Network, Player }
+import pulses { Beat, Network, Player, find_lock }
 import ./model
 import ./networks { draw }
 
@@ -16,4 +16,18 @@ test "jumping between events matches playing every tick, wherever it pauses" (
   }
 
   expect beats == history.beats
+}
+
+test "the lock is the first repeated state, and is found on the very tick that it closes" (
+  seed: u64,
+  until: u8,
+) {
+  (timers, links) = draw(seed)
+  network = Network(timers, links)
+  expected = model.first_lock(model.play(timers, links, until))
+  expect find_lock(network, until) == expected
+  if expected is some(lock) {
+    expect find_lock(network, lock.start + lock.length) == lock
+    expect find_lock(network, lock.start + lock.length - 1) is none
+  }
 }

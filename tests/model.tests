@@ -1,7 +1,7 @@
 // A slow, plain version that plays every tick and remembers every state. It shares only its record
 // types with the package.
 
-import pulses { Beat, Link, Pulse, Snapshot, Timer }
+import pulses { Beat, Link, Lock, Pulse, Snapshot, Timer }
 
 // `states` has the state after each tick, starting with tick 0.
 pub data History { states: List<Snapshot>, beats: List<Beat> }
@@ -51,4 +51,14 @@ fn play_tick(edit state: Snapshot, timers: [Timer], links: [Link]) -> List<Int> 
     pulse => (pulse.ticks_left, pulse.link.from, pulse.link.delay, pulse.link.to)
   )
   fired
+}
+
+pub fn first_lock(history: History) -> Lock? {
+  for end, state in history.states {
+    start = history.states[..end].find_where(earlier => earlier == state) else continue
+    beats = history.beats.filter(beat => start < beat.tick <= end)
+    return Lock { start, length: end - start, beats }
+  }
+
+  none
 }

@@ -1,0 +1,44 @@
+import pulses { Beat, Link, Lock, Network, Timer, find_lock, max_tick }
+import ./networks { eager }
+
+fn start_and_length(timers: List<Timer>, links: [Link], until: Int) -> (Int, Int)? {
+  find_lock(Network(timers, links), until).map(lock => (lock.start, lock.length))
+}
+
+test "unlinked timers repeat after the least common multiple of their periods" {
+  timers: List<Timer> = [Timer { period: 4 }, Timer { period: 6, phase: 1 }]
+  expect start_and_length(timers, [], each(0..12)) is none
+  expect start_and_length(timers, [], each(12, 13, max_tick)) == (0, 12)
+}
+
+test "phases that recur aren't a lock while the pulses in flight still differ" {
+  // The phase repeats from tick 0, but the link takes until tick 23 to fill.
+  network = Network([Timer { period: 5 }], [Link { from: 0, to: 0, delay: 23 }])
+  expect find_lock(network, 27) is none
+  expect find_lock(network, 28)
+    == Lock { start: 23, length: 5, beats: [Beat { tick: 25, timers: [0] }] }
+}
+
+test "a steady beat isn't a lock if a pulse on its way will upset it" {
+  timers: List<Timer> = [Timer { period: 4 }, eager(4)]
+  links = [Link { from: 0, to: 1, delay: 1001 }]
+  expect start_and_length(timers, links, 1000) is none
+  expect start_and_length(timers, links, max_tick) == (1005, 4)
+}
+
+test "a lock can be as long as the longest run" {
+  expect start_and_length([Timer { period: max_tick, phase: 7 }], [], max_tick) == (0, max_tick)
+  expect start_and_length(
+    [eager(max_tick, 7)],
+    [Link { from: 0, to: 0, delay: max_tick }],
+    max_tick,
+  ) is none
+}
+
+test "a long silence doesn't make the search play a long stretch of what follows it" {
+  // From its first firing on, this timer triggers itself on every tick.
+  period = 1_000_000_000_000
+  links = [Link { from: 0, to: 0, delay: 1 }]
+  expect start_and_length([eager(period)], links, period) is none
+  expect start_and_length([eager(period)], links, max_tick) == (period, 1)
+}
