@@ -3,6 +3,7 @@
 pub module
 
 import ./engine/flight
+import ./engine/groups
 import ./engine/lock as locks
 import ./engine/network as networks
 import ./engine/player
@@ -27,6 +28,30 @@ pub type Snapshot = player.Snapshot
 pub type Pulse = flight.Pulse
 pub type Lock = locks.Lock
 
+pub data Run {
+  // Every firing, in order of time.
+  beats: List<Beat>,
+  // The timers that fire together. With a lock, these are the groups in its beats, so they hold
+  // forever. Without one, they're the groups in the second half of the run, and may yet break up.
+  groups: List<List<Int>>,
+  lock: Lock?,
+}
+
+// Plays a network from tick 1 up to and including `until`.
+pub fn run(network: Network, until: Tick) -> Run {
+  var playing = Player(network)
+  beats = playing.play(until)
+  lock = find_lock(network, until)
+  second_half = beats[beats.partition_point(beat => beat.tick <= until / 2)..]
+  together = if lock is some(found) { groups_in(found.beats) } else { groups_in(second_half) }
+  Run { beats, groups: together, lock }
+}
+
 // Returns the network's first exact repetition, if its state has come back by tick `until`. It
 // stops soon after it finds one, so `until` can be generous.
 pub fn find_lock(network: Network, until: Tick) -> Lock? { locks.find(network, until) }
+
+// Groups the timers that fire on exactly the same ticks in these beats. A timer that fires on its
+// own is a group of one, and one that doesn't fire is in none. Each group is in ascending order,
+// and the groups are in order of their first timers.
+pub fn groups_in(beats: [Beat]) -> List<List<Int>> { groups.find(beats) }

@@ -1,4 +1,5 @@
-import pulses { Beat, Network, Player, find_lock }
+import pulses { Beat, Network, Player, find_lock, run }
+import random
 import ./model
 import ./networks { draw }
 
@@ -30,4 +31,51 @@ test "the lock is the first repeated state, and is found on the very tick that i
     expect find_lock(network, lock.start + lock.length) == lock
     expect find_lock(network, lock.start + lock.length - 1) is none
   }
+}
+
+fn ticks_of(timer: Int, beats: [Beat]) -> List<Int> {
+  beats.filter(beat => beat.timers.has(timer)).map(beat => beat.tick)
+}
+
+test "timers share a group exactly when they share their ticks" (seed: u64, until: u8) {
+  (timers, links) = draw(seed)
+  result = run(Network(timers, links), until)
+
+  // A lock's groups have to hold long after the run has ended.
+  (after, last) = if result.lock is some(lock) {
+    (lock.start, 400)
+  } else {
+    (Int(until) / 2, Int(until))
+  }
+
+  beats = model.play(timers, links, last).beats.filter(beat => beat.tick > after)
+  for a in 0..timers.size {
+    ticks = ticks_of(a, beats)
+    fellows = List.filled_by(timers.size, b => b).filter(b => ticks_of(b, beats) == ticks)
+    groups = result.groups.filter(group => group.has(a))
+    if ticks.is_empty() { expect groups == [] } else { expect groups == [fellows] }
+  }
+
+  expect result.groups.is_sorted()
+}
+
+test "looping a lock's beats predicts all that follows" (seed: u64) {
+  (timers, links) = draw(seed)
+  lock = find_lock(Network(timers, links), 100) else return
+  later = model.play(timers, links, lock.start + 3 * lock.length).beats
+  looped = [0, 1, 2].flat_map(lap => lock.beats.map(beat => Beat {
+    ..beat,
+    tick: beat.tick + lap * lock.length,
+  }))
+
+  expect later.filter(beat => beat.tick > lock.start) == looped
+}
+
+test "shuffling the links changes nothing in a run" (seed: u64, shuffle_seed: u64, until: u8) {
+  (timers, links) = draw(seed)
+  var rng = random.new(shuffle_seed), shuffled = copy links
+  rng.shuffle(edit shuffled)
+  result = run(Network(timers, shuffled), until)
+  expect result == run(Network(timers, links), until)
+  expect result.beats == model.play(timers, links, until).beats
 }
