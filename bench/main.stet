@@ -1,0 +1,57 @@
+// Times runs of networks that are large or awkward in different ways.
+
+import pulses { Link, Network, Response, Timer }
+import random
+
+fn fireflies(count: Int, edit rng: random.Rng) -> List<Timer> {
+  responses: List<Response> = [
+    Response { from_phase: 100, shift: -5 },
+    Response { from_phase: 500, shift: 20 },
+  ]
+  List.filled_by(count, _ => Timer {
+    period: rng.between(1000, 1050),
+    phase: rng.below(1000),
+    responses,
+  })
+}
+
+fn scattered(count: Int, links_each: Int, max_delay: Int) -> Network {
+  var rng = random.new(1)
+  links = List.filled_by(count * links_each, index => Link {
+    from: index % count,
+    to: rng.below(count),
+    delay: rng.between(0, max_delay),
+  })
+
+  Network(fireflies(count, edit rng), links)
+}
+
+// The first timer triggers all the others, one after another, within a tick.
+fn chain(count: Int) -> Network {
+  responses: List<Response> = [Response { from_phase: 0, shift: 1000 }]
+  timers =
+    List.filled_by(count, index => Timer { period: if index == 0 { 10 } else { 1000 }, responses })
+  Network(timers, List.filled_by(count - 1, from => Link { from, to: from + 1 }))
+}
+
+// The phases recur every other tick, so only the pulses in flight tell the states apart.
+fn long_echo(delay: Int) -> Network {
+  Network([Timer { period: 2 }], [Link { from: 0, to: 0, delay }])
+}
+
+fn time(name: Str, network: Network, until: pulses.Tick) {
+  start = Clock.monotonic()
+  run = pulses.run(network, until)
+  elapsed = Clock.monotonic() - start
+  firings = run.beats.sum(beat => beat.timers.size)
+  outcome = if run.lock is some(lock) { "locked at {lock.start}" } else { "no lock" }
+  Console.print("{name}: {firings.with_commas()} firings, {outcome}, {elapsed.ms()} ms")
+}
+
+fn main() {
+  time("100 timers with 4 links each", scattered(100, 4, 300), 10_000_000)
+  time("100,000 timers with 8 links each", scattered(100_000, 8, 30), 10_000)
+  time("1,000 timers with 1,000 links each", scattered(1000, 1000, 0), 100_000)
+  time("a chain of 1,000,000 timers", chain(1_000_000), 30)
+  time("an echo of 40,000 ticks", long_echo(40_000), 100_000)
+}
