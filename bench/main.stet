@@ -53,5 +53,5 @@ fn main() {
   time("100,000 timers with 8 links each", scattered(100_000, 8, 30), 10_000)
   time("1,000 timers with 1,000 links each", scattered(1000, 1000, 0), 100_000)
   time("a chain of 1,000,000 timers", chain(1_000_000), 30)
-  time("an echo of 40,000 ticks", long_echo(40_000), 100_000)
+  time("an echo of 400,000 ticks", long_echo(400_000), 1_000_000)
 }

@@ -1,5 +1,6 @@
 // The pulses that have been sent and haven't arrived yet.
 
+import splitmix
 import ./network { Link, Network }
 
 // A pulse on its way along a link.
@@ -14,6 +15,8 @@ internal type Flight {
   waves: Heap<Wave>,
   // For each timer that sends to any, the position of its first link.
   first_links: List<Int?>,
+  // The wrapping sum of `firing_hash` over the firings that have a wave.
+  fingerprint: u64 = 0,
 }
 
 internal fn Flight.new(network: Network) -> Flight {
@@ -28,6 +31,7 @@ internal fn Flight.next_arrival(self) -> Int? { @waves.peek()?.arrival }
 internal fn Flight.launch(edit self, network: Network, sender: Int, tick: Int) {
   next_link = @first_links[sender] else return
   @waves.push(Wave { arrival: tick + network.links[next_link].delay, next_link }, arrives_before)
+  @fingerprint = @fingerprint +% firing_hash(sender, tick)
 }
 
 // Removes one firing's pulses that are due at the next arrival, and returns their links.
@@ -42,11 +46,12 @@ internal fn Flight.land(edit self, network: Network) -> [Link] {
     end += 1
   }
 
+  sent = wave.arrival - first.delay
   if end < links.size and links[end].from == first.from {
-    arrival = wave.arrival - first.delay + links[end].delay
-    @waves.replace_first(Wave { arrival, next_link: end }, arrives_before)
+    @waves.replace_first(Wave { arrival: sent + links[end].delay, next_link: end }, arrives_before)
   } else {
     @waves.pop(arrives_before)
+    @fingerprint = @fingerprint -% firing_hash(first.from, sent)
   }
 
   links[wave.next_link..end]
@@ -66,6 +71,29 @@ internal fn Flight.pulses(self, network: Network, now: Int) -> List<Pulse> {
 
   pulses.sort_by(pulse => (pulse.ticks_left, pulse.link.from, pulse.link.delay, pulse.link.to))
   pulses
+}
+
+// Returns false for nearly all flights whose pulses differ, and never for two whose pulses are the
+// same, each seen from its own `now`. It takes no longer when there are many.
+internal fn Flight.may_match(self, now: Int, other: Flight, other_now: Int) -> Bool {
+  @fingerprint *% tick_weight(other_now) == other.fingerprint *% tick_weight(now)
+}
+
+fn firing_hash(sender: Int, tick: Int) -> u64 {
+  (splitmix.mix(u64(sender)) | 1) *% tick_weight(tick)
+}
+
+// Raises an odd constant to the power of the tick. So moving every firing later by n ticks
+// multiplies a fingerprint by the weight of n.
+fn tick_weight(tick: Int) -> u64 {
+  var weight = u64(1), square = splitmix.increment, exponent = tick
+  while exponent > 0 {
+    if exponent % 2 == 1 { weight = weight *% square }
+    square = square *% square
+    exponent /= 2
+  }
+
+  weight
 }
 
 fn arrives_before(a: Wave, b: Wave) -> Bool { a.arrival < b.arrival }

@@ -34,3 +34,16 @@ test "only the pulses that haven't landed are listed" {
   expect flight.pulses(network, 13)
     == [Pulse { link: back, ticks_left: 3 }, Pulse { link: far, ticks_left: 4 }]
 }
+
+test "a fingerprint depends on the ages of the firings in flight, and not on those that landed" (
+  later: u32,
+) {
+  network = three_timers()
+  var early = Flight(network), late = Flight(network)
+  late.launch(network, 1, 1)
+  _ = late.land(network)
+  early.launch(network, 0, 10)
+  late.launch(network, 0, 10 + Int(later))
+  expect early.may_match(11, late, 11 + Int(later))
+  expect not early.may_match(10, late, 11 + Int(later))
+}

@@ -100,7 +100,8 @@ internal fn Player.has_same_state(self, other: Player) -> Bool {
     if @phase(timer) != other.phase(timer) { return false }
   }
 
-  @flight.pulses(@network, @now) == other.flight.pulses(other.network, other.now)
+  @flight.may_match(@now, other.flight, other.now)
+    and @flight.pulses(@network, @now) == other.flight.pulses(other.network, other.now)
 }
 
 fn Player.phase(self, timer: Int) -> Int {

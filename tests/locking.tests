@@ -42,3 +42,8 @@ test "a long silence doesn't make the search play a long stretch of what follows
   expect start_and_length([eager(period)], links, period) is none
   expect start_and_length([eager(period)], links, max_tick) == (period, 1)
 }
+
+test "a link that holds thousands of pulses doesn't slow the search" {
+  links = [Link { from: 0, to: 0, delay: 40_000 }]
+  expect start_and_length([Timer { period: 2 }], links, max_tick) == (40_000, 2)
+}
