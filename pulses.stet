@@ -39,9 +39,10 @@ pub data Run {
 
 // Plays a network from tick 1 up to and including `until`.
 pub fn run(network: Network, until: Tick) -> Run {
-  var playing = Player(network)
+  origin = Player(network)
+  var playing = copy origin
   beats = playing.play(until)
-  lock = find_lock(network, until)
+  lock = locks.find_in_run(origin, playing)
   second_half = beats[beats.partition_point(beat => beat.tick <= until / 2)..]
   together = if lock is some(found) { groups_in(found.beats) } else { groups_in(second_half) }
   Run { beats, groups: together, lock }

@@ -13,11 +13,19 @@ pub data Lock { start: Int, length: Int, beats: List<Beat> }
 // A tick whose state next comes back `length` ticks later.
 data Recurrence { tick: Int, length: Int }
 
+// Plays only as much of the run as it needs to.
 pub fn find(network: Network, until: Tick) -> Lock? {
   origin = Player(network)
-  recurrence = try find_recurrence(origin, until)
-  var player = copy origin
-  player.skip(first_recurring_tick(origin, recurrence))
+  first_lock(origin, try find_recurrence(origin, until))
+}
+
+// Returns the lock in a run that has been played already, from `origin` to `last`.
+pub fn find_in_run(origin: Player, last: Player) -> Lock? {
+  first_lock(origin, try recurrence_of_last_state(origin, last))
+}
+
+fn first_lock(origin: Player, recurrence: Recurrence) -> Lock {
+  var player = moved_to(origin, first_recurring_tick(origin, recurrence))
   play_loop(edit player, recurrence.length)
 }
 
@@ -35,11 +43,12 @@ fn find_recurrence(origin: Player, until: Tick) -> Recurrence? {
     max_events *= 2
   }
 
+  // The wait may have been too short to notice a late lock.
   recurrence_of_last_state(origin, player)
 }
 
-// Brent's method can run out of time before it notices a late lock. But if any state has recurred
-// then so has the last one, so this replays the run to see whether that comes up twice.
+// If any state has recurred then so has the last one, so this replays the run to see whether that
+// comes up twice.
 fn recurrence_of_last_state(origin: Player, last: Player) -> Recurrence? {
   var player = copy origin
   if not player.has_same_state(last) and not player.seek(last, last.now) {

@@ -1,4 +1,4 @@
-import pulses { Beat, Network, Player, find_lock, run }
+import pulses { Beat, Lock, Network, Player, find_lock, run }
 import random
 import ./model
 import ./networks { draw }
@@ -26,11 +26,16 @@ test "the lock is the first repeated state, and is found on the very tick that i
   (timers, links) = draw(seed)
   network = Network(timers, links)
   expected = model.first_lock(model.play(timers, links, until))
-  expect find_lock(network, until) == expected
+  expect_lock(network, until, expected)
   if expected is some(lock) {
-    expect find_lock(network, lock.start + lock.length) == lock
-    expect find_lock(network, lock.start + lock.length - 1) is none
+    expect_lock(network, lock.start + lock.length, lock)
+    expect_lock(network, lock.start + lock.length - 1, none)
   }
+}
+
+fn expect_lock(network: Network, until: Int, expected: Lock?) {
+  expect find_lock(network, until) == expected
+  expect run(network, until).lock == expected
 }
 
 fn ticks_of(timer: Int, beats: [Beat]) -> List<Int> {
