@@ -39,6 +39,9 @@ pub data Run {
 
 // Plays a network from tick 1 up to and including `until`.
 pub fn run(network: Network, until: Tick) -> Run {
+  claim every beat in result.beats { 1 <= beat.tick <= until }
+  claim player.no_timer_fires_twice(result.beats)
+
   origin = Player(network)
   var playing = copy origin
   beats = playing.play(until)

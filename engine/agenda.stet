@@ -28,6 +28,7 @@ internal fn Agenda.ticks(self) -> [Int] { @nodes[@nodes.size / 2..] }
 
 internal fn Agenda.earliest_tick(self) -> Int {
   claim every tick in @ticks() { result <= tick }
+  claim @ticks().has(result) by { prove @ticks()[@earliest_timer()] == result }
 
   prove every node in 1..@nodes.size { @nodes[1] <= @nodes[node] } by {
     root_is_earliest(self, node)
@@ -38,7 +39,9 @@ internal fn Agenda.earliest_tick(self) -> Int {
 
 // Returns one of the timers that are due at the earliest tick.
 internal fn Agenda.earliest_timer(self) -> Int {
-  claim 0 <= result < @ticks().size and @ticks()[result] == @earliest_tick()
+  claim 0 <= result < @ticks().size and @ticks()[result] == @nodes[1]
+  claim terminates
+  claim never panics
 
   var node = 1
   while node < @nodes.size / 2 {

@@ -18,8 +18,11 @@ internal type Flight {
   // The wrapping sum of `firing_hash` over the firings that have a wave.
   fingerprint: u64 = 0,
 }
+  claim is_heap(@waves.items(), arrives_before)
 
 internal fn Flight.new(network: Network) -> Flight {
+  claim result.next_arrival() is none
+
   var first_links = List<Int?>.filled(network.timers.size, none)
   for position, link in reverse network.links { first_links[link.from] = position }
   Flight { waves: Heap(), first_links }
@@ -29,6 +32,8 @@ internal fn Flight.next_arrival(self) -> Int? { @waves.peek()?.arrival }
 
 // Sends a pulse along each of the sender's links.
 internal fn Flight.launch(edit self, network: Network, sender: Int, tick: Int) {
+  claim if @next_arrival() is some(next) { next >= tick or (old self).next_arrival() == next }
+
   next_link = @first_links[sender] else return
   @waves.push(Wave { arrival: tick + network.links[next_link].delay, next_link }, arrives_before)
   @fingerprint = @fingerprint +% firing_hash(sender, tick)
@@ -37,6 +42,10 @@ internal fn Flight.launch(edit self, network: Network, sender: Int, tick: Int) {
 // Removes one firing's pulses that are due at the next arrival, and returns their links.
 internal fn Flight.land(edit self, network: Network) -> [Link] {
   from network
+  claim every link in result { network.links.has(link) }
+  claim if @next_arrival() is some(next) {
+    (old self).next_arrival() is some(landed) and landed <= next
+  }
 
   wave = copy (@waves.peek() else panic("land is only called when a pulse is due"))
   links = network.links

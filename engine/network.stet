@@ -63,6 +63,11 @@ pub spec fn is_valid_network(timers: [Timer], links: [Link]) -> Bool {
   }
 }
 
+// No link reaches the timer, though it may send to others.
+pub spec fn Network.is_unlinked(self, timer: Int) -> Bool {
+  every link in @links { link.to != timer }
+}
+
 // Everything else is worked out from the Network alone, so nothing can tell these two apart.
 pub proof fn link_order_never_matters(
   timers: List<Timer>,

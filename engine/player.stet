@@ -1,6 +1,6 @@
 // Plays a network, jumping from each event to the next.
 
-import ./agenda { Agenda }
+import ./cycles { Cycles }
 import ./flight { Flight, Pulse }
 import ./network { Network }
 import ./timer { max_tick }
@@ -18,35 +18,44 @@ pub type Player {
   network: Frozen<Network>,
   // Everything up to and including this tick has happened.
   pub readonly now: Int,
-  agenda: Agenda,
-  last_fired: List<Int>,
+  cycles: Cycles,
   flight: Flight,
 }
+  claim @cycles.belong_to(@network) and @cycles.are_at(@now)
+  claim @cycles.agenda.earliest_tick() > @now
+  claim if @flight.next_arrival() is some(arrival) { arrival > @now }
 
 pub fn Player.new(take network: Network) -> Player {
-  Player {
-    now: 0,
-    agenda: Agenda(network.timers.map(timer => timer.period - timer.phase)),
-    last_fired: List.filled(network.timers.size, 0),
-    flight: Flight(network),
-    network: Frozen.of(network),
-  }
+  claim result.now == 0 and identical(result.network.value, old network)
+
+  Player { now: 0, cycles: Cycles(network), flight: Flight(network), network: Frozen.of(network) }
 }
 
 // Moves to the next tick at which any timer fires. If none fires by `until`, it moves up to that
 // tick and returns none.
 pub fn Player.next_beat(edit self, until: Tick = max_tick) -> Beat? {
+  claim identical(@network, old @network)
+  claim if result is some(beat) {
+    old @now < beat.tick <= until and @now == beat.tick and is_ascending(beat.timers)
+  } else {
+    @now == max(old @now, until)
+  }
+
   while @next_event() <= until {
     timers = @play_next_event()
     if not timers.is_empty() { return Beat { tick: @now, timers } }
   }
 
-  @now = max(@now, until)
+  @idle_until(until)
   none
 }
 
 // Returns the beats after `now`, up to and including `until`. A player never goes back.
 pub fn Player.play(edit self, until: Tick) -> List<Beat> {
+  claim identical(@network, old @network) and @now == max(old @now, until)
+  claim every beat in result { old @now < beat.tick <= until }
+  claim no_timer_fires_twice(result)
+
   var beats = List<Beat>()
   while @next_beat(until) is some(beat) { beats.push(beat) }
   beats
@@ -80,7 +89,7 @@ internal fn Player.seek(
     event = @next_event()
     candidate = event - wait
     if start < candidate and @now <= candidate <= until {
-      @now = candidate
+      @idle_until(candidate)
       if @has_same_state(target) { return true }
     }
 
@@ -90,7 +99,7 @@ internal fn Player.seek(
     events += 1
   }
 
-  @now = max(@now, until)
+  @idle_until(until)
   false
 }
 
@@ -105,13 +114,19 @@ internal fn Player.has_same_state(self, other: Player) -> Bool {
 }
 
 fn Player.phase(self, timer: Int) -> Int {
-  @network.timers[timer].period - (@agenda.ticks()[timer] - @now)
+  @network.timers[timer].period - (@cycles.agenda.ticks()[timer] - @now)
 }
 
 // Returns the next tick at which a timer is due or a pulse arrives.
 fn Player.next_event(self) -> Int {
-  due = @agenda.earliest_tick()
+  due = @cycles.agenda.earliest_tick()
   if @flight.next_arrival() is some(arrival) { min(due, arrival) } else { due }
+}
+
+fn Player.idle_until(edit self, tick: Int) {
+  require tick < @next_event()
+
+  @now = max(@now, tick)
 }
 
 // Plays the whole of the next event's tick, and returns the timers that fired. A pulse with no
@@ -120,18 +135,29 @@ fn Player.next_event(self) -> Int {
 // The order of the work within a tick can't matter, because every pulse that reaches a timer goes
 // through the same table. Only their number counts, and more of them never undo a firing.
 fn Player.play_next_event(edit self) -> List<Int> {
+  claim identical(@network, old @network)
+  claim @now == (old self).next_event() and @now > old @now
+  claim is_ascending(result)
+
   tick = @next_event()
   var fired = List<Int>()
   loop {
-    if @agenda.earliest_tick() == tick {
-      timer = @agenda.earliest_timer()
-      @agenda.reschedule(timer, tick + @network.timers[timer].period)
-      @last_fired[timer] = tick
+    invariant @cycles.belong_to(@network) and @cycles.are_at(tick)
+    invariant if @flight.next_arrival() is some(arrival) { arrival >= tick }
+    invariant every timer in fired { @cycles.last_fired.get(timer) == tick }
+    invariant every i in 0..fired.size {
+      every j in 0..i { fired[j] != fired[i] }
+    }
+
+    if @cycles.agenda.earliest_tick() == tick {
+      timer = @cycles.fire_next(@network, tick)
       @flight.launch(@network, timer, tick)
       fired.push(timer)
     } else if @flight.next_arrival() == tick {
       for link in @flight.land(@network) {
-        if @last_fired[link.to] < tick { nudge(edit @agenda, @network, link.to, tick) }
+        invariant @cycles.belong_to(@network) and @cycles.are_at(tick)
+
+        @cycles.receive(@network, link, tick)
       }
     } else {
       break
@@ -143,11 +169,12 @@ fn Player.play_next_event(edit self) -> List<Int> {
   fired
 }
 
-// Gives a pulse to a timer that hasn't fired in this tick. One that's about to fire ignores it.
-fn nudge(edit agenda: Agenda, network: Network, receiver: Int, tick: Int) {
-  timer = network.timers[receiver]
-  ticks_left = agenda.ticks()[receiver] - tick
-  if ticks_left == 0 { return }
-  phase = timer.nudged(timer.period - ticks_left)
-  agenda.reschedule(receiver, tick + timer.period - phase)
+// No tick has two beats, and no beat has a timer twice.
+pub spec fn no_timer_fires_twice(beats: [Beat]) -> Bool {
+  (every i in 1..beats.size { beats[i - 1].tick < beats[i].tick })
+    and every beat in beats { is_ascending(beat.timers) }
+}
+
+pub spec fn is_ascending(timers: [Int]) -> Bool {
+  every i in 1..timers.size { timers[i - 1] < timers[i] }
 }

@@ -55,3 +55,8 @@ pub spec fn Timer.is_valid(self) -> Bool {
       @responses[row - 1].from_phase < @responses[row].from_phase
     }
 }
+
+// Whether the timer would fire at this tick if it never received a pulse.
+pub spec fn Timer.fires_alone_at(self, tick: Int) -> Bool {
+  @period > 0 and (@phase + tick).floor_mod(@period) == 0
+}
