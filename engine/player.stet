@@ -3,7 +3,7 @@
 import ./cycles { Cycles }
 import ./flight { Flight, Pulse }
 import ./network { Network }
-import ./timer { max_tick }
+import ./timer { fires_alone_once_a_period, max_tick }
 
 pub type Tick = Int where 0 <= it <= max_tick
 
@@ -41,7 +41,16 @@ pub fn Player.next_beat(edit self, until: Tick = max_tick) -> Beat? {
     @now == max(old @now, until)
   }
 
+  claim unlinked_fire_on_time(
+    @network,
+    old @now,
+    @now,
+    if result is some(beat) { beat.timers } else { [] },
+  )
+
   while @next_event() <= until {
+    invariant unlinked_fire_on_time(@network, old @now, @now, [])
+
     timers = @play_next_event()
     if not timers.is_empty() { return Beat { tick: @now, timers } }
   }
@@ -55,9 +64,17 @@ pub fn Player.play(edit self, until: Tick) -> List<Beat> {
   claim identical(@network, old @network) and @now == max(old @now, until)
   claim every beat in result { old @now < beat.tick <= until }
   claim no_timer_fires_twice(result)
+  claim unlinked_keep_their_periods(@network, old @now, @now, result)
 
   var beats = List<Beat>()
-  while @next_beat(until) is some(beat) { beats.push(beat) }
+  while @next_beat(until) is some(beat) {
+    invariant every earlier in beats { old @now < earlier.tick <= @now }
+    invariant no_timer_fires_twice(beats)
+    invariant unlinked_keep_their_periods(@network, old @now, @now, beats)
+
+    beats.push(beat)
+  }
+
   beats
 }
 
@@ -125,7 +142,10 @@ fn Player.next_event(self) -> Int {
 
 fn Player.idle_until(edit self, tick: Int) {
   require tick < @next_event()
+  claim identical(@network, old @network) and @now == max(old @now, tick)
+  claim unlinked_fire_on_time(@network, old @now, @now, [])
 
+  proof unlinked_are_due_on_time(self)
   @now = max(@now, tick)
 }
 
@@ -138,13 +158,16 @@ fn Player.play_next_event(edit self) -> List<Int> {
   claim identical(@network, old @network)
   claim @now == (old self).next_event() and @now > old @now
   claim is_ascending(result)
+  claim unlinked_fire_on_time(@network, old @now, @now, result)
 
+  proof unlinked_are_due_on_time(self)
   tick = @next_event()
   var fired = List<Int>()
   loop {
     invariant @cycles.belong_to(@network) and @cycles.are_at(tick)
     invariant if @flight.next_arrival() is some(arrival) { arrival >= tick }
     invariant every timer in fired { @cycles.last_fired.get(timer) == tick }
+    invariant every timer, last in @cycles.last_fired { last < tick or fired.has(timer) }
     invariant every i in 0..fired.size {
       every j in 0..i { fired[j] != fired[i] }
     }
@@ -166,6 +189,7 @@ fn Player.play_next_event(edit self) -> List<Int> {
 
   @now = tick
   fired.sort()
+  proof unlinked_are_due_on_time(self)
   fired
 }
 
@@ -177,4 +201,47 @@ pub spec fn no_timer_fires_twice(beats: [Beat]) -> Bool {
 
 pub spec fn is_ascending(timers: [Int]) -> Bool {
   every i in 1..timers.size { timers[i - 1] < timers[i] }
+}
+
+// In the ticks after `after` and up to `until`, each timer that no link reaches is in the beats
+// exactly when its own period says.
+pub spec fn unlinked_keep_their_periods(
+  network: Network,
+  after: Int,
+  until: Int,
+  beats: [Beat],
+) -> Bool {
+  every index, timer in network.timers {
+    if network.is_unlinked(index) {
+      every tick in after + 1..=until { timer.fires_alone_at(tick) == fires_at(beats, index, tick) }
+    }
+  }
+}
+
+pub spec fn fires_at(beats: [Beat], timer: Int, tick: Int) -> Bool {
+  any beat in beats { beat.tick == tick and beat.timers.has(timer) }
+}
+
+// The same rule, for a stretch that's silent until its last tick, when `fired` fire.
+pub spec fn unlinked_fire_on_time(network: Network, after: Int, until: Int, fired: [Int]) -> Bool {
+  every index, timer in network.timers {
+    if network.is_unlinked(index) {
+      every tick in after + 1..=until {
+        timer.fires_alone_at(tick) == (tick == until and fired.has(index))
+      }
+    }
+  }
+}
+
+proof fn unlinked_are_due_on_time(player: Player) {
+  claim every index, timer in player.network.timers {
+    if player.network.is_unlinked(index) {
+      due = player.cycles.agenda.ticks()[index]
+      every tick in player.cycles.last_fired[index] + 1..=due {
+        timer.fires_alone_at(tick) == (tick == due)
+      }
+    }
+  } by {
+    fires_alone_once_a_period(timer, player.cycles.last_fired[index])
+  }
 }
