@@ -60,3 +60,20 @@ pub fn find_lock(network: Network, until: Tick) -> Lock? { locks.find(network, u
 // own is a group of one, and one that doesn't fire is in none. Each group is in ascending order,
 // and the groups are in order of their first timers.
 pub fn groups_in(beats: [Beat]) -> List<List<Int>> { groups.find(beats) }
+
+// The same links in another order give the same beats, groups and lock.
+pub proof fn link_order_never_matters(
+  timers: List<Timer>,
+  links: List<Link>,
+  shuffled: List<Link>,
+  until: Tick,
+) {
+  require is_permutation(links, shuffled)
+
+  claim if Network.new(timers, links) returns network {
+    run(Network.new(timers, shuffled), until) == run(network, until)
+      and find_lock(Network.new(timers, shuffled), until) == find_lock(network, until)
+  }
+
+  networks.link_order_is_forgotten(timers, links, shuffled)
+}

@@ -69,11 +69,7 @@ pub spec fn Network.is_unlinked(self, timer: Int) -> Bool {
 }
 
 // Everything else is worked out from the Network alone, so nothing can tell these two apart.
-pub proof fn link_order_never_matters(
-  timers: List<Timer>,
-  links: List<Link>,
-  shuffled: List<Link>,
-) {
+pub proof fn link_order_is_forgotten(timers: List<Timer>, links: List<Link>, shuffled: List<Link>) {
   require is_permutation(links, shuffled)
 
   claim if Network.new(timers, links) returns network {
