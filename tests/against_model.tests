@@ -1,4 +1,4 @@
-import pulses { Beat, Lock, Network, Player, find_lock, run }
+import pulses { Beat, Link, Lock, Network, Player, Response, Timer, find_lock, max_tick, run }
 import random
 import ./model
 import ./networks { draw }
@@ -83,4 +83,36 @@ test "shuffling the links changes nothing in a run" (seed: u64, shuffle_seed: u6
   result = run(Network(timers, shuffled), until)
   expect result == run(Network(timers, links), until)
   expect result.beats == model.play(timers, links, until).beats
+}
+
+fn slowed(timer: Timer, scale: Int) -> Timer {
+  responses = timer.responses.map(row => Response {
+    from_phase: row.from_phase * scale,
+    shift: row.shift * scale,
+  })
+
+  Timer { period: timer.period * scale, phase: timer.phase * scale, responses }
+}
+
+test "a network that's slowed down to fill the longest run plays the same pattern" (seed: u64) {
+  until = each(25, 100)
+  scale = max_tick / until
+  (timers, links) = draw(seed)
+  history = model.play(timers, links, until)
+  slow_links = links.map(link => Link { ..link, delay: link.delay * scale })
+  result = run(Network(timers.map(timer => slowed(timer, scale)), slow_links), max_tick)
+  expect result.beats == history.beats.map(beat => Beat { ..beat, tick: beat.tick * scale })
+  expect result.lock.map(lock => (lock.start, lock.length))
+    == model.first_lock(history).map(lock => (lock.start * scale, lock.length * scale))
+}
+
+test "the drawn networks include plenty that lock at once, lock later and don't lock" {
+  starts = List.filled_by(300, seed => {
+    (timers, links) = draw(u64(seed))
+    find_lock(Network(timers, links), 100)?.start
+  })
+
+  expect starts.count(start => start == 0) >= 30
+  expect starts.count(start => start is some(tick) and tick > 0) >= 30
+  expect starts.count(start => start is none) >= 30
 }

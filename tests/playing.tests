@@ -55,3 +55,10 @@ test "the longest periods and delays take no longer, and don't overflow" {
   links = [Link { from: 0, to: 1, delay: max_tick - 1 }, Link { from: 1, to: 0, delay: max_tick }]
   expect firings(timers, links, max_tick) == [(1, [0]), (max_tick - 1, [1]), (max_tick, [1])]
 }
+
+test "a chain of 50,000 triggers is resolved in one tick" {
+  count = 50_000
+  timers = List.filled(count, eager(9)) + [Timer { period: 2 }]
+  links = List.filled_by(count, to => Link { from: to + 1, to })
+  expect firings(timers, links, 3) == [(2, List.filled_by(count + 1, timer => timer))]
+}
