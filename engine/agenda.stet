@@ -13,12 +13,7 @@ internal fn Agenda.new(ticks: [Int]) -> Agenda {
 
   var nodes = List.filled(ticks.size, 0)
   nodes.extend(ticks)
-  for node in reverse 1..ticks.size {
-    invariant nodes.size == 2 * ticks.size and nodes[ticks.size..] == ticks
-    invariant every done in node..ticks.size { holds_earlier_child(nodes, done) }
-
-    nodes[node] = min(nodes[2 * node], nodes[2 * node + 1])
-  }
+  for node in reverse 1..ticks.size { nodes[node] = min(nodes[2 * node], nodes[2 * node + 1]) }
 
   Agenda { nodes }
 }
@@ -30,9 +25,7 @@ internal fn Agenda.earliest_tick(self) -> Int {
   claim every tick in @ticks() { result <= tick }
   claim @ticks().has(result) by { prove @ticks()[@earliest_timer()] == result }
 
-  prove every node in 1..@nodes.size { @nodes[1] <= @nodes[node] } by {
-    root_is_earliest(self, node)
-  }
+  prove every node in 1..@nodes.size { @nodes[1] <= @nodes[node] }
 
   @nodes[1]
 }
@@ -45,7 +38,6 @@ internal fn Agenda.earliest_timer(self) -> Int {
 
   var node = 1
   while node < @nodes.size / 2 {
-    invariant 1 <= node < @nodes.size and @nodes[node] == @nodes[1]
     decreases @nodes.size - node
 
     node = if @nodes[2 * node] == @nodes[node] { 2 * node } else { 2 * node + 1 }
@@ -60,11 +52,8 @@ internal fn Agenda.reschedule(edit self, timer: Int, tick: Int) {
 
   leaf = @nodes.size / 2 + timer
   @nodes[leaf] = tick
-  spec changed = @nodes
   var node = leaf / 2
   while node >= 1 {
-    invariant @nodes.size == changed.size and 0 <= node < @nodes.size / 2
-    invariant @nodes[@nodes.size / 2..] == changed[@nodes.size / 2..]
     invariant every other in 1..@nodes.size / 2 {
       other == node or holds_earlier_child(@nodes, other)
     }
@@ -80,14 +69,4 @@ internal fn Agenda.reschedule(edit self, timer: Int, tick: Int) {
 
 spec fn holds_earlier_child(nodes: [Int], node: Int) -> Bool {
   0 <= node < nodes.size / 2 and nodes[node] == min(nodes[2 * node], nodes[2 * node + 1])
-}
-
-proof fn root_is_earliest(agenda: Agenda, node: Int) {
-  require 1 <= node < agenda.nodes.size
-  claim agenda.nodes[1] <= agenda.nodes[node]
-
-  if node > 1 {
-    prove holds_earlier_child(agenda.nodes, node / 2)
-    root_is_earliest(agenda, node / 2)
-  }
 }

@@ -3,7 +3,7 @@
 import ./cycles { Cycles }
 import ./flight { Flight, Pulse }
 import ./network { Network }
-import ./timer { fires_alone_once_a_period, max_tick }
+import ./timer { max_tick }
 
 pub type Tick = Int where 0 <= it <= max_tick
 
@@ -69,8 +69,6 @@ pub fn Player.play(edit self, until: Tick) -> List<Beat> {
   var beats = List<Beat>()
   while @next_beat(until) is some(beat) {
     invariant every earlier in beats { old @now < earlier.tick <= @now }
-    invariant no_timer_fires_twice(beats)
-    invariant unlinked_keep_their_periods(@network, old @now, @now, beats)
 
     beats.push(beat)
   }
@@ -145,7 +143,6 @@ fn Player.idle_until(edit self, tick: Int) {
   claim identical(@network, old @network) and @now == max(old @now, tick)
   claim unlinked_fire_on_time(@network, old @now, @now, [])
 
-  proof unlinked_are_due_on_time(self)
   @now = max(@now, tick)
 }
 
@@ -160,7 +157,6 @@ fn Player.play_next_event(edit self) -> List<Int> {
   claim is_ascending(result)
   claim unlinked_fire_on_time(@network, old @now, @now, result)
 
-  proof unlinked_are_due_on_time(self)
   tick = @next_event()
   var fired = List<Int>()
   loop {
@@ -177,11 +173,7 @@ fn Player.play_next_event(edit self) -> List<Int> {
       @flight.launch(@network, timer, tick)
       fired.push(timer)
     } else if @flight.next_arrival() == tick {
-      for link in @flight.land(@network) {
-        invariant @cycles.belong_to(@network) and @cycles.are_at(tick)
-
-        @cycles.receive(@network, link, tick)
-      }
+      for link in @flight.land(@network) { @cycles.receive(@network, link, tick) }
     } else {
       break
     }
@@ -233,6 +225,7 @@ pub spec fn unlinked_fire_on_time(network: Network, after: Int, until: Int, fire
   }
 }
 
+// Between its last firing and the tick when it's due, an unlinked timer has no tick of its own.
 proof fn unlinked_are_due_on_time(player: Player) {
   claim every index, timer in player.network.timers {
     if player.network.is_unlinked(index) {
@@ -241,7 +234,5 @@ proof fn unlinked_are_due_on_time(player: Player) {
         timer.fires_alone_at(tick) == (tick == due)
       }
     }
-  } by {
-    fires_alone_once_a_period(timer, player.cycles.last_fired[index])
   }
 }

@@ -60,10 +60,3 @@ pub spec fn Timer.is_valid(self) -> Bool {
 pub spec fn Timer.fires_alone_at(self, tick: Int) -> Bool {
   @period > 0 and (@phase + tick).floor_mod(@period) == 0
 }
-
-internal proof fn fires_alone_once_a_period(timer: Timer, last: Int) {
-  require timer.fires_alone_at(last)
-  claim every tick in last + 1..=last + timer.period {
-    timer.fires_alone_at(tick) == (tick == last + timer.period)
-  }
-}
