@@ -19,6 +19,34 @@ test "jumping between events matches playing every tick, wherever it pauses" (
   expect beats == history.beats
 }
 
+type Call = play | skip | next_beat
+
+// A step aims a little way ahead of the player, or at a tick that it has passed.
+type Reach = Int where -3 <= it <= 20
+type Steps = List<(Call, Reach)> where it.size <= 20
+
+test "any mix of play, skip and next_beat stays with the model" (seed: u64, steps: Steps) {
+  (timers, links) = draw(seed)
+  history = model.play(timers, links, 20 * steps.size)
+  var player = Player(Network(timers, links))
+  for (call, reach) in steps {
+    until = max(0, player.now + reach)
+    ahead = history.beats.filter(beat => player.now < beat.tick <= until)
+    var expected_now = max(player.now, until)
+    match call {
+      :play => expect player.play(until) == ahead
+      :skip => player.skip(until)
+      :next_beat => {
+        expect player.next_beat(until) == ahead.first()
+        if ahead.first() is some(beat) { expected_now = beat.tick }
+      }
+    }
+
+    expect player.now == expected_now
+    expect player.snapshot() == history.states[expected_now]
+  }
+}
+
 test "the lock is the first repeated state, and is found on the very tick that it closes" (
   seed: u64,
   until: u8,

@@ -50,6 +50,36 @@ test "a player stops between events, and never goes back" {
   expect player.next_beat() == Beat { tick: 15, timers: [1] }
 }
 
+test "a skip sends and delivers pulses as usual, and never goes back" {
+  link = Link { from: 0, to: 1, delay: 5 }
+  var player = Player(Network([Timer { period: 10 }, eager(50)], [link]))
+  player.skip(until: 20)
+  player.skip(until: each(0, 19, 20))
+  expect player.now == 20
+  expect player.snapshot()
+    == Snapshot { phases: [0, 5], in_flight: [Pulse { link, ticks_left: 5 }] }
+  expect player.next_beat() == Beat { tick: 25, timers: [1] }
+}
+
+test "a copy of a player plays on by itself" {
+  var player =
+    Player(Network([Timer { period: 10 }, eager(50)], [Link { from: 0, to: 1, delay: 5 }]))
+  player.skip(until: 12)
+  var scout = copy player
+  scout.skip(until: 100)
+  expect scout.next_beat() == Beat { tick: 105, timers: [1] }
+  expect player.next_beat() == Beat { tick: 15, timers: [1] }
+}
+
+test "a player that has reached the last tick stays there" {
+  link = Link { from: 0, to: 0, delay: max_tick }
+  var player = Player(Network([Timer { period: max_tick }], [link]))
+  player.skip(until: max_tick)
+  expect player.next_beat() is none and player.play(max_tick) == [] and player.now == max_tick
+  expect player.snapshot()
+    == Snapshot { phases: [0], in_flight: [Pulse { link, ticks_left: max_tick }] }
+}
+
 test "the longest periods and delays take no longer, and don't overflow" {
   timers: List<Timer> = [Timer { period: max_tick, phase: max_tick - 1 }, eager(max_tick, 1)]
   links = [Link { from: 0, to: 1, delay: max_tick - 1 }, Link { from: 1, to: 0, delay: max_tick }]
