@@ -42,6 +42,7 @@ internal fn Timer.problem(self) -> TimerProblem? {
 internal fn Timer.nudged(self, phase: Int) -> Int {
   require 0 <= phase < @period
   claim 0 <= result <= @period
+  claim if @is_valid() { result == @after_pulse(phase) }
 
   rows_begun = @responses.partition_point(response => response.from_phase <= phase)
   if rows_begun == 0 { return phase }
@@ -59,4 +60,14 @@ pub spec fn Timer.is_valid(self) -> Bool {
 // Whether the timer would fire at this tick if it never received a pulse.
 pub spec fn Timer.fires_alone_at(self, tick: Int) -> Bool {
   @period > 0 and (@phase + tick).floor_mod(@period) == 0
+}
+
+// A pulse adds the shift of the last row that has begun, and stops at the ends of the cycle.
+pub spec fn Timer.after_pulse(self, phase: Int) -> Int {
+  opaque
+
+  claim if 0 <= @period { 0 <= result <= @period }
+
+  row = @responses.last_where(response => response.from_phase <= phase)
+  min(max(phase + (row?.shift else 0), 0), @period)
 }
