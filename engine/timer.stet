@@ -71,3 +71,20 @@ pub spec fn Timer.after_pulse(self, phase: Int) -> Int {
   row = @responses.last_where(response => response.from_phase <= phase)
   min(max(phase + (row?.shift else 0), 0), @period)
 }
+
+// Pulses that arrive together apply one after another, until the timer reaches its period.
+pub spec fn Timer.after_pulses(self, phase: Int, count: Int) -> Int {
+  decreases count
+  claim if 0 <= phase <= @period { 0 <= result <= @period }
+  claim if phase == @period { result == @period }
+
+  if count <= 0 { return phase }
+  before = @after_pulses(phase, count - 1)
+  if before == @period { before } else { @after_pulse(before) }
+}
+
+pub proof fn pulses_add_up(timer: Timer, phase: Int, first: Int, more: Int) {
+  require first >= 0, more >= 0
+  claim timer.after_pulses(timer.after_pulses(phase, first), more)
+    == timer.after_pulses(phase, first + more)
+}
