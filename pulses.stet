@@ -41,6 +41,7 @@ pub data Run {
 pub fn run(network: Network, until: Tick) -> Run {
   claim every beat in result.beats { 1 <= beat.tick <= until }
   claim player.no_timer_fires_twice(result.beats)
+  claim player.are_the_beats(network, 0, until, result.beats)
   claim player.unlinked_keep_their_periods(network, 0, until, result.beats)
 
   origin = Player(network)

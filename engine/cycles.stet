@@ -2,6 +2,7 @@
 
 import ./agenda { Agenda }
 import ./network { Link, Network }
+import ./timer { max_tick }
 
 // It keeps ticks and not phases, so that time can pass without touching any timer.
 internal type Cycles { pub readonly agenda: Agenda, pub readonly last_fired: List<Int> }
@@ -9,7 +10,8 @@ internal type Cycles { pub readonly agenda: Agenda, pub readonly last_fired: Lis
   claim every timer in 0..@last_fired.size { @last_fired[timer] < @agenda.ticks()[timer] }
 
 internal fn Cycles.new(network: Network) -> Cycles {
-  claim result.belong_to(network) and result.are_at(0) and result.agenda.earliest_tick() > 0
+  claim result.are_at(network, 0)
+  claim every index, timer in network.timers { result.phase(network, index, 0) == timer.phase }
 
   Cycles {
     agenda: Agenda(network.timers.map(timer => timer.period - timer.phase)),
@@ -19,10 +21,13 @@ internal fn Cycles.new(network: Network) -> Cycles {
 
 // Starts a new cycle for one of the timers that are due at this tick, and returns that timer.
 internal fn Cycles.fire_next(edit self, network: Network, tick: Int) -> Int {
-  proved require @belong_to(network) and @are_at(tick) and @agenda.earliest_tick() == tick
-  claim @belong_to(network) and @are_at(tick)
+  proved require @are_at(network, tick) and @agenda.earliest_tick() == tick
+  claim @are_at(network, tick)
   claim 0 <= result < network.timers.size and (old @last_fired)[result] < tick
+  claim (old @agenda).ticks()[result] == tick
   claim @last_fired == (old @last_fired).with_item_at(result, tick)
+  claim @agenda.ticks()
+    == (old @agenda).ticks().with_item_at(result, tick + network.timers[result].period)
 
   timer = @agenda.earliest_timer()
   @agenda.reschedule(timer, tick + network.timers[timer].period)
@@ -30,11 +35,30 @@ internal fn Cycles.fire_next(edit self, network: Network, tick: Int) -> Int {
   timer
 }
 
+// Gives the pulses of some links to their receivers, one after another.
+internal fn Cycles.receive_all(edit self, network: Network, links: [Link], tick: Int) {
+  proved require @are_at(network, tick) and every link in links { network.links.has(link) }
+  claim @are_at(network, tick) and @last_fired == old @last_fired
+  claim have_heard(network, old self, self, links, tick)
+
+  for done, link in links {
+    invariant @are_at(network, tick) and @last_fired == old @last_fired
+    invariant have_heard(network, old self, self, links[..done], tick)
+
+    @receive(network, link, tick)
+  }
+}
+
 // Gives a link's pulse to its receiver, which ignores it if it has fired in this tick or is about
 // to.
-internal fn Cycles.receive(edit self, network: Network, link: Link, tick: Int) {
-  proved require @belong_to(network) and @are_at(tick) and network.links.has(link)
-  claim @belong_to(network) and @are_at(tick)
+fn Cycles.receive(edit self, network: Network, link: Link, tick: Int) {
+  proved require @are_at(network, tick) and network.links.has(link)
+  claim @are_at(network, tick) and @last_fired == old @last_fired
+  claim every index, timer in network.timers {
+    before = (old self).phase(network, index, tick)
+    hears = index == link.to and @last_fired[index] < tick and before < timer.period
+    @phase(network, index, tick) == if hears { timer.after_pulse(before) } else { before }
+  }
 
   due = @agenda.ticks()[link.to]
   if due == tick or @last_fired[link.to] == tick { return }
@@ -43,17 +67,40 @@ internal fn Cycles.receive(edit self, network: Network, link: Link, tick: Int) {
   @agenda.reschedule(link.to, tick + timer.period - phase)
 }
 
-// There's a cycle for each timer, and a timer that no link reaches is in one of its own cycles.
-internal spec fn Cycles.belong_to(self, network: Network) -> Bool {
-  @last_fired.size == network.timers.size and every index, timer in network.timers {
-    if network.is_unlinked(index) {
-      timer.fires_alone_at(@last_fired[index])
-        and @agenda.ticks()[index] == @last_fired[index] + timer.period
+// There's a cycle for each timer. None has fired after this tick, and each is due within a period
+// of it.
+internal spec fn Cycles.are_at(self, network: Network, tick: Int) -> Bool {
+  0 <= tick <= max_tick
+    and @last_fired.size == network.timers.size
+    and every index, timer in network.timers {
+      @last_fired[index] <= tick <= @agenda.ticks()[index] <= tick + timer.period
     }
-  }
 }
 
-// No timer has fired after this tick, and none was due before it.
-internal spec fn Cycles.are_at(self, tick: Int) -> Bool {
-  every timer in 0..@last_fired.size { @last_fired[timer] <= tick <= @agenda.ticks()[timer] }
+internal spec fn Cycles.phase(self, network: Network, timer: Int, tick: Int) -> Int {
+  require 0 <= timer < network.timers.size, @last_fired.size == network.timers.size
+
+  network.timers[timer].period - (@agenda.ticks()[timer] - tick)
+}
+
+// Each timer has taken one pulse for each of these links that reaches it, unless it had fired.
+internal spec fn have_heard(
+  network: Network,
+  before: Cycles,
+  after: Cycles,
+  links: [Link],
+  tick: Int,
+) -> Bool {
+  require before.last_fired.size == network.timers.size,
+    after.last_fired.size == network.timers.size
+
+  every index, timer in network.timers {
+    phase = before.phase(network, index, tick)
+    after.phase(network, index, tick)
+      == if before.last_fired[index] < tick {
+        timer.after_pulses(phase, links.count(link => link.to == index))
+      } else {
+        phase
+      }
+  }
 }

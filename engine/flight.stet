@@ -1,7 +1,8 @@
 // The pulses that have been sent and haven't arrived yet.
 
 import splitmix
-import ./network { Link, Network }
+import ./network { Link, Network, links_are_in_order }
+import ./timer { max_tick }
 
 // A pulse on its way along a link.
 pub data Pulse { link: Link, ticks_left: Int }
@@ -21,10 +22,19 @@ internal type Flight {
   claim is_heap(@waves.items(), arrives_before)
 
 internal fn Flight.new(network: Network) -> Flight {
-  claim result.next_arrival() is none
+  claim result.belongs_to(network) and result.next_arrival() is none
+  claim every link in network.links {
+    every arrival: Int { result.copies(network, link, arrival) == 0 }
+  }
 
   var first_links = List<Int?>.filled(network.timers.size, none)
-  for position, link in reverse network.links { first_links[link.from] = position }
+  for position, link in reverse network.links {
+    invariant first_links.size == network.timers.size
+    invariant every sender, first in first_links { is_first_link(network, sender, first, position) }
+
+    first_links[link.from] = position
+  }
+
   Flight { waves: Heap(), first_links }
 }
 
@@ -32,8 +42,21 @@ internal fn Flight.next_arrival(self) -> Int? { @waves.peek()?.arrival }
 
 // Sends a pulse along each of the sender's links.
 internal fn Flight.launch(edit self, network: Network, sender: Int, tick: Int) {
+  proved require @belongs_to(network)
+    and 0 <= sender < network.timers.size
+    and 0 <= tick <= max_tick
+  claim @belongs_to(network)
+  claim every link in network.links {
+    every arrival: Int {
+      @copies(network, link, arrival)
+        == (old self).copies(network, link, arrival)
+          + Int(link.from == sender and arrival == tick + link.delay)
+    }
+  }
+
   claim if @next_arrival() is some(next) { next >= tick or (old self).next_arrival() == next }
 
+  proof links_are_in_order(network)
   next_link = @first_links[sender] else return
   @waves.push(Wave { arrival: tick + network.links[next_link].delay, next_link }, arrives_before)
   @fingerprint = @fingerprint +% firing_hash(sender, tick)
@@ -42,18 +65,39 @@ internal fn Flight.launch(edit self, network: Network, sender: Int, tick: Int) {
 // Removes one firing's pulses that are due at the next arrival, and returns their links.
 internal fn Flight.land(edit self, network: Network) -> [Link] {
   from network
+  proved require @belongs_to(network) and @next_arrival() is not none
+  claim @belongs_to(network) and @backlog(network) < (old self).backlog(network)
+  claim result.size > 0 and result == network.links.filter(link => travel_together(link, result[0]))
+  claim every link in network.links {
+    every arrival: Int {
+      @copies(network, link, arrival)
+        == (old self).copies(network, link, arrival)
+          - Int(travel_together(link, result[0]) and (old self).next_arrival() == arrival)
+    }
+  }
+
   claim every link in result { network.links.has(link) }
   claim if @next_arrival() is some(next) {
     (old self).next_arrival() is some(landed) and landed <= next
   }
 
+  proof links_are_in_order(network)
   wave = copy (@waves.peek() else panic("land is only called when a pulse is due"))
   links = network.links
   first = links[wave.next_link]
   var end = wave.next_link + 1
   while end < links.size and links[end].from == first.from and links[end].delay == first.delay {
+    invariant wave.next_link < end <= links.size
+    invariant every position in wave.next_link..end { travel_together(links[position], first) }
+
     end += 1
   }
+
+  prove every position, link in links {
+    travel_together(link, first) == (wave.next_link <= position < end)
+  }
+
+  proof filter_is_slice(links, first, wave.next_link, end)
 
   sent = wave.arrival - first.delay
   if end < links.size and links[end].from == first.from {
@@ -106,3 +150,88 @@ fn tick_weight(tick: Int) -> u64 {
 }
 
 fn arrives_before(a: Wave, b: Wave) -> Bool { a.arrival < b.arrival }
+
+// How many pulses are on their way along a link, to arrive at this tick. If the network has the
+// link twice, each of the two has that many.
+internal spec fn Flight.copies(self, network: Network, link: Link, arrival: Int) -> Int {
+  @waves.items().count(wave => wave.carries(network, link, arrival))
+}
+
+spec fn Wave.carries(self, network: Network, link: Link, arrival: Int) -> Bool {
+  network.links.get(@next_link) is some(next)
+    and next.from == link.from
+    and next.delay <= link.delay
+    and arrival == @arrival + link.delay - next.delay
+}
+
+internal spec fn travel_together(a: Link, b: Link) -> Bool {
+  a.from == b.from and a.delay == b.delay
+}
+
+// A number that each landing makes smaller.
+internal spec fn Flight.backlog(self, network: Network) -> Int {
+  claim result >= 0
+
+  @waves.items().sum(wave => max(network.links.size - wave.next_link, 0))
+}
+
+internal spec fn Flight.belongs_to(self, network: Network) -> Bool {
+  @first_links.size == network.timers.size
+    and (every sender, first in @first_links { is_first_link(network, sender, first, 0) })
+    and every wave in @waves.items() { wave.belongs_to(network) }
+}
+
+// It was sent during a run, and hasn't stopped among links that travel together.
+spec fn Wave.belongs_to(self, network: Network) -> Bool {
+  0 <= @next_link < network.links.size
+    and 0 <= @arrival - network.links[@next_link].delay <= max_tick
+    and (@next_link == 0
+      or not travel_together(network.links[@next_link - 1], network.links[@next_link]))
+}
+
+// `first` is where the sender's links begin, among those from position `start` on.
+spec fn is_first_link(network: Network, sender: Int, first: Int?, start: Int) -> Bool {
+  (if first is some(at) {
+    0 <= at < network.links.size and network.links[at].from == sender
+  })
+    and every position, link in network.links {
+      if position >= start and link.from == sender { first is some(at) and at <= position }
+    }
+}
+
+proof fn filter_is_slice(links: [Link], first: Link, start: Int, end: Int) {
+  require 0 <= start <= end <= links.size
+  require every position, link in links {
+    travel_together(link, first) == (start <= position < end)
+  }
+
+  claim links.filter(link => travel_together(link, first)) == links[start..end]
+
+  prove links == links[..start] + links[start..end] + links[end..]
+
+  filter_none(links[..start], link => travel_together(link, first))
+  filter_all(links[start..end], link => travel_together(link, first))
+  filter_none(links[end..], link => travel_together(link, first))
+}
+
+// No pulse arrives before the next arrival, and one does arrive then.
+internal proof fn next_arrival_is_earliest(flight: Flight, network: Network) {
+  require flight.belongs_to(network)
+  claim every link in network.links {
+    every arrival: Int {
+      if flight.copies(network, link, arrival) > 0 {
+        flight.next_arrival() is some(next) and next <= arrival
+      }
+    }
+  }
+
+  claim if flight.next_arrival() is some(next) {
+    any link in network.links { flight.copies(network, link, next) > 0 }
+  }
+
+  heap_root_is_minimum(flight.waves.items(), arrives_before)
+  if flight.waves.items().first() is some(wave) {
+    prove wave.carries(network, network.links[wave.next_link], wave.arrival)
+    prove flight.copies(network, network.links[wave.next_link], wave.arrival) > 0
+  }
+}

@@ -68,6 +68,15 @@ pub spec fn Network.is_unlinked(self, timer: Int) -> Bool {
   every link in @links { link.to != timer }
 }
 
+pub proof fn links_are_in_order(network: Network) {
+  claim every j, later in network.links {
+    every i in 0..j {
+      earlier = network.links[i]
+      earlier.from < later.from or (earlier.from == later.from and earlier.delay <= later.delay)
+    }
+  }
+}
+
 // Everything else is worked out from the Network alone, so nothing can tell these two apart.
 pub proof fn link_order_is_forgotten(timers: List<Timer>, links: List<Link>, shuffled: List<Link>) {
   require is_permutation(links, shuffled)

@@ -3,6 +3,9 @@
 import ./cycles { Cycles }
 import ./flight { Flight, Pulse }
 import ./network { Network }
+import ./rules
+import ./rules { are_firing, fires, is_silent }
+import ./tick { events_are_ahead, follow_the_rules, is_ascending, play_tick, time_passes }
 import ./timer { max_tick }
 
 pub type Tick = Int where 0 <= it <= max_tick
@@ -21,9 +24,7 @@ pub type Player {
   cycles: Cycles,
   flight: Flight,
 }
-  claim @cycles.belong_to(@network) and @cycles.are_at(@now)
-  claim @cycles.agenda.earliest_tick() > @now
-  claim if @flight.next_arrival() is some(arrival) { arrival > @now }
+  claim follow_the_rules(@network, @cycles, @flight, @now)
 
 pub fn Player.new(take network: Network) -> Player {
   claim result.now == 0 and identical(result.network.value, old network)
@@ -41,15 +42,24 @@ pub fn Player.next_beat(edit self, until: Tick = max_tick) -> Beat? {
     @now == max(old @now, until)
   }
 
+  claim if result is some(beat) {
+    is_silent(@network, old @now, beat.tick - 1) and is_a_beat(@network, beat)
+  } else {
+    is_silent(@network, old @now, @now)
+  }
+
   claim unlinked_fire_on_time(
     @network,
     old @now,
     @now,
     if result is some(beat) { beat.timers } else { [] },
-  )
+  ) by {
+    unlinked_fire_alone(@network)
+  }
 
   while @next_event() <= until {
-    invariant unlinked_fire_on_time(@network, old @now, @now, [])
+    invariant identical(@network, old @network) and old @now <= @now <= max(old @now, until)
+    invariant is_silent(@network, old @now, @now)
 
     timers = @play_next_event()
     if not timers.is_empty() { return Beat { tick: @now, timers } }
@@ -64,11 +74,14 @@ pub fn Player.play(edit self, until: Tick) -> List<Beat> {
   claim identical(@network, old @network) and @now == max(old @now, until)
   claim every beat in result { old @now < beat.tick <= until }
   claim no_timer_fires_twice(result)
-  claim unlinked_keep_their_periods(@network, old @now, @now, result)
+  claim are_the_beats(@network, old @now, @now, result)
+  claim unlinked_keep_their_periods(@network, old @now, @now, result) by {
+    unlinked_fire_alone(@network)
+  }
 
   var beats = List<Beat>()
   while @next_beat(until) is some(beat) {
-    invariant every earlier in beats { old @now < earlier.tick <= @now }
+    invariant are_the_beats(@network, old @now, @now, beats)
 
     beats.push(beat)
   }
@@ -78,6 +91,8 @@ pub fn Player.play(edit self, until: Tick) -> List<Beat> {
 
 // Moves up to `until` as `play` does, without keeping the beats.
 pub fn Player.skip(edit self, until: Tick) {
+  claim identical(@network, old @network) and @now == max(old @now, until)
+
   while @next_beat(until) is not none {}
 }
 
@@ -134,65 +149,55 @@ fn Player.phase(self, timer: Int) -> Int {
 
 // Returns the next tick at which a timer is due or a pulse arrives.
 fn Player.next_event(self) -> Int {
+  claim @now < result <= @now + max_tick by { events_are_ahead(@network, @cycles, @flight, @now) }
+
   due = @cycles.agenda.earliest_tick()
   if @flight.next_arrival() is some(arrival) { min(due, arrival) } else { due }
 }
 
-fn Player.idle_until(edit self, tick: Int) {
+fn Player.idle_until(edit self, tick: Tick) {
   require tick < @next_event()
   claim identical(@network, old @network) and @now == max(old @now, tick)
-  claim unlinked_fire_on_time(@network, old @now, @now, [])
+  claim is_silent(@network, old @now, @now)
 
+  proof time_passes(@network, @cycles, @flight, @now, max(@now, tick))
   @now = max(@now, tick)
 }
 
-// Plays the whole of the next event's tick, and returns the timers that fired. A pulse with no
-// delay is due as soon as it's launched, so this loop also follows chains of triggers.
-//
-// The order of the work within a tick can't matter, because every pulse that reaches a timer goes
-// through the same table. Only their number counts, and more of them never undo a firing.
+// Plays the whole of the next event's tick, and returns the timers that fired.
 fn Player.play_next_event(edit self) -> List<Int> {
+  proved require @next_event() <= max_tick
   claim identical(@network, old @network)
   claim @now == (old self).next_event() and @now > old @now
   claim is_ascending(result)
-  claim unlinked_fire_on_time(@network, old @now, @now, result)
+  claim is_silent(@network, old @now, @now - 1) and are_firing(@network, result, @now)
 
   tick = @next_event()
-  var fired = List<Int>()
-  loop {
-    invariant @cycles.belong_to(@network) and @cycles.are_at(tick)
-    invariant if @flight.next_arrival() is some(arrival) { arrival >= tick }
-    invariant every timer in fired { @cycles.last_fired.get(timer) == tick }
-    invariant every timer, last in @cycles.last_fired { last < tick or fired.has(timer) }
-    invariant every i in 0..fired.size {
-      every j in 0..i { fired[j] != fired[i] }
-    }
-
-    if @cycles.agenda.earliest_tick() == tick {
-      timer = @cycles.fire_next(@network, tick)
-      @flight.launch(@network, timer, tick)
-      fired.push(timer)
-    } else if @flight.next_arrival() == tick {
-      for link in @flight.land(@network) { @cycles.receive(@network, link, tick) }
-    } else {
-      break
-    }
-  }
-
+  proof time_passes(@network, @cycles, @flight, @now, tick - 1)
+  fired = play_tick(@network, tick, edit @cycles, edit @flight)
   @now = tick
-  fired.sort()
-  proof unlinked_are_due_on_time(self)
   fired
+}
+
+// These are all the firings in the ticks after `after` and up to `until`, and no others.
+pub spec fn are_the_beats(network: Network, after: Int, until: Int, beats: [Beat]) -> Bool {
+  no_timer_fires_twice(beats)
+    and (every beat in beats { after < beat.tick <= until and is_a_beat(network, beat) })
+    and every tick in after + 1..=until {
+      every timer in 0..network.timers.size {
+        fires(network, timer, tick) == fires_at(beats, timer, tick)
+      }
+    }
+}
+
+pub spec fn is_a_beat(network: Network, beat: Beat) -> Bool {
+  beat.timers.size > 0 and are_firing(network, beat.timers, beat.tick)
 }
 
 // No tick has two beats, and no beat has a timer twice.
 pub spec fn no_timer_fires_twice(beats: [Beat]) -> Bool {
   (every i in 1..beats.size { beats[i - 1].tick < beats[i].tick })
     and every beat in beats { is_ascending(beat.timers) }
-}
-
-pub spec fn is_ascending(timers: [Int]) -> Bool {
-  every i in 1..timers.size { timers[i - 1] < timers[i] }
 }
 
 // In the ticks after `after` and up to `until`, each timer that no link reaches is in the beats
@@ -225,14 +230,12 @@ pub spec fn unlinked_fire_on_time(network: Network, after: Int, until: Int, fire
   }
 }
 
-// Between its last firing and the tick when it's due, an unlinked timer has no tick of its own.
-proof fn unlinked_are_due_on_time(player: Player) {
-  claim every index, timer in player.network.timers {
-    if player.network.is_unlinked(index) {
-      due = player.cycles.agenda.ticks()[index]
-      every tick in player.cycles.last_fired[index] + 1..=due {
-        timer.fires_alone_at(tick) == (tick == due)
-      }
+proof fn unlinked_fire_alone(network: Network) {
+  claim every index, timer in network.timers {
+    every tick in 1..=max_tick {
+      if network.is_unlinked(index) { fires(network, index, tick) == timer.fires_alone_at(tick) }
     }
+  } by {
+    rules.unlinked_timers_keep_their_periods(network, index, tick)
   }
 }

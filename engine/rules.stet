@@ -27,6 +27,26 @@ pub spec fn phase_after(network: Network, timer: Int, tick: Int) -> Int {
   phase_reached(network, timer, tick, all_fired(network, tick))
 }
 
+// Whether, after tick `now`, a link carries a pulse that will arrive at tick `arrival`.
+pub spec fn is_in_flight(network: Network, link: Link, now: Int, arrival: Int) -> Bool {
+  now < arrival <= now + link.delay and fires(network, link.from, arrival - link.delay)
+}
+
+// Nothing fires in the ticks after `after` and up to `until`.
+pub spec fn is_silent(network: Network, after: Int, until: Int) -> Bool {
+  every tick in after + 1..=until {
+    every timer in 0..network.timers.size { not fires(network, timer, tick) }
+  }
+}
+
+// These are all the timers that fire at the tick, and no others.
+pub spec fn are_firing(network: Network, timers: [Int], tick: Int) -> Bool {
+  (every timer in timers { fires(network, timer, tick) })
+    and every timer in 0..network.timers.size {
+      if fires(network, timer, tick) { timers.has(timer) }
+    }
+}
+
 spec fn all_fired(network: Network, tick: Int) -> List<Int> {
   opaque
 

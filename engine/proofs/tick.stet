@@ -1,0 +1,156 @@
+// Why playing a tick, or passing over the ticks between events, follows the rules.
+
+part of tick
+
+// What's true in the middle of a tick, when `fired` have fired so far.
+spec fn are_partway(
+  network: Network,
+  tick: Int,
+  cycles: Cycles,
+  flight: Flight,
+  fired: [Int],
+) -> Bool {
+  tick > 0
+    and cycles.are_at(network, tick)
+    and flight.belongs_to(network)
+    and (every timer in fired { fires(network, timer, tick) })
+    and (every index in 0..network.timers.size {
+      fired.has(index) == (cycles.last_fired[index] == tick)
+    })
+    and (every index, timer in network.timers {
+      cycles.phase(network, index, tick)
+        == if fired.has(index) {
+          0
+        } else {
+          timer.after_pulses(
+            phase_after(network, index, tick - 1) + 1,
+            heard(network, tick, flight, fired, index),
+          )
+        }
+    })
+    and every link in network.links {
+      every arrival: Int {
+        copies = flight.copies(network, link, arrival)
+        is_sent = if arrival == tick + link.delay {
+          fired.has(link.from)
+        } else {
+          is_in_flight(network, link, tick - 1, arrival)
+        }
+
+        if arrival == tick { copies <= Int(is_sent) } else { copies == Int(is_sent) }
+      }
+    }
+}
+
+// How many of this tick's pulses have reached a timer so far.
+spec fn heard(network: Network, tick: Int, flight: Flight, fired: [Int], timer: Int) -> Int {
+  claim result >= 0
+
+  network.links.count(link => link.to == timer and has_landed(network, tick, flight, fired, link))
+}
+
+spec fn has_landed(network: Network, tick: Int, flight: Flight, fired: [Int], link: Link) -> Bool {
+  tick > 0
+    and rules.delivers(network, link, tick, fired)
+    and flight.copies(network, link, tick) == 0
+}
+
+proof fn tick_begins(network: Network, tick: Int, cycles: Cycles, flight: Flight) {
+  require tick <= max_tick, follow_the_rules(network, cycles, flight, tick - 1)
+  claim are_partway(network, tick, cycles, flight, [])
+
+  events_are_ahead(network, cycles, flight, tick - 1)
+  prove every link in network.links { not has_landed(network, tick, flight, [], link) }
+  prove every index in 0..network.timers.size { heard(network, tick, flight, [], index) == 0 }
+}
+
+proof fn due_timer_fires(
+  network: Network,
+  tick: Int,
+  cycles: Cycles,
+  flight: Flight,
+  fired: [Int],
+  timer: Int,
+) {
+  require are_partway(network, tick, cycles, flight, fired)
+  require 0 <= timer < network.timers.size, cycles.agenda.ticks()[timer] == tick
+  claim fires(network, timer, tick)
+
+  so_far = heard(network, tick, flight, fired, timer)
+  all = rules.pulses_for(network, timer, tick, fired)
+  prove so_far <= all
+  pulses_add_up(
+    network.timers[timer],
+    phase_after(network, timer, tick - 1) + 1,
+    so_far,
+    all - so_far,
+  )
+  rules.triggered_timers_fire(network, timer, tick, fired)
+}
+
+proof fn landed_pulses_are_heard(
+  network: Network,
+  tick: Int,
+  before: Flight,
+  after: Flight,
+  fired: [Int],
+  first: Link,
+  timer: Int,
+) {
+  require every link in network.links {
+    Int(has_landed(network, tick, after, fired, link))
+      == Int(has_landed(network, tick, before, fired, link)) + Int(travel_together(link, first))
+  }
+
+  claim heard(network, tick, after, fired, timer)
+    == heard(network, tick, before, fired, timer)
+      + network.links.filter(link => travel_together(link, first)).count(link => link.to == timer)
+}
+
+proof fn tick_ends(network: Network, tick: Int, cycles: Cycles, flight: Flight, fired: [Int]) {
+  require are_partway(network, tick, cycles, flight, fired)
+  require every due in cycles.agenda.ticks() { due != tick }
+  require flight.next_arrival() != tick
+  claim follow_the_rules(network, cycles, flight, tick) and are_firing(network, fired, tick)
+
+  next_arrival_is_earliest(flight, network)
+  prove if flight.next_arrival() is some(next) { next > tick }
+  prove every link in network.links { flight.copies(network, link, tick) == 0 }
+  prove every timer in 0..network.timers.size {
+    heard(network, tick, flight, fired, timer) == rules.pulses_for(network, timer, tick, fired)
+  }
+
+  rules.settled_tick_is_complete(network, tick, fired)
+}
+
+internal proof fn events_are_ahead(network: Network, cycles: Cycles, flight: Flight, now: Int) {
+  require follow_the_rules(network, cycles, flight, now)
+  claim every due in cycles.agenda.ticks() { now < due <= now + max_tick }
+  claim if flight.next_arrival() is some(arrival) { now < arrival <= now + max_tick }
+
+  next_arrival_is_earliest(flight, network)
+  prove every timer in 0..network.timers.size { cycles.agenda.ticks()[timer] > now } by {
+    rules.phases_stay_in_the_cycle(network, timer, now)
+  }
+}
+
+// Until the next event, nothing fires and nothing has to change.
+internal proof fn time_passes(
+  network: Network,
+  cycles: Cycles,
+  flight: Flight,
+  now: Int,
+  later: Int,
+) {
+  require follow_the_rules(network, cycles, flight, now), now <= later <= max_tick
+  require every due in cycles.agenda.ticks() { later < due }
+  require if flight.next_arrival() is some(arrival) { later < arrival }
+  decreases later - now
+  claim follow_the_rules(network, cycles, flight, later) and is_silent(network, now, later)
+
+  if now < later {
+    time_passes(network, cycles, flight, now, later - 1)
+    tick_begins(network, later, cycles, flight)
+    tick_ends(network, later, cycles, flight, [])
+  }
+}

@@ -1,0 +1,131 @@
+// Plays one tick.
+
+part proofs/tick
+
+import ./cycles { Cycles, have_heard }
+import ./flight { Flight, next_arrival_is_earliest, travel_together }
+import ./network { Link, Network }
+import ./rules
+import ./rules { are_firing, fires, is_in_flight, is_silent, phase_after }
+import ./timer { max_tick, pulses_add_up }
+
+// Returns the timers that fired. A pulse with no delay is due as soon as it's launched, so this
+// loop also follows chains of triggers.
+//
+// The order of the work within a tick can't matter, because every pulse that reaches a timer goes
+// through the same table. Only their number counts, and more of them never undo a firing.
+internal fn play_tick(
+  network: Network,
+  tick: Int,
+  edit cycles: Cycles,
+  edit flight: Flight,
+) -> List<Int> {
+  proved require tick <= max_tick and follow_the_rules(network, cycles, flight, tick - 1)
+  claim follow_the_rules(network, cycles, flight, tick)
+  claim are_firing(network, result, tick) and is_ascending(result)
+
+  proof tick_begins(network, tick, cycles, flight)
+  var fired = List<Int>()
+  loop {
+    invariant are_partway(network, tick, cycles, flight, fired)
+    invariant every i in 0..fired.size {
+      every j in 0..i { fired[j] != fired[i] }
+    }
+
+    if cycles.agenda.earliest_tick() == tick {
+      timer = fire_next(network, tick, edit cycles, edit flight, proof_only(fired))
+      fired.push(timer)
+    } else if flight.next_arrival() == tick {
+      deliver_next(network, tick, edit cycles, edit flight, proof_only(fired))
+    } else {
+      break
+    }
+  }
+
+  proof tick_ends(network, tick, cycles, flight, fired)
+  fired.sort()
+  fired
+}
+
+// Fires one of the timers that are due, and returns it.
+inline fn fire_next(
+  network: Network,
+  tick: Int,
+  edit cycles: Cycles,
+  edit flight: Flight,
+  fired: ProofOnly<List<Int>>,
+) -> Int {
+  proved require are_partway(network, tick, cycles, flight, fired)
+  proved require cycles.agenda.earliest_tick() == tick
+  claim not fired.has(result) and are_partway(network, tick, cycles, flight, fired + [result])
+
+  timer = cycles.fire_next(network, tick)
+  proof due_timer_fires(network, tick, old cycles, flight, fired, timer)
+  flight.launch(network, timer, tick)
+  prove every link in network.links {
+    has_landed(network, tick, flight, fired + [timer], link)
+      == has_landed(network, tick, old flight, fired, link)
+  }
+
+  prove every index in 0..network.timers.size {
+    heard(network, tick, flight, fired + [timer], index)
+      == heard(network, tick, old flight, fired, index)
+  }
+
+  timer
+}
+
+// Delivers one firing's pulses that are due.
+inline fn deliver_next(
+  network: Network,
+  tick: Int,
+  edit cycles: Cycles,
+  edit flight: Flight,
+  fired: ProofOnly<List<Int>>,
+) {
+  proved require are_partway(network, tick, cycles, flight, fired)
+  proved require flight.next_arrival() == tick
+  claim are_partway(network, tick, cycles, flight, fired)
+
+  links = flight.land(network)
+  cycles.receive_all(network, links, tick)
+  prove every index, timer in network.timers {
+    if not fired.has(index) {
+      cycles.phase(network, index, tick) == timer.after_pulses(
+        phase_after(network, index, tick - 1) + 1,
+        heard(network, tick, flight, fired, index),
+      )
+    }
+  } by {
+    landed_pulses_are_heard(network, tick, old flight, flight, fired, links[0], index)
+    pulses_add_up(
+      timer,
+      phase_after(network, index, tick - 1) + 1,
+      heard(network, tick, old flight, fired, index),
+      links.count(link => link.to == index),
+    )
+  }
+}
+
+// The phases and the pulses in flight are those that the rules give after tick `now`.
+internal spec fn follow_the_rules(
+  network: Network,
+  cycles: Cycles,
+  flight: Flight,
+  now: Int,
+) -> Bool {
+  cycles.are_at(network, now)
+    and flight.belongs_to(network)
+    and (every timer in 0..network.timers.size {
+      cycles.phase(network, timer, now) == phase_after(network, timer, now)
+    })
+    and every link in network.links {
+      every arrival: Int {
+        flight.copies(network, link, arrival) == Int(is_in_flight(network, link, now, arrival))
+      }
+    }
+}
+
+pub spec fn is_ascending(timers: [Int]) -> Bool {
+  every i in 1..timers.size { timers[i - 1] < timers[i] }
+}
