@@ -112,18 +112,71 @@ internal fn Flight.land(edit self, network: Network) -> [Link] {
 
 // Lists the pulses by how soon they arrive, and then in the order of the network's links.
 internal fn Flight.pulses(self, network: Network, now: Int) -> List<Pulse> {
-  var pulses = List<Pulse>()
-  for wave in @waves.unordered() {
-    first = network.links[wave.next_link]
-    age = now - (wave.arrival - first.delay)
-    for link in network.links[wave.next_link..] {
-      if link.from != first.from { break }
-      pulses.push(Pulse { link, ticks_left: link.delay - age })
-    }
+  proved require @belongs_to(network) and 0 <= now <= max_tick
+  claim are_in_order(result)
+  claim every pulse: Pulse {
+    result.count_of(pulse)
+      == network.links.count_of(pulse.link) * @copies(network, pulse.link, now + pulse.ticks_left)
   }
 
-  pulses.sort_by(pulse => (pulse.ticks_left, pulse.link.from, pulse.link.delay, pulse.link.to))
+  var pulses = List<Pulse>()
+  for done, wave in @waves.unordered() {
+    invariant every pulse: Pulse {
+      pulses.count_of(pulse)
+        == network.links.count_of(pulse.link) * @waves.items()[..done]
+          .count(each => each.carries(network, pulse.link, now + pulse.ticks_left))
+    }
+
+    wave.list_pulses(network, now, edit pulses)
+  }
+
+  pulses.sort_by(listing_order)
   pulses
+}
+
+fn Wave.list_pulses(self, network: Network, now: Int, edit pulses: List<Pulse>) {
+  proved require @belongs_to(network) and 0 <= now <= max_tick
+  claim every pulse: Pulse {
+    pulses.count_of(pulse)
+      == (old pulses).count_of(pulse)
+        + if @carries(network, pulse.link, now + pulse.ticks_left) {
+          network.links.count_of(pulse.link)
+        } else {
+          0
+        }
+  }
+
+  links = network.links
+  first = links[@next_link]
+  age = now - (@arrival - first.delay)
+  var end = @next_link
+  proof links_are_in_order(network)
+  while end < links.size and links[end].from == first.from {
+    invariant @next_link <= end <= links.size
+    invariant every position in @next_link..end { links[position].from == first.from }
+    invariant every pulse: Pulse {
+      pulses.count_of(pulse)
+        == (old pulses).count_of(pulse)
+          + if @carries(network, pulse.link, now + pulse.ticks_left) {
+            links[..end].count_of(pulse.link)
+          } else {
+            0
+          }
+    }
+
+    pulses.push(Pulse { link: links[end], ticks_left: links[end].delay - age })
+    end += 1
+  }
+
+  prove every link in links[end..] { link.from > first.from }
+}
+
+fn listing_order(pulse: Pulse) -> (Int, Int, Int, Int) {
+  (pulse.ticks_left, pulse.link.from, pulse.link.delay, pulse.link.to)
+}
+
+pub spec fn are_in_order(pulses: [Pulse]) -> Bool {
+  every i in 1..pulses.size { listing_order(pulses[i - 1]) <= listing_order(pulses[i]) }
 }
 
 // Returns false for nearly all flights whose pulses differ, and never for two whose pulses are the

@@ -1,10 +1,10 @@
 // Plays a network, jumping from each event to the next.
 
 import ./cycles { Cycles }
-import ./flight { Flight, Pulse }
+import ./flight { Flight, Pulse, are_in_order }
 import ./network { Network }
 import ./rules
-import ./rules { are_firing, fires, is_silent }
+import ./rules { are_firing, fires, is_in_flight, is_silent, phase_after }
 import ./tick { events_are_ahead, follow_the_rules, is_ascending, play_tick, time_passes }
 import ./timer { max_tick }
 
@@ -97,9 +97,11 @@ pub fn Player.skip(edit self, until: Tick) {
 }
 
 pub fn Player.snapshot(self) -> Snapshot {
+  claim is_the_snapshot(@network, @now, result)
+
   Snapshot {
     phases: List.filled_by(@network.timers.size, timer => @phase(timer)),
-    in_flight: @flight.pulses(@network, @now),
+    in_flight: @pulses(),
   }
 }
 
@@ -139,8 +141,13 @@ internal fn Player.has_same_state(self, other: Player) -> Bool {
     if @phase(timer) != other.phase(timer) { return false }
   }
 
-  @flight.may_match(@now, other.flight, other.now)
-    and @flight.pulses(@network, @now) == other.flight.pulses(other.network, other.now)
+  @flight.may_match(@now, other.flight, other.now) and @pulses() == other.pulses()
+}
+
+fn Player.pulses(self) -> List<Pulse> {
+  claim are_the_pulses(@network, @now, result)
+
+  @flight.pulses(@network, @now)
 }
 
 fn Player.phase(self, timer: Int) -> Int {
@@ -188,6 +195,20 @@ pub spec fn are_the_beats(network: Network, after: Int, until: Int, beats: [Beat
         fires(network, timer, tick) == fires_at(beats, timer, tick)
       }
     }
+}
+
+pub spec fn is_the_snapshot(network: Network, now: Int, snapshot: Snapshot) -> Bool {
+  snapshot.phases.size == network.timers.size
+    and (every timer, phase in snapshot.phases { phase == phase_after(network, timer, now) })
+    and are_the_pulses(network, now, snapshot.in_flight)
+}
+
+// A pulse is listed once for each link that carries it, and nothing else is.
+pub spec fn are_the_pulses(network: Network, now: Int, pulses: [Pulse]) -> Bool {
+  are_in_order(pulses) and every pulse: Pulse {
+    is_carried = is_in_flight(network, pulse.link, now, now + pulse.ticks_left)
+    pulses.count_of(pulse) == if is_carried { network.links.count_of(pulse.link) } else { 0 }
+  }
 }
 
 pub spec fn is_a_beat(network: Network, beat: Beat) -> Bool {
