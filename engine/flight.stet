@@ -82,7 +82,7 @@ internal fn Flight.land(edit self, network: Network) -> [Link] {
   }
 
   proof links_are_in_order(network)
-  wave = copy (@waves.peek() else panic("land is only called when a pulse is due"))
+  wave = copy (@waves.peek() else never)
   links = network.links
   first = links[wave.next_link]
   var end = wave.next_link + 1
@@ -186,6 +186,8 @@ internal fn Flight.may_match(self, now: Int, other: Flight, other_now: Int) -> B
 }
 
 fn firing_hash(sender: Int, tick: Int) -> u64 {
+  require sender >= 0
+
   (splitmix.mix(u64(sender)) | 1) *% tick_weight(tick)
 }
 

@@ -21,6 +21,8 @@ pub fn find(network: Network, until: Tick) -> Lock? {
 
 // Returns the lock in a run that has been played already, from `origin` to `last`.
 pub fn find_in_run(origin: Player, last: Player) -> Lock? {
+  proved require identical(origin.network, last.network)
+
   first_lock(origin, try recurrence_of_last_state(origin, last))
 }
 
@@ -50,6 +52,8 @@ fn find_recurrence(origin: Player, until: Tick) -> Recurrence? {
 // If any state has recurred then so has the last one, so this replays the run to see whether that
 // comes up twice.
 fn recurrence_of_last_state(origin: Player, last: Player) -> Recurrence? {
+  proved require identical(origin.network, last.network)
+
   var player = copy origin
   if not player.has_same_state(last) and not player.seek(last, last.now) {
     panic("a replay ends in the state that the run ended in")

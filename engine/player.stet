@@ -1,5 +1,8 @@
 // Plays a network, jumping from each event to the next.
 
+// A live show can't afford a panic, here or in anything that this calls.
+must not panic
+
 import ./cycles { Cycles }
 import ./flight { Flight, Pulse, are_in_order }
 import ./network { Network }
@@ -18,7 +21,7 @@ pub data Snapshot { phases: List<Int>, in_flight: List<Pulse> }
 
 // A network in motion. A copy plays on by itself.
 pub type Player {
-  network: Frozen<Network>,
+  internal readonly network: Frozen<Network>,
   // Everything up to and including this tick has happened.
   pub readonly now: Int,
   cycles: Cycles,
@@ -27,6 +30,7 @@ pub type Player {
   claim follow_the_rules(@network, @cycles, @flight, @now)
 
 pub fn Player.new(take network: Network) -> Player {
+  claim terminates
   claim result.now == 0 and identical(result.network.value, old network)
 
   Player { now: 0, cycles: Cycles(network), flight: Flight(network), network: Frozen.of(network) }
@@ -35,6 +39,7 @@ pub fn Player.new(take network: Network) -> Player {
 // Moves to the next tick at which any timer fires. If none fires by `until`, it moves up to that
 // tick and returns none.
 pub fn Player.next_beat(edit self, until: Tick = max_tick) -> Beat? {
+  claim terminates
   claim identical(@network, old @network)
   claim if result is some(beat) {
     old @now < beat.tick <= until and @now == beat.tick and is_ascending(beat.timers)
@@ -60,6 +65,7 @@ pub fn Player.next_beat(edit self, until: Tick = max_tick) -> Beat? {
   while @next_event() <= until {
     invariant identical(@network, old @network) and old @now <= @now <= max(old @now, until)
     invariant is_silent(@network, old @now, @now)
+    decreases max_tick - @now
 
     timers = @play_next_event()
     if not timers.is_empty() { return Beat { tick: @now, timers } }
@@ -71,6 +77,7 @@ pub fn Player.next_beat(edit self, until: Tick = max_tick) -> Beat? {
 
 // Returns the beats after `now`, up to and including `until`. A player never goes back.
 pub fn Player.play(edit self, until: Tick) -> List<Beat> {
+  claim terminates
   claim identical(@network, old @network) and @now == max(old @now, until)
   claim every beat in result { old @now < beat.tick <= until }
   claim no_timer_fires_twice(result)
@@ -82,6 +89,7 @@ pub fn Player.play(edit self, until: Tick) -> List<Beat> {
   var beats = List<Beat>()
   while @next_beat(until) is some(beat) {
     invariant are_the_beats(@network, old @now, @now, beats)
+    decreases max_tick - @now
 
     beats.push(beat)
   }
@@ -91,12 +99,14 @@ pub fn Player.play(edit self, until: Tick) -> List<Beat> {
 
 // Moves up to `until` as `play` does, without keeping the beats.
 pub fn Player.skip(edit self, until: Tick) {
+  claim terminates
   claim identical(@network, old @network) and @now == max(old @now, until)
 
-  while @next_beat(until) is not none {}
+  while @next_beat(until) is not none { decreases max_tick - @now }
 }
 
 pub fn Player.snapshot(self) -> Snapshot {
+  claim terminates
   claim is_the_snapshot(@network, @now, result)
 
   Snapshot {
@@ -106,18 +116,23 @@ pub fn Player.snapshot(self) -> Snapshot {
 }
 
 // Moves to the first tick after `now` at which its state is the target's, and returns true. It
-// gives up at `until`, or once it has played `max_events`. The two have to play the same network.
+// gives up at `until`, or once it has played `max_events`.
 internal fn Player.seek(
   edit self,
   target: Player,
   until: Tick,
   max_events: Int = max_tick,
 ) -> Bool {
+  proved require identical(@network, target.network)
+  claim identical(@network, old @network)
+
   // Equal states have equally long to wait, so only one tick before each event can match.
   wait = target.next_event() - target.now
   start = @now
   var events = 0
   loop {
+    decreases max_tick - @now
+
     event = @next_event()
     candidate = event - wait
     if start < candidate and @now <= candidate <= until {
@@ -137,6 +152,8 @@ internal fn Player.seek(
 
 // Says whether two players of one network have equal snapshots, usually without making them.
 internal fn Player.has_same_state(self, other: Player) -> Bool {
+  proved require identical(@network, other.network)
+
   for timer in 0..@network.timers.size {
     if @phase(timer) != other.phase(timer) { return false }
   }
@@ -151,6 +168,8 @@ fn Player.pulses(self) -> List<Pulse> {
 }
 
 fn Player.phase(self, timer: Int) -> Int {
+  require 0 <= timer < @network.timers.size
+
   @network.timers[timer].period - (@cycles.agenda.ticks()[timer] - @now)
 }
 

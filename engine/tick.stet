@@ -32,6 +32,8 @@ internal fn play_tick(
       every j in 0..i { fired[j] != fired[i] }
     }
 
+    decreases (cycles.last_fired.count(last => last < tick), flight.backlog(network))
+
     if cycles.agenda.earliest_tick() == tick {
       timer = fire_next(network, tick, edit cycles, edit flight, proof_only(fired))
       fired.push(timer)
@@ -58,6 +60,8 @@ inline fn fire_next(
   proved require are_partway(network, tick, cycles, flight, fired)
   proved require cycles.agenda.earliest_tick() == tick
   claim not fired.has(result) and are_partway(network, tick, cycles, flight, fired + [result])
+  claim cycles.last_fired.count(last => last < tick)
+    < (old cycles).last_fired.count(last => last < tick)
 
   timer = cycles.fire_next(network, tick)
   proof due_timer_fires(network, tick, old cycles, flight, fired, timer)
@@ -86,6 +90,8 @@ inline fn deliver_next(
   proved require are_partway(network, tick, cycles, flight, fired)
   proved require flight.next_arrival() == tick
   claim are_partway(network, tick, cycles, flight, fired)
+  claim cycles.last_fired == (old cycles).last_fired
+  claim flight.backlog(network) < (old flight).backlog(network)
 
   links = flight.land(network)
   cycles.receive_all(network, links, tick)
