@@ -43,6 +43,7 @@ pub fn run(network: Network, until: Tick) -> Run {
   claim player.no_timer_fires_twice(result.beats)
   claim player.are_the_beats(network, 0, until, result.beats)
   claim player.unlinked_keep_their_periods(network, 0, until, result.beats)
+  claim if result.lock is some(lock) { locks.is_a_lock(network, until, lock) }
 
   origin = Player(network)
   var playing = copy origin
@@ -55,7 +56,11 @@ pub fn run(network: Network, until: Tick) -> Run {
 
 // Returns the network's first exact repetition, if its state has come back by tick `until`. It
 // stops soon after it finds one, so `until` can be generous.
-pub fn find_lock(network: Network, until: Tick) -> Lock? { locks.find(network, until) }
+pub fn find_lock(network: Network, until: Tick) -> Lock? {
+  claim if result is some(lock) { locks.is_a_lock(network, until, lock) }
+
+  locks.find(network, until)
+}
 
 // Groups the timers that fire on exactly the same ticks in these beats. A timer that fires on its
 // own is a group of one, and one that doesn't fire is in none. Each group is in ascending order,

@@ -4,7 +4,9 @@
 // keeps just a few players, and pays for that by playing some stretches again.
 
 import ./network { Network }
-import ./player { Beat, Player, Tick }
+import ./player { Beat, Player, Tick, are_the_beats, fires_at }
+import ./rules { fires, is_same_state, same_states_stay_the_same }
+import ./timer { max_tick }
 
 // The state after tick `start + length` is the state after tick `start`, so the beats between them
 // repeat forever. No earlier start and no shorter length would do.
@@ -15,28 +17,40 @@ data Recurrence { tick: Int, length: Int }
 
 // Plays only as much of the run as it needs to.
 pub fn find(network: Network, until: Tick) -> Lock? {
+  claim if result is some(lock) { is_a_lock(network, until, lock) }
+
   origin = Player(network)
   first_lock(origin, try find_recurrence(origin, until))
 }
 
 // Returns the lock in a run that has been played already, from `origin` to `last`.
 pub fn find_in_run(origin: Player, last: Player) -> Lock? {
-  proved require identical(origin.network, last.network)
+  proved require identical(origin.network, last.network) and origin.now == 0
+  claim if result is some(lock) { is_a_lock(origin.network, last.now, lock) }
 
   first_lock(origin, try recurrence_of_last_state(origin, last))
 }
 
 fn first_lock(origin: Player, recurrence: Recurrence) -> Lock {
-  var player = moved_to(origin, first_recurring_tick(origin, recurrence))
-  play_loop(edit player, recurrence.length)
+  proved require origin.now == 0 and recurrence.holds(origin.network, max_tick)
+  claim is_a_lock(origin.network, recurrence.tick + recurrence.length, result)
+
+  start = first_recurring_tick(origin, recurrence)
+  var player = moved_to(origin, start)
+  Lock { start, length: recurrence.length, beats: player.play(start + recurrence.length) }
 }
 
 // This is Brent's method: mark a state, wait for it to come back, and double the wait each time
 // that it doesn't. The wait is counted in events, since a long silence says nothing about how busy
 // the ticks after it will be.
 fn find_recurrence(origin: Player, until: Tick) -> Recurrence? {
+  proved require origin.now == 0
+  claim if result is some(found) { found.holds(origin.network, until) }
+
   var player = copy origin, max_events = 1
   while player.now < until {
+    invariant identical(player.network, origin.network) and player.now <= until
+
     mark = copy player
     if player.seek(mark, until, max_events) {
       return Recurrence { tick: mark.now, length: player.now - mark.now }
@@ -52,7 +66,8 @@ fn find_recurrence(origin: Player, until: Tick) -> Recurrence? {
 // If any state has recurred then so has the last one, so this replays the run to see whether that
 // comes up twice.
 fn recurrence_of_last_state(origin: Player, last: Player) -> Recurrence? {
-  proved require identical(origin.network, last.network)
+  proved require identical(origin.network, last.network) and origin.now == 0
+  claim if result is some(found) { found.holds(origin.network, last.now) }
 
   var player = copy origin
   if not player.has_same_state(last) and not player.seek(last, last.now) {
@@ -65,9 +80,18 @@ fn recurrence_of_last_state(origin: Player, last: Player) -> Recurrence? {
 
 // Once a state recurs, so does each one after it, which allows a binary search.
 fn first_recurring_tick(origin: Player, recurrence: Recurrence) -> Int {
+  proved require origin.now == 0 and recurrence.holds(origin.network, max_tick)
+  claim 0 <= result <= recurrence.tick
+  claim is_same_state(origin.network, result, result + recurrence.length)
+
   var behind = copy origin, ahead = moved_to(origin, recurrence.length)
   var low = 0, high = recurrence.tick
   while low < high {
+    invariant identical(behind.network, origin.network) and behind.now <= low
+    invariant identical(ahead.network, origin.network) and ahead.now <= low + recurrence.length
+    invariant 0 <= low <= high <= recurrence.tick
+    invariant is_same_state(origin.network, high, high + recurrence.length)
+
     middle = low + (high - low) / 2
     early = moved_to(behind, middle)
     late = moved_to(ahead, middle + recurrence.length)
@@ -84,18 +108,47 @@ fn first_recurring_tick(origin: Player, recurrence: Recurrence) -> Int {
 }
 
 fn moved_to(take player: Player, tick: Tick) -> Player {
+  claim identical(result.network, player.network) and result.now == max(player.now, tick)
+
   player.skip(tick)
   player
 }
 
-// Every Lock is made here, from whole snapshots, so no mistake in the search can declare a false
-// one.
-fn play_loop(edit player: Player, length: Int) -> Lock {
-  require length > 0
+// All phases and pulses in flight have recurred by tick `until`, and the beats are those in
+// between.
+pub spec fn is_a_lock(network: Network, until: Int, lock: Lock) -> Bool {
+  end = lock.start + lock.length
+  0 <= lock.start < end <= until
+    and is_same_state(network, lock.start, end)
+    and are_the_beats(network, lock.start, end, lock.beats)
+}
 
-  start = player.now
-  before = player.snapshot()
-  beats = player.play(start + length)
-  if player.snapshot() != before { panic("the search only finds states that recur") }
-  Lock { start, length, beats }
+spec fn Recurrence.holds(self, network: Network, until: Int) -> Bool {
+  0 <= @tick < @tick + @length <= until and is_same_state(network, @tick, @tick + @length)
+}
+
+// A lock never breaks: each later lap has exactly the firings that are in its beats.
+pub proof fn a_lock_repeats_forever(
+  network: Network,
+  until: Int,
+  lock: Lock,
+  laps: Int,
+  tick: Int,
+) {
+  require is_a_lock(network, until, lock)
+  require laps >= 0, lock.start < tick <= lock.start + lock.length
+  decreases laps
+  claim every timer in 0..network.timers.size {
+    fires(network, timer, tick + laps * lock.length) == fires_at(lock.beats, timer, tick)
+  }
+
+  if laps > 0 {
+    a_lock_repeats_forever(network, until, lock, laps - 1, tick)
+    same_states_stay_the_same(
+      network,
+      lock.start,
+      lock.start + lock.length,
+      tick - lock.start + (laps - 1) * lock.length,
+    )
+  }
 }

@@ -7,7 +7,7 @@ import ./cycles { Cycles }
 import ./flight { Flight, Pulse, are_in_order }
 import ./network { Network }
 import ./rules
-import ./rules { are_firing, fires, is_in_flight, is_silent, phase_after }
+import ./rules { are_firing, fires, is_in_flight, is_same_state, is_silent, phase_after }
 import ./tick { events_are_ahead, follow_the_rules, is_ascending, play_tick, time_passes }
 import ./timer { max_tick }
 
@@ -125,6 +125,9 @@ internal fn Player.seek(
 ) -> Bool {
   proved require identical(@network, target.network)
   claim identical(@network, old @network)
+  claim if result {
+    old @now < @now <= until and is_same_state(@network, @now, target.now)
+  }
 
   // Equal states have equally long to wait, so only one tick before each event can match.
   wait = target.next_event() - target.now
@@ -153,12 +156,17 @@ internal fn Player.seek(
 // Says whether two players of one network have equal snapshots, usually without making them.
 internal fn Player.has_same_state(self, other: Player) -> Bool {
   proved require identical(@network, other.network)
+  claim if result { is_same_state(@network, @now, other.now) }
 
   for timer in 0..@network.timers.size {
     if @phase(timer) != other.phase(timer) { return false }
   }
 
-  @flight.may_match(@now, other.flight, other.now) and @pulses() == other.pulses()
+  if not @flight.may_match(@now, other.flight, other.now) { return false }
+  ours = @pulses()
+  theirs = other.pulses()
+  proof pulses_show_the_flight(@network, @now, ours, other.now, theirs)
+  ours == theirs
 }
 
 fn Player.pulses(self) -> List<Pulse> {
@@ -277,5 +285,22 @@ proof fn unlinked_fire_alone(network: Network) {
     }
   } by {
     rules.unlinked_timers_keep_their_periods(network, index, tick)
+  }
+}
+
+proof fn pulses_show_the_flight(network: Network, a: Tick, at_a: [Pulse], b: Tick, at_b: [Pulse]) {
+  require are_the_pulses(network, a, at_a), are_the_pulses(network, b, at_b)
+  claim if at_a == at_b { rules.have_same_pulses(network, a, b) }
+
+  prove every link in network.links {
+    every ticks_left in 1..=link.delay {
+      if at_a == at_b {
+        is_in_flight(network, link, a, a + ticks_left)
+          == is_in_flight(network, link, b, b + ticks_left)
+      }
+    }
+  } by {
+    prove at_a.count_of(Pulse { link, ticks_left }) == at_b.count_of(Pulse { link, ticks_left })
+    prove network.links.count_of(link) > 0
   }
 }

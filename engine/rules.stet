@@ -47,6 +47,24 @@ pub spec fn are_firing(network: Network, timers: [Int], tick: Int) -> Bool {
     }
 }
 
+// All phases and pulses in flight are the same after tick `a` as after tick `b`.
+pub spec fn is_same_state(network: Network, a: Int, b: Int) -> Bool {
+  opaque
+
+  (every timer in 0..network.timers.size {
+    phase_after(network, timer, a) == phase_after(network, timer, b)
+  }) and have_same_pulses(network, a, b)
+}
+
+pub spec fn have_same_pulses(network: Network, a: Int, b: Int) -> Bool {
+  every link in network.links {
+    every ticks_left in 1..=link.delay {
+      is_in_flight(network, link, a, a + ticks_left)
+        == is_in_flight(network, link, b, b + ticks_left)
+    }
+  }
+}
+
 spec fn all_fired(network: Network, tick: Int) -> List<Int> {
   opaque
 
@@ -143,4 +161,21 @@ pub proof fn unlinked_timers_keep_their_periods(network: Network, index: Int, ti
     unlinked_timers_keep_their_periods(network, index, tick - 1)
     timers_follow_their_pulses(network, index, tick)
   }
+}
+
+// The state decides all that follows it.
+pub proof fn same_states_stay_the_same(network: Network, a: Int, b: Int, later: Int) {
+  require a >= 0, b >= 0, later >= 0, is_same_state(network, a, b)
+  decreases later
+  claim is_same_state(network, a + later, b + later)
+  claim if later > 0 { fire_alike(network, a + later, b + later) }
+
+  if later > 0 {
+    same_states_stay_the_same(network, a, b, later - 1)
+    next_states_are_the_same(network, a + later - 1, b + later - 1)
+  }
+}
+
+pub spec fn fire_alike(network: Network, a: Int, b: Int) -> Bool {
+  every timer in 0..network.timers.size { fires(network, timer, a) == fires(network, timer, b) }
 }

@@ -1,4 +1,4 @@
-// Why a tick has the same outcome in whatever order its timers are fired.
+// Why a tick's outcome depends only on the state before it, and not on the order of its work.
 
 part of rules
 
@@ -137,4 +137,58 @@ proof fn none_fire_outside(network: Network, tick: Int, settled: [Int]) {
 
   unfold all_fired(network, tick)
   chain_stays_within(network, tick, [], range_list(0, network.timers.size), settled)
+}
+
+proof fn same_phases_are_reached(network: Network, a: Int, b: Int, fired: [Int]) {
+  require a >= 0, b >= 0, is_same_state(network, a, b)
+  claim every timer in 0..network.timers.size {
+    phase_reached(network, timer, a + 1, fired) == phase_reached(network, timer, b + 1, fired)
+  }
+
+  unfold is_same_state(network, a, b)
+  prove every link in network.links {
+    if link.delay > 0 {
+      is_in_flight(network, link, a, a + 1) == is_in_flight(network, link, b, b + 1)
+    }
+  }
+
+  prove every link in network.links {
+    delivers(network, link, a + 1, fired) == delivers(network, link, b + 1, fired)
+  }
+
+  prove every timer in 0..network.timers.size {
+    pulses_for(network, timer, a + 1, fired) == pulses_for(network, timer, b + 1, fired)
+  }
+}
+
+proof fn next_states_are_the_same(network: Network, a: Int, b: Int) {
+  require a >= 0, b >= 0, is_same_state(network, a, b)
+  claim fire_alike(network, a + 1, b + 1)
+  claim is_same_state(network, a + 1, b + 1)
+
+  fired_a = all_fired(network, a + 1)
+  fired_b = all_fired(network, b + 1)
+  all_fired_are_the_triggered(network, a + 1)
+  all_fired_are_the_triggered(network, b + 1)
+  same_phases_are_reached(network, a, b, fired_a)
+  same_phases_are_reached(network, a, b, fired_b)
+  none_fire_outside(network, a + 1, fired_b)
+  none_fire_outside(network, b + 1, fired_a)
+  prove fire_alike(network, a + 1, b + 1)
+  settled_tick_is_complete(network, a + 1, fired_a)
+  settled_tick_is_complete(network, b + 1, fired_a)
+  unfold is_same_state(network, a, b)
+  prove every link in network.links {
+    every ticks_left in 1..=link.delay {
+      is_in_flight(network, link, a + 1, a + 1 + ticks_left)
+        == is_in_flight(network, link, b + 1, b + 1 + ticks_left)
+    }
+  } by {
+    if ticks_left < link.delay {
+      prove is_in_flight(network, link, a, a + (ticks_left + 1))
+        == is_in_flight(network, link, b, b + (ticks_left + 1))
+    }
+  }
+
+  unfold is_same_state(network, a + 1, b + 1)
 }
