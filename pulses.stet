@@ -22,7 +22,7 @@ pub type TimerProblem = timer.TimerProblem
 
 // Playing one.
 pub type Player = player.Player
-pub type Tick = player.Tick
+pub type Tick = timer.Tick
 pub type Beat = player.Beat
 pub type Snapshot = player.Snapshot
 pub type Pulse = flight.Pulse

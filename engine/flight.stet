@@ -1,8 +1,11 @@
 // The pulses that have been sent and haven't arrived yet.
 
-import splitmix
+part proofs/flight
+
+import ./hashing
+import ./hashing { firing_hash, tick_weight }
 import ./network { Link, Network, links_are_in_order }
-import ./timer { max_tick }
+import ./timer { Tick, max_tick }
 
 // A pulse on its way along a link.
 pub data Pulse { link: Link, ticks_left: Int }
@@ -60,6 +63,8 @@ internal fn Flight.launch(edit self, network: Network, sender: Int, tick: Int) {
   next_link = @first_links[sender] else return
   @waves.push(Wave { arrival: tick + network.links[next_link].delay, next_link }, arrives_before)
   @fingerprint = @fingerprint +% firing_hash(sender, tick)
+  prove @exact_fingerprint(network, 0)
+    == (old self).exact_fingerprint(network, 0) + hashing.exact_hash(sender, tick)
 }
 
 // Removes one firing's pulses that are due at the next arrival, and returns their links.
@@ -81,33 +86,55 @@ internal fn Flight.land(edit self, network: Network) -> [Link] {
     (old self).next_arrival() is some(landed) and landed <= next
   }
 
-  proof links_are_in_order(network)
   wave = copy (@waves.peek() else never)
   links = network.links
   first = links[wave.next_link]
-  var end = wave.next_link + 1
+  end = wave.end_of_landing(network)
+  sent = wave.arrival - first.delay
+  if end < links.size and links[end].from == first.from {
+    @waves.replace_first(Wave { arrival: sent + links[end].delay, next_link: end }, arrives_before)
+    prove @exact_fingerprint(network, 0) == (old self).exact_fingerprint(network, 0)
+  } else {
+    @waves.pop(arrives_before)
+    @fingerprint = @fingerprint -% firing_hash(first.from, sent)
+    prove @exact_fingerprint(network, 0)
+      == (old self).exact_fingerprint(network, 0) - hashing.exact_hash(first.from, sent)
+  }
+
+  links[wave.next_link..end]
+}
+
+// Returns the position after the links whose pulses this wave delivers next.
+fn Wave.end_of_landing(self, network: Network) -> Int {
+  proved require @belongs_to(network)
+
+  spec group = network.links[@next_link]
+  claim @next_link < result <= network.links.size
+  claim network.links[@next_link..result]
+    == network.links.filter(link => travel_together(link, group))
+
+  // Among its sender's slower links, the one at that position is the quickest.
+  claim every link in network.links {
+    (link.from == group.from and link.delay > group.delay)
+      == (network.links.get(result) is some(next)
+        and next.from == group.from
+        and link.from == group.from
+        and next.delay <= link.delay)
+  }
+
+  links = network.links
+  first = links[@next_link]
+  var end = @next_link + 1
   while end < links.size and links[end].from == first.from and links[end].delay == first.delay {
-    invariant wave.next_link < end <= links.size
-    invariant every position in wave.next_link..end { travel_together(links[position], first) }
+    invariant @next_link < end <= links.size
+    invariant every position in @next_link..end { travel_together(links[position], first) }
 
     end += 1
   }
 
-  prove every position, link in links {
-    travel_together(link, first) == (wave.next_link <= position < end)
-  }
-
-  proof filter_is_slice(links, first, wave.next_link, end)
-
-  sent = wave.arrival - first.delay
-  if end < links.size and links[end].from == first.from {
-    @waves.replace_first(Wave { arrival: sent + links[end].delay, next_link: end }, arrives_before)
-  } else {
-    @waves.pop(arrives_before)
-    @fingerprint = @fingerprint -% firing_hash(first.from, sent)
-  }
-
-  links[wave.next_link..end]
+  proof links_are_in_order(network)
+  proof filter_is_slice(links, first, @next_link, end)
+  end
 }
 
 // Lists the pulses by how soon they arrive, and then in the order of the network's links.
@@ -185,25 +212,6 @@ internal fn Flight.may_match(self, now: Int, other: Flight, other_now: Int) -> B
   @fingerprint *% tick_weight(other_now) == other.fingerprint *% tick_weight(now)
 }
 
-fn firing_hash(sender: Int, tick: Int) -> u64 {
-  require sender >= 0
-
-  (splitmix.mix(u64(sender)) | 1) *% tick_weight(tick)
-}
-
-// Raises an odd constant to the power of the tick. So moving every firing later by n ticks
-// multiplies a fingerprint by the weight of n.
-fn tick_weight(tick: Int) -> u64 {
-  var weight = u64(1), square = splitmix.increment, exponent = tick
-  while exponent > 0 {
-    if exponent % 2 == 1 { weight = weight *% square }
-    square = square *% square
-    exponent /= 2
-  }
-
-  weight
-}
-
 fn arrives_before(a: Wave, b: Wave) -> Bool { a.arrival < b.arrival }
 
 // How many pulses are on their way along a link, to arrive at this tick. If the network has the
@@ -233,60 +241,6 @@ internal spec fn Flight.backlog(self, network: Network) -> Int {
 internal spec fn Flight.belongs_to(self, network: Network) -> Bool {
   @first_links.size == network.timers.size
     and (every sender, first in @first_links { is_first_link(network, sender, first, 0) })
-    and every wave in @waves.items() { wave.belongs_to(network) }
-}
-
-// It was sent during a run, and hasn't stopped among links that travel together.
-spec fn Wave.belongs_to(self, network: Network) -> Bool {
-  0 <= @next_link < network.links.size
-    and 0 <= @arrival - network.links[@next_link].delay <= max_tick
-    and (@next_link == 0
-      or not travel_together(network.links[@next_link - 1], network.links[@next_link]))
-}
-
-// `first` is where the sender's links begin, among those from position `start` on.
-spec fn is_first_link(network: Network, sender: Int, first: Int?, start: Int) -> Bool {
-  (if first is some(at) {
-    0 <= at < network.links.size and network.links[at].from == sender
-  })
-    and every position, link in network.links {
-      if position >= start and link.from == sender { first is some(at) and at <= position }
-    }
-}
-
-proof fn filter_is_slice(links: [Link], first: Link, start: Int, end: Int) {
-  require 0 <= start <= end <= links.size
-  require every position, link in links {
-    travel_together(link, first) == (start <= position < end)
-  }
-
-  claim links.filter(link => travel_together(link, first)) == links[start..end]
-
-  prove links == links[..start] + links[start..end] + links[end..]
-
-  filter_none(links[..start], link => travel_together(link, first))
-  filter_all(links[start..end], link => travel_together(link, first))
-  filter_none(links[end..], link => travel_together(link, first))
-}
-
-// No pulse arrives before the next arrival, and one does arrive then.
-internal proof fn next_arrival_is_earliest(flight: Flight, network: Network) {
-  require flight.belongs_to(network)
-  claim every link in network.links {
-    every arrival: Int {
-      if flight.copies(network, link, arrival) > 0 {
-        flight.next_arrival() is some(next) and next <= arrival
-      }
-    }
-  }
-
-  claim if flight.next_arrival() is some(next) {
-    any link in network.links { flight.copies(network, link, next) > 0 }
-  }
-
-  heap_root_is_minimum(flight.waves.items(), arrives_before)
-  if flight.waves.items().first() is some(wave) {
-    prove wave.carries(network, network.links[wave.next_link], wave.arrival)
-    prove flight.copies(network, network.links[wave.next_link], wave.arrival) > 0
-  }
+    and (every wave in @waves.items() { wave.belongs_to(network) })
+    and @fingerprint == hashing.wrapped(@exact_fingerprint(network, 0))
 }

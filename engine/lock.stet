@@ -4,9 +4,9 @@
 // keeps just a few players, and pays for that by playing some stretches again.
 
 import ./network { Network }
-import ./player { Beat, Player, Tick, are_the_beats, fires_at }
+import ./player { Beat, Player, are_the_beats, fires_at }
 import ./rules { fires, is_same_state, same_states_stay_the_same }
-import ./timer { max_tick }
+import ./timer { Tick, max_tick }
 
 // The state after tick `start + length` is the state after tick `start`, so the beats between them
 // repeat forever. No earlier start and no shorter length would do.

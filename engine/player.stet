@@ -9,9 +9,7 @@ import ./network { Network }
 import ./rules
 import ./rules { are_firing, fires, is_in_flight, is_same_state, is_silent, phase_after }
 import ./tick { events_are_ahead, follow_the_rules, is_ascending, play_tick, time_passes }
-import ./timer { max_tick }
-
-pub type Tick = Int where 0 <= it <= max_tick
+import ./timer { Tick, max_tick }
 
 // The timers that fired in one tick, in ascending order.
 pub data Beat { tick: Int, timers: List<Int> }

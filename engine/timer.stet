@@ -3,6 +3,8 @@
 // The longest period, delay or run. A few of these have to add up within an Int.
 pub const max_tick = 1_000_000_000_000_000_000
 
+pub type Tick = Int where 0 <= it <= max_tick
+
 // A row of a timer's table. It covers the phases from `from_phase` up to the next row's, or to the
 // end of the cycle. A positive shift advances the cycle by that many ticks, and a negative one
 // holds it back.

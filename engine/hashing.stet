@@ -1,0 +1,77 @@
+// Hashes a firing so that a sum of such hashes can be moved in time by one multiplication.
+
+import splitmix
+
+internal fn firing_hash(sender: Size, tick: Int) -> u64 {
+  proved require tick >= 0
+  claim result == wrapped(exact_hash(sender, tick))
+
+  proof products_wrap(sender_hash(sender), exact_weight(tick))
+  sender_hash(sender) *% tick_weight(tick)
+}
+
+fn sender_hash(sender: Size) -> u64 { splitmix.mix(u64(sender)) | 1 }
+
+// Raises an odd constant to the power of the tick. So moving every firing later by n ticks
+// multiplies a fingerprint by the weight of n.
+internal fn tick_weight(tick: Int) -> u64 {
+  claim if tick >= 0 { result == wrapped(exact_weight(tick)) }
+  claim terminates
+  claim never panics
+
+  var weight = u64(1), square = splitmix.increment, exponent = tick
+  while exponent > 0 {
+    invariant if tick >= 0 {
+      exponent >= 0 and wrapped(weight * Int(square).power(exponent)) == wrapped(exact_weight(tick))
+    }
+
+    proof squaring_halves(weight, square, exponent)
+    if exponent % 2 == 1 { weight = weight *% square }
+    square = square *% square
+    exponent /= 2
+  }
+
+  weight
+}
+
+// The same numbers, before they wrap.
+internal spec fn exact_hash(sender: Int, tick: Int) -> Int {
+  opaque
+
+  if Size.of(sender) is some(known) { sender_hash(known) * exact_weight(tick) } else { 0 }
+}
+
+internal spec fn exact_weight(tick: Int) -> Int { Int(splitmix.increment).power(tick) }
+
+internal spec fn wrapped(n: Int) -> Int { n.floor_mod(1 << 64) }
+
+internal proof fn later_firings_weigh_more(sender: Int, tick: Int, shift: Int) {
+  require tick >= 0, shift >= 0
+  claim exact_hash(sender, tick + shift) == exact_hash(sender, tick) * exact_weight(shift)
+
+  power_of_sum(splitmix.increment, tick, shift)
+}
+
+internal proof fn products_wrap(a: Int, b: Int) {
+  claim wrapped(wrapped(a) * wrapped(b)) == wrapped(a * b)
+}
+
+proof fn squaring_halves(weight: u64, square: u64, exponent: Int) {
+  require exponent > 0
+
+  spec next = if exponent % 2 == 1 { weight *% square } else { weight }
+  claim wrapped(next * Int(square *% square).power(exponent / 2))
+    == wrapped(weight * Int(square).power(exponent))
+
+  half = exponent / 2
+  odd = if exponent % 2 == 1 { Int(square) } else { 1 }
+  rest = (Int(square) * square).power(half)
+  power_of_product(square, square, half)
+  power_of_sum(square, half, half)
+  prove Int(square).power(exponent) == odd * rest
+  power_of_remainder(Int(square) * square, half, 1 << 64)
+  prove wrapped(Int(square *% square).power(half)) == wrapped(rest)
+  prove next == wrapped(weight * odd)
+  products_wrap(next, Int(square *% square).power(half))
+  products_wrap(weight * odd, rest)
+}
