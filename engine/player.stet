@@ -4,11 +4,13 @@
 must not panic
 
 import ./cycles { Cycles }
-import ./flight { Flight, Pulse, are_in_order }
+import ./flight { Flight, Pulse, are_in_order, listings_agree }
 import ./network { Network }
 import ./rules
 import ./rules { are_firing, fires, is_in_flight, is_same_state, is_silent, phase_after }
-import ./tick { events_are_ahead, follow_the_rules, is_ascending, play_tick, time_passes }
+import ./tick {
+  events_are_ahead, follow_the_rules, is_ascending, play_tick, same_states_look_alike, time_passes,
+}
 import ./timer { Tick, max_tick }
 
 // The timers that fired in one tick, in ascending order.
@@ -132,8 +134,11 @@ internal fn Player.seek(
   start = @now
   var events = 0
   loop {
+    invariant identical(@network, old @network) and start + events <= @now <= max(start, until)
+    invariant events >= 0 and is_not_seen(@network, target.now, start, @now - 1)
     decreases max_tick - @now
 
+    proof only_one_tick_can_match(self, target)
     event = @next_event()
     candidate = event - wait
     if start < candidate and @now <= candidate <= until {
@@ -154,8 +159,11 @@ internal fn Player.seek(
 // Says whether two players of one network have equal snapshots, usually without making them.
 internal fn Player.has_same_state(self, other: Player) -> Bool {
   proved require identical(@network, other.network)
-  claim if result { is_same_state(@network, @now, other.now) }
+  claim result == is_same_state(@network, @now, other.now)
 
+  proof same_states_look_alike(
+    @network, @cycles, @flight, @now, other.cycles, other.flight, other.now,
+  )
   for timer in 0..@network.timers.size {
     if @phase(timer) != other.phase(timer) { return false }
   }
@@ -181,6 +189,8 @@ fn Player.phase(self, timer: Int) -> Int {
 
 // Returns the next tick at which a timer is due or a pulse arrives.
 fn Player.next_event(self) -> Int {
+  claim terminates
+  claim never panics
   claim @now < result <= @now + max_tick by { events_are_ahead(@network, @cycles, @flight, @now) }
 
   due = @cycles.agenda.earliest_tick()
@@ -209,6 +219,11 @@ fn Player.play_next_event(edit self) -> List<Int> {
   fired = play_tick(@network, tick, edit @cycles, edit @flight)
   @now = tick
   fired
+}
+
+// The state after tick `target` isn't that of any tick after `after` and up to `until`.
+internal spec fn is_not_seen(network: Network, target: Int, after: Int, until: Int) -> Bool {
+  every tick in after + 1..=until { not is_same_state(network, tick, target) }
 }
 
 // These are all the firings in the ticks after `after` and up to `until`, and no others.
@@ -288,7 +303,12 @@ proof fn unlinked_fire_alone(network: Network) {
 
 proof fn pulses_show_the_flight(network: Network, a: Tick, at_a: [Pulse], b: Tick, at_b: [Pulse]) {
   require are_the_pulses(network, a, at_a), are_the_pulses(network, b, at_b)
-  claim if at_a == at_b { rules.have_same_pulses(network, a, b) }
+  claim (at_a == at_b) == rules.have_same_pulses(network, a, b)
+
+  if rules.have_same_pulses(network, a, b) {
+    prove every pulse in at_a + at_b { at_a.count_of(pulse) == at_b.count_of(pulse) }
+    listings_agree(at_a, at_b)
+  }
 
   prove every link in network.links {
     every ticks_left in 1..=link.delay {
@@ -300,5 +320,19 @@ proof fn pulses_show_the_flight(network: Network, a: Tick, at_a: [Pulse], b: Tic
   } by {
     prove at_a.count_of(Pulse { link, ticks_left }) == at_b.count_of(Pulse { link, ticks_left })
     prove network.links.count_of(link) > 0
+  }
+}
+
+proof fn only_one_tick_can_match(player: Player, target: Player) {
+  require identical(player.network, target.network)
+  claim every tick in player.now..min(player.next_event(), max_tick + 1) {
+    if is_same_state(player.network, tick, target.now) {
+      player.next_event() - tick == target.next_event() - target.now
+    }
+  } by {
+    time_passes(player.network, player.cycles, player.flight, player.now, tick)
+    same_states_look_alike(
+      player.network, player.cycles, player.flight, tick, target.cycles, target.flight, target.now,
+    )
   }
 }

@@ -3,11 +3,13 @@
 part proofs/tick
 
 import ./cycles { Cycles, have_heard }
-import ./flight { Flight, next_arrival_is_earliest, travel_together }
+import ./flight {
+  Flight, have_same_copies, next_arrival_is_earliest, same_flights_may_match, travel_together,
+}
 import ./network { Link, Network }
 import ./rules
-import ./rules { are_firing, fires, is_in_flight, is_silent, phase_after }
-import ./timer { max_tick, pulses_add_up }
+import ./rules { are_firing, fires, is_in_flight, is_same_state, is_silent, phase_after }
+import ./timer { Tick, max_tick, pulses_add_up }
 
 // Returns the timers that fired. A pulse with no delay is due as soon as it's launched, so this
 // loop also follows chains of triggers.

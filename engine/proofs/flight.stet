@@ -186,3 +186,10 @@ internal proof fn same_flights_may_match(
   hashing.products_wrap(a.exact_fingerprint(network, 0), hashing.exact_weight(b_now))
   hashing.products_wrap(b.exact_fingerprint(network, 0), hashing.exact_weight(a_now))
 }
+
+internal proof fn listings_agree(a: [Pulse], b: [Pulse]) {
+  require is_permutation(a, b), are_in_order(a), are_in_order(b)
+  claim a == b
+
+  permutation_sorted(a, b, (x, y) => listing_order(x) < listing_order(y))
+}

@@ -154,3 +154,68 @@ internal proof fn time_passes(
     tick_ends(network, later, cycles, flight, [])
   }
 }
+
+// Two players that are in the same state have matching fingerprints, and equally long to wait.
+internal proof fn same_states_look_alike(
+  network: Network,
+  a_cycles: Cycles,
+  a_flight: Flight,
+  a: Tick,
+  b_cycles: Cycles,
+  b_flight: Flight,
+  b: Tick,
+) {
+  require follow_the_rules(network, a_cycles, a_flight, a),
+    follow_the_rules(network, b_cycles, b_flight, b)
+  claim if is_same_state(network, a, b) { a_flight.may_match(a, b_flight, b) }
+  claim if is_same_state(network, a, b) {
+    a_cycles.agenda.earliest_tick() - a == b_cycles.agenda.earliest_tick() - b
+  }
+
+  claim if is_same_state(network, a, b) {
+    arrives_as_soon(a_flight, a, b_flight, b) and arrives_as_soon(b_flight, b, a_flight, a)
+  }
+
+  if is_same_state(network, a, b) {
+    unfold is_same_state(network, a, b)
+    prove every timer in 0..network.timers.size {
+      a_cycles.agenda.ticks()[timer] - a == b_cycles.agenda.ticks()[timer] - b
+    }
+
+    prove have_same_copies(network, a_flight, a, b_flight, b)
+    same_flights_may_match(network, a_flight, a, b_flight, b)
+    events_are_ahead(network, a_cycles, a_flight, a)
+    events_are_ahead(network, b_cycles, b_flight, b)
+    same_copies_arrive_as_soon(network, a_flight, a, b_flight, b)
+    same_copies_arrive_as_soon(network, b_flight, b, a_flight, a)
+  }
+}
+
+internal spec fn arrives_as_soon(flight: Flight, now: Int, other: Flight, other_now: Int) -> Bool {
+  if other.next_arrival() is some(theirs) {
+    flight.next_arrival() is some(ours) and ours - now <= theirs - other_now
+  }
+}
+
+proof fn same_copies_arrive_as_soon(
+  network: Network,
+  flight: Flight,
+  now: Tick,
+  other: Flight,
+  other_now: Tick,
+) {
+  require flight.belongs_to(network), other.belongs_to(network)
+  require have_same_copies(network, flight, now, other, other_now)
+  require if other.next_arrival() is some(next) { other_now < next <= other_now + max_tick }
+  claim arrives_as_soon(flight, now, other, other_now)
+
+  next_arrival_is_earliest(flight, network)
+  next_arrival_is_earliest(other, network)
+  if other.next_arrival() is some(next) {
+    ticks_left = next - other_now
+    prove every link in network.links {
+      flight.copies(network, link, now + ticks_left)
+        == other.copies(network, link, other_now + ticks_left)
+    }
+  }
+}
