@@ -43,7 +43,7 @@ pub fn run(network: Network, until: Tick) -> Run {
   claim player.no_timer_fires_twice(result.beats)
   claim player.are_the_beats(network, 0, until, result.beats)
   claim player.unlinked_keep_their_periods(network, 0, until, result.beats)
-  claim if result.lock is some(lock) { locks.is_a_lock(network, until, lock) }
+  claim locks.is_the_first_lock(network, until, result.lock)
 
   origin = Player(network)
   var playing = copy origin
@@ -57,7 +57,7 @@ pub fn run(network: Network, until: Tick) -> Run {
 // Returns the network's first exact repetition, if its state has come back by tick `until`. It
 // stops soon after it finds one, so `until` can be generous.
 pub fn find_lock(network: Network, until: Tick) -> Lock? {
-  claim if result is some(lock) { locks.is_a_lock(network, until, lock) }
+  claim locks.is_the_first_lock(network, until, result)
 
   locks.find(network, until)
 }

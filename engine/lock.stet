@@ -3,8 +3,10 @@
 // Remembering every state would take memory in proportion to the timers times the events. This
 // keeps just a few players, and pays for that by playing some stretches again.
 
+part proofs/lock
+
 import ./network { Network }
-import ./player { Beat, Player, are_the_beats, fires_at }
+import ./player { Beat, Player, are_the_beats, fires_at, is_not_seen }
 import ./rules { fires, is_same_state, same_states_stay_the_same }
 import ./timer { Tick, max_tick }
 
@@ -17,7 +19,8 @@ data Recurrence { tick: Int, length: Int }
 
 // Plays only as much of the run as it needs to.
 pub fn find(network: Network, until: Tick) -> Lock? {
-  claim if result is some(lock) { is_a_lock(network, until, lock) }
+  claim terminates
+  claim is_the_first_lock(network, until, result)
 
   origin = Player(network)
   first_lock(origin, try find_recurrence(origin, until))
@@ -26,7 +29,8 @@ pub fn find(network: Network, until: Tick) -> Lock? {
 // Returns the lock in a run that has been played already, from `origin` to `last`.
 pub fn find_in_run(origin: Player, last: Player) -> Lock? {
   proved require identical(origin.network, last.network) and origin.now == 0
-  claim if result is some(lock) { is_a_lock(origin.network, last.now, lock) }
+  claim terminates
+  claim is_the_first_lock(origin.network, last.now, result)
 
   first_lock(origin, try recurrence_of_last_state(origin, last))
 }
@@ -34,8 +38,10 @@ pub fn find_in_run(origin: Player, last: Player) -> Lock? {
 fn first_lock(origin: Player, recurrence: Recurrence) -> Lock {
   proved require origin.now == 0 and recurrence.holds(origin.network, max_tick)
   claim is_a_lock(origin.network, recurrence.tick + recurrence.length, result)
+  claim comes_first(origin.network, result.start, result.length)
 
   start = first_recurring_tick(origin, recurrence)
+  proof first_recurrence_comes_first(origin.network, recurrence, start)
   var player = moved_to(origin, start)
   Lock { start, length: recurrence.length, beats: player.play(start + recurrence.length) }
 }
@@ -45,14 +51,21 @@ fn first_lock(origin: Player, recurrence: Recurrence) -> Lock {
 // the ticks after it will be.
 fn find_recurrence(origin: Player, until: Tick) -> Recurrence? {
   proved require origin.now == 0
-  claim if result is some(found) { found.holds(origin.network, until) }
+  claim if result is some(found) {
+    found.holds(origin.network, until)
+  } else {
+    nothing_recurs(origin.network, until)
+  }
 
   var player = copy origin, max_events = 1
   while player.now < until {
     invariant identical(player.network, origin.network) and player.now <= until
+    invariant max_events >= 1 and (max_events <= player.now + 1 or player.now == until)
+    decreases until - player.now
 
     mark = copy player
     if player.seek(mark, until, max_events) {
+      proof sameness_is_an_equivalence(origin.network)
       return Recurrence { tick: mark.now, length: player.now - mark.now }
     }
 
@@ -67,15 +80,21 @@ fn find_recurrence(origin: Player, until: Tick) -> Recurrence? {
 // comes up twice.
 fn recurrence_of_last_state(origin: Player, last: Player) -> Recurrence? {
   proved require identical(origin.network, last.network) and origin.now == 0
-  claim if result is some(found) { found.holds(origin.network, last.now) }
-
-  var player = copy origin
-  if not player.has_same_state(last) and not player.seek(last, last.now) {
-    panic("a replay ends in the state that the run ended in")
+  claim if result is some(found) {
+    found.holds(origin.network, last.now)
+  } else {
+    nothing_recurs(origin.network, last.now)
   }
 
+  var player = copy origin
+  proof sameness_is_an_equivalence(origin.network)
+  if not player.has_same_state(last) { _ = player.seek(last, last.now) }
   tick = player.now
-  if player.seek(last, last.now) { Recurrence { tick, length: player.now - tick } } else { none }
+  prove is_same_state(origin.network, tick, last.now)
+    and is_not_seen(origin.network, last.now, -1, tick - 1)
+  if player.seek(last, last.now) { return Recurrence { tick, length: player.now - tick } }
+  proof new_state_rules_out_recurrence(origin.network, last.now)
+  none
 }
 
 // Once a state recurs, so does each one after it, which allows a binary search.
@@ -83,6 +102,7 @@ fn first_recurring_tick(origin: Player, recurrence: Recurrence) -> Int {
   proved require origin.now == 0 and recurrence.holds(origin.network, max_tick)
   claim 0 <= result <= recurrence.tick
   claim is_same_state(origin.network, result, result + recurrence.length)
+  claim result == 0 or not is_same_state(origin.network, result - 1, result - 1 + recurrence.length)
 
   var behind = copy origin, ahead = moved_to(origin, recurrence.length)
   var low = 0, high = recurrence.tick
@@ -91,6 +111,7 @@ fn first_recurring_tick(origin: Player, recurrence: Recurrence) -> Int {
     invariant identical(ahead.network, origin.network) and ahead.now <= low + recurrence.length
     invariant 0 <= low <= high <= recurrence.tick
     invariant is_same_state(origin.network, high, high + recurrence.length)
+    invariant low == 0 or not is_same_state(origin.network, low - 1, low - 1 + recurrence.length)
 
     middle = low + (high - low) / 2
     early = moved_to(behind, middle)
@@ -114,6 +135,27 @@ fn moved_to(take player: Player, tick: Tick) -> Player {
   player
 }
 
+// There's a lock exactly when some state has come back by tick `until`, and it's the first.
+pub spec fn is_the_first_lock(network: Network, until: Int, found: Lock?) -> Bool {
+  lock = found else return nothing_recurs(network, until)
+  is_a_lock(network, until, lock) and comes_first(network, lock.start, lock.length)
+}
+
+pub spec fn nothing_recurs(network: Network, until: Int) -> Bool {
+  every end in 0..=until {
+    every start in 0..end { not is_same_state(network, start, end) }
+  }
+}
+
+// No repetition starts earlier or is shorter.
+pub spec fn comes_first(network: Network, start: Int, length: Int) -> Bool {
+  every end in 0..=max_tick {
+    every other in 0..end {
+      if is_same_state(network, other, end) { start <= other and length <= end - other }
+    }
+  }
+}
+
 // All phases and pulses in flight have recurred by tick `until`, and the beats are those in
 // between.
 pub spec fn is_a_lock(network: Network, until: Int, lock: Lock) -> Bool {
@@ -124,7 +166,9 @@ pub spec fn is_a_lock(network: Network, until: Int, lock: Lock) -> Bool {
 }
 
 spec fn Recurrence.holds(self, network: Network, until: Int) -> Bool {
-  0 <= @tick < @tick + @length <= until and is_same_state(network, @tick, @tick + @length)
+  0 <= @tick < @tick + @length <= until
+    and is_same_state(network, @tick, @tick + @length)
+    and is_not_seen(network, @tick, @tick, @tick + @length - 1)
 }
 
 // A lock never breaks: each later lap has exactly the firings that are in its beats.
