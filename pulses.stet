@@ -7,6 +7,7 @@ import ./engine/groups
 import ./engine/lock as locks
 import ./engine/network as networks
 import ./engine/player
+import ./engine/rules
 import ./engine/timer
 
 // The longest period, delay or run.
@@ -44,12 +45,17 @@ pub fn run(network: Network, until: Tick) -> Run {
   claim player.are_the_beats(network, 0, until, result.beats)
   claim player.unlinked_keep_their_periods(network, 0, until, result.beats)
   claim locks.is_the_first_lock(network, until, result.lock)
+  claim if result.lock is some(lock) {
+    groups.are_the_groups(lock.beats, result.groups)
+  } else {
+    groups.are_the_groups(result.beats.filter(beat => beat.tick > until / 2), result.groups)
+  }
 
   origin = Player(network)
   var playing = copy origin
   beats = playing.play(until)
   lock = locks.find_in_run(origin, playing)
-  second_half = beats[beats.partition_point(beat => beat.tick <= until / 2)..]
+  second_half = player.beats_after(beats, until / 2)
   together = if lock is some(found) { groups_in(found.beats) } else { groups_in(second_half) }
   Run { beats, groups: together, lock }
 }
@@ -65,7 +71,25 @@ pub fn find_lock(network: Network, until: Tick) -> Lock? {
 // Groups the timers that fire on exactly the same ticks in these beats. A timer that fires on its
 // own is a group of one, and one that doesn't fire is in none. Each group is in ascending order,
 // and the groups are in order of their first timers.
-pub fn groups_in(beats: [Beat]) -> List<List<Int>> { groups.find(beats) }
+pub fn groups_in(beats: [Beat]) -> List<List<Int>> {
+  claim groups.are_the_groups(beats, result)
+
+  groups.find(beats)
+}
+
+// In a run that has locked, two timers of one group fire on the same ticks forever.
+pub proof fn locked_groups_never_part(network: Network, until: Tick, a: Int, b: Int, tick: Int) {
+  spec outcome = run(network, until)
+  claim every group in outcome.groups {
+    if outcome.lock is some(lock) and tick > lock.start and group.has(a) and group.has(b) {
+      rules.fires(network, a, tick) == rules.fires(network, b, tick)
+    }
+  } by {
+    if outcome.lock is some(found) {
+      groups.hold_forever(network, until, found, group, a, b, tick)
+    }
+  }
+}
 
 // The same links in another order give the same beats, groups and lock.
 pub proof fn link_order_never_matters(

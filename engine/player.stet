@@ -221,6 +221,22 @@ fn Player.play_next_event(edit self) -> List<Int> {
   fired
 }
 
+// Returns the beats that come after a tick.
+pub fn beats_after(beats: [Beat], tick: Int) -> [Beat] {
+  proved require no_timer_fires_twice(beats)
+  claim result == beats.filter(beat => beat.tick > tick)
+
+  prove every j in 0..beats.size {
+    every i in 0..j { beats[i].tick < beats[j].tick }
+  }
+
+  start = beats.partition_point(beat => beat.tick <= tick)
+  prove beats == beats[..start] + beats[start..]
+  proof filter_none(beats[..start], beat => beat.tick > tick)
+  proof filter_all(beats[start..], beat => beat.tick > tick)
+  beats[start..]
+}
+
 // The state after tick `target` isn't that of any tick after `after` and up to `until`.
 internal spec fn is_not_seen(network: Network, target: Int, after: Int, until: Int) -> Bool {
   every tick in after + 1..=until { not is_same_state(network, tick, target) }

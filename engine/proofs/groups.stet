@@ -1,0 +1,72 @@
+// Why timers share a list of ticks just when they fire together.
+
+part of groups
+
+spec fn is_listed(ticks_by_timer: Map<Int, List<Int>>, timer: Int, tick: Int) -> Bool {
+  ticks_by_timer.get(timer) is some(ticks) and ticks.has(tick)
+}
+
+spec fn are_its_ticks(beats: [Beat], timer: Int, ticks: List<Int>) -> Bool {
+  opaque
+
+  is_ascending(ticks) and every tick: Int { ticks.has(tick) == fires_at(beats, timer, tick) }
+}
+
+spec fn share_their_ticks(beats: [Beat], ticks: List<Int>, timers: [Int]) -> Bool {
+  ticks.size > 0
+    and timers.size > 0
+    and (every timer in timers { are_its_ticks(beats, timer, ticks) })
+    and every j in 0..timers.size {
+      every i in 0..j { timers[i] != timers[j] }
+    }
+}
+
+proof fn ticks_are_unique(beats: [Beat], timer: Int, a: List<Int>, b: List<Int>) {
+  claim if are_its_ticks(beats, timer, a) and are_its_ticks(beats, timer, b) { a == b }
+
+  if are_its_ticks(beats, timer, a) and are_its_ticks(beats, timer, b) {
+    unfold are_its_ticks(beats, timer, a)
+    unfold are_its_ticks(beats, timer, b)
+    same_members_sorted(a, b, (x, y) => x < y)
+  }
+}
+
+proof fn sorted_timers_are_a_group(beats: [Beat], ticks: List<Int>, timers: [Int], group: [Int]) {
+  require share_their_ticks(beats, ticks, timers)
+  require every timer: Int {
+    if are_its_ticks(beats, timer, ticks) { timers.has(timer) }
+  }
+
+  require is_permutation(group, timers), group.sorted((a, b) => a < b)
+  claim is_a_group(beats, group)
+
+  prove every timer in group {
+    are_its_ticks(beats, timer, ticks) and fires_at(beats, timer, ticks[0])
+  }
+
+  prove every timer in group {
+    every other: Int {
+      are_its_ticks(beats, other, ticks) == fire_together(beats, timer, other)
+    }
+  }
+}
+
+pub proof fn hold_forever(
+  network: Network,
+  until: Tick,
+  lock: Lock,
+  group: [Int],
+  a: Int,
+  b: Int,
+  tick: Int,
+) {
+  require is_a_lock(network, until, lock), is_a_group(lock.beats, group)
+  require tick > lock.start, group.has(a), group.has(b)
+  claim fires(network, a, tick) == fires(network, b, tick)
+
+  laps = (tick - lock.start - 1) / lock.length
+  in_first_lap = tick - laps * lock.length
+  a_lock_repeats_forever(network, until, lock, laps, in_first_lap)
+  prove 0 <= a < network.timers.size and 0 <= b < network.timers.size
+  prove fires_at(lock.beats, a, in_first_lap) == fires_at(lock.beats, b, in_first_lap)
+}
