@@ -2,6 +2,9 @@
 
 pub module
 
+// A live show can't afford a panic. This covers all of the package's code, and all that it calls.
+must not panic
+
 import ./engine/flight
 import ./engine/groups
 import ./engine/lock as locks
@@ -40,6 +43,7 @@ pub data Run {
 
 // Plays a network from tick 1 up to and including `until`.
 pub fn run(network: Network, until: Tick) -> Run {
+  claim terminates
   claim every beat in result.beats { 1 <= beat.tick <= until }
   claim player.no_timer_fires_twice(result.beats)
   claim player.are_the_beats(network, 0, until, result.beats)
@@ -63,6 +67,7 @@ pub fn run(network: Network, until: Tick) -> Run {
 // Returns the network's first exact repetition, if its state has come back by tick `until`. It
 // stops soon after it finds one, so `until` can be generous.
 pub fn find_lock(network: Network, until: Tick) -> Lock? {
+  claim terminates
   claim locks.is_the_first_lock(network, until, result)
 
   locks.find(network, until)
@@ -72,6 +77,7 @@ pub fn find_lock(network: Network, until: Tick) -> Lock? {
 // own is a group of one, and one that doesn't fire is in none. Each group is in ascending order,
 // and the groups are in order of their first timers.
 pub fn groups_in(beats: [Beat]) -> List<List<Int>> {
+  claim terminates
   claim groups.are_the_groups(beats, result)
 
   groups.find(beats)

@@ -31,6 +31,7 @@ pub type Network {
 pub Network is Equal
 
 pub fn Network.new(take timers: List<Timer>, links: [Link]) -> Network fails Problem {
+  claim terminates
   claim succeeds == is_valid_network(old timers, links)
   claim if succeeds {
     result.timers == old timers and is_permutation(result.links, links)

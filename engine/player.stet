@@ -1,8 +1,5 @@
 // Plays a network, jumping from each event to the next.
 
-// A live show can't afford a panic, here or in anything that this calls.
-must not panic
-
 import ./cycles { Cycles }
 import ./flight { Flight, Pulse, are_in_order, listings_agree }
 import ./network { Network }
