@@ -2,8 +2,9 @@
 
 pub module
 
-// A live show can't afford a panic. This covers all of the package's code, and all that it calls.
+// A live show can't afford a panic or a hang. These cover all of the package's code.
 must not panic
+must terminate
 
 import ./engine/flight
 import ./engine/groups

@@ -51,6 +51,7 @@ fn first_lock(origin: Player, recurrence: Recurrence) -> Lock {
 // the ticks after it will be.
 fn find_recurrence(origin: Player, until: Tick) -> Recurrence? {
   proved require origin.now == 0
+  claim terminates
   claim if result is some(found) {
     found.holds(origin.network, until)
   } else {

@@ -121,10 +121,11 @@ internal fn Player.seek(
   max_events: Int = max_tick,
 ) -> Bool {
   proved require identical(@network, target.network)
-  claim identical(@network, old @network)
-  claim if result {
-    old @now < @now <= until and is_same_state(@network, @now, target.now)
-  }
+  claim terminates
+  claim identical(@network, old @network) and old @now <= @now <= max(old @now, until)
+  claim if result { old @now < @now and is_same_state(@network, @now, target.now) }
+  claim is_not_seen(@network, target.now, old @now, if result { @now - 1 } else { @now })
+  claim result or @now >= until or old @now + max_events <= @now < until
 
   // Equal states have equally long to wait, so only one tick before each event can match.
   wait = target.next_event() - target.now

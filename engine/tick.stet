@@ -23,6 +23,7 @@ internal fn play_tick(
   edit flight: Flight,
 ) -> List<Int> {
   proved require tick <= max_tick and follow_the_rules(network, cycles, flight, tick - 1)
+  claim terminates
   claim follow_the_rules(network, cycles, flight, tick)
   claim are_firing(network, result, tick) and is_ascending(result)
 
