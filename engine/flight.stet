@@ -71,7 +71,7 @@ internal fn Flight.launch(edit self, network: Network, sender: Int, tick: Int) {
 internal fn Flight.land(edit self, network: Network) -> [Link] {
   from network
   proved require @belongs_to(network) and @next_arrival() is not none
-  claim @belongs_to(network) and @backlog(network) < (old self).backlog(network)
+  claim @belongs_to(network)
   claim result.size > 0 and result == network.links.filter(link => travel_together(link, result[0]))
   claim every link in network.links {
     every arrival: Int {
@@ -229,13 +229,6 @@ spec fn Wave.carries(self, network: Network, link: Link, arrival: Int) -> Bool {
 
 internal spec fn travel_together(a: Link, b: Link) -> Bool {
   a.from == b.from and a.delay == b.delay
-}
-
-// A number that each landing makes smaller.
-internal spec fn Flight.backlog(self, network: Network) -> Int {
-  claim result >= 0
-
-  @waves.items().sum(wave => max(network.links.size - wave.next_link, 0))
 }
 
 internal spec fn Flight.belongs_to(self, network: Network) -> Bool {

@@ -62,7 +62,7 @@ fn find_recurrence(origin: Player, until: Tick) -> Recurrence? {
   while player.now < until {
     invariant identical(player.network, origin.network) and player.now <= until
     invariant max_events >= 1 and (max_events <= player.now + 1 or player.now == until)
-    decreases until - player.now
+    decreases Int.max_value() - max_events
 
     mark = copy player
     if player.seek(mark, until, max_events) {

@@ -59,11 +59,12 @@ pub fn Player.next_beat(edit self, until: Tick = max_tick) -> Beat? {
     unlinked_fire_alone(@network)
   }
 
-  while @next_event() <= until {
-    invariant identical(@network, old @network) and old @now <= @now <= max(old @now, until)
+  // Each pass takes at least a tick, here and in `play` and `skip`.
+  for reached in @now..until {
+    invariant identical(@network, old @network) and reached <= @now <= max(old @now, until)
     invariant is_silent(@network, old @now, @now)
-    decreases max_tick - @now
 
+    if @next_event() > until { break }
     timers = @play_next_event()
     if not timers.is_empty() { return Beat { tick: @now, timers } }
   }
@@ -84,10 +85,10 @@ pub fn Player.play(edit self, until: Tick) -> List<Beat> {
   }
 
   var beats = List<Beat>()
-  while @next_beat(until) is some(beat) {
-    invariant are_the_beats(@network, old @now, @now, beats)
-    decreases max_tick - @now
+  for reached in @now..until {
+    invariant reached <= @now and are_the_beats(@network, old @now, @now, beats)
 
+    beat = @next_beat(until) else break
     beats.push(beat)
   }
 
@@ -99,7 +100,11 @@ pub fn Player.skip(edit self, until: Tick) {
   claim terminates
   claim identical(@network, old @network) and @now == max(old @now, until)
 
-  while @next_beat(until) is not none { decreases max_tick - @now }
+  for reached in @now..until {
+    invariant reached <= @now
+
+    if @next_beat(until) is none { break }
+  }
 }
 
 pub fn Player.snapshot(self) -> Snapshot {
@@ -123,7 +128,10 @@ internal fn Player.seek(
   proved require identical(@network, target.network)
   claim terminates
   claim identical(@network, old @network) and old @now <= @now <= max(old @now, until)
-  claim if result { old @now < @now and is_same_state(@network, @now, target.now) }
+  claim if result {
+    old @now < @now and is_same_state(@network, @now, target.now)
+  }
+
   claim is_not_seen(@network, target.now, old @now, if result { @now - 1 } else { @now })
   claim result or @now >= until or old @now + max_events <= @now < until
 
@@ -134,7 +142,6 @@ internal fn Player.seek(
   loop {
     invariant identical(@network, old @network) and start + events <= @now <= max(start, until)
     invariant events >= 0 and is_not_seen(@network, target.now, start, @now - 1)
-    decreases max_tick - @now
 
     proof only_one_tick_can_match(self, target)
     event = @next_event()

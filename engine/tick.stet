@@ -29,13 +29,16 @@ internal fn play_tick(
 
   proof tick_begins(network, tick, cycles, flight)
   var fired = List<Int>()
-  loop {
+
+  // Each timer fires at most once in a tick, and each link delivers at most once.
+  most_steps = network.timers.size + network.links.size
+  for step in 0..most_steps {
     invariant are_partway(network, tick, cycles, flight, fired)
     invariant every i in 0..fired.size {
       every j in 0..i { fired[j] != fired[i] }
     }
 
-    decreases (cycles.last_fired.count(last => last < tick), flight.backlog(network))
+    invariant steps_left(network, tick, cycles, flight, fired) <= most_steps - step
 
     if cycles.agenda.earliest_tick() == tick {
       timer = fire_next(network, tick, edit cycles, edit flight, proof_only(fired))
@@ -47,6 +50,7 @@ internal fn play_tick(
     }
   }
 
+  proof no_step_is_left_out(network, tick, cycles, flight, fired)
   proof tick_ends(network, tick, cycles, flight, fired)
   fired.sort()
   fired
@@ -63,8 +67,8 @@ inline fn fire_next(
   proved require are_partway(network, tick, cycles, flight, fired)
   proved require cycles.agenda.earliest_tick() == tick
   claim not fired.has(result) and are_partway(network, tick, cycles, flight, fired + [result])
-  claim cycles.last_fired.count(last => last < tick)
-    < (old cycles).last_fired.count(last => last < tick)
+  claim steps_left(network, tick, cycles, flight, fired + [result])
+    < steps_left(network, tick, old cycles, old flight, fired)
 
   timer = cycles.fire_next(network, tick)
   proof due_timer_fires(network, tick, old cycles, flight, fired, timer)
@@ -93,11 +97,13 @@ inline fn deliver_next(
   proved require are_partway(network, tick, cycles, flight, fired)
   proved require flight.next_arrival() == tick
   claim are_partway(network, tick, cycles, flight, fired)
-  claim cycles.last_fired == (old cycles).last_fired
-  claim flight.backlog(network) < (old flight).backlog(network)
+  claim steps_left(network, tick, cycles, flight, fired)
+    < steps_left(network, tick, old cycles, old flight, fired)
 
   links = flight.land(network)
   cycles.receive_all(network, links, tick)
+  prove network.links.count(link => not has_landed(network, tick, flight, fired, link)) + links.size
+    == network.links.count(link => not has_landed(network, tick, old flight, fired, link))
   prove every index, timer in network.timers {
     if not fired.has(index) {
       cycles.phase(network, index, tick) == timer.after_pulses(

@@ -55,6 +55,33 @@ spec fn has_landed(network: Network, tick: Int, flight: Flight, fired: [Int], li
     and flight.copies(network, link, tick) == 0
 }
 
+// The timers that haven't fired in this tick, and the links that haven't delivered.
+spec fn steps_left(
+  network: Network,
+  tick: Int,
+  cycles: Cycles,
+  flight: Flight,
+  fired: [Int],
+) -> Int {
+  cycles.last_fired.count(last => last < tick)
+    + network.links.count(link => not has_landed(network, tick, flight, fired, link))
+}
+
+proof fn no_step_is_left_out(
+  network: Network,
+  tick: Int,
+  cycles: Cycles,
+  flight: Flight,
+  fired: [Int],
+) {
+  require are_partway(network, tick, cycles, flight, fired)
+  claim if steps_left(network, tick, cycles, flight, fired) <= 0 {
+    flight.next_arrival() != tick and every due in cycles.agenda.ticks() { due != tick }
+  }
+
+  next_arrival_is_earliest(flight, network)
+}
+
 proof fn tick_begins(network: Network, tick: Int, cycles: Cycles, flight: Flight) {
   require tick <= max_tick, follow_the_rules(network, cycles, flight, tick - 1)
   claim are_partway(network, tick, cycles, flight, [])
