@@ -41,12 +41,7 @@ internal fn Cycles.receive_all(edit self, network: Network, links: [Link], tick:
   claim @are_at(network, tick) and @last_fired == old @last_fired
   claim have_heard(network, old self, self, links, tick)
 
-  for done, link in links {
-    invariant @are_at(network, tick) and @last_fired == old @last_fired
-    invariant have_heard(network, old self, self, links[..done], tick)
-
-    @receive(network, link, tick)
-  }
+  for link in links { @receive(network, link, tick) }
 }
 
 // Gives a link's pulse to its receiver, which ignores it if it has fired in this tick or is about

@@ -32,7 +32,6 @@ internal fn Flight.new(network: Network) -> Flight {
 
   var first_links = List<Int?>.filled(network.timers.size, none)
   for position, link in reverse network.links {
-    invariant first_links.size == network.timers.size
     invariant every sender, first in first_links { is_first_link(network, sender, first, position) }
 
     first_links[link.from] = position
@@ -126,9 +125,6 @@ fn Wave.end_of_landing(self, network: Network) -> Int {
   first = links[@next_link]
   var end = @next_link + 1
   while end < links.size and links[end].from == first.from and links[end].delay == first.delay {
-    invariant @next_link < end <= links.size
-    invariant every position in @next_link..end { travel_together(links[position], first) }
-
     end += 1
   }
 
@@ -177,10 +173,7 @@ fn Wave.list_pulses(self, network: Network, now: Int, edit pulses: List<Pulse>) 
   first = links[@next_link]
   age = now - (@arrival - first.delay)
   var end = @next_link
-  proof links_are_in_order(network)
   while end < links.size and links[end].from == first.from {
-    invariant @next_link <= end <= links.size
-    invariant every position in @next_link..end { links[position].from == first.from }
     invariant every pulse: Pulse {
       pulses.count_of(pulse)
         == (old pulses).count_of(pulse)

@@ -104,16 +104,7 @@ fn list_ticks(beats: [Beat]) -> Map<Int, List<Int>> {
   }
 
   var ticks_by_timer = Map<Int, List<Int>>()
-  for done, beat in beats {
-    invariant every _, ticks in ticks_by_timer { ticks.size > 0 }
-    invariant every timer: Int {
-      every tick: Int {
-        is_listed(ticks_by_timer, timer, tick) == fires_at(beats[..done], timer, tick)
-      }
-    }
-
-    add_ticks(edit ticks_by_timer, beat)
-  }
+  for beat in beats { add_ticks(edit ticks_by_timer, beat) }
 
   ticks_by_timer
 }

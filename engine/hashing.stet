@@ -6,7 +6,6 @@ internal fn firing_hash(sender: Size, tick: Int) -> u64 {
   proved require tick >= 0
   claim result == wrapped(exact_hash(sender, tick))
 
-  proof products_wrap(sender_hash(sender), exact_weight(tick))
   sender_hash(sender) *% tick_weight(tick)
 }
 
@@ -70,8 +69,6 @@ proof fn squaring_halves(weight: u64, square: u64, exponent: Int) {
   power_of_sum(square, half, half)
   prove Int(square).power(exponent) == odd * rest
   power_of_remainder(Int(square) * square, half, 1 << 64)
-  prove wrapped(Int(square *% square).power(half)) == wrapped(rest)
-  prove next == wrapped(weight * odd)
   products_wrap(next, Int(square *% square).power(half))
   products_wrap(weight * odd, rest)
 }

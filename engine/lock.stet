@@ -60,13 +60,13 @@ fn find_recurrence(origin: Player, until: Tick) -> Recurrence? {
 
   var player = copy origin, max_events = 1
   while player.now < until {
+    // The wait can't overflow, since it only doubles after that many ticks have passed.
     invariant identical(player.network, origin.network) and player.now <= until
     invariant max_events >= 1 and (max_events <= player.now + 1 or player.now == until)
     decreases Int.max_value() - max_events
 
     mark = copy player
     if player.seek(mark, until, max_events) {
-      proof sameness_is_an_equivalence(origin.network)
       return Recurrence { tick: mark.now, length: player.now - mark.now }
     }
 
@@ -89,10 +89,10 @@ fn recurrence_of_last_state(origin: Player, last: Player) -> Recurrence? {
 
   var player = copy origin
   proof sameness_is_an_equivalence(origin.network)
+
+  // This finds the state at the end of the run, if not before.
   if not player.has_same_state(last) { _ = player.seek(last, last.now) }
   tick = player.now
-  prove is_same_state(origin.network, tick, last.now)
-    and is_not_seen(origin.network, last.now, -1, tick - 1)
   if player.seek(last, last.now) { return Recurrence { tick, length: player.now - tick } }
   proof new_state_rules_out_recurrence(origin.network, last.now)
   none

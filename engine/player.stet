@@ -62,7 +62,6 @@ pub fn Player.next_beat(edit self, until: Tick = max_tick) -> Beat? {
   // Each pass takes at least a tick, here and in `play` and `skip`.
   for reached in @now..until {
     invariant identical(@network, old @network) and reached <= @now <= max(old @now, until)
-    invariant is_silent(@network, old @now, @now)
 
     if @next_event() > until { break }
     timers = @play_next_event()
@@ -80,9 +79,7 @@ pub fn Player.play(edit self, until: Tick) -> List<Beat> {
   claim every beat in result { old @now < beat.tick <= until }
   claim no_timer_fires_twice(result)
   claim are_the_beats(@network, old @now, @now, result)
-  claim unlinked_keep_their_periods(@network, old @now, @now, result) by {
-    unlinked_fire_alone(@network)
-  }
+  claim unlinked_keep_their_periods(@network, old @now, @now, result)
 
   var beats = List<Beat>()
   for reached in @now..until {
@@ -140,6 +137,7 @@ internal fn Player.seek(
   start = @now
   var events = 0
   loop {
+    // Each event took at least a tick, and no tick that has been left behind was a match.
     invariant identical(@network, old @network) and start + events <= @now <= max(start, until)
     invariant events >= 0 and is_not_seen(@network, target.now, start, @now - 1)
 
@@ -236,9 +234,6 @@ pub fn beats_after(beats: [Beat], tick: Int) -> [Beat] {
   }
 
   start = beats.partition_point(beat => beat.tick <= tick)
-  prove beats == beats[..start] + beats[start..]
-  proof filter_none(beats[..start], beat => beat.tick > tick)
-  proof filter_all(beats[start..], beat => beat.tick > tick)
   beats[start..]
 }
 
@@ -326,10 +321,7 @@ proof fn pulses_show_the_flight(network: Network, a: Tick, at_a: [Pulse], b: Tic
   require are_the_pulses(network, a, at_a), are_the_pulses(network, b, at_b)
   claim (at_a == at_b) == rules.have_same_pulses(network, a, b)
 
-  if rules.have_same_pulses(network, a, b) {
-    prove every pulse in at_a + at_b { at_a.count_of(pulse) == at_b.count_of(pulse) }
-    listings_agree(at_a, at_b)
-  }
+  if rules.have_same_pulses(network, a, b) { listings_agree(at_a, at_b) }
 
   prove every link in network.links {
     every ticks_left in 1..=link.delay {
@@ -340,7 +332,6 @@ proof fn pulses_show_the_flight(network: Network, a: Tick, at_a: [Pulse], b: Tic
     }
   } by {
     prove at_a.count_of(Pulse { link, ticks_left }) == at_b.count_of(Pulse { link, ticks_left })
-    prove network.links.count_of(link) > 0
   }
 }
 

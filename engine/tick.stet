@@ -33,6 +33,7 @@ internal fn play_tick(
   // Each timer fires at most once in a tick, and each link delivers at most once.
   most_steps = network.timers.size + network.links.size
   for step in 0..most_steps {
+    // Each timer has taken just the pulses that have landed, and the rest are still in flight.
     invariant are_partway(network, tick, cycles, flight, fired)
     invariant every i in 0..fired.size {
       every j in 0..i { fired[j] != fired[i] }

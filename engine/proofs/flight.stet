@@ -28,11 +28,8 @@ proof fn filter_is_slice(links: [Link], first: Link, start: Int, end: Int) {
 
   claim links.filter(link => travel_together(link, first)) == links[start..end]
 
-  prove links == links[..start] + links[start..end] + links[end..]
-
   filter_none(links[..start], link => travel_together(link, first))
   filter_all(links[start..end], link => travel_together(link, first))
-  filter_none(links[end..], link => travel_together(link, first))
 }
 
 // No pulse arrives before the next arrival, and one does arrive then.
@@ -48,12 +45,6 @@ internal proof fn next_arrival_is_earliest(flight: Flight, network: Network) {
 
   claim if flight.next_arrival() is some(next) {
     any link in network.links { flight.copies(network, link, next) > 0 }
-  }
-
-  heap_root_is_minimum(flight.waves.items(), arrives_before)
-  if flight.waves.items().first() is some(wave) {
-    prove wave.carries(network, network.links[wave.next_link], wave.arrival)
-    prove flight.copies(network, network.links[wave.next_link], wave.arrival) > 0
   }
 }
 
@@ -116,11 +107,6 @@ proof fn waves_are_slowest_pulses(
       .map(wave => wave.firing(network, shift))
       .count_of((slowest.from, sent + shift))
     == flight.copies(network, slowest, sent + slowest.delay)
-
-  prove every wave in flight.waves.items() {
-    (wave.firing(network, shift) == (slowest.from, sent + shift))
-      == wave.carries(network, slowest, sent + slowest.delay)
-  }
 }
 
 proof fn firing_is_in_both(
@@ -141,14 +127,10 @@ proof fn firing_is_in_both(
       .count_of(wave.firing(network, b_now))
 
   (sender, sent) = wave.firing(network, 0)
-  prove network.links[wave.next_link].from == sender
   if network.links.last_where(link => link.from == sender) is some(slowest) {
     links_are_in_order(network)
     waves_are_slowest_pulses(network, a, slowest, sent, b_now)
     waves_are_slowest_pulses(network, b, slowest, sent - a_now + b_now, a_now)
-    ticks_left = sent + slowest.delay - a_now
-    prove a.copies(network, slowest, a_now + ticks_left)
-      == b.copies(network, slowest, b_now + ticks_left)
   }
 }
 

@@ -25,8 +25,6 @@ proof fn ticks_are_unique(beats: [Beat], timer: Int, a: List<Int>, b: List<Int>)
   claim if are_its_ticks(beats, timer, a) and are_its_ticks(beats, timer, b) { a == b }
 
   if are_its_ticks(beats, timer, a) and are_its_ticks(beats, timer, b) {
-    unfold are_its_ticks(beats, timer, a)
-    unfold are_its_ticks(beats, timer, b)
     same_members_sorted(a, b, (x, y) => x < y)
   }
 }
@@ -39,16 +37,6 @@ proof fn sorted_timers_are_a_group(beats: [Beat], ticks: List<Int>, timers: [Int
 
   require is_permutation(group, timers), group.sorted((a, b) => a < b)
   claim is_a_group(beats, group)
-
-  prove every timer in group {
-    are_its_ticks(beats, timer, ticks) and fires_at(beats, timer, ticks[0])
-  }
-
-  prove every timer in group {
-    every other: Int {
-      are_its_ticks(beats, other, ticks) == fire_together(beats, timer, other)
-    }
-  }
 }
 
 pub proof fn hold_forever(
@@ -67,6 +55,5 @@ pub proof fn hold_forever(
   laps = (tick - lock.start - 1) / lock.length
   in_first_lap = tick - laps * lock.length
   a_lock_repeats_forever(network, until, lock, laps, in_first_lap)
-  prove 0 <= a < network.timers.size and 0 <= b < network.timers.size
   prove fires_at(lock.beats, a, in_first_lap) == fires_at(lock.beats, b, in_first_lap)
 }

@@ -12,15 +12,6 @@ proof fn sameness_is_an_equivalence(network: Network) {
         }
       }
     }
-  } by {
-    same_as_a_third(network, a, b, c)
-  }
-}
-
-proof fn same_as_a_third(network: Network, a: Int, b: Int, c: Int) {
-  claim is_same_state(network, a, c) == is_same_state(network, c, a)
-  claim if is_same_state(network, a, c) and is_same_state(network, b, c) {
-    is_same_state(network, a, b) and is_same_state(network, b, a)
   }
 }
 
@@ -55,8 +46,6 @@ proof fn lengths_are_shared(
     same_states_stay_the_same(network, tick, lap, length)
     lengths_are_shared(network, lap, length, other, other_length)
     same_states_stay_the_same(network, tick, lap, other_length)
-    same_as_a_third(network, lap + other_length, tick, lap)
-    same_as_a_third(network, tick, tick + other_length, lap + other_length)
   }
 }
 
@@ -72,7 +61,6 @@ proof fn first_recurrence_comes_first(network: Network, recurrence: Recurrence, 
     }
   } by {
     lengths_are_shared(network, tick, length, other, end - other)
-    same_as_a_third(network, tick, tick, tick + (end - other))
     lengths_are_shared(network, other, end - other, tick, length)
     if other < start {
       same_states_stay_the_same(network, other, other + length, start - 1 - other)

@@ -24,7 +24,6 @@ proof fn more_firings_never_undo_a_trigger(
   if 0 <= timer < network.timers.size {
     first = pulses_for(network, timer, tick, few)
     all = pulses_for(network, timer, tick, many)
-    prove first <= all
     pulses_add_up(
       network.timers[timer],
       phase_after(network, timer, tick - 1) + 1,
@@ -42,9 +41,6 @@ proof fn chain_ends_settled(network: Network, tick: Int, fired: [Int], waiting: 
 
   if waiting.find_where(timer => is_triggered(network, timer, tick, fired)) is some(next) {
     chain_ends_settled(network, tick, fired + [waiting[next]], waiting.without(next))
-  } else {
-    prove every timer in waiting { not is_triggered(network, timer, tick, fired) }
-    prove set_off(network, tick, fired, waiting) == fired
   }
 }
 
@@ -92,8 +88,6 @@ proof fn all_fired_are_the_triggered(network: Network, tick: Int) {
   }
 
   everyone = range_list(0, network.timers.size)
-  prove every timer in 0..network.timers.size { everyone[timer] == timer and everyone.has(timer) }
-  unfold all_fired(network, tick)
   chain_ends_settled(network, tick, [], everyone)
   chain_has_only_triggered(network, tick, [], everyone)
 }
@@ -119,13 +113,8 @@ pub proof fn settled_tick_is_complete(network: Network, tick: Int, fired: [Int])
 
   none_fire_outside(network, tick, fired)
   all = all_fired(network, tick)
-  all_fired_are_the_triggered(network, tick)
   prove every link in network.links {
     delivers(network, link, tick, fired) == delivers(network, link, tick, all)
-  }
-
-  prove every timer in 0..network.timers.size {
-    pulses_for(network, timer, tick, fired) == pulses_for(network, timer, tick, all)
   }
 }
 
@@ -135,7 +124,6 @@ proof fn none_fire_outside(network: Network, tick: Int, settled: [Int]) {
     if fires(network, timer, tick) { settled.has(timer) }
   }
 
-  unfold all_fired(network, tick)
   chain_stays_within(network, tick, [], range_list(0, network.timers.size), settled)
 }
 
@@ -145,19 +133,8 @@ proof fn same_phases_are_reached(network: Network, a: Int, b: Int, fired: [Int])
     phase_reached(network, timer, a + 1, fired) == phase_reached(network, timer, b + 1, fired)
   }
 
-  unfold is_same_state(network, a, b)
-  prove every link in network.links {
-    if link.delay > 0 {
-      is_in_flight(network, link, a, a + 1) == is_in_flight(network, link, b, b + 1)
-    }
-  }
-
   prove every link in network.links {
     delivers(network, link, a + 1, fired) == delivers(network, link, b + 1, fired)
-  }
-
-  prove every timer in 0..network.timers.size {
-    pulses_for(network, timer, a + 1, fired) == pulses_for(network, timer, b + 1, fired)
   }
 }
 
@@ -172,23 +149,11 @@ proof fn next_states_are_the_same(network: Network, a: Int, b: Int) {
   all_fired_are_the_triggered(network, b + 1)
   same_phases_are_reached(network, a, b, fired_a)
   same_phases_are_reached(network, a, b, fired_b)
-  none_fire_outside(network, a + 1, fired_b)
-  none_fire_outside(network, b + 1, fired_a)
-  prove fire_alike(network, a + 1, b + 1)
-  settled_tick_is_complete(network, a + 1, fired_a)
-  settled_tick_is_complete(network, b + 1, fired_a)
-  unfold is_same_state(network, a, b)
-  prove every link in network.links {
-    every ticks_left in 1..=link.delay {
-      is_in_flight(network, link, a + 1, a + 1 + ticks_left)
-        == is_in_flight(network, link, b + 1, b + 1 + ticks_left)
-    }
-  } by {
-    if ticks_left < link.delay {
-      prove is_in_flight(network, link, a, a + (ticks_left + 1))
-        == is_in_flight(network, link, b, b + (ticks_left + 1))
-    }
-  }
 
-  unfold is_same_state(network, a + 1, b + 1)
+  // Either tick's firings would settle the other, so neither has more.
+  none_fire_outside(network, a + 1, fired_b)
+
+  // And the other way round.
+  none_fire_outside(network, b + 1, fired_a)
+  settled_tick_is_complete(network, b + 1, fired_a)
 }

@@ -88,7 +88,6 @@ proof fn tick_begins(network: Network, tick: Int, cycles: Cycles, flight: Flight
 
   events_are_ahead(network, cycles, flight, tick - 1)
   prove every link in network.links { not has_landed(network, tick, flight, [], link) }
-  prove every index in 0..network.timers.size { heard(network, tick, flight, [], index) == 0 }
 }
 
 proof fn due_timer_fires(
@@ -105,7 +104,6 @@ proof fn due_timer_fires(
 
   so_far = heard(network, tick, flight, fired, timer)
   all = rules.pulses_for(network, timer, tick, fired)
-  prove so_far <= all
   pulses_add_up(
     network.timers[timer],
     phase_after(network, timer, tick - 1) + 1,
@@ -142,10 +140,6 @@ proof fn tick_ends(network: Network, tick: Int, cycles: Cycles, flight: Flight, 
 
   next_arrival_is_earliest(flight, network)
   prove if flight.next_arrival() is some(next) { next > tick }
-  prove every link in network.links { flight.copies(network, link, tick) == 0 }
-  prove every timer in 0..network.timers.size {
-    heard(network, tick, flight, fired, timer) == rules.pulses_for(network, timer, tick, fired)
-  }
 
   rules.settled_tick_is_complete(network, tick, fired)
 }
@@ -204,17 +198,14 @@ internal proof fn same_states_look_alike(
   }
 
   if is_same_state(network, a, b) {
-    unfold is_same_state(network, a, b)
     prove every timer in 0..network.timers.size {
       a_cycles.agenda.ticks()[timer] - a == b_cycles.agenda.ticks()[timer] - b
     }
 
-    prove have_same_copies(network, a_flight, a, b_flight, b)
     same_flights_may_match(network, a_flight, a, b_flight, b)
     events_are_ahead(network, a_cycles, a_flight, a)
     events_are_ahead(network, b_cycles, b_flight, b)
     same_copies_arrive_as_soon(network, a_flight, a, b_flight, b)
-    same_copies_arrive_as_soon(network, b_flight, b, a_flight, a)
   }
 }
 
@@ -238,11 +229,4 @@ proof fn same_copies_arrive_as_soon(
 
   next_arrival_is_earliest(flight, network)
   next_arrival_is_earliest(other, network)
-  if other.next_arrival() is some(next) {
-    ticks_left = next - other_now
-    prove every link in network.links {
-      flight.copies(network, link, now + ticks_left)
-        == other.copies(network, link, other_now + ticks_left)
-    }
-  }
 }
