@@ -15,8 +15,13 @@ SPEC.md leaves these open. Each has the answer that the package gives today.
 5. A repetition that a run reaches is never missed.
 6. Jumping between events gives the same firings as playing every tick would.
 7. Two timers are in one group only if they fire on exactly the same ticks.
+8. Every pulse that's sent arrives once, and on time.
+9. A lock's beats are the firings of its first lap, and of every lap after it.
+10. Skipping leaves a player just where playing would.
+11. No call panics or hangs.
 
 ## Other rules
 - A network with no timers is refused.
+- A snapshot lists pulses by how soon they arrive, and then by sender, delay and receiver.
 - Pulses in flight count as the same only if their links have the same sender, receiver and delay, and they have as long to go.
 - Of several mistakes in a network, the first timer's is reported. Links come after timers, by sender, delay and receiver.

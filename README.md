@@ -54,7 +54,7 @@ Locked from tick 40, repeating every 12 ticks.
 | `Network(timers, links)` | Checks them, and fails with a `Problem` that says what's wrong. Timers go by their positions in the list. |
 | `run(network, until)` | Plays ticks 1 to `until`, and returns the `beats`, the `groups` and any `lock`. |
 | `find_lock(network, until)` | Returns just the lock, and stops soon after it finds one. |
-| `groups_in(beats)` | Returns the groups in any stretch of beats that you choose. |
+| `groups_in(beats)` | Returns the groups in any beats that you choose. They may have gaps, overlap or be out of order. |
 | `Player(network)` | Starts at tick 0, for live use. It keeps no history, and its `now` is the last tick played. |
 | `player.next_beat(until)` | Moves to the next firing, or returns none if there isn't one by `until`, which you can leave out. |
 | `player.play(until)`, `player.skip(until)` | Move up to a tick, with or without returning the beats on the way. A tick that has passed does nothing. |
@@ -73,15 +73,22 @@ Periods, delays and runs can be up to 10^18 ticks (`max_tick`). The cost depends
 
 ## What's proved, and what's tested
 
-Proved, for every call that returns:
-- No timer fires twice in one tick, in the beats from `run`, `play` and `next_beat`.
-- In those beats, a timer that no link reaches fires exactly when its own period says: never early, late or skipped.
-- A network is accepted exactly when its timers and links are valid. The same links in any order then give the same network, beats, groups and lock.
+engine/rules.stet states "How a network behaves" one tick at a time, and shares no code with the player. These are proved for every network and every run:
 
-Checked on every call: before a lock is returned, it's played once through, and all phases and pulses in flight are compared at its two ends.
+- **Firings.** `run`, `play` and `next_beat` return exactly the firings that those rules give, in order. So every pulse arrives once and on time, and does what its receiver's table says. Timers can't set one another off in a circle that nothing started.
+- **No timer fires twice in one tick,** and one that no link reaches fires exactly when its own period says.
+- **Players.** `play` and `skip` stop at the tick that you give, and `next_beat` at the first firing up to it. None of them goes back. After any mix of them, a snapshot has exactly the phases and the pulses in flight at `now`.
+- **Locks.** `run` and `find_lock` return a lock exactly when all phases and pulses in flight have recurred by `until`. It has the earliest start and the shortest length. Its beats are the firings of one lap, and every later lap has the same ones.
+- **Groups.** For any beats, each timer that fires is in one group, with just the timers that fire on the same ticks. `run` gives the groups of the lock's beats, which never part after its start, or else those of the run's second half.
+- **Networks.** One is accepted exactly when its timers and links are valid, and keeps them all. The same links in any order then give the same network, beats, groups and lock.
+- **No call panics or loops forever.**
 
-Only tested, mostly against a model that plays every tick and remembers every state:
-- When linked timers fire, and what a snapshot holds.
-- That a lock is never missed, is the earliest and shortest, and has the right beats.
-- The groups.
-- That calls finish without a panic, even with the longest periods and delays.
+Where the proofs stop:
+- They don't limit time or memory, and a program can still run out of either. A call has to play each event up to `until`, which takes very long for a busy network and a far tick, and so does `find_lock` if there's no early lock.
+- `until` has to be a `Tick`, from 0 to `max_tick`. Your program checks that as it makes the call, and panics if it isn't, so use `Tick.of(n)` on a number from outside.
+
+Only tested:
+- That engine/rules.stet says what this page does. The package is compared with a second model, tests/model.tests, which plays every tick and remembers every state, and with examples worked by hand.
+- Which `Problem` a bad network fails with, and its wording.
+- The order of the pulses in a snapshot.
+- That long silences, delays and chains of triggers are quick. The times above are measured by hand.
