@@ -37,6 +37,18 @@ proof fn sorted_timers_are_a_group(beats: [Beat], ticks: List<Int>, timers: [Int
 
   require is_permutation(group, timers), group.sorted((a, b) => a < b)
   claim is_a_group(beats, group)
+
+  // Each of its timers fires at the first of the ticks.
+  prove every timer in group {
+    are_its_ticks(beats, timer, ticks) and fires_at(beats, timer, ticks[0])
+  }
+
+  // To fire together with one of them is to have those ticks.
+  prove every timer in group {
+    every other: Int {
+      are_its_ticks(beats, other, ticks) == fire_together(beats, timer, other)
+    }
+  }
 }
 
 pub proof fn hold_forever(
