@@ -47,3 +47,11 @@ test "a link that holds thousands of pulses doesn't slow the search" {
   links = [Link { from: 0, to: 0, delay: 40_000 }]
   expect start_and_length([Timer { period: 2 }], links, max_tick) == (40_000, 2)
 }
+
+test "a crowd that falls into step is found to be locked, however far off until is" {
+  // They fire one by one, until timer 0 triggers them all at once.
+  (count, period) = (20_000, 100_000)
+  timers = [Timer { period }] + List.filled_by(count, phase => eager(period, phase))
+  links = List.filled_by(count, index => Link { from: 0, to: index + 1 })
+  expect start_and_length(timers, links, each(2 * period, max_tick)) == (period, period)
+}
