@@ -5,7 +5,13 @@ import ./network { Link, Network }
 import ./timer { max_tick }
 
 // It keeps ticks and not phases, so that time can pass without touching any timer.
-internal type Cycles { pub readonly agenda: Agenda, pub readonly last_fired: List<Int> }
+internal type Cycles {
+  pub readonly agenda: Agenda,
+  pub readonly last_fired: List<Int>,
+  // How many firings and pulses there have been. It only paces the search for a lock, so it may
+  // wrap.
+  pub readonly work: u64 = 0,
+}
   claim @agenda.ticks().size == @last_fired.size
   claim every timer in 0..@last_fired.size { @last_fired[timer] < @agenda.ticks()[timer] }
 
@@ -32,6 +38,7 @@ internal fn Cycles.fire_next(edit self, network: Network, tick: Int) -> Int {
   timer = @agenda.earliest_timer()
   @agenda.reschedule(timer, tick + network.timers[timer].period)
   @last_fired[timer] = tick
+  @work = @work +% 1
   timer
 }
 
@@ -42,6 +49,7 @@ internal fn Cycles.receive_all(edit self, network: Network, links: [Link], tick:
   claim have_heard(network, old self, self, links, tick)
 
   for link in links { @receive(network, link, tick) }
+  @work = @work +% u64(links.size)
 }
 
 // Gives a link's pulse to its receiver, which ignores it if it has fired in this tick or is about

@@ -46,9 +46,9 @@ fn first_lock(origin: Player, recurrence: Recurrence) -> Lock {
   Lock { start, length: recurrence.length, beats: player.play(start + recurrence.length) }
 }
 
-// This is Brent's method: mark a state, wait for it to come back, and double the wait each time
-// that it doesn't. The wait is counted in events, since a long silence says nothing about how busy
-// the ticks after it will be.
+// This is Brent's method: mark a state, and wait for it to come back for as long as it took to get
+// there. The wait is counted in firings and pulses, since one tick may have none and another a
+// million, as when a scattered crowd falls into step.
 fn find_recurrence(origin: Player, until: Tick) -> Recurrence? {
   proved require origin.now == 0
   claim terminates
@@ -58,19 +58,16 @@ fn find_recurrence(origin: Player, until: Tick) -> Recurrence? {
     nothing_recurs(origin.network, until)
   }
 
-  var player = copy origin, max_events = 1
-  while player.now < until {
-    // The wait can't overflow, since it only doubles after that many ticks have passed.
-    invariant identical(player.network, origin.network) and player.now <= until
-    invariant max_events >= 1 and (max_events <= player.now + 1 or player.now == until)
-    decreases Int.max_value() - max_events
+  var player = copy origin
+  for reached in 0..until {
+    // Each wait takes at least a tick.
+    invariant identical(player.network, origin.network) and reached <= player.now <= until
 
+    if player.now == until { break }
     mark = copy player
-    if player.seek(mark, until, max_events) {
+    if player.seek(mark, until, max_work: mark.work()) {
       return Recurrence { tick: mark.now, length: player.now - mark.now }
     }
-
-    max_events *= 2
   }
 
   // The wait may have been too short to notice a late lock.

@@ -114,14 +114,12 @@ pub fn Player.snapshot(self) -> Snapshot {
   }
 }
 
+// Counts the firings and the pulses that it has played, which is what playing costs.
+internal fn Player.work(self) -> u64 { @cycles.work }
+
 // Moves to the first tick after `now` at which its state is the target's, and returns true. It
-// gives up at `until`, or once it has played `max_events`.
-internal fn Player.seek(
-  edit self,
-  target: Player,
-  until: Tick,
-  max_events: Int = max_tick,
-) -> Bool {
+// gives up at `until`, or once it has done more than `max_work`.
+internal fn Player.seek(edit self, target: Player, until: Tick, max_work: u64? = none) -> Bool {
   proved require identical(@network, target.network)
   claim terminates
   claim identical(@network, old @network) and old @now <= @now <= max(old @now, until)
@@ -130,16 +128,17 @@ internal fn Player.seek(
   }
 
   claim is_not_seen(@network, target.now, old @now, if result { @now - 1 } else { @now })
-  claim result or @now >= until or old @now + max_events <= @now < until
+  claim result or @now >= until or (max_work is not none and old @now < @now)
 
   // Equal states have equally long to wait, so only one tick before each event can match.
   wait = target.next_event() - target.now
   start = @now
-  var events = 0
-  loop {
+  work_before = @work()
+  for reached in start..until + 1 {
     // Each event took at least a tick, and no tick that has been left behind was a match.
-    invariant identical(@network, old @network) and start + events <= @now <= max(start, until)
-    invariant events >= 0 and is_not_seen(@network, target.now, start, @now - 1)
+    invariant identical(@network, old @network) and reached <= @now <= max(start, until)
+    invariant start < @now or @work() == work_before
+    invariant is_not_seen(@network, target.now, start, @now - 1)
 
     proof only_one_tick_can_match(self, target)
     event = @next_event()
@@ -150,9 +149,8 @@ internal fn Player.seek(
     }
 
     if event > until { break }
-    if events >= max_events { return false }
+    if max_work is some(most) and @work() -% work_before > most { return false }
     _ = @play_next_event()
-    events += 1
   }
 
   @idle_until(until)
