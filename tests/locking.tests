@@ -1,4 +1,5 @@
-import pulses { Beat, Link, Lock, Network, Timer, find_lock, max_tick }
+import pulses { Beat, Link, Lock, Network, Timer, find_lock, max_tick, run }
+import tasks
 import ./networks { eager }
 
 fn start_and_length(timers: List<Timer>, links: [Link], until: Int) -> (Int, Int)? {
@@ -54,4 +55,14 @@ test "a crowd that falls into step is found to be locked, however far off until 
   timers = [Timer { period }] + List.filled_by(count, phase => eager(period, phase))
   links = List.filled_by(count, index => Link { from: 0, to: index + 1 })
   expect start_and_length(timers, links, each(2 * period, max_tick)) == (period, period)
+}
+
+test "a run with millions of pulses in flight fits in the memory that playing it does" {
+  // Each of 300 timers reaches all of them, 100 periods later.
+  timers = List.filled_by(300, index => Timer { period: 100, phase: index % 100 })
+  links = List.filled_by(90_000, at => Link { from: at / 300, to: at % 300, delay: 10_000 })
+  network = Network(timers, links)
+  limits = tasks.Limits { memory: 64 << 20 }
+  expect tasks.isolated(limits, () => run(network, 10_099).lock) is none
+  expect tasks.isolated(limits, () => run(network, 10_100).lock)?.start == 10_000
 }
