@@ -1,7 +1,7 @@
 // No claim limits time or memory, so these draw networks that are large enough to show waste. A
 // test measures CPU time in steps, so the limits don't depend on the machine.
 
-import pulses { Link, Network, Timer, find_lock, max_tick }
+import pulses { Link, Network, Timer, find_lock, max_tick, run }
 import random
 import tasks
 import ./networks { eager, shifted_by }
@@ -40,4 +40,28 @@ test "find_lock stops soon after a lock, however much busier that is than what l
   network = Network(timers, links)
   lock = tasks.isolated(tasks.Limits { cpu: :total(2s) }, () => find_lock(network, max_tick))
   expect lock?.start == start and lock?.length == 1
+}
+
+// There are millions of pulses in flight, but at most 20,000 firings have sent them, and few
+// arrive.
+test "a search for a lock costs no more for the pulses that are still in flight" (seed: u64) {
+  var rng = random.new(seed)
+  count = 10.pow(rng.between(0, 2))
+  period = rng.between(1, 50)
+  longest = period * rng.between(100, 200)
+
+  // Pulses do nothing to these timers, so they lock once timer 0's longest link has filled.
+  timers = List.filled_by(count, index => Timer { period, phase: index % period })
+  var links: List<Link> = [Link { from: 0, to: 0, delay: longest }]
+  for _ in 0..20_000 {
+    delay = longest - rng.below(period)
+    links.push(Link { from: rng.below(count), to: rng.below(count), delay })
+  }
+
+  network = Network(timers, links)
+  until = longest + rng.between(0, 2 * period)
+  expected = if until >= longest + period { longest } else { none }
+  limits = tasks.Limits { cpu: :total(2s), memory: 32 << 20 }
+  expect tasks.isolated(limits, () => run(network, until).lock)?.start == expected
+  expect tasks.isolated(limits, () => find_lock(network, until))?.start == expected
 }
