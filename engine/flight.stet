@@ -205,6 +205,41 @@ internal fn Flight.may_match(self, now: Int, other: Flight, other_now: Int) -> B
   @fingerprint *% tick_weight(other_now) == other.fingerprint *% tick_weight(now)
 }
 
+// Says whether the same firings have pulses in flight, each seen from its own `now`. That decides
+// the pulses, of which there may be thousands for each firing.
+internal fn Flight.has_same_firings(
+  self,
+  network: Network,
+  now: Int,
+  other: Flight,
+  other_now: Int,
+) -> Bool {
+  proved require @belongs_to(network) and other.belongs_to(network)
+  proved require 0 <= now <= max_tick and 0 <= other_now <= max_tick
+  claim result == have_same_firings(network, self, now, other, other_now)
+
+  ours = @sorted_firings(network, other_now)
+  theirs = other.sorted_firings(network, now)
+  proof sorted_firings_agree(ours, theirs)
+  ours == theirs
+}
+
+// Lists the sender and the tick of each wave's firing, moved `shift` ticks later.
+fn Flight.sorted_firings(self, network: Network, shift: Int) -> List<(Int, Int)> {
+  proved require @belongs_to(network) and 0 <= shift <= max_tick
+  claim is_permutation(result, @waves.items().map(wave => wave.firing(network, shift)))
+  claim every i in 1..result.size { result[i - 1] <= result[i] }
+
+  var firings = @waves.unordered().map(wave => {
+    next = network.links[wave.next_link]
+    (next.from, wave.arrival - next.delay + shift)
+  })
+
+  prove firings == @waves.items().map(wave => wave.firing(network, shift))
+  firings.sort()
+  firings
+}
+
 fn arrives_before(a: Wave, b: Wave) -> Bool { a.arrival < b.arrival }
 
 // How many pulses are on their way along a link, to arrive at this tick. If the network has the

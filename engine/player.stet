@@ -1,12 +1,13 @@
 // Plays a network, jumping from each event to the next.
 
 import ./cycles { Cycles }
-import ./flight { Flight, Pulse, are_in_order, listings_agree }
+import ./flight { Flight, Pulse, are_in_order }
 import ./network { Network }
 import ./rules
 import ./rules { are_firing, fires, is_in_flight, is_same_state, is_silent, phase_after }
 import ./tick {
-  events_are_ahead, follow_the_rules, is_ascending, play_tick, same_states_look_alike, time_passes,
+  events_are_ahead, follow_the_rules, is_ascending, play_tick, same_firings_send_the_same_pulses,
+  same_states_look_alike, time_passes,
 }
 import ./timer { Tick, max_tick }
 
@@ -110,7 +111,7 @@ pub fn Player.snapshot(self) -> Snapshot {
 
   Snapshot {
     phases: List.filled_by(@network.timers.size, timer => @phase(timer)),
-    in_flight: @pulses(),
+    in_flight: @flight.pulses(@network, @now),
   }
 }
 
@@ -157,7 +158,7 @@ internal fn Player.seek(edit self, target: Player, until: Tick, max_work: u64? =
   false
 }
 
-// Says whether two players of one network have equal snapshots, usually without making them.
+// Says whether two players of one network have equal snapshots, without making them.
 internal fn Player.has_same_state(self, other: Player) -> Bool {
   proved require identical(@network, other.network)
   claim result == is_same_state(@network, @now, other.now)
@@ -169,17 +170,11 @@ internal fn Player.has_same_state(self, other: Player) -> Bool {
     if @phase(timer) != other.phase(timer) { return false }
   }
 
-  if not @flight.may_match(@now, other.flight, other.now) { return false }
-  ours = @pulses()
-  theirs = other.pulses()
-  proof pulses_show_the_flight(@network, @now, ours, other.now, theirs)
-  ours == theirs
-}
-
-fn Player.pulses(self) -> List<Pulse> {
-  claim are_the_pulses(@network, @now, result)
-
-  @flight.pulses(@network, @now)
+  proof same_firings_send_the_same_pulses(
+    @network, @cycles, @flight, @now, other.cycles, other.flight, other.now,
+  )
+  @flight.may_match(@now, other.flight, other.now)
+    and @flight.has_same_firings(@network, @now, other.flight, other.now)
 }
 
 fn Player.phase(self, timer: Int) -> Int {
@@ -312,24 +307,6 @@ proof fn unlinked_fire_alone(network: Network) {
     }
   } by {
     rules.unlinked_timers_keep_their_periods(network, index, tick)
-  }
-}
-
-proof fn pulses_show_the_flight(network: Network, a: Tick, at_a: [Pulse], b: Tick, at_b: [Pulse]) {
-  require are_the_pulses(network, a, at_a), are_the_pulses(network, b, at_b)
-  claim (at_a == at_b) == rules.have_same_pulses(network, a, b)
-
-  if rules.have_same_pulses(network, a, b) { listings_agree(at_a, at_b) }
-
-  prove every link in network.links {
-    every ticks_left in 1..=link.delay {
-      if at_a == at_b {
-        is_in_flight(network, link, a, a + ticks_left)
-          == is_in_flight(network, link, b, b + ticks_left)
-      }
-    }
-  } by {
-    prove at_a.count_of(Pulse { link, ticks_left }) == at_b.count_of(Pulse { link, ticks_left })
   }
 }
 

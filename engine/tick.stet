@@ -4,9 +4,10 @@ part proofs/tick
 
 import ./cycles { Cycles, have_heard }
 import ./flight {
-  Flight, have_same_copies, next_arrival_is_earliest, same_flights_may_match, travel_together,
+  Flight, have_same_copies, have_same_firings, next_arrival_is_earliest, same_flights_may_match,
+  slowest_pulses_agree, travel_together,
 }
-import ./network { Link, Network }
+import ./network { Link, Network, links_are_in_order }
 import ./rules
 import ./rules { are_firing, fires, is_in_flight, is_same_state, is_silent, phase_after }
 import ./timer { Tick, max_tick, pulses_add_up }

@@ -90,6 +90,19 @@ internal spec fn have_same_copies(
   }
 }
 
+internal spec fn have_same_firings(
+  network: Network,
+  a: Flight,
+  a_now: Int,
+  b: Flight,
+  b_now: Int,
+) -> Bool {
+  is_permutation(
+    a.waves.items().map(wave => wave.firing(network, b_now)),
+    b.waves.items().map(wave => wave.firing(network, a_now)),
+  )
+}
+
 // A firing has a wave for just as long as its slowest pulse is in flight.
 proof fn waves_are_slowest_pulses(
   network: Network,
@@ -144,6 +157,7 @@ internal proof fn same_flights_may_match(
   require a.belongs_to(network),
     b.belongs_to(network),
     have_same_copies(network, a, a_now, b, b_now)
+  claim have_same_firings(network, a, a_now, b, b_now)
   claim a.may_match(a_now, b, b_now)
 
   ours = a.waves.items().map(wave => wave.firing(network, b_now))
@@ -169,9 +183,33 @@ internal proof fn same_flights_may_match(
   hashing.products_wrap(b.exact_fingerprint(network, 0), hashing.exact_weight(a_now))
 }
 
-internal proof fn listings_agree(a: [Pulse], b: [Pulse]) {
-  require is_permutation(a, b), are_in_order(a), are_in_order(b)
-  claim a == b
+// If the same firings have waves, then a sender's slowest link carries the same pulses.
+internal proof fn slowest_pulses_agree(
+  network: Network,
+  a: Flight,
+  a_now: Tick,
+  b: Flight,
+  b_now: Tick,
+  slowest: Link,
+  ticks_left: Int,
+) {
+  require a.belongs_to(network), b.belongs_to(network)
+  require have_same_firings(network, a, a_now, b, b_now)
+  require every link in network.links {
+    if link.from == slowest.from { link.delay <= slowest.delay }
+  }
 
-  permutation_sorted(a, b, (x, y) => listing_order(x) < listing_order(y))
+  claim a.copies(network, slowest, a_now + ticks_left)
+    == b.copies(network, slowest, b_now + ticks_left)
+
+  waves_are_slowest_pulses(network, a, slowest, a_now + ticks_left - slowest.delay, b_now)
+  waves_are_slowest_pulses(network, b, slowest, b_now + ticks_left - slowest.delay, a_now)
+}
+
+proof fn sorted_firings_agree(a: [(Int, Int)], b: [(Int, Int)]) {
+  require every i in 1..a.size { a[i - 1] <= a[i] }
+  require every i in 1..b.size { b[i - 1] <= b[i] }
+  claim if is_permutation(a, b) { a == b }
+
+  if is_permutation(a, b) { permutation_sorted(a, b, (x, y) => x < y) }
 }

@@ -176,7 +176,8 @@ internal proof fn time_passes(
   }
 }
 
-// Two players that are in the same state have matching fingerprints, and equally long to wait.
+// Two players that are in the same state have the same firings in flight, matching fingerprints,
+// and equally long to wait.
 internal proof fn same_states_look_alike(
   network: Network,
   a_cycles: Cycles,
@@ -188,7 +189,10 @@ internal proof fn same_states_look_alike(
 ) {
   require follow_the_rules(network, a_cycles, a_flight, a),
     follow_the_rules(network, b_cycles, b_flight, b)
-  claim if is_same_state(network, a, b) { a_flight.may_match(a, b_flight, b) }
+  claim if is_same_state(network, a, b) {
+    a_flight.may_match(a, b_flight, b) and have_same_firings(network, a_flight, a, b_flight, b)
+  }
+
   claim if is_same_state(network, a, b) {
     a_cycles.agenda.earliest_tick() - a == b_cycles.agenda.earliest_tick() - b
   }
@@ -206,6 +210,40 @@ internal proof fn same_states_look_alike(
     events_are_ahead(network, a_cycles, a_flight, a)
     events_are_ahead(network, b_cycles, b_flight, b)
     same_copies_arrive_as_soon(network, a_flight, a, b_flight, b)
+  }
+}
+
+// A firing that has a pulse on any link still has one on its sender's slowest.
+internal proof fn same_firings_send_the_same_pulses(
+  network: Network,
+  a_cycles: Cycles,
+  a_flight: Flight,
+  a: Tick,
+  b_cycles: Cycles,
+  b_flight: Flight,
+  b: Tick,
+) {
+  require follow_the_rules(network, a_cycles, a_flight, a),
+    follow_the_rules(network, b_cycles, b_flight, b)
+  claim if have_same_firings(network, a_flight, a, b_flight, b) {
+    rules.have_same_pulses(network, a, b)
+  }
+
+  if have_same_firings(network, a_flight, a, b_flight, b) {
+    links_are_in_order(network)
+    prove every link in network.links {
+      every ticks_left in 1..=link.delay {
+        is_in_flight(network, link, a, a + ticks_left)
+          == is_in_flight(network, link, b, b + ticks_left)
+      }
+    } by {
+      if network.links.last_where(other => other.from == link.from) is some(slowest) {
+        later = ticks_left + slowest.delay - link.delay
+        slowest_pulses_agree(network, a_flight, a, b_flight, b, slowest, later)
+        prove is_in_flight(network, slowest, a, a + later)
+          == is_in_flight(network, slowest, b, b + later)
+      }
+    }
   }
 }
 
