@@ -136,9 +136,11 @@ internal fn Player.seek(edit self, target: Player, until: Tick, max_work: u64? =
   start = @now
   work_before = @work()
   for reached in start..until + 1 {
-    // Each event took at least a tick, and no tick that has been left behind was a match.
+    // Each event took at least a tick.
     invariant identical(@network, old @network) and reached <= @now <= max(start, until)
     invariant start < @now or @work() == work_before
+
+    // No tick that has been left behind was a match.
     invariant is_not_seen(@network, target.now, start, @now - 1)
 
     proof only_one_tick_can_match(self, target)

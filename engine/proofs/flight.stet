@@ -141,7 +141,6 @@ proof fn firing_is_in_both(
 
   (sender, sent) = wave.firing(network, 0)
   if network.links.last_where(link => link.from == sender) is some(slowest) {
-    links_are_in_order(network)
     waves_are_slowest_pulses(network, a, slowest, sent, b_now)
     waves_are_slowest_pulses(network, b, slowest, sent - a_now + b_now, a_now)
   }

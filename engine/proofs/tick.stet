@@ -202,10 +202,6 @@ internal proof fn same_states_look_alike(
   }
 
   if is_same_state(network, a, b) {
-    prove every timer in 0..network.timers.size {
-      a_cycles.agenda.ticks()[timer] - a == b_cycles.agenda.ticks()[timer] - b
-    }
-
     same_flights_may_match(network, a_flight, a, b_flight, b)
     events_are_ahead(network, a_cycles, a_flight, a)
     events_are_ahead(network, b_cycles, b_flight, b)
