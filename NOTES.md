@@ -4,8 +4,11 @@
 SPEC.md leaves these open. Each has the answer that the package gives today.
 - **How do pulses that reach a timer in the same tick combine?** One after another, each looking up the phase that the last one left. Their shifts aren't looked up once and added.
 - **How far can a timer be held back?** To the start of its cycle, and no further.
-- **Which timers "fire together" in a run that hasn't locked?** Those that fired on exactly the same ticks in its second half.
+- **Which timers "fire together" in a run that hasn't locked?** Those that fired on exactly the same ticks in its second half. So unlinked timers with periods 100 and 101 that meet at tick 100 are a group in a run of 150, and a pair that's in step from tick 80 on isn't one in a run of 130. The alternatives are to report no groups without a lock, or to let the caller choose the stretch.
 - **Are "the pulses" that it returns the firings, or their deliveries along each link?** The firings. A snapshot lists the deliveries that are on their way.
+- **Should `skip` jump over whole laps of a lock?** It doesn't: it plays every event. One timer with a period of 997 takes 21 s to skip to tick 10^12, as a show that counts milliseconds since 1970 would ask.
+- **Should `find_lock` have a limit on its work?** It has only `until`. Four unlinked timers with periods near 1,000 lock after 10^12 ticks, and with a far `until` it plays all of them, which takes minutes.
+- **Should an `until` below 0 count as a tick that has passed?** It doesn't: it isn't a `Tick`, so the caller panics.
 
 ## Rules that must always hold
 1. No timer fires twice in one tick.

@@ -64,12 +64,12 @@ Locked from tick 40, repeating every 12 ticks.
 
 - **Timers.** A phase starts at `phase` and grows by one each tick. When it reaches `period`, the timer fires and goes back to 0. Nothing fires at tick 0.
 - **Links.** A firing sends a pulse along each of the timer's links, which arrives `delay` ticks later. With no delay it arrives in the same tick, and can set off a chain of triggers. A link goes one way, and may lead back to its sender. A link that's given twice carries two pulses.
-- **Tables.** Each `Response` covers the phases from its `from_phase` up to the next row's, so rows go in rising order. A pulse adds that row's `shift` to the phase, and does nothing before the first row. Reaching the period fires the timer at once, with nothing carried over. Holding back stops at phase 0.
+- **Tables.** Each `Response` covers the phases from its `from_phase` up to the next row's, so rows go in rising order. A pulse adds that row's `shift` to the phase, and does nothing before the first row. Reaching the period fires the timer at once, with nothing carried over. Holding back stops at phase 0. A phase grows before that tick's pulses arrive, so the first of them finds it at 1 or more.
 - **Ties.** Pulses that arrive together apply one after another, and each looks up the phase that the last one left. Once a timer reaches its period, it ignores the rest of that tick's pulses.
 - **Locks.** A run has locked if all phases and pulses in flight after tick `start + length` are as they were after tick `start`. The lock has the earliest such start, the shortest length and the `beats` between them, which then loop forever. Locked doesn't mean in unison: unlinked timers with periods 4 and 6 lock with a length of 12.
-- **Groups.** A group is the timers that fire on exactly the same ticks. `run` looks at the lock's beats, or if there's no lock, at the second half of the run. A timer that fires on its own is a group of one, and a silent one is in none.
+- **Groups.** A group is the timers that fire on exactly the same ticks. `run` looks at the lock's beats, or if there's no lock, at the second half of the run. Those groups are only a guess: timers that met once by chance can be in one, and timers that fell into step late aren't. A timer that fires on its own is a group of one, and a silent one is in none.
 
-Periods, delays and runs can be up to 10^18 ticks (`max_tick`). The cost depends on the firings and pulses, and not on the ticks between them. In bench/main.stet, a `run` of a million firings takes about 1 s with 100 timers and 400 links, and 5 s with 100,000 timers and 800,000 links. `run` keeps every beat, so use a `Player` for a show that doesn't end.
+Periods, delays and runs can be up to 10^18 ticks (`max_tick`). The cost of playing depends on the firings and pulses, and not on the ticks between them. Looking for a lock plays them a few times more, or some dozens of times if they come in a burst before a very long silence. In bench/main.stet, a `run` of a million firings takes about 1 s with 100 timers and 400 links, and 5 s with 100,000 timers and 800,000 links. `run` keeps every beat, so use a `Player` for a show that doesn't end.
 
 ## What's proved, and what's tested
 
@@ -84,11 +84,11 @@ engine/rules.stet states "How a network behaves" one tick at a time, and shares 
 - **No call panics or loops forever.**
 
 Where the proofs stop:
-- They don't limit time or memory, and a program can still run out of either. A call has to play each event up to `until`, which takes very long for a busy network and a far tick, and so does `find_lock` if there's no early lock.
+- They don't limit time or memory, and a program can still run out of either. A call has to play each event up to `until`, which takes very long for a busy network and a far tick, even once it has locked. So does `find_lock` if there's no early lock.
 - `until` has to be a `Tick`, from 0 to `max_tick`. Your program checks that as it makes the call, and panics if it isn't, so use `Tick.of(n)` on a number from outside.
 
 Only tested:
 - That engine/rules.stet says what this page does. The package is compared with a second model, tests/model.tests, which plays every tick and remembers every state, and with examples worked by hand.
 - Which `Problem` a bad network fails with, and its wording.
 - The order of the pulses in a snapshot.
-- That long silences, delays and chains of triggers are quick. The times above are measured by hand.
+- That long silences, delays and chains of triggers are quick, that `find_lock` stops soon after a lock, and that pulses still in flight don't add to the cost of finding one. The times above are measured by hand.
