@@ -1,30 +1,37 @@
 # Notes
 
 ## Open questions
-SPEC.md leaves these open. Each has the answer that the package gives today.
-- **How do pulses that reach a timer in the same tick combine?** One after another, each looking up the phase that the last one left. Their shifts aren't looked up once and added.
-- **How far can a timer be held back?** To the start of its cycle, and no further.
-- **Which timers "fire together" in a run that hasn't locked?** Those that fired on exactly the same ticks in its second half. So unlinked timers with periods 100 and 101 that meet at tick 100 are a group in a run of 150, and a pair that's in step from tick 80 on isn't one in a run of 130. The alternatives are to report no groups without a lock, or to let the caller choose the stretch.
-- **Are "the pulses" that it returns the firings, or their deliveries along each link?** The firings. A snapshot lists the deliveries that are on their way.
-- **Should `skip` jump over whole laps of a lock?** It doesn't: it plays every event. One timer with a period of 997 takes 21 s to skip to tick 10^12, as a show that counts milliseconds since 1970 would ask.
-- **Should `find_lock` have a limit on its work?** It has only `until`. Four unlinked timers with periods near 1,000 lock after 10^12 ticks, and with a far `until` it plays all of them, which takes minutes.
-- **Should an `until` below 0 count as a tick that has passed?** It doesn't: it isn't a `Tick`, so the caller panics.
+The ticket for cues leaves this open. It has the answer that the package gives today.
+- **Where should `next_beat()` with no `until` leave a player that has nothing left to fire?** At the last tick, 10^18, as it always has. But now that every timer can be stopped, a live show can get there by accident, and every later cue is then refused as too late. README.md tells live callers to pass `until`. The alternative is to stay put.
 
 ## Rules that must always hold
-1. No timer fires twice in one tick.
+1. Whatever the cues, no timer fires twice in one tick.
 2. The order in which links were declared never matters.
-3. An unlinked timer keeps its exact period.
-4. A pattern is declared locked only when all phases and pulses in flight have recurred.
-5. A repetition that a run reaches is never missed.
+3. An unlinked timer keeps its exact period between its own cues.
+4. A pattern is declared locked only when all phases and pulses in flight have recurred, from the last cue's tick on.
+5. A repetition that a run reaches from its last cue's tick on is never missed.
 6. Jumping between events gives the same firings as playing every tick would.
 7. Two timers are in one group only if they fire on exactly the same ticks.
-8. Every pulse that's sent arrives once, and on time.
-9. A lock's beats are the firings of its first lap, and of every lap after it.
+8. Every pulse that's sent arrives once, and on time. One that reaches a stopped timer is lost there.
+9. A lock's beats are the firings of its first lap, and of every lap after it, unless more cues are given.
 10. Skipping leaves a player just where playing would.
 11. No call panics or hangs.
+12. The same accepted cues give the same beats and snapshots, in whatever order they're given, and whether beforehand or live.
+13. A refused list of cues changes nothing.
+14. Giving and playing a cue takes no longer as a show grows old, and doesn't visit every timer. A player forgets the cues that it has played.
 
 ## Other rules
+- Pulses that reach a timer in the same tick apply one after another, each looking up the phase that the last one left.
+- A timer can be held back to the start of its cycle, and no further.
+- In a run that hasn't locked, a group is the timers that fired on exactly the same ticks in its second half.
+- The pulses that a run returns are the firings. A snapshot lists the deliveries that are on their way.
+- `skip` plays every event, and doesn't jump over the laps of a lock.
+- `find_lock` has no limit on its work but `until`.
+- An `until` below 0 isn't a `Tick`, so the caller panics.
 - A network with no timers is refused.
 - A snapshot lists pulses by how soon they arrive, and then by sender, delay and receiver.
-- Pulses in flight count as the same only if their links have the same sender, receiver and delay, and they have as long to go.
+- Pulses in flight count as the same only if their links have the same sender, receiver and delay, and they have as long to go. Those on their way to a stopped timer count too.
 - Of several mistakes in a network, the first timer's is reported. Links come after timers, by sender, delay and receiver.
+- Of several wrong cues in a list, the first is reported, and of two that clash, the later. A cue's timer is checked first, then its tick, its period and table, and any clash.
+- Two retunes differ unless their periods and rows are equal, even if their tables would do the same.
+- A run or a search checks all of its cues, even those after `until`.
