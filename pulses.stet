@@ -6,6 +6,7 @@ pub module
 must not panic
 must terminate
 
+import ./engine/cue
 import ./engine/flight
 import ./engine/groups
 import ./engine/lock as locks
@@ -32,6 +33,12 @@ pub type Beat = player.Beat
 pub type Snapshot = player.Snapshot
 pub type Pulse = flight.Pulse
 pub type Lock = locks.Lock
+
+// Cueing one from outside.
+pub type Cue = cue.Cue
+pub type Action = cue.Action
+pub type Refusal = cue.Refusal
+pub type CueProblem = cue.CueProblem
 
 pub data Run {
   // Every firing, in order of time.

@@ -2,6 +2,7 @@
 
 import ./agenda { Agenda }
 import ./network { Link, Network }
+import ./sheet { Plan }
 import ./timer { max_tick }
 
 // It keeps ticks and not phases, so that time can pass without touching any timer.
@@ -23,6 +24,20 @@ internal fn Cycles.new(network: Network) -> Cycles {
     agenda: Agenda(network.timers.map(timer => timer.period - timer.phase)),
     last_fired: network.timers.map(timer => -timer.phase),
   }
+}
+
+// Carries out a timer's cues, before anything else happens in their tick. A tap is a pulse like any
+// other, so it makes no difference that the taps come first.
+internal fn Cycles.obey(edit self, network: Network, index: Int, plan: Plan, tick: Int) {
+  timer = network.timers[index]
+  grown = timer.period - (@agenda.ticks()[index] - tick)
+  phase = if plan.arrivals.has(:strike) {
+    timer.period
+  } else {
+    timer.nudged_times(grown, plan.arrivals.count(action => action is :tap))
+  }
+
+  @agenda.reschedule(index, tick + timer.period - phase)
 }
 
 // Starts a new cycle for one of the timers that are due at this tick, and returns that timer.

@@ -1,13 +1,15 @@
 // Plays a network, jumping from each event to the next.
 
+import ./cue { Cue, Refusal }
 import ./cycles { Cycles }
 import ./flight { Flight, Pulse, are_in_order }
 import ./network { Network }
 import ./rules
 import ./rules { are_firing, fires, is_in_flight, is_same_state, is_silent, phase_after }
+import ./sheet { Sheet }
 import ./tick {
-  events_are_ahead, follow_the_rules, is_ascending, play_tick, same_firings_send_the_same_pulses,
-  same_states_look_alike, time_passes,
+  events_are_ahead, follow_the_rules, is_ascending, play_cues, play_tick,
+  same_firings_send_the_same_pulses, same_states_look_alike, time_passes,
 }
 import ./timer { Tick, max_tick }
 
@@ -17,13 +19,14 @@ pub data Beat { tick: Int, timers: List<Int> }
 // All that decides what a network does next: each timer's phase, and the pulses in flight.
 pub data Snapshot { phases: List<Int>, in_flight: List<Pulse> }
 
-// A network in motion. A copy plays on by itself.
+// A network in motion. A copy has the same cues waiting, and plays on by itself.
 pub type Player {
   internal readonly network: Frozen<Network>,
   // Everything up to and including this tick has happened.
   pub readonly now: Int,
   cycles: Cycles,
   flight: Flight,
+  sheet: Sheet,
 }
   claim follow_the_rules(@network, @cycles, @flight, @now)
 
@@ -31,8 +34,27 @@ pub fn Player.new(take network: Network) -> Player {
   claim terminates
   claim result.now == 0 and identical(result.network.value, old network)
 
-  Player { now: 0, cycles: Cycles(network), flight: Flight(network), network: Frozen.of(network) }
+  Player {
+    now: 0,
+    cycles: Cycles(network),
+    flight: Flight(network),
+    sheet: Sheet(),
+    network: Frozen.of(network),
+  }
 }
+
+// Starts at tick 0 with some cues waiting, which may be in any order.
+pub fn Player.with_cues(take network: Network, cues: [Cue]) -> Player fails Refusal {
+  var player = Player(network)
+  player.cue_all(cues)
+  player
+}
+
+// Accepts a cue for a tick after `now`.
+pub fn Player.cue(edit self, cue: Cue) fails Refusal { @cue_all([cue]) }
+
+// Accepts cues for ticks after `now`, in any order. If one is refused, none of them is kept.
+pub fn Player.cue_all(edit self, cues: [Cue]) fails Refusal { @sheet.add_all(@network, @now, cues) }
 
 // Moves to the next tick at which any timer fires. If none fires by `until`, it moves up to that
 // tick and returns none.
@@ -185,14 +207,16 @@ fn Player.phase(self, timer: Int) -> Int {
   @network.timers[timer].period - (@cycles.agenda.ticks()[timer] - @now)
 }
 
-// Returns the next tick at which a timer is due or a pulse arrives.
+// Returns the next tick at which a timer is due, a pulse arrives or a cue is waiting.
 fn Player.next_event(self) -> Int {
   claim terminates
   claim never panics
   claim @now < result <= @now + max_tick by { events_are_ahead(@network, @cycles, @flight, @now) }
 
-  due = @cycles.agenda.earliest_tick()
-  if @flight.next_arrival() is some(arrival) { min(due, arrival) } else { due }
+  var next = @cycles.agenda.earliest_tick()
+  if @flight.next_arrival() is some(arrival) { next = min(next, arrival) }
+  if @sheet.next_tick() is some(cued) { next = min(next, cued) }
+  next
 }
 
 fn Player.idle_until(edit self, tick: Tick) {
@@ -214,6 +238,7 @@ fn Player.play_next_event(edit self) -> List<Int> {
 
   tick = @next_event()
   proof time_passes(@network, @cycles, @flight, @now, tick - 1)
+  play_cues(@network, tick, edit @cycles, edit @sheet)
   fired = play_tick(@network, tick, edit @cycles, edit @flight)
   @now = tick
   fired

@@ -10,7 +10,16 @@ import ./flight {
 import ./network { Link, Network, links_are_in_order }
 import ./rules
 import ./rules { are_firing, fires, is_in_flight, is_same_state, is_silent, phase_after }
+import ./sheet { Sheet }
 import ./timer { Tick, max_tick, pulses_add_up }
+
+// Carries out the cues for a tick, which comes before the rest of its work.
+internal fn play_cues(network: Network, tick: Int, edit cycles: Cycles, edit sheet: Sheet) {
+  while sheet.next_tick() == tick {
+    (timer, plan) = sheet.take_next()
+    cycles.obey(network, timer, plan, tick)
+  }
+}
 
 // Returns the timers that fired. A pulse with no delay is due as soon as it's launched, so this
 // loop also follows chains of triggers.

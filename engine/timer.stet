@@ -51,6 +51,18 @@ internal fn Timer.nudged(self, phase: Int) -> Int {
   phase + @responses[rows_begun - 1].shift.clamp(-phase, @period - phase)
 }
 
+// Returns the phase after several pulses in one tick.
+internal fn Timer.nudged_times(self, phase: Int, count: Int) -> Int {
+  require 0 <= phase <= @period
+
+  var reached = phase
+  for _ in 0..count {
+    if reached < @period { reached = @nudged(reached) }
+  }
+
+  reached
+}
+
 pub spec fn Timer.is_valid(self) -> Bool {
   0 <= @phase < @period <= max_tick
     and (every response in @responses { 0 <= response.from_phase < @period })

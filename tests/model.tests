@@ -1,16 +1,16 @@
 // A slow, plain version that plays every tick and remembers every state. It shares only its record
 // types with the package.
 
-import pulses { Beat, Link, Lock, Pulse, Snapshot, Timer }
+import pulses { Beat, Cue, Link, Lock, Pulse, Snapshot, Timer }
 
 // `states` has the state after each tick, starting with tick 0.
 pub data History { states: List<Snapshot>, beats: List<Beat> }
 
-pub fn play(timers: [Timer], links: [Link], until: Int) -> History {
+pub fn play(timers: [Timer], links: [Link], until: Int, cues: [Cue] = []) -> History {
   var state = Snapshot { phases: timers.map(timer => timer.phase), in_flight: [] }
   var history = History { states: [state], beats: [] }
   for tick in 1..=until {
-    fired = play_tick(edit state, timers, links)
+    fired = play_tick(edit state, timers, links, cues.filter(cue => cue.tick == tick))
     if not fired.is_empty() { history.beats.push(Beat { tick, timers: fired }) }
     history.states.push(state)
   }
@@ -18,9 +18,14 @@ pub fn play(timers: [Timer], links: [Link], until: Int) -> History {
   history
 }
 
-fn play_tick(edit state: Snapshot, timers: [Timer], links: [Link]) -> List<Int> {
+fn play_tick(edit state: Snapshot, timers: [Timer], links: [Link], cues: [Cue]) -> List<Int> {
   for edit phase in state.phases { phase += 1 }
   for edit pulse in state.in_flight { pulse.ticks_left -= 1 }
+  for cue in cues {
+    link = Link { from: cue.timer, to: cue.timer }
+    if cue.action is :tap { state.in_flight.push(Pulse { link, ticks_left: 0 }) }
+    if cue.action is :strike { state.phases[cue.timer] = timers[cue.timer].period }
+  }
 
   // The package fires timers before it delivers pulses. This does the opposite, which mustn't
   // matter.

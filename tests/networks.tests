@@ -1,6 +1,6 @@
-// Networks for the other tests to use.
+// Networks and cues for the other tests to use.
 
-import pulses { Link, Response, Timer }
+import pulses { Action, Cue, Link, Response, Timer }
 import random
 
 // A timer that gives every pulse the same response.
@@ -38,4 +38,20 @@ fn draw_timer(edit rng: random.Rng, longest_period: Int) -> Timer {
   }
 
   Timer { period, phase: rng.below(period), responses }
+}
+
+pub fn at(tick: Int, timer: Int, action: Action) -> Cue { Cue { tick, timer, action } }
+
+// Draws cues for up to tick 60, in no order. They're often crowded into a few ticks.
+pub fn draw_cues(seed: u64, timers: [Timer]) -> List<Cue> {
+  var rng = random.new(seed)
+  first = rng.between(1, 20)
+  last = first + [1, 8, 40][rng.below(3)]
+  List.filled_by(rng.below(16), _ => {
+    at(rng.between(first, last), rng.below(timers.size), draw_action(edit rng))
+  })
+}
+
+fn draw_action(edit rng: random.Rng) -> Action {
+  if rng.chance(0.7) { :tap } else { :strike }
 }

@@ -1,0 +1,43 @@
+// Something that's done to a timer from outside, and why it may be refused.
+
+import ./network { Network }
+import ./timer { max_tick }
+
+// `timer` is a position in the network's list.
+pub data Cue { tick: Int, timer: Int, action: Action }
+
+pub type Action =
+  // The timer receives one pulse, as from a link.
+  | tap
+  // The timer fires, whatever its phase and table.
+  | strike
+
+// `position` is where the cue stands in the list that was given, or 0 if it was given by itself.
+pub data Refusal { position: Int, cue: Cue, problem: CueProblem }
+
+// `too_late` means that the player has already reached the tick.
+pub type CueProblem = unknown_timer | bad_tick | too_late
+
+pub Refusal is Shown {
+  fn text(self) -> Text {
+    "cue {@position}, for timer {@cue.timer} at tick {@cue.tick}: {@problem}"
+  }
+}
+
+pub CueProblem is Shown {
+  fn text(self) -> Text {
+    match self {
+      :unknown_timer => "there's no such timer"
+      :bad_tick => "its tick must be from 1 to {max_tick}"
+      :too_late => "the player has already reached that tick"
+    }
+  }
+}
+
+// Says what's wrong with the cue by itself, for a player that has reached tick `now`.
+internal fn Cue.problem(self, network: Network, now: Int) -> CueProblem? {
+  if not 0 <= @timer < network.timers.size { return :unknown_timer }
+  if not 1 <= @tick <= max_tick { return :bad_tick }
+  if @tick <= now { return :too_late }
+  none
+}

@@ -1,0 +1,70 @@
+import pulses { Beat, Cue, Link, Network, Player, Refusal, Response, Timer, max_tick }
+import ./networks { at, shifted_by }
+
+const late_nudge: List<Response> = [Response { from_phase: 5, shift: 3 }]
+
+fn beats(network: Network, cues: [Cue], until: Int) -> List<(Int, List<Int>)> {
+  var player = Player.with_cues(network, cues)
+  player.play(until).map(beat => (beat.tick, beat.timers))
+}
+
+fn ticks(network: Network, cues: [Cue], until: Int, timer: Int = 0) -> List<Int> {
+  beats(network, cues, until).filter(beat => beat.1.has(timer)).map(beat => beat.0)
+}
+
+fn lone_timer() -> Network { Network([Timer { period: 10 }], []) }
+
+test "a tap is one pulse, and two taps are two" {
+  network = Network([Timer { period: 10, responses: late_nudge }], [])
+  cues = [3, 16, 22, 22].map(tick => at(tick, 0, :tap))
+  expect ticks(network, cues, 45) == [10, 17, 22, 32, 42]
+}
+
+test "a strike is an ordinary firing, and happens once in its tick" {
+  links = [Link { from: 0, to: 1 }, Link { from: 1, to: 0 }]
+  network = Network([shifted_by(100, 10), shifted_by(100, 12)], links)
+  cues = [at(4, 1, :strike), at(4, 1, :strike), at(14, 0, :strike)]
+  expect beats(network, cues, 30) == [(4, [0, 1]), (14, [0, 1]), (24, [0, 1])]
+}
+
+test "a cue can be for the first tick or the last" {
+  network = Network([Timer { period: max_tick }], [])
+  expect ticks(network, [at(max_tick, 0, :strike), at(1, 0, :strike)], max_tick) == [1, max_tick]
+}
+
+test "a copy has the waiting cues, and takes new ones on its own" {
+  var player = Player.with_cues(lone_timer(), [at(3, 0, :strike)]), other = copy player
+  other.cue(at(5, 0, :strike))
+  player.cue(at(6, 0, :strike))
+  expect other.play(9).map(beat => beat.tick) == [3, 5]
+  expect player.play(9).map(beat => beat.tick) == [3, 6]
+}
+
+test "a cue needs one of the network's timers, and a tick in range" {
+  expect Player.with_cues(lone_timer(), [at(1, each(-1, 1), :tap)]) fails Refusal {
+    problem: :unknown_timer,
+    ..,
+  }
+
+  tick = each(Int.min_value(), 0, max_tick + 1, Int.max_value())
+  expect Player.with_cues(lone_timer(), [at(tick, 0, :tap)]) fails Refusal {
+    problem: :bad_tick,
+    ..,
+  }
+}
+
+test "a refused list names its first wrong cue, and none of it is kept" {
+  var player = Player(lone_timer())
+  player.skip(12)
+  expect player.cue_all([
+    at(13, 0, :strike),
+    at(each(1, 12), 0, :tap),
+    at(14, 7, :tap),
+  ]) fails Refusal { position: 1, problem: :too_late, .. }
+  expect player.next_beat() == Beat { tick: 20, timers: [0] }
+}
+
+test "a refusal says which cue is wrong and why" {
+  expect "{Refusal { position: 2, cue: at(12, 0, :tap), problem: :too_late }}"
+    == "cue 2, for timer 0 at tick 12: the player has already reached that tick"
+}
