@@ -3,12 +3,14 @@
 import ./agenda { Agenda }
 import ./network { Link, Network }
 import ./sheet { Plan }
-import ./timer { max_tick }
+import ./timer { Timer, max_tick }
 
 // It keeps ticks and not phases, so that time can pass without touching any timer.
 internal type Cycles {
   pub readonly agenda: Agenda,
   pub readonly last_fired: List<Int>,
+  // The timers that have been retuned. Copies of a player share the network, so it can't change.
+  retuned: Map<Int, Timer> = Map(),
   // How many firings and pulses there have been. It only paces the search for a lock, so it may
   // wrap.
   pub readonly work: u64 = 0,
@@ -26,15 +28,30 @@ internal fn Cycles.new(network: Network) -> Cycles {
   }
 }
 
+// Returns a timer's present period and table.
+internal fn Cycles.timer(self, network: Network, index: Int) -> read Timer {
+  require 0 <= index < network.timers.size
+
+  @retuned.get(index) else network.timers[index]
+}
+
+internal fn Cycles.phase(self, network: Network, timer: Int, tick: Int) -> Int {
+  require 0 <= timer < network.timers.size, @last_fired.size == network.timers.size
+
+  @timer(network, timer).period - (@agenda.ticks()[timer] - tick)
+}
+
 // Carries out a timer's cues, before anything else happens in their tick. A tap is a pulse like any
 // other, so it makes no difference that the taps come first.
 internal fn Cycles.obey(edit self, network: Network, index: Int, plan: Plan, tick: Int) {
-  timer = network.timers[index]
-  grown = timer.period - (@agenda.ticks()[index] - tick)
+  before = @phase(network, index, tick - 1)
+  if plan.retuned is some(retuned) { @retuned[index] = retuned }
+  timer = @timer(network, index)
+  kept = min(before, timer.period - 1)
   phase = if plan.arrivals.has(:strike) {
     timer.period
   } else {
-    timer.nudged_times(grown, plan.arrivals.count(action => action is :tap))
+    timer.nudged_times(kept + 1, plan.arrivals.count(action => action is :tap))
   }
 
   @agenda.reschedule(index, tick + timer.period - phase)
@@ -51,7 +68,7 @@ internal fn Cycles.fire_next(edit self, network: Network, tick: Int) -> Int {
     == (old @agenda).ticks().with_item_at(result, tick + network.timers[result].period)
 
   timer = @agenda.earliest_timer()
-  @agenda.reschedule(timer, tick + network.timers[timer].period)
+  @agenda.reschedule(timer, tick + @timer(network, timer).period)
   @last_fired[timer] = tick
   @work = @work +% 1
   timer
@@ -80,7 +97,7 @@ fn Cycles.receive(edit self, network: Network, link: Link, tick: Int) {
 
   due = @agenda.ticks()[link.to]
   if due == tick or @last_fired[link.to] == tick { return }
-  timer = network.timers[link.to]
+  timer = @timer(network, link.to)
   phase = timer.nudged(timer.period - (due - tick))
   @agenda.reschedule(link.to, tick + timer.period - phase)
 }
@@ -93,12 +110,6 @@ internal spec fn Cycles.are_at(self, network: Network, tick: Int) -> Bool {
     and every index, timer in network.timers {
       @last_fired[index] <= tick <= @agenda.ticks()[index] <= tick + timer.period
     }
-}
-
-internal spec fn Cycles.phase(self, network: Network, timer: Int, tick: Int) -> Int {
-  require 0 <= timer < network.timers.size, @last_fired.size == network.timers.size
-
-  network.timers[timer].period - (@agenda.ticks()[timer] - tick)
 }
 
 // Each timer has taken one pulse for each of these links that reaches it, unless it had fired.

@@ -16,8 +16,8 @@ import ./timer { Tick, max_tick }
 // The timers that fired in one tick, in ascending order.
 pub data Beat { tick: Int, timers: List<Int> }
 
-// All that decides what a network does next: each timer's phase, and the pulses in flight.
-pub data Snapshot { phases: List<Int>, in_flight: List<Pulse> }
+// Each timer's phase and present period, and the pulses in flight.
+pub data Snapshot { phases: List<Int>, periods: List<Int>, in_flight: List<Pulse> }
 
 // A network in motion. A copy has the same cues waiting, and plays on by itself.
 pub type Player {
@@ -133,6 +133,7 @@ pub fn Player.snapshot(self) -> Snapshot {
 
   Snapshot {
     phases: List.filled_by(@network.timers.size, timer => @phase(timer)),
+    periods: List.filled_by(@network.timers.size, timer => @cycles.timer(@network, timer).period),
     in_flight: @flight.pulses(@network, @now),
   }
 }
@@ -204,7 +205,7 @@ internal fn Player.has_same_state(self, other: Player) -> Bool {
 fn Player.phase(self, timer: Int) -> Int {
   require 0 <= timer < @network.timers.size
 
-  @network.timers[timer].period - (@cycles.agenda.ticks()[timer] - @now)
+  @cycles.phase(@network, timer, @now)
 }
 
 // Returns the next tick at which a timer is due, a pulse arrives or a cue is waiting.

@@ -1,11 +1,32 @@
 // The cues that a player has accepted and hasn't played yet.
 
 import sorted { SortedMap }
-import ./cue { Action, Cue, Refusal }
+import ./cue { Action, Cue, CueProblem, Refusal }
 import ./network { Network }
+import ./timer { Timer }
 
-// All of one timer's cues for one tick. `arrivals` has its strikes and taps.
-internal data Plan { arrivals: List<Action> = [] }
+// All of one timer's cues for one tick.
+internal data Plan {
+  // Its new period and table.
+  retuned: Timer? = none,
+  // Its strikes and taps.
+  arrivals: List<Action> = [],
+}
+
+fn Plan.clash(self, action: Action) -> CueProblem? {
+  match action {
+    :retune(period, responses)
+      if @retuned is some(timer) and timer != Timer { period, responses } => :clashing_retunes
+    else => none
+  }
+}
+
+fn Plan.add(edit self, action: Action) {
+  match action {
+    :tap | :strike => @arrivals.push(action)
+    :retune(period, responses) => @retuned = Timer { period, responses }
+  }
+}
 
 internal type Sheet {
   // The key is the tick, and then the timer.
@@ -19,15 +40,23 @@ internal fn Sheet.next_tick(self) -> Int? { @plans.first().map(entry => entry.ke
 
 // Keeps all of the cues, or none of them.
 internal fn Sheet.add_all(edit self, network: Network, now: Int, cues: [Cue]) fails Refusal {
+  // Trying them on a copy of this sheet would cost more, the more cues were waiting.
+  var checked = Sheet()
   for position, cue in cues {
-    if cue.problem(network, now) is some(problem) { fail Refusal { position, cue, problem } }
+    mistake = cue.problem(network, now) else @clash(cue) else checked.clash(cue)
+    if mistake is some(problem) { fail Refusal { position, cue, problem } }
+    checked.add(cue)
   }
 
   for cue in cues { @add(cue) }
 }
 
+fn Sheet.clash(self, cue: Cue) -> CueProblem? {
+  (try @plans.get((cue.tick, cue.timer))).clash(cue.action)
+}
+
 fn Sheet.add(edit self, cue: Cue) {
-  @plans.get_or_insert((cue.tick, cue.timer), Plan {}).arrivals.push(cue.action)
+  @plans.get_or_insert((cue.tick, cue.timer), Plan {}).add(cue.action)
 }
 
 // Removes one of the plans for the next tick, and returns it with its timer.

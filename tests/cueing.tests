@@ -27,6 +27,22 @@ test "a strike is an ordinary firing, and happens once in its tick" {
   expect beats(network, cues, 30) == [(4, [0, 1]), (14, [0, 1]), (24, [0, 1])]
 }
 
+test "a retune keeps the phase, cut down to the new cycle, and comes before a tap" {
+  cues = [
+    at(10, 0, :retune(15, [])),
+    at(23, 0, :retune(4, [])),
+    at(29, 0, :tap),
+    at(29, 0, :retune(8, [Response { from_phase: 2, shift: -1 }])),
+  ]
+  expect ticks(lone_timer(), cues, 50) == [15, 23, 27, 36, 44]
+
+  var player = Player.with_cues(lone_timer(), cues)
+  player.skip(10)
+  expect player.snapshot().phases == [10] and player.snapshot().periods == [15]
+  player.skip(29)
+  expect player.snapshot().phases == [1] and player.snapshot().periods == [8]
+}
+
 test "a cue can be for the first tick or the last" {
   network = Network([Timer { period: max_tick }], [])
   expect ticks(network, [at(max_tick, 0, :strike), at(1, 0, :strike)], max_tick) == [1, max_tick]
@@ -51,6 +67,29 @@ test "a cue needs one of the network's timers, and a tick in range" {
     problem: :bad_tick,
     ..,
   }
+}
+
+test "a retune is refused for whatever a new timer would be" {
+  expect Player.with_cues(lone_timer(), [
+    at(1, 0, :retune(each(-1, 0, max_tick + 1), [])),
+  ]) fails Refusal { problem: :bad_retune(:bad_period), .. }
+  rows = [1, each(0, 1, 4)].map(from_phase => Response { from_phase, shift: 1 })
+  expect Player.with_cues(lone_timer(), [at(1, 0, :retune(4, rows))]) fails Refusal {
+    problem: :bad_retune(:bad_response(1)),
+    ..,
+  }
+}
+
+test "two retunes clash only if they differ, for one timer in one tick" {
+  first = at(5, 0, :retune(8, []))
+  var player = Player.with_cues(Network([Timer { period: 10 }; 2], []), [first, first])
+  expect player.cue(at(5, 0, each(:retune(9, []), :retune(8, late_nudge)))) fails Refusal {
+    problem: :clashing_retunes,
+    ..,
+  }
+
+  player.cue_all([first, at(6, 0, :retune(9, [])), at(5, 1, :retune(7, []))])
+  expect player.play(9) == [Beat { tick: 7, timers: [1] }, Beat { tick: 9, timers: [0] }]
 }
 
 test "a refused list names its first wrong cue, and none of it is kept" {

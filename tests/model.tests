@@ -6,16 +6,34 @@ import pulses { Beat, Cue, Link, Lock, Pulse, Snapshot, Timer }
 // `states` has the state after each tick, starting with tick 0.
 pub data History { states: List<Snapshot>, beats: List<Beat> }
 
-pub fn play(timers: [Timer], links: [Link], until: Int, cues: [Cue] = []) -> History {
-  var state = Snapshot { phases: timers.map(timer => timer.phase), in_flight: [] }
+pub fn play(take timers: List<Timer>, links: [Link], until: Int, cues: [Cue] = []) -> History {
+  var state = Snapshot {
+    phases: timers.map(timer => timer.phase),
+    periods: timers.map(timer => timer.period),
+    in_flight: [],
+  }
+
   var history = History { states: [state], beats: [] }
   for tick in 1..=until {
-    fired = play_tick(edit state, timers, links, cues.filter(cue => cue.tick == tick))
+    due = cues.filter(cue => cue.tick == tick)
+    for cue in due { adjust(edit state, edit timers, cue) }
+    fired = play_tick(edit state, timers, links, due)
     if not fired.is_empty() { history.beats.push(Beat { tick, timers: fired }) }
     history.states.push(state)
   }
 
   history
+}
+
+fn adjust(edit state: Snapshot, edit timers: List<Timer>, cue: Cue) {
+  match cue.action {
+    :retune(period, responses) => {
+      timers[cue.timer] = Timer { period, responses }
+      state.periods[cue.timer] = period
+      if state.phases[cue.timer] > period - 1 { state.phases[cue.timer] = period - 1 }
+    }
+    :tap | :strike => {}
+  }
 }
 
 fn play_tick(edit state: Snapshot, timers: [Timer], links: [Link], cues: [Cue]) -> List<Int> {

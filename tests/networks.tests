@@ -42,16 +42,36 @@ fn draw_timer(edit rng: random.Rng, longest_period: Int) -> Timer {
 
 pub fn at(tick: Int, timer: Int, action: Action) -> Cue { Cue { tick, timer, action } }
 
-// Draws cues for up to tick 60, in no order. They're often crowded into a few ticks.
+// Draws cues for up to tick 60, in no order. They're often crowded into a few ticks, and may
+// repeat, but none clash.
 pub fn draw_cues(seed: u64, timers: [Timer]) -> List<Cue> {
   var rng = random.new(seed)
   first = rng.between(1, 20)
   last = first + [1, 8, 40][rng.below(3)]
-  List.filled_by(rng.below(16), _ => {
-    at(rng.between(first, last), rng.below(timers.size), draw_action(edit rng))
-  })
+  var cues = List<Cue>()
+  for _ in 0..rng.below(16) {
+    cue = at(rng.between(first, last), rng.below(timers.size), draw_action(edit rng))
+    if not cues.any(other => clash(cue, other)) { cues.push(cue) }
+    if rng.chance(0.1) { cues.push(cues[rng.below(cues.size)]) }
+  }
+
+  cues
 }
 
-fn draw_action(edit rng: random.Rng) -> Action {
-  if rng.chance(0.7) { :tap } else { :strike }
+pub fn draw_action(edit rng: random.Rng) -> Action {
+  match rng.below(5) {
+    0..=2 => :tap
+    3 => :strike
+    else => {
+      timer = draw_timer(edit rng, 12)
+      :retune(timer.period, timer.responses)
+    }
+  }
+}
+
+pub fn clash(a: Cue, b: Cue) -> Bool {
+  a.tick == b.tick and a.timer == b.timer and match (a.action, b.action) {
+    (:retune(_, _), :retune(_, _)) => a.action != b.action
+    else => false
+  }
 }

@@ -46,7 +46,7 @@ test "a player stops between events, and never goes back" {
   expect player.next_beat(until: 12) is none
   expect player.play(until: 3) == [] and player.now == 12
   expect player.snapshot()
-    == Snapshot { phases: [2, 12], in_flight: [Pulse { link, ticks_left: 3 }] }
+    == Snapshot { phases: [2, 12], periods: [10, 50], in_flight: [Pulse { link, ticks_left: 3 }] }
   expect player.next_beat() == Beat { tick: 15, timers: [1] }
 }
 
@@ -57,7 +57,7 @@ test "a skip sends and delivers pulses as usual, and never goes back" {
   player.skip(until: each(0, 19, 20))
   expect player.now == 20
   expect player.snapshot()
-    == Snapshot { phases: [0, 5], in_flight: [Pulse { link, ticks_left: 5 }] }
+    == Snapshot { phases: [0, 5], periods: [10, 50], in_flight: [Pulse { link, ticks_left: 5 }] }
   expect player.next_beat() == Beat { tick: 25, timers: [1] }
 }
 
@@ -76,8 +76,11 @@ test "a player that has reached the last tick stays there" {
   var player = Player(Network([Timer { period: max_tick }], [link]))
   player.skip(until: max_tick)
   expect player.next_beat() is none and player.play(max_tick) == [] and player.now == max_tick
-  expect player.snapshot()
-    == Snapshot { phases: [0], in_flight: [Pulse { link, ticks_left: max_tick }] }
+  expect player.snapshot() == Snapshot {
+    phases: [0],
+    periods: [max_tick],
+    in_flight: [Pulse { link, ticks_left: max_tick }],
+  }
 }
 
 test "the longest periods and delays take no longer, and don't overflow" {
