@@ -13,6 +13,10 @@ pub type Action =
   | strike
   // The timer gets a new period and table. It keeps its phase, or the last of the new cycle.
   | retune(Int, List<Response>)
+  // The timer's phase stands still, and whatever reaches it is lost.
+  | stop
+  // A stopped timer goes on from its phase.
+  | start
 
 // `position` is where the cue stands in the list that was given, or 0 if it was given by itself.
 pub data Refusal { position: Int, cue: Cue, problem: CueProblem }
@@ -25,6 +29,7 @@ pub type CueProblem =
   | too_late
   | bad_retune(TimerProblem)
   | clashing_retunes
+  | stop_and_start
 
 pub Refusal is Shown {
   fn text(self) -> Text {
@@ -40,6 +45,7 @@ pub CueProblem is Shown {
       :too_late => "the player has already reached that tick"
       :bad_retune(problem) => "{problem}"
       :clashing_retunes => "the timer has a different retune in that tick"
+      :stop_and_start => "the timer can't be both stopped and started in one tick"
     }
   }
 }

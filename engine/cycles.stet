@@ -5,6 +5,10 @@ import ./network { Link, Network }
 import ./sheet { Plan }
 import ./timer { Timer, max_tick }
 
+// A stopped timer waits in the agenda as if the time were always this tick. That keeps its phase,
+// and puts it after any running timer.
+internal const parked = 2 * max_tick
+
 // It keeps ticks and not phases, so that time can pass without touching any timer.
 internal type Cycles {
   pub readonly agenda: Agenda,
@@ -38,7 +42,14 @@ internal fn Cycles.timer(self, network: Network, index: Int) -> read Timer {
 internal fn Cycles.phase(self, network: Network, timer: Int, tick: Int) -> Int {
   require 0 <= timer < network.timers.size, @last_fired.size == network.timers.size
 
-  @timer(network, timer).period - (@agenda.ticks()[timer] - tick)
+  its_time = if @is_stopped(timer) { parked } else { tick }
+  @timer(network, timer).period - (@agenda.ticks()[timer] - its_time)
+}
+
+internal fn Cycles.is_stopped(self, timer: Int) -> Bool {
+  require 0 <= timer < @last_fired.size
+
+  @agenda.ticks()[timer] > parked
 }
 
 // Carries out a timer's cues, before anything else happens in their tick. A tap is a pulse like any
@@ -48,6 +59,11 @@ internal fn Cycles.obey(edit self, network: Network, index: Int, plan: Plan, tic
   if plan.retuned is some(retuned) { @retuned[index] = retuned }
   timer = @timer(network, index)
   kept = min(before, timer.period - 1)
+  if plan.stops else @is_stopped(index) {
+    @agenda.reschedule(index, parked + timer.period - kept)
+    return
+  }
+
   phase = if plan.arrivals.has(:strike) {
     timer.period
   } else {
@@ -84,8 +100,8 @@ internal fn Cycles.receive_all(edit self, network: Network, links: [Link], tick:
   @work = @work +% u64(links.size)
 }
 
-// Gives a link's pulse to its receiver, which ignores it if it has fired in this tick or is about
-// to.
+// Gives a link's pulse to its receiver, which ignores it if it's stopped, has fired in this tick
+// or is about to.
 fn Cycles.receive(edit self, network: Network, link: Link, tick: Int) {
   proved require @are_at(network, tick) and network.links.has(link)
   claim @are_at(network, tick) and @last_fired == old @last_fired
@@ -96,7 +112,7 @@ fn Cycles.receive(edit self, network: Network, link: Link, tick: Int) {
   }
 
   due = @agenda.ticks()[link.to]
-  if due == tick or @last_fired[link.to] == tick { return }
+  if @is_stopped(link.to) or due == tick or @last_fired[link.to] == tick { return }
   timer = @timer(network, link.to)
   phase = timer.nudged(timer.period - (due - tick))
   @agenda.reschedule(link.to, tick + timer.period - phase)

@@ -16,8 +16,13 @@ import ./timer { Tick, max_tick }
 // The timers that fired in one tick, in ascending order.
 pub data Beat { tick: Int, timers: List<Int> }
 
-// Each timer's phase and present period, and the pulses in flight.
-pub data Snapshot { phases: List<Int>, periods: List<Int>, in_flight: List<Pulse> }
+// Each timer's phase and present period, whether it's stopped, and the pulses in flight.
+pub data Snapshot {
+  phases: List<Int>,
+  periods: List<Int>,
+  stopped: List<Bool>,
+  in_flight: List<Pulse>,
+}
 
 // A network in motion. A copy has the same cues waiting, and plays on by itself.
 pub type Player {
@@ -134,6 +139,7 @@ pub fn Player.snapshot(self) -> Snapshot {
   Snapshot {
     phases: List.filled_by(@network.timers.size, timer => @phase(timer)),
     periods: List.filled_by(@network.timers.size, timer => @cycles.timer(@network, timer).period),
+    stopped: List.filled_by(@network.timers.size, timer => @cycles.is_stopped(timer)),
     in_flight: @flight.pulses(@network, @now),
   }
 }
@@ -208,7 +214,8 @@ fn Player.phase(self, timer: Int) -> Int {
   @cycles.phase(@network, timer, @now)
 }
 
-// Returns the next tick at which a timer is due, a pulse arrives or a cue is waiting.
+// Returns the next tick at which a timer is due, a pulse arrives or a cue is waiting. If there's
+// none, it's after `parked`.
 fn Player.next_event(self) -> Int {
   claim terminates
   claim never panics

@@ -9,6 +9,8 @@ import ./timer { Timer }
 internal data Plan {
   // Its new period and table.
   retuned: Timer? = none,
+  // True for a stop, and false for a start.
+  stops: Bool? = none,
   // Its strikes and taps.
   arrivals: List<Action> = [],
 }
@@ -17,6 +19,8 @@ fn Plan.clash(self, action: Action) -> CueProblem? {
   match action {
     :retune(period, responses)
       if @retuned is some(timer) and timer != Timer { period, responses } => :clashing_retunes
+    :stop if @stops == false => :stop_and_start
+    :start if @stops == true => :stop_and_start
     else => none
   }
 }
@@ -25,6 +29,8 @@ fn Plan.add(edit self, action: Action) {
   match action {
     :tap | :strike => @arrivals.push(action)
     :retune(period, responses) => @retuned = Timer { period, responses }
+    :stop => @stops = true
+    :start => @stops = false
   }
 }
 

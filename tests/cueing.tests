@@ -1,4 +1,6 @@
-import pulses { Beat, Cue, Link, Network, Player, Refusal, Response, Timer, max_tick }
+import pulses {
+  Beat, Cue, Link, Network, Player, Pulse, Refusal, Response, Snapshot, Timer, max_tick,
+}
 import ./networks { at, shifted_by }
 
 const late_nudge: List<Response> = [Response { from_phase: 5, shift: 3 }]
@@ -41,6 +43,69 @@ test "a retune keeps the phase, cut down to the new cycle, and comes before a ta
   expect player.snapshot().phases == [10] and player.snapshot().periods == [15]
   player.skip(29)
   expect player.snapshot().phases == [1] and player.snapshot().periods == [8]
+}
+
+const slow_link = Link { from: 0, to: 1, delay: 5 }
+const pause: List<Cue> = [at(13, 0, :stop), at(17, 0, :strike), at(18, 0, :tap), at(30, 0, :start)]
+
+fn leader_and_follower() -> Network {
+  Network([shifted_by(100, 10), shifted_by(100, 20)], [slow_link])
+}
+
+test "a stopped timer stands still and loses what reaches it, but its pulses still arrive" {
+  expect ticks(leader_and_follower(), pause, 70, timer: 0) == [10, 37, 47, 57, 67]
+  expect ticks(leader_and_follower(), pause, 70, timer: 1) == [15, 35, 42, 52, 62]
+
+  var player = Player.with_cues(leader_and_follower(), pause)
+  player.skip(14)
+  expect player.snapshot() == Snapshot {
+    phases: [2, 14],
+    periods: [10, 20],
+    stopped: [true, false],
+    in_flight: [Pulse { link: slow_link, ticks_left: 1 }],
+  }
+}
+
+test "cues can be given live, and don't reach a copy that was made before" {
+  var player = Player(leader_and_follower())
+  player.cue(at(30, 0, :start))
+  var played = player.play(12), earlier = copy player
+  player.cue(at(13, 0, :stop))
+  played.append(player.play(16))
+  player.cue(at(18, 0, :tap))
+  player.cue(at(17, 0, :strike))
+  played.append(player.play(70))
+  expect played.map(beat => (beat.tick, beat.timers)) == beats(leader_and_follower(), pause, 70)
+  expect earlier.play(30).filter(beat => beat.timers.has(0)).map(beat => beat.tick) == [20, 30]
+}
+
+test "a stop or a start comes before the rest of its tick, and a second one does nothing" {
+  expect ticks(lone_timer(), [at(10, 0, :strike), at(10, 0, :stop)], 30) == []
+  expect ticks(lone_timer(), [at(2, 0, :stop), at(5, 0, :strike), at(5, 0, :start)], 15) == [5, 15]
+  expect ticks(lone_timer(), [at(4, 0, :start)], 20) == [10, 20]
+  expect ticks(lone_timer(), [at(2, 0, :stop), at(4, 0, :stop), at(7, 0, :start)], 20) == [15]
+}
+
+test "a stopped timer can be retuned, and stays stopped" {
+  cues = [at(9, 0, :stop), at(12, 0, :retune(3, [])), at(13, 0, :retune(6, [])), at(20, 0, :start)]
+  expect ticks(lone_timer(), cues, 30) == [23, 29]
+}
+
+test "a player skips any silence at once, and can be started after it" {
+  far = 100_000_000_000_000_000
+  var player = Player.with_cues(lone_timer(), [at(14, 0, :stop)])
+  player.skip(far)
+  expect player.snapshot().phases == [3]
+  player.cue(at(far + 1, 0, :start))
+  expect player.next_beat()?.tick == far + 7
+}
+
+test "the longest period doesn't overflow when it's stopped or started at the last tick" {
+  cues = [at(1, 0, :stop), at(2, 0, :retune(max_tick, [])), at(max_tick, 0, :start)]
+  var player = Player.with_cues(lone_timer(), cues)
+  expect player.next_beat() is none
+  expect player.snapshot()
+    == Snapshot { phases: [1], periods: [max_tick], stopped: [false], in_flight: [] }
 }
 
 test "a cue can be for the first tick or the last" {
@@ -101,6 +166,31 @@ test "a refused list names its first wrong cue, and none of it is kept" {
     at(14, 7, :tap),
   ]) fails Refusal { position: 1, problem: :too_late, .. }
   expect player.next_beat() == Beat { tick: 20, timers: [0] }
+}
+
+test "refused cues leave a player as it was" {
+  var player = Player.with_cues(lone_timer(), [at(25, 0, :stop)])
+  player.skip(12)
+  expect player.cue(at(12, 0, :tap)) fails Refusal { problem: :too_late, .. }
+  expect player.cue(at(13, 1, :tap)) fails Refusal { problem: :unknown_timer, .. }
+  expect player.cue(at(13, 0, :retune(0, []))) fails Refusal {
+    problem: :bad_retune(:bad_period),
+    ..,
+  }
+
+  expect player.cue(at(13, 0, :retune(4, [Response { from_phase: 4, shift: 1 }]))) fails Refusal {
+    problem: :bad_retune(:bad_response(0)),
+    ..,
+  }
+
+  expect player.cue(at(25, 0, :start)) fails Refusal { problem: :stop_and_start, .. }
+  expect player.cue_all([
+    at(15, 0, :strike),
+    at(16, 0, :retune(5, [])),
+    at(16, 0, :retune(6, [])),
+  ]) fails Refusal { position: 2, problem: :clashing_retunes, .. }
+  player.cue(at(25, 0, :stop))
+  expect player.play(100) == [Beat { tick: 20, timers: [0] }]
 }
 
 test "a refusal says which cue is wrong and why" {

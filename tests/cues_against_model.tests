@@ -1,7 +1,7 @@
-import pulses { Beat, Cue, Network, Player }
+import pulses { Beat, Cue, Network, Player, Refusal }
 import random
 import ./model
-import ./networks { draw, draw_cues }
+import ./networks { at, clash, draw, draw_action, draw_cues }
 
 test "cues that are given beforehand match the model after every tick" (seed: u64, cue_seed: u64) {
   (timers, links) = draw(seed)
@@ -50,4 +50,41 @@ test "cues that are given live, in any order and between any calls, match the mo
 
     expect player.snapshot() == history.states[player.now]
   }
+}
+
+fn refusal_of(edit player: Player, cues: [Cue]) -> Refusal? {
+  player.cue_all(cues) catch refusal { return refusal }
+  none
+}
+
+test "a list is refused just when a cue is late or clashes, and then has no effect" (
+  seed: u64,
+  cue_seed: u64,
+) {
+  (timers, links) = draw(seed)
+  var rng = random.new(cue_seed), player = Player(Network(timers, links))
+  var accepted = List<Cue>(), beats = List<Beat>()
+  for _ in 0..20 {
+    batch = List.filled_by(rng.below(5), _ => {
+      at(player.now + rng.below(6), rng.below(timers.size), draw_action(edit rng))
+    })
+
+    wrong = List.filled_by(batch.size, position => {
+      cue = batch[position]
+      cue.tick <= player.now or (accepted + batch[..position]).any(other => clash(cue, other))
+    })
+
+    refusal = refusal_of(edit player, batch)
+    expect refusal?.position == wrong.find(true)
+    if refusal is some(found) {
+      expect found.cue == batch[found.position]
+    } else {
+      accepted.extend(batch)
+    }
+
+    beats.append(player.play(player.now + rng.below(3)))
+  }
+
+  beats.append(player.play(100))
+  expect beats == model.play(timers, links, 100, accepted).beats
 }

@@ -10,6 +10,7 @@ pub fn play(take timers: List<Timer>, links: [Link], until: Int, cues: [Cue] = [
   var state = Snapshot {
     phases: timers.map(timer => timer.phase),
     periods: timers.map(timer => timer.period),
+    stopped: timers.map(_ => false),
     in_flight: [],
   }
 
@@ -32,14 +33,20 @@ fn adjust(edit state: Snapshot, edit timers: List<Timer>, cue: Cue) {
       state.periods[cue.timer] = period
       if state.phases[cue.timer] > period - 1 { state.phases[cue.timer] = period - 1 }
     }
+    :stop => state.stopped[cue.timer] = true
+    :start => state.stopped[cue.timer] = false
     :tap | :strike => {}
   }
 }
 
 fn play_tick(edit state: Snapshot, timers: [Timer], links: [Link], cues: [Cue]) -> List<Int> {
-  for edit phase in state.phases { phase += 1 }
+  for index in 0..timers.size {
+    if not state.stopped[index] { state.phases[index] += 1 }
+  }
+
   for edit pulse in state.in_flight { pulse.ticks_left -= 1 }
   for cue in cues {
+    if state.stopped[cue.timer] { continue }
     link = Link { from: cue.timer, to: cue.timer }
     if cue.action is :tap { state.in_flight.push(Pulse { link, ticks_left: 0 }) }
     if cue.action is :strike { state.phases[cue.timer] = timers[cue.timer].period }
@@ -52,7 +59,7 @@ fn play_tick(edit state: Snapshot, timers: [Timer], links: [Link], cues: [Cue]) 
   loop {
     while state.in_flight.find_where(pulse => pulse.ticks_left == 0) is some(at) {
       to = state.in_flight.remove(at).link.to
-      if state.phases[to] < timers[to].period {
+      if not state.stopped[to] and state.phases[to] < timers[to].period {
         row = timers[to].responses.last_where(response => response.from_phase <= state.phases[to])
         state.phases[to] = max(0, state.phases[to] + (row?.shift else 0))
       }

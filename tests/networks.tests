@@ -59,9 +59,11 @@ pub fn draw_cues(seed: u64, timers: [Timer]) -> List<Cue> {
 }
 
 pub fn draw_action(edit rng: random.Rng) -> Action {
-  match rng.below(5) {
+  match rng.below(10) {
     0..=2 => :tap
     3 => :strike
+    4 | 5 => :stop
+    6 | 7 => :start
     else => {
       timer = draw_timer(edit rng, 12)
       :retune(timer.period, timer.responses)
@@ -72,6 +74,7 @@ pub fn draw_action(edit rng: random.Rng) -> Action {
 pub fn clash(a: Cue, b: Cue) -> Bool {
   a.tick == b.tick and a.timer == b.timer and match (a.action, b.action) {
     (:retune(_, _), :retune(_, _)) => a.action != b.action
+    (:stop, :start) | (:start, :stop) => true
     else => false
   }
 }

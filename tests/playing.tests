@@ -45,8 +45,13 @@ test "a player stops between events, and never goes back" {
   expect player.next_beat() == Beat { tick: 10, timers: [0] }
   expect player.next_beat(until: 12) is none
   expect player.play(until: 3) == [] and player.now == 12
-  expect player.snapshot()
-    == Snapshot { phases: [2, 12], periods: [10, 50], in_flight: [Pulse { link, ticks_left: 3 }] }
+  expect player.snapshot() == Snapshot {
+    phases: [2, 12],
+    periods: [10, 50],
+    stopped: [false, false],
+    in_flight: [Pulse { link, ticks_left: 3 }],
+  }
+
   expect player.next_beat() == Beat { tick: 15, timers: [1] }
 }
 
@@ -56,8 +61,13 @@ test "a skip sends and delivers pulses as usual, and never goes back" {
   player.skip(until: 20)
   player.skip(until: each(0, 19, 20))
   expect player.now == 20
-  expect player.snapshot()
-    == Snapshot { phases: [0, 5], periods: [10, 50], in_flight: [Pulse { link, ticks_left: 5 }] }
+  expect player.snapshot() == Snapshot {
+    phases: [0, 5],
+    periods: [10, 50],
+    stopped: [false, false],
+    in_flight: [Pulse { link, ticks_left: 5 }],
+  }
+
   expect player.next_beat() == Beat { tick: 25, timers: [1] }
 }
 
@@ -79,6 +89,7 @@ test "a player that has reached the last tick stays there" {
   expect player.snapshot() == Snapshot {
     phases: [0],
     periods: [max_tick],
+    stopped: [false],
     in_flight: [Pulse { link, ticks_left: max_tick }],
   }
 }
