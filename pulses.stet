@@ -63,7 +63,16 @@ pub fn run(network: Network, until: Tick) -> Run {
     groups.are_the_groups(result.beats.filter(beat => beat.tick > until / 2), result.groups)
   }
 
-  origin = Player(network)
+  run_from(Player(network), until)
+}
+
+// Runs a network with some cues, which may be in any order. A lock starts no earlier than the last
+// of them, so a run that ends before that has none.
+pub fn run_with_cues(network: Network, cues: [Cue], until: Tick) -> Run fails Refusal {
+  run_from(Player.with_cues(network, cues), until)
+}
+
+fn run_from(take origin: Player, until: Tick) -> Run {
   var playing = copy origin
   beats = playing.play(until)
   lock = locks.find_in_run(origin, playing)
@@ -78,7 +87,12 @@ pub fn find_lock(network: Network, until: Tick) -> Lock? {
   claim terminates
   claim locks.is_the_first_lock(network, until, result)
 
-  locks.find(network, until)
+  locks.find(Player(network), until)
+}
+
+// Returns the first exact repetition that starts at or after the last cue's tick.
+pub fn find_lock_with_cues(network: Network, cues: [Cue], until: Tick) -> Lock? fails Refusal {
+  locks.find(Player.with_cues(network, cues), until)
 }
 
 // Groups the timers that fire on exactly the same ticks in these beats. A timer that fires on its

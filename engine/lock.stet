@@ -1,4 +1,4 @@
-// Finds the first exact repetition of a network's state.
+// Finds the first exact repetition of a network's state, from its last cue on.
 //
 // Remembering every state would take memory in proportion to the timers times the events. This
 // keeps just a few players, and pays for that by playing some stretches again.
@@ -11,30 +11,35 @@ import ./rules { fires, is_same_state, same_states_stay_the_same }
 import ./timer { Tick, max_tick }
 
 // The state after tick `start + length` is the state after tick `start`, so the beats between them
-// repeat forever. No earlier start and no shorter length would do.
+// repeat forever. It doesn't start before the last cue, and from there no earlier start and no
+// shorter length would do.
 pub data Lock { start: Int, length: Int, beats: List<Beat> }
 
 // A tick whose state next comes back `length` ticks later.
 data Recurrence { tick: Int, length: Int }
 
 // Plays only as much of the run as it needs to.
-pub fn find(network: Network, until: Tick) -> Lock? {
+pub fn find(take player: Player, until: Tick) -> Lock? {
   claim terminates
-  claim is_the_first_lock(network, until, result)
+  claim is_the_first_lock(player.network, until, result)
 
-  origin = Player(network)
+  if until <= player.last_cue() { return none }
+  origin = moved_to(player, player.last_cue())
   first_lock(origin, try find_recurrence(origin, until))
 }
 
-// Returns the lock in a run that has been played already, from `origin` to `last`.
-pub fn find_in_run(origin: Player, last: Player) -> Lock? {
-  proved require identical(origin.network, last.network) and origin.now == 0
+// Returns the lock in a run that has been played already, from `first` to `last`.
+pub fn find_in_run(take first: Player, last: Player) -> Lock? {
+  proved require identical(first.network, last.network) and first.now == 0
   claim terminates
-  claim is_the_first_lock(origin.network, last.now, result)
+  claim is_the_first_lock(first.network, last.now, result)
 
+  if last.now <= last.last_cue() { return none }
+  origin = moved_to(first, last.last_cue())
   first_lock(origin, try recurrence_of_last_state(origin, last))
 }
 
+// Here and below, `origin` has just played its last cue.
 fn first_lock(origin: Player, recurrence: Recurrence) -> Lock {
   proved require origin.now == 0 and recurrence.holds(origin.network, max_tick)
   claim is_a_lock(origin.network, recurrence.tick + recurrence.length, result)
@@ -59,7 +64,7 @@ fn find_recurrence(origin: Player, until: Tick) -> Recurrence? {
   }
 
   var player = copy origin
-  for reached in 0..until {
+  for reached in origin.now..until {
     // Each wait takes at least a tick.
     invariant identical(player.network, origin.network) and reached <= player.now <= until
 
@@ -102,8 +107,8 @@ fn first_recurring_tick(origin: Player, recurrence: Recurrence) -> Int {
   claim is_same_state(origin.network, result, result + recurrence.length)
   claim result == 0 or not is_same_state(origin.network, result - 1, result - 1 + recurrence.length)
 
-  var behind = copy origin, ahead = moved_to(origin, recurrence.length)
-  var low = 0, high = recurrence.tick
+  var behind = copy origin, ahead = moved_to(origin, origin.now + recurrence.length)
+  var low = origin.now, high = recurrence.tick
   while low < high {
     invariant identical(behind.network, origin.network) and behind.now <= low
     invariant identical(ahead.network, origin.network) and ahead.now <= low + recurrence.length

@@ -1,7 +1,7 @@
 // Plays a network, jumping from each event to the next.
 
 import ./cue { Cue, Refusal }
-import ./cycles { Cycles }
+import ./cycles { Cycles, parked }
 import ./flight { Flight, Pulse, are_in_order }
 import ./network { Network }
 import ./rules
@@ -144,11 +144,15 @@ pub fn Player.snapshot(self) -> Snapshot {
   }
 }
 
+// Returns the tick of the last cue, or 0 if it has had none.
+internal fn Player.last_cue(self) -> Int { @sheet.last_tick }
+
 // Counts the firings and the pulses that it has played, which is what playing costs.
 internal fn Player.work(self) -> u64 { @cycles.work }
 
 // Moves to the first tick after `now` at which its state is the target's, and returns true. It
-// gives up at `until`, or once it has done more than `max_work`.
+// gives up at `until`, or once it has done more than `max_work`. Both have to have played all their
+// cues.
 internal fn Player.seek(edit self, target: Player, until: Tick, max_work: u64? = none) -> Bool {
   proved require identical(@network, target.network)
   claim terminates
@@ -160,7 +164,8 @@ internal fn Player.seek(edit self, target: Player, until: Tick, max_work: u64? =
   claim is_not_seen(@network, target.now, old @now, if result { @now - 1 } else { @now })
   claim result or @now >= until or (max_work is not none and old @now < @now)
 
-  // Equal states have equally long to wait, so only one tick before each event can match.
+  // Equal states have equally long to wait, so only one tick before each event can match. With no
+  // event left, the state never changes again.
   wait = target.next_event() - target.now
   start = @now
   work_before = @work()
@@ -174,7 +179,7 @@ internal fn Player.seek(edit self, target: Player, until: Tick, max_work: u64? =
 
     proof only_one_tick_can_match(self, target)
     event = @next_event()
-    candidate = event - wait
+    candidate = if event > parked { max(@now, start + 1) } else { event - wait }
     if start < candidate and @now <= candidate <= until {
       @idle_until(candidate)
       if @has_same_state(target) { return true }
@@ -189,7 +194,8 @@ internal fn Player.seek(edit self, target: Player, until: Tick, max_work: u64? =
   false
 }
 
-// Says whether two players of one network have equal snapshots, without making them.
+// Says whether two players of one network have the same phases and pulses in flight, without making
+// snapshots.
 internal fn Player.has_same_state(self, other: Player) -> Bool {
   proved require identical(@network, other.network)
   claim result == is_same_state(@network, @now, other.now)

@@ -37,6 +37,8 @@ fn Plan.add(edit self, action: Action) {
 internal type Sheet {
   // The key is the tick, and then the timer.
   plans: SortedMap<(Int, Int), Plan>,
+  // The latest tick of any cue that it has accepted, or 0.
+  pub readonly last_tick: Int = 0,
 }
   claim @plans.is_valid()
 
@@ -63,6 +65,7 @@ fn Sheet.clash(self, cue: Cue) -> CueProblem? {
 
 fn Sheet.add(edit self, cue: Cue) {
   @plans.get_or_insert((cue.tick, cue.timer), Plan {}).add(cue.action)
+  @last_tick = max(@last_tick, cue.tick)
 }
 
 // Removes one of the plans for the next tick, and returns it with its timer.

@@ -1,13 +1,24 @@
 import pulses {
-  Beat, Cue, Link, Network, Player, Pulse, Refusal, Response, Snapshot, Timer, max_tick,
+  Beat, Cue, Link, Lock, Network, Player, Pulse, Refusal, Response, Snapshot, Timer, find_lock,
+  find_lock_with_cues, max_tick, run_with_cues,
 }
 import ./networks { at, shifted_by }
 
 const late_nudge: List<Response> = [Response { from_phase: 5, shift: 3 }]
 
 fn beats(network: Network, cues: [Cue], until: Int) -> List<(Int, List<Int>)> {
-  var player = Player.with_cues(network, cues)
-  player.play(until).map(beat => (beat.tick, beat.timers))
+  run_with_cues(network, cues, until).beats.map(beat => (beat.tick, beat.timers))
+}
+
+// A run and a search have to agree on it.
+fn lock(network: Network, cues: [Cue], until: Int) -> Lock? {
+  found = find_lock_with_cues(network, cues, until)
+  expect run_with_cues(network, cues, until).lock == found
+  found
+}
+
+fn start_and_length(network: Network, cues: [Cue], until: Int) -> (Int, Int)? {
+  lock(network, cues, until).map(found => (found.start, found.length))
 }
 
 fn ticks(network: Network, cues: [Cue], until: Int, timer: Int = 0) -> List<Int> {
@@ -20,6 +31,8 @@ test "a tap is one pulse, and two taps are two" {
   network = Network([Timer { period: 10, responses: late_nudge }], [])
   cues = [3, 16, 22, 22].map(tick => at(tick, 0, :tap))
   expect ticks(network, cues, 45) == [10, 17, 22, 32, 42]
+  expect lock(network, cues, 45)
+    == Lock { start: 22, length: 10, beats: [Beat { tick: 32, timers: [0] }] }
 }
 
 test "a strike is an ordinary firing, and happens once in its tick" {
@@ -27,6 +40,7 @@ test "a strike is an ordinary firing, and happens once in its tick" {
   network = Network([shifted_by(100, 10), shifted_by(100, 12)], links)
   cues = [at(4, 1, :strike), at(4, 1, :strike), at(14, 0, :strike)]
   expect beats(network, cues, 30) == [(4, [0, 1]), (14, [0, 1]), (24, [0, 1])]
+  expect start_and_length(network, cues, 30) == (14, 10)
 }
 
 test "a retune keeps the phase, cut down to the new cycle, and comes before a tap" {
@@ -55,6 +69,7 @@ fn leader_and_follower() -> Network {
 test "a stopped timer stands still and loses what reaches it, but its pulses still arrive" {
   expect ticks(leader_and_follower(), pause, 70, timer: 0) == [10, 37, 47, 57, 67]
   expect ticks(leader_and_follower(), pause, 70, timer: 1) == [15, 35, 42, 52, 62]
+  expect start_and_length(leader_and_follower(), pause, 70) == (42, 10)
 
   var player = Player.with_cues(leader_and_follower(), pause)
   player.skip(14)
@@ -98,6 +113,47 @@ test "a player skips any silence at once, and can be started after it" {
   expect player.snapshot().phases == [3]
   player.cue(at(far + 1, 0, :start))
   expect player.next_beat()?.tick == far + 7
+}
+
+test "a network that's all stopped locks once its pulses have landed" {
+  result = run_with_cues(lone_timer(), [at(14, 0, :stop)], max_tick)
+  expect result.beats == [Beat { tick: 10, timers: [0] }] and result.groups == []
+  expect lock(lone_timer(), [at(14, 0, :stop)], each(15, max_tick))
+    == Lock { start: 14, length: 1, beats: [] }
+  expect lock(lone_timer(), [at(14, 0, :stop)], 14) is none
+
+  delay = each(5, max_tick - 11)
+  echo = Network([Timer { period: 10 }], [Link { from: 0, to: 0, delay }])
+  expect lock(echo, [at(14, 0, :stop)], max_tick)
+    == Lock { start: 10 + delay, length: 1, beats: [] }
+}
+
+test "a lock waits for the last cue" {
+  network = Network(
+    [
+      Timer { period: 10, responses: late_nudge },
+      Timer { period: 11, phase: 4, responses: late_nudge },
+    ],
+    [Link { from: 0, to: 1 }, Link { from: 1, to: 0, delay: 1 }],
+  )
+  cues = [at(42, 1, :strike)]
+  expect lock(network, cues, 41) is none and find_lock(network, 41)?.start == 18
+  played = beats(network, cues, 100).filter(beat => beat.0 > 38)
+  expect played[..4] == [(42, [1]), (45, [0]), (53, [1]), (54, [0])]
+  expect played[4..] == [(64, [0, 1]), (74, [0, 1]), (84, [0, 1]), (94, [0, 1])]
+  expect start_and_length(network, cues, 100) == (64, 10)
+  expect find_lock_with_cues(network, cues, max_tick) == lock(network, cues, 100)
+}
+
+test "a lock waits even for a cue that does nothing" {
+  expect start_and_length(lone_timer(), [at(33, 0, each(:start, :tap))], 43) == (33, 10)
+  expect lock(lone_timer(), [at(33, 0, :start)], each(32, 33, 42)) is none
+}
+
+test "a run or a search refuses a wrong cue, even one after its end" {
+  cues = [at(50, 0, :stop), at(50, 0, :start)]
+  expect run_with_cues(lone_timer(), cues, 5) fails Refusal { position: 1, .. }
+  expect find_lock_with_cues(lone_timer(), cues, 5) fails Refusal { position: 1, .. }
 }
 
 test "the longest period doesn't overflow when it's stopped or started at the last tick" {

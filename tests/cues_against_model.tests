@@ -1,4 +1,6 @@
-import pulses { Beat, Cue, Network, Player, Refusal }
+import pulses {
+  Beat, Cue, Network, Player, Refusal, find_lock_with_cues, groups_in, max_tick, run_with_cues,
+}
 import random
 import ./model
 import ./networks { at, clash, draw, draw_action, draw_cues }
@@ -87,4 +89,59 @@ test "a list is refused just when a cue is late or clashes, and then has no effe
 
   beats.append(player.play(100))
   expect beats == model.play(timers, links, 100, accepted).beats
+}
+
+test "a cued run has the model's beats, lock and groups, whatever the order of its cues" (
+  seed: u64,
+  cue_seed: u64,
+  until: u8,
+) {
+  (timers, links) = draw(seed)
+  network = Network(timers, links)
+  var cues = draw_cues(cue_seed, timers), rng = random.new(seed)
+  history = model.play(timers, links, until, cues)
+  expected = model.first_lock(history, cues)
+  rng.shuffle(edit cues)
+  result = run_with_cues(network, cues, until)
+  expect result.beats == history.beats and result.lock == expected
+  expect find_lock_with_cues(network, cues, until) == expected
+
+  grouped = expected?.beats else history.beats.filter(beat => beat.tick > until / 2)
+  expect result.groups == groups_in(grouped)
+}
+
+test "a cued lock is found on the very tick that it closes, and predicts all that follows" (
+  seed: u64,
+  cue_seed: u64,
+) {
+  (timers, links) = draw(seed)
+  network = Network(timers, links)
+  cues = draw_cues(cue_seed, timers)
+  lock = find_lock_with_cues(network, cues, 150) else return
+  end = lock.start + lock.length
+  expect find_lock_with_cues(network, cues, max_tick) == lock
+  expect find_lock_with_cues(network, cues, end) == lock
+    and run_with_cues(network, cues, end).lock == lock
+  expect find_lock_with_cues(network, cues, end - 1) is none
+
+  later = model.play(timers, links, lock.start + 3 * lock.length, cues).beats
+  looped = [0, 1, 2].flat_map(lap => lock.beats.map(beat => Beat {
+    ..beat,
+    tick: beat.tick + lap * lock.length,
+  }))
+
+  expect later.filter(beat => beat.tick > lock.start) == looped
+}
+
+test "the drawn cues lead to plenty of locks that are silent, at the last cue and later" {
+  var silent = 0, at_last_cue = 0, later = 0
+  for seed in 0..300 {
+    (timers, links) = draw(u64(seed))
+    cues = draw_cues(u64(seed + 300), timers)
+    lock = find_lock_with_cues(Network(timers, links), cues, 150) else continue
+    if lock.beats.is_empty() { silent += 1 }
+    if lock.start == cues.map(cue => cue.tick).max() { at_last_cue += 1 } else { later += 1 }
+  }
+
+  expect silent >= 15 and at_last_cue >= 30 and later >= 30
 }

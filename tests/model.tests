@@ -83,9 +83,12 @@ fn play_tick(edit state: Snapshot, timers: [Timer], links: [Link], cues: [Cue]) 
   fired
 }
 
-pub fn first_lock(history: History) -> Lock? {
-  for end, state in history.states {
-    start = history.states[..end].find_where(earlier => earlier == state) else continue
+pub fn first_lock(history: History, cues: [Cue] = []) -> Lock? {
+  last_cue = cues.map(cue => cue.tick).max() else 0
+  for end in last_cue..history.states.size {
+    state = history.states[end]
+    start = last_cue
+      + (history.states[last_cue..end].find_where(earlier => earlier == state) else continue)
     beats = history.beats.filter(beat => start < beat.tick <= end)
     return Lock { start, length: end - start, beats }
   }
