@@ -167,6 +167,7 @@ internal fn Player.seek(edit self, target: Player, until: Tick, max_work: u64? =
   // Equal states have equally long to wait, so only one tick before each event can match. With no
   // event left, the state never changes again.
   wait = target.next_event() - target.now
+  running = @running_timers()
   start = @now
   work_before = @work()
   for reached in start..until + 1 {
@@ -182,7 +183,7 @@ internal fn Player.seek(edit self, target: Player, until: Tick, max_work: u64? =
     candidate = if event > parked { max(@now, start + 1) } else { event - wait }
     if start < candidate and @now <= candidate <= until {
       @idle_until(candidate)
-      if @has_same_state(target) { return true }
+      if @may_match(target, running) and @has_same_state(target) { return true }
     }
 
     if event > until { break }
@@ -192,6 +193,25 @@ internal fn Player.seek(edit self, target: Player, until: Tick, max_work: u64? =
 
   @idle_until(until)
   false
+}
+
+fn Player.running_timers(self) -> List<Int> {
+  var running = List<Int>()
+  for timer in 0..@network.timers.size {
+    if not @cycles.is_stopped(timer) { running.push(timer) }
+  }
+
+  running
+}
+
+// Rules out nearly all states that differ, by the pulses and the phases of just these timers. A
+// stopped timer's phase always matches, so a search mustn't look at each of those after each event.
+fn Player.may_match(self, other: Player, timers: [Int]) -> Bool {
+  for timer in timers {
+    if @phase(timer) != other.phase(timer) { return false }
+  }
+
+  @flight.may_match(@now, other.flight, other.now)
 }
 
 // Says whether two players of one network have the same phases and pulses in flight, without making

@@ -1,10 +1,12 @@
 // No claim limits time or memory, so these draw networks that are large enough to show waste. A
 // test measures CPU time in steps, so the limits don't depend on the machine.
 
-import pulses { Link, Network, Timer, find_lock, max_tick, run }
+import pulses {
+  Action, Link, Network, Player, Timer, find_lock, find_lock_with_cues, max_tick, run,
+}
 import random
 import tasks
-import ./networks { eager, shifted_by }
+import ./networks { at, eager, shifted_by }
 
 // What goes on before the crowd starts.
 type LeadIn = silence | firings | arrivals
@@ -64,4 +66,81 @@ test "a search for a lock costs no more for the pulses that are still in flight"
   limits = tasks.Limits { cpu: :total(2s), memory: 32 << 20 }
   expect tasks.isolated(limits, () => run(network, until).lock)?.start == expected
   expect tasks.isolated(limits, () => find_lock(network, until))?.start == expected
+}
+
+test "a long show forgets the cues that it has played" {
+  reached = tasks.isolated(tasks.Limits { cpu: :total(5s), memory: 1 << 20 }, () => {
+    var player = Player(Network([eager(10)], []))
+    for tick in 1..100_000 {
+      player.cue(at(tick, 0, each_in_turn(tick)))
+      player.skip(tick)
+    }
+
+    player.now
+  })
+
+  expect reached == 99_999
+}
+
+fn each_in_turn(tick: Int) -> Action {
+  match tick % 5 {
+    0 => :tap
+    1 => :strike
+    2 => :retune(1 + tick % 9, [])
+    3 => :stop
+    else => :start
+  }
+}
+
+// Visiting each timer or each waiting cue for each cue would take 900,000,000 steps or more.
+test "a cue costs no more for the other timers, or for the cues that are waiting" {
+  count = 30_000
+  network = Network(List.filled(count, eager(max_tick)), [])
+  beats = tasks.isolated(tasks.Limits { cpu: :total(2s) }, () => {
+    var player = Player(network), played = 0
+    for _ in 0..count { player.cue(at(max_tick, 0, :tap)) }
+    for timer in 0..count { player.cue(at(max_tick - timer, timer, :stop)) }
+    for tick in 1..count {
+      player.cue(at(tick, tick, each_in_turn(tick)))
+      played += player.play(tick).size
+      if tick % 5 == 2 { player.cue(at(tick + 1, tick, :stop)) }
+    }
+
+    played
+  })
+
+  expect beats > count / 5
+}
+
+// The stopped timers' phases always match, so comparing them after each of the 60,000 firings would
+// take 1,200,000,000 steps.
+test "a search for a lock costs no more for the timers that are stopped" {
+  count = 20_000
+  timers = List.filled(count, Timer { period: 5 }) + [Timer { period: 2 }, Timer { period: 60_001 }]
+  cues = List.filled_by(count, timer => at(1, timer, :stop))
+  network = Network(timers, [])
+  limits = tasks.Limits { cpu: :total(2s) }
+  lock = tasks.isolated(limits, () => find_lock_with_cues(network, cues, max_tick))
+  expect lock?.start == 1 and lock?.length == 120_002
+}
+
+// Here all the phases match on each lap, and only the pulses in flight differ.
+test "stopped timers don't slow the search while a long link fills" {
+  count = 20_000
+  timers = List.filled(count + 1, Timer { period: 2 })
+  cues = List.filled_by(count, timer => at(1, timer, :stop))
+  network = Network(timers, [Link { from: count, to: 0, delay: 40_000 }])
+  limits = tasks.Limits { cpu: :total(2s) }
+  lock = tasks.isolated(limits, () => find_lock_with_cues(network, cues, max_tick))
+  expect lock?.start == 40_000 and lock?.length == 2
+}
+
+test "silence before a far cue takes no time" {
+  network = Network([Timer { period: 10 }], [])
+  cues = [at(14, 0, :stop), at(max_tick - 20, 0, :start)]
+  lock = tasks.isolated(
+    tasks.Limits { cpu: :total(10ms) },
+    () => find_lock_with_cues(network, cues, max_tick),
+  )
+  expect lock?.start == max_tick - 20 and lock?.length == 10
 }
