@@ -33,9 +33,11 @@ internal fn Cycles.new(network: Network) -> Cycles {
 }
 
 // Returns a timer's present period and table.
-internal fn Cycles.timer(self, network: Network, index: Int) -> read Timer {
+internal inline fn Cycles.timer(self, network: Network, index: Int) -> read Timer {
   require 0 <= index < network.timers.size
 
+  // Even a lookup in an empty map would slow a network that has no cues.
+  if @retuned.is_empty() { return network.timers[index] }
   @retuned.get(index) else network.timers[index]
 }
 
@@ -112,7 +114,7 @@ fn Cycles.receive(edit self, network: Network, link: Link, tick: Int) {
   }
 
   due = @agenda.ticks()[link.to]
-  if @is_stopped(link.to) or due == tick or @last_fired[link.to] == tick { return }
+  if due == tick or @last_fired[link.to] == tick or @is_stopped(link.to) { return }
   timer = @timer(network, link.to)
   phase = timer.nudged(timer.period - (due - tick))
   @agenda.reschedule(link.to, tick + timer.period - phase)

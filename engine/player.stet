@@ -272,7 +272,7 @@ fn Player.play_next_event(edit self) -> List<Int> {
 
   tick = @next_event()
   proof time_passes(@network, @cycles, @flight, @now, tick - 1)
-  play_cues(@network, tick, edit @cycles, edit @sheet)
+  if @sheet.next_tick() == tick { play_cues(@network, tick, edit @cycles, edit @sheet) }
   fired = play_tick(@network, tick, edit @cycles, edit @flight)
   @now = tick
   fired

@@ -63,7 +63,7 @@ internal fn play_tick(
 
   proof no_step_is_left_out(network, tick, cycles, flight, fired)
   proof tick_ends(network, tick, cycles, flight, fired)
-  fired.sort()
+  if fired.size > 1 { fired.sort() }
   fired
 }
 
