@@ -52,6 +52,8 @@ pub CueProblem is Shown {
 
 // Says what's wrong with the cue by itself, for a player that has reached tick `now`.
 internal fn Cue.problem(self, network: Network, now: Int) -> CueProblem? {
+  claim (result is none) == (@is_valid(network) and @tick > now)
+
   if not 0 <= @timer < network.timers.size { return :unknown_timer }
   if not 1 <= @tick <= max_tick { return :bad_tick }
   if @tick <= now { return :too_late }
@@ -60,4 +62,131 @@ internal fn Cue.problem(self, network: Network, now: Int) -> CueProblem? {
   }
 
   none
+}
+
+pub spec fn Cue.is_valid(self, network: Network) -> Bool {
+  0 <= @timer < network.timers.size and 1 <= @tick <= max_tick and @action.is_valid()
+}
+
+pub spec fn Action.is_valid(self) -> Bool {
+  if self is :retune(period, responses) { (Timer { period, responses }).is_valid() }
+}
+
+pub spec fn Cue.is_for(self, timer: Int, tick: Int) -> Bool { @timer == timer and @tick == tick }
+
+// They're a stop and a start, or two retunes that differ, for one timer in one tick.
+pub spec fn clash(a: Cue, b: Cue) -> Bool {
+  a.is_for(b.timer, b.tick)
+    and ((a.action is :stop and b.action is :start)
+      or (a.action is :start and b.action is :stop)
+      or (a.action is :retune(_, _) and b.action is :retune(_, _) and a.action != b.action))
+}
+
+pub spec fn none_clash(cues: [Cue]) -> Bool {
+  every a in cues {
+    every b in cues { not clash(a, b) }
+  }
+}
+
+// Whether a player that has reached tick `now`, and has been given some cues, may take this one.
+pub spec fn is_welcome(network: Network, now: Int, given: [Cue], cue: Cue) -> Bool {
+  cue.is_valid(network) and cue.tick > now and every other in given { not clash(cue, other) }
+}
+
+// Each of them may be taken after those before it.
+pub spec fn are_welcome(network: Network, now: Int, given: [Cue], cues: [Cue]) -> Bool {
+  every position, cue in cues { is_welcome(network, now, given + cues[..position], cue) }
+}
+
+// It names the first of the cues that can't be taken.
+pub spec fn Refusal.is_fair(self, network: Network, now: Int, given: [Cue], cues: [Cue]) -> Bool {
+  cues.get(@position) == @cue
+    and are_welcome(network, now, given, cues[..@position])
+    and not is_welcome(network, now, given + cues[..@position], @cue)
+}
+
+// The rest say what a list of cues holds for one timer in one tick.
+pub spec fn is_cued(cues: [Cue], timer: Int, tick: Int) -> Bool {
+  opaque
+
+  any cue in cues { cue.is_for(timer, tick) }
+}
+
+pub spec fn has_cue(cues: [Cue], timer: Int, tick: Int, action: Action) -> Bool {
+  opaque
+
+  claim if result { is_cued(cues, timer, tick) }
+
+  any cue in cues { cue.is_for(timer, tick) and cue.action == action }
+}
+
+pub spec fn taps(cues: [Cue], timer: Int, tick: Int) -> Int {
+  opaque
+
+  claim result >= 0 and (result == 0 or is_cued(cues, timer, tick))
+
+  cues.count(cue => cue.is_for(timer, tick) and cue.action is :tap)
+}
+
+// The timer's new period and table, if it gets any.
+pub spec fn retuning(cues: [Cue], timer: Int, tick: Int) -> Timer? {
+  opaque
+
+  decreases cues.size
+  claim if result is some(tuned) {
+    tuned.is_valid()
+      and tuned.phase == 0
+      and has_cue(cues, timer, tick, :retune(tuned.period, tuned.responses))
+  } else {
+    every cue in cues {
+      not (cue.is_for(timer, tick) and cue.action is :retune(_, _) and cue.action.is_valid())
+    }
+  }
+
+  cue = cues.last() else return none
+  if cue.is_for(timer, tick)
+      and cue.action is :retune(period, responses)
+      and cue.action.is_valid() {
+    return Timer { period, responses }
+  }
+
+  retuning(cues[..cues.size - 1], timer, tick)
+}
+
+// The tick of the last cue, or 0 if there's none.
+pub spec fn last_cue(cues: [Cue]) -> Int {
+  opaque
+
+  decreases cues.size
+  claim result >= 0 and every cue in cues { cue.tick <= result }
+  claim result == 0 or any cue in cues { cue.tick == result }
+
+  cue = cues.last() else return 0
+  max(last_cue(cues[..cues.size - 1]), cue.tick)
+}
+
+// Both lists do the same to this timer in this tick.
+pub spec fn cue_alike(a: [Cue], b: [Cue], timer: Int, tick: Int) -> Bool {
+  retuning(a, timer, tick) == retuning(b, timer, tick)
+    and has_cue(a, timer, tick, :stop) == has_cue(b, timer, tick, :stop)
+    and has_cue(a, timer, tick, :start) == has_cue(b, timer, tick, :start)
+    and has_cue(a, timer, tick, :strike) == has_cue(b, timer, tick, :strike)
+    and taps(a, timer, tick) == taps(b, timer, tick)
+}
+
+internal proof fn one_more_cue(cues: [Cue], cue: Cue, timer: Int, tick: Int) {
+  spec more = cues + [cue]
+  spec is_its = cue.is_for(timer, tick)
+  claim is_cued(more, timer, tick) == (is_cued(cues, timer, tick) or is_its)
+  claim every action: Action {
+    has_cue(more, timer, tick, action)
+      == (has_cue(cues, timer, tick, action) or (is_its and cue.action == action))
+  }
+
+  claim taps(more, timer, tick) == taps(cues, timer, tick) + Int(is_its and cue.action is :tap)
+  claim if is_its and cue.action is :retune(period, responses) and cue.action.is_valid() {
+    retuning(more, timer, tick) == Timer { period, responses }
+  } else {
+    retuning(more, timer, tick) == retuning(cues, timer, tick)
+  }
 }

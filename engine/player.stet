@@ -34,6 +34,7 @@ pub type Player {
   sheet: Sheet,
 }
   claim follow_the_rules(@network, @cycles, @flight, @now)
+  claim @sheet.is_at(@network, @now)
 
 pub fn Player.new(take network: Network) -> Player {
   claim terminates

@@ -1,7 +1,10 @@
 // The cues that a player has accepted and hasn't played yet.
 
 import sorted { SortedMap }
-import ./cue { Action, Cue, CueProblem, Refusal }
+import ./cue {
+  Action, Cue, CueProblem, Refusal, are_welcome, clash, has_cue, is_cued, is_welcome, last_cue,
+  none_clash, one_more_cue, retuning, taps,
+}
 import ./network { Network }
 import ./timer { Timer }
 
@@ -25,9 +28,14 @@ fn Plan.clash(self, action: Action) -> CueProblem? {
   }
 }
 
-fn Plan.add(edit self, action: Action) {
-  match action {
-    :tap | :strike => @arrivals.push(action)
+fn Plan.add(edit self, cue: Cue, given: ProofOnly<List<Cue>>) {
+  proved require @stands_for(given, cue.timer, cue.tick) and cue.action.is_valid()
+  proved require every other in given { not clash(cue, other) }
+  claim @stands_for(given + [cue], cue.timer, cue.tick)
+
+  proof one_more_cue(given, cue, cue.timer, cue.tick)
+  match cue.action {
+    :tap | :strike => @arrivals.push(cue.action)
     :retune(period, responses) => @retuned = Timer { period, responses }
     :stop => @stops = true
     :start => @stops = false
@@ -39,39 +47,147 @@ internal type Sheet {
   plans: SortedMap<(Int, Int), Plan>,
   // The latest tick of any cue that it has accepted, or 0.
   pub readonly last_tick: Int = 0,
+  // All the cues that it has accepted, even those that it has forgotten. Only proofs have this.
+  pub readonly given: ProofOnly<List<Cue>> = proof_only([]),
 }
-  claim @plans.is_valid()
+  claim @plans.is_valid() and @last_tick == last_cue(@given) and none_clash(@given)
+  claim every timer: Int {
+    every tick: Int {
+      if @plans.get((tick, timer)) is some(plan) {
+        is_cued(@given, timer, tick) and plan.stands_for(@given, timer, tick)
+      }
+    }
+  }
 
-internal fn Sheet.new() -> Sheet { Sheet { plans: SortedMap.new() } }
+internal fn Sheet.new() -> Sheet {
+  claim result.given == [] and result.next_tick() is none
 
-internal fn Sheet.next_tick(self) -> Int? { @plans.first().map(entry => entry.key.0) }
+  Sheet { plans: SortedMap.new() }
+}
+
+internal fn Sheet.next_tick(self) -> Int? {
+  claim if result is some(next) {
+    any cue in @given { cue.tick == next and @is_waiting(cue.timer, next) }
+  }
+
+  claim every timer: Int {
+    every tick: Int {
+      if @is_waiting(timer, tick) { result is some(next) and next <= tick }
+    }
+  }
+
+  first = try @plans.first()
+  prove @plans.get(first.key) is not none
+  prove @is_waiting(first.key.1, first.key.0)
+  first.key.0
+}
 
 // Keeps all of the cues, or none of them.
 internal fn Sheet.add_all(edit self, network: Network, now: Int, cues: [Cue]) fails Refusal {
+  proved require @is_at(network, now)
+  claim succeeds == are_welcome(network, now, old @given, cues)
+  claim if succeeds { @given == old @given + cues and @is_at(network, now) }
+  claim if fails { identical(self, old self) }
+  claim if fails refusal { refusal.is_fair(network, now, @given, cues) }
+
   // Trying them on a copy of this sheet would cost more, the more cues were waiting.
   var checked = Sheet()
   for position, cue in cues {
+    invariant checked.given == cues[..position] and checked.is_at(network, now)
+    invariant are_welcome(network, now, @given, cues[..position])
+
     mistake = cue.problem(network, now) else @clash(cue) else checked.clash(cue)
     if mistake is some(problem) { fail Refusal { position, cue, problem } }
     checked.add(cue)
   }
 
-  for cue in cues { @add(cue) }
+  for position, cue in cues {
+    invariant @given == old @given + cues[..position] and @is_at(network, now)
+
+    @add(cue)
+  }
 }
 
 fn Sheet.clash(self, cue: Cue) -> CueProblem? {
+  proved require @remembers(cue)
+    and cue.action.is_valid()
+    and every other in @given { other.action.is_valid() }
+  claim (result is none) == every other in @given { not clash(cue, other) }
+
   (try @plans.get((cue.tick, cue.timer))).clash(cue.action)
 }
 
 fn Sheet.add(edit self, cue: Cue) {
-  @plans.get_or_insert((cue.tick, cue.timer), Plan {}).add(cue.action)
+  proved require @remembers(cue)
+    and cue.action.is_valid()
+    and every other in @given { not clash(cue, other) }
+  claim @given == old @given + [cue]
+  claim every timer: Int {
+    every tick: Int {
+      @is_waiting(timer, tick) == ((old self).is_waiting(timer, tick) or cue.is_for(timer, tick))
+    }
+  }
+
+  edit plan = @plans.get_or_insert((cue.tick, cue.timer), Plan {})
+  plan.add(cue, @given)
   @last_tick = max(@last_tick, cue.tick)
+  @given = proof_only(@given + [cue])
+  prove every timer: Int {
+    every tick: Int {
+      if @plans.get((tick, timer)) is some(kept) {
+        is_cued(@given, timer, tick) and kept.stands_for(@given, timer, tick)
+      }
+    }
+  } by {
+    one_more_cue(old @given, cue, timer, tick)
+  }
 }
 
 // Removes one of the plans for the next tick, and returns it with its timer.
 internal fn Sheet.take_next(edit self) -> (Int, Plan) {
   proved require @next_tick() is not none
+  claim @given == old @given and @plans.size < (old @plans).size
+  claim (old self).next_tick() is some(next)
+    and (old self).is_waiting(result.0, next)
+    and result.1.stands_for(@given, result.0, next)
+  claim every timer: Int {
+    every tick: Int {
+      @is_waiting(timer, tick)
+        == ((old self).is_waiting(timer, tick)
+          and not (timer == result.0 and (old self).next_tick() == tick))
+    }
+  }
 
   entry = @plans.pop_first() else never
   (entry.key.1, entry.value)
+}
+
+// It has just the cues for the ticks after `now`, so it has forgotten those that have been played.
+internal spec fn Sheet.is_at(self, network: Network, now: Int) -> Bool {
+  every cue in @given {
+    cue.is_valid(network) and @is_waiting(cue.timer, cue.tick) == (cue.tick > now)
+  }
+}
+
+internal spec fn Sheet.is_waiting(self, timer: Int, tick: Int) -> Bool {
+  opaque
+
+  claim if result { is_cued(@given, timer, tick) }
+
+  Int.min_value() <= timer <= Int.max_value()
+    and Int.min_value() <= tick <= Int.max_value()
+    and @plans.get((tick, timer)) is not none
+}
+
+// It still has any others that were given for the cue's timer and tick.
+spec fn Sheet.remembers(self, cue: Cue) -> Bool {
+  @is_waiting(cue.timer, cue.tick) == is_cued(@given, cue.timer, cue.tick)
+}
+
+internal spec fn Plan.stands_for(self, cues: [Cue], timer: Int, tick: Int) -> Bool {
+  @retuned == retuning(cues, timer, tick)
+    and (@stops == true) == has_cue(cues, timer, tick, :stop)
+    and (@stops == false) == has_cue(cues, timer, tick, :start)
+    and @arrivals.has(:strike) == has_cue(cues, timer, tick, :strike)
+    and @arrivals.count(action => action is :tap) == taps(cues, timer, tick)
 }
