@@ -24,7 +24,11 @@ internal type Cycles {
 
 internal fn Cycles.new(network: Network) -> Cycles {
   claim result.are_at(network, 0)
-  claim every index, timer in network.timers { result.phase(network, index, 0) == timer.phase }
+  claim every index, timer in network.timers {
+    result.phase(network, index, 0) == timer.phase
+      and identical(result.tuning(network, index), timer)
+      and not result.is_stopped(index)
+  }
 
   Cycles {
     agenda: Agenda(network.timers.map(timer => timer.period - timer.phase)),
@@ -35,14 +39,18 @@ internal fn Cycles.new(network: Network) -> Cycles {
 // Returns a timer's present period and table.
 internal inline fn Cycles.timer(self, network: Network, index: Int) -> read Timer {
   require 0 <= index < network.timers.size
+  claim identical(result, @tuning(network, index))
 
   // Even a lookup in an empty map would slow a network that has no cues.
   if @retuned.is_empty() { return network.timers[index] }
   @retuned.get(index) else network.timers[index]
 }
 
-internal fn Cycles.phase(self, network: Network, timer: Int, tick: Int) -> Int {
-  require 0 <= timer < network.timers.size, @last_fired.size == network.timers.size
+internal fn Cycles.phase_at(self, network: Network, timer: Int, tick: Int) -> Int {
+  proved require 0 <= timer < network.timers.size and 0 <= tick <= max_tick
+  proved require @last_fired.size == network.timers.size and @tuning(network, timer).is_valid()
+  proved require -1 <= @phase(network, timer, tick) <= max_tick
+  claim result == @phase(network, timer, tick)
 
   its_time = if @is_stopped(timer) { parked } else { tick }
   @timer(network, timer).period - (@agenda.ticks()[timer] - its_time)
@@ -57,7 +65,26 @@ internal fn Cycles.is_stopped(self, timer: Int) -> Bool {
 // Carries out a timer's cues, before anything else happens in their tick. A tap is a pulse like any
 // other, so it makes no difference that the taps come first.
 internal fn Cycles.obey(edit self, network: Network, index: Int, plan: Plan, tick: Int) {
-  before = @phase(network, index, tick - 1)
+  proved require @are_at(network, tick) and tick > 0 and 0 <= index < network.timers.size
+  proved require @last_fired[index] < tick and @phase(network, index, tick - 1) >= 0
+  proved require if plan.retuned is some(retuned) { retuned.is_valid() }
+  claim @are_at(network, tick) and @last_fired == old @last_fired
+  claim every other in 0..network.timers.size {
+    other == index
+      or (identical(@tuning(network, other), (old self).tuning(network, other))
+        and @agenda.ticks()[other] == (old @agenda).ticks()[other])
+  }
+
+  claim identical(@tuning(network, index), plan.retuned else (old self).tuning(network, index))
+  claim @is_stopped(index) == (plan.stops else (old self).is_stopped(index))
+  claim @phase(network, index, tick) == phase_by_plan(
+    plan,
+    @tuning(network, index),
+    @is_stopped(index),
+    (old self).phase(network, index, tick - 1),
+  )
+
+  before = @phase_at(network, index, tick - 1)
   if plan.retuned is some(retuned) { @retuned[index] = retuned }
   timer = @timer(network, index)
   kept = min(before, timer.period - 1)
@@ -78,12 +105,12 @@ internal fn Cycles.obey(edit self, network: Network, index: Int, plan: Plan, tic
 // Starts a new cycle for one of the timers that are due at this tick, and returns that timer.
 internal fn Cycles.fire_next(edit self, network: Network, tick: Int) -> Int {
   proved require @are_at(network, tick) and @agenda.earliest_tick() == tick
-  claim @are_at(network, tick)
+  claim @are_at(network, tick) and are_set_alike(self, old self)
   claim 0 <= result < network.timers.size and (old @last_fired)[result] < tick
   claim (old @agenda).ticks()[result] == tick
   claim @last_fired == (old @last_fired).with_item_at(result, tick)
   claim @agenda.ticks()
-    == (old @agenda).ticks().with_item_at(result, tick + network.timers[result].period)
+    == (old @agenda).ticks().with_item_at(result, tick + @tuning(network, result).period)
 
   timer = @agenda.earliest_timer()
   @agenda.reschedule(timer, tick + @timer(network, timer).period)
@@ -96,9 +123,16 @@ internal fn Cycles.fire_next(edit self, network: Network, tick: Int) -> Int {
 internal fn Cycles.receive_all(edit self, network: Network, links: [Link], tick: Int) {
   proved require @are_at(network, tick) and every link in links { network.links.has(link) }
   claim @are_at(network, tick) and @last_fired == old @last_fired
-  claim have_heard(network, old self, self, links, tick)
+  claim are_set_alike(self, old self) and have_heard(network, old self, self, links, tick)
 
-  for link in links { @receive(network, link, tick) }
+  for done, link in links {
+    invariant @are_at(network, tick) and @last_fired == old @last_fired
+    invariant are_set_alike(self, old self)
+      and have_heard(network, old self, self, links[..done], tick)
+
+    @receive(network, link, tick)
+  }
+
   @work = @work +% u64(links.size)
 }
 
@@ -107,9 +141,14 @@ internal fn Cycles.receive_all(edit self, network: Network, links: [Link], tick:
 fn Cycles.receive(edit self, network: Network, link: Link, tick: Int) {
   proved require @are_at(network, tick) and network.links.has(link)
   claim @are_at(network, tick) and @last_fired == old @last_fired
-  claim every index, timer in network.timers {
+  claim are_set_alike(self, old self)
+  claim every index in 0..network.timers.size {
+    timer = @tuning(network, index)
     before = (old self).phase(network, index, tick)
-    hears = index == link.to and @last_fired[index] < tick and before < timer.period
+    hears = index == link.to
+      and @last_fired[index] < tick
+      and not @is_stopped(index)
+      and before < timer.period
     @phase(network, index, tick) == if hears { timer.after_pulse(before) } else { before }
   }
 
@@ -121,16 +160,49 @@ fn Cycles.receive(edit self, network: Network, link: Link, tick: Int) {
 }
 
 // There's a cycle for each timer. None has fired after this tick, and each is due within a period
-// of it.
+// of it, or of `parked`.
 internal spec fn Cycles.are_at(self, network: Network, tick: Int) -> Bool {
   0 <= tick <= max_tick
     and @last_fired.size == network.timers.size
-    and every index, timer in network.timers {
-      @last_fired[index] <= tick <= @agenda.ticks()[index] <= tick + timer.period
+    and every index in 0..network.timers.size {
+      timer = @tuning(network, index)
+      timer.is_valid()
+        and @last_fired[index] <= tick
+        and 0 <= @phase(network, index, tick) <= timer.period
     }
 }
 
-// Each timer has taken one pulse for each of these links that reaches it, unless it had fired.
+// A timer's present period and table.
+internal spec fn Cycles.tuning(self, network: Network, index: Int) -> Timer {
+  require 0 <= index < network.timers.size
+
+  @retuned.get(index) else network.timers[index]
+}
+
+internal spec fn Cycles.phase(self, network: Network, timer: Int, tick: Int) -> Int {
+  require 0 <= timer < network.timers.size, @last_fired.size == network.timers.size
+
+  due = @agenda.ticks()[timer]
+  @tuning(network, timer).period - (due - if due > parked { parked } else { tick })
+}
+
+// Where a plan leaves a timer, from the phase that it had after the tick before.
+spec fn phase_by_plan(plan: Plan, timer: Timer, is_stopped: Bool, before: Int) -> Int {
+  kept = min(before, timer.period - 1)
+  if is_stopped { return kept }
+  if plan.arrivals.has(:strike) { return timer.period }
+  timer.after_pulses(kept + 1, plan.arrivals.count(action => action is :tap))
+}
+
+// The same timers are stopped, and each has the same period and table.
+internal spec fn are_set_alike(a: Cycles, b: Cycles) -> Bool {
+  identical(a.retuned, b.retuned)
+    and a.last_fired.size == b.last_fired.size
+    and every timer in 0..a.last_fired.size { a.is_stopped(timer) == b.is_stopped(timer) }
+}
+
+// Each timer has taken one pulse for each of these links that reaches it, unless it had fired or
+// is stopped.
 internal spec fn have_heard(
   network: Network,
   before: Cycles,
@@ -141,11 +213,11 @@ internal spec fn have_heard(
   require before.last_fired.size == network.timers.size,
     after.last_fired.size == network.timers.size
 
-  every index, timer in network.timers {
+  every index in 0..network.timers.size {
     phase = before.phase(network, index, tick)
     after.phase(network, index, tick)
-      == if before.last_fired[index] < tick {
-        timer.after_pulses(phase, links.count(link => link.to == index))
+      == if before.last_fired[index] < tick and not before.is_stopped(index) {
+        before.tuning(network, index).after_pulses(phase, links.count(link => link.to == index))
       } else {
         phase
       }

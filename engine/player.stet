@@ -238,7 +238,7 @@ internal fn Player.has_same_state(self, other: Player) -> Bool {
 fn Player.phase(self, timer: Int) -> Int {
   require 0 <= timer < @network.timers.size
 
-  @cycles.phase(@network, timer, @now)
+  @cycles.phase_at(@network, timer, @now)
 }
 
 // Returns the next tick at which a timer is due, a pulse arrives or a cue is waiting. If there's

@@ -54,9 +54,14 @@ internal fn Timer.nudged(self, phase: Int) -> Int {
 // Returns the phase after several pulses in one tick.
 internal fn Timer.nudged_times(self, phase: Int, count: Int) -> Int {
   require 0 <= phase <= @period
+  claim 0 <= result <= @period
+  claim if @is_valid() { result == @after_pulses(phase, count) }
 
   var reached = phase
-  for _ in 0..count {
+  for done in 0..count {
+    invariant 0 <= reached <= @period
+    invariant if @is_valid() { reached == @after_pulses(phase, done) }
+
     if reached < @period { reached = @nudged(reached) }
   }
 
