@@ -52,16 +52,7 @@ pub data Run {
 // Plays a network from tick 1 up to and including `until`.
 pub fn run(network: Network, until: Tick) -> Run {
   claim terminates
-  claim every beat in result.beats { 1 <= beat.tick <= until }
-  claim player.no_timer_fires_twice(result.beats)
-  claim player.are_the_beats(network, 0, until, result.beats)
-  claim player.unlinked_keep_their_periods(network, 0, until, result.beats)
-  claim locks.is_the_first_lock(network, until, result.lock)
-  claim if result.lock is some(lock) {
-    groups.are_the_groups(lock.beats, result.groups)
-  } else {
-    groups.are_the_groups(result.beats.filter(beat => beat.tick > until / 2), result.groups)
-  }
+  claim is_the_run(network, [], until, result)
 
   run_from(Player(network), until)
 }
@@ -69,10 +60,18 @@ pub fn run(network: Network, until: Tick) -> Run {
 // Runs a network with some cues, which may be in any order. A lock starts no earlier than the last
 // of them, so a run that ends before that has none.
 pub fn run_with_cues(network: Network, cues: [Cue], until: Tick) -> Run fails Refusal {
+  claim terminates
+  claim succeeds == cue.are_welcome(network, 0, [], cues)
+  claim if succeeds { is_the_run(network, cues, until, result) }
+  claim if fails refusal { refusal.is_fair(network, 0, [], cues) }
+
   run_from(Player.with_cues(network, cues), until)
 }
 
 fn run_from(take origin: Player, until: Tick) -> Run {
+  proved require origin.now == 0
+  claim is_the_run(origin.its_network(), origin.given(), until, result)
+
   var playing = copy origin
   beats = playing.play(until)
   lock = locks.find_in_run(origin, playing)
@@ -85,13 +84,18 @@ fn run_from(take origin: Player, until: Tick) -> Run {
 // stops soon after it finds one, so `until` can be generous.
 pub fn find_lock(network: Network, until: Tick) -> Lock? {
   claim terminates
-  claim locks.is_the_first_lock(network, until, result)
+  claim locks.is_the_first_lock(network, [], until, result)
 
   locks.find(Player(network), until)
 }
 
 // Returns the first exact repetition that starts at or after the last cue's tick.
 pub fn find_lock_with_cues(network: Network, cues: [Cue], until: Tick) -> Lock? fails Refusal {
+  claim terminates
+  claim succeeds == cue.are_welcome(network, 0, [], cues)
+  claim if succeeds { locks.is_the_first_lock(network, cues, until, result) }
+  claim if fails refusal { refusal.is_fair(network, 0, [], cues) }
+
   locks.find(Player.with_cues(network, cues), until)
 }
 
@@ -105,16 +109,29 @@ pub fn groups_in(beats: [Beat]) -> List<List<Int>> {
   groups.find(beats)
 }
 
+pub spec fn is_the_run(network: Network, cues: [Cue], until: Int, outcome: Run) -> Bool {
+  (every beat in outcome.beats { 1 <= beat.tick <= until })
+    and player.no_timer_fires_twice(outcome.beats)
+    and player.are_the_beats(network, cues, 0, until, outcome.beats)
+    and player.unlinked_keep_their_periods(network, cues, 0, until, outcome.beats)
+    and locks.is_the_first_lock(network, cues, until, outcome.lock)
+    and if outcome.lock is some(lock) {
+      groups.are_the_groups(lock.beats, outcome.groups)
+    } else {
+      groups.are_the_groups(outcome.beats.filter(beat => beat.tick > until / 2), outcome.groups)
+    }
+}
+
 // In a run that has locked, two timers of one group fire on the same ticks forever.
 pub proof fn locked_groups_never_part(network: Network, until: Tick, a: Int, b: Int, tick: Int) {
   spec outcome = run(network, until)
   claim every group in outcome.groups {
     if outcome.lock is some(lock) and tick > lock.start and group.has(a) and group.has(b) {
-      rules.fires(network, a, tick) == rules.fires(network, b, tick)
+      rules.fires(network, [], a, tick) == rules.fires(network, [], b, tick)
     }
   } by {
     if outcome.lock is some(found) {
-      groups.hold_forever(network, until, found, group, a, b, tick)
+      groups.hold_forever(network, [], until, found, group, a, b, tick)
     }
   }
 }

@@ -2,6 +2,7 @@
 
 part proofs/groups
 
+import ./cue { Cue }
 import ./lock { Lock, a_lock_repeats_forever, is_a_lock }
 import ./network { Network }
 import ./player { Beat, fires_at }

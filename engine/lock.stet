@@ -5,6 +5,7 @@
 
 part proofs/lock
 
+import ./cue { Cue, last_cue }
 import ./network { Network }
 import ./player { Beat, Player, are_the_beats, fires_at, is_not_seen }
 import ./rules { fires, is_same_state, same_states_stay_the_same }
@@ -20,8 +21,9 @@ data Recurrence { tick: Int, length: Int }
 
 // Plays only as much of the run as it needs to.
 pub fn find(take player: Player, until: Tick) -> Lock? {
+  proved require player.now == 0
   claim terminates
-  claim is_the_first_lock(player.network, until, result)
+  claim is_the_first_lock(player.network, player.given(), until, result)
 
   if until <= player.last_cue() { return none }
   origin = moved_to(player, player.last_cue())
@@ -30,9 +32,9 @@ pub fn find(take player: Player, until: Tick) -> Lock? {
 
 // Returns the lock in a run that has been played already, from `first` to `last`.
 pub fn find_in_run(take first: Player, last: Player) -> Lock? {
-  proved require identical(first.network, last.network) and first.now == 0
+  proved require first.is_same_show(last) and first.now == 0
   claim terminates
-  claim is_the_first_lock(first.network, last.now, result)
+  claim is_the_first_lock(first.network, first.given(), last.now, result)
 
   if last.now <= last.last_cue() { return none }
   origin = moved_to(first, last.last_cue())
@@ -41,12 +43,13 @@ pub fn find_in_run(take first: Player, last: Player) -> Lock? {
 
 // Here and below, `origin` has just played its last cue.
 fn first_lock(origin: Player, recurrence: Recurrence) -> Lock {
-  proved require origin.now == 0 and recurrence.holds(origin.network, max_tick)
-  claim is_a_lock(origin.network, recurrence.tick + recurrence.length, result)
-  claim comes_first(origin.network, result.start, result.length)
+  proved require origin.is_at_last_cue()
+    and recurrence.holds(origin.network, origin.given(), max_tick)
+  claim is_a_lock(origin.network, origin.given(), recurrence.tick + recurrence.length, result)
+  claim comes_first(origin.network, origin.given(), result.start, result.length)
 
   start = first_recurring_tick(origin, recurrence)
-  proof first_recurrence_comes_first(origin.network, recurrence, start)
+  proof first_recurrence_comes_first(origin.network, origin.given(), recurrence, start)
   var player = moved_to(origin, start)
   Lock { start, length: recurrence.length, beats: player.play(start + recurrence.length) }
 }
@@ -55,18 +58,18 @@ fn first_lock(origin: Player, recurrence: Recurrence) -> Lock {
 // there. The wait is counted in firings and pulses, since one tick may have none and another a
 // million, as when a scattered crowd falls into step.
 fn find_recurrence(origin: Player, until: Tick) -> Recurrence? {
-  proved require origin.now == 0
+  proved require origin.is_at_last_cue() and origin.now <= until
   claim terminates
   claim if result is some(found) {
-    found.holds(origin.network, until)
+    found.holds(origin.network, origin.given(), until)
   } else {
-    nothing_recurs(origin.network, until)
+    nothing_recurs(origin.network, origin.given(), until)
   }
 
   var player = copy origin
   for reached in origin.now..until {
     // Each wait takes at least a tick.
-    invariant identical(player.network, origin.network) and reached <= player.now <= until
+    invariant player.is_same_show(origin) and reached <= player.now <= until
 
     if player.now == until { break }
     mark = copy player
@@ -82,39 +85,42 @@ fn find_recurrence(origin: Player, until: Tick) -> Recurrence? {
 // If any state has recurred then so has the last one, so this replays the run to see whether that
 // comes up twice.
 fn recurrence_of_last_state(origin: Player, last: Player) -> Recurrence? {
-  proved require identical(origin.network, last.network) and origin.now == 0
+  proved require origin.is_same_show(last) and origin.is_at_last_cue() and origin.now <= last.now
   claim if result is some(found) {
-    found.holds(origin.network, last.now)
+    found.holds(origin.network, origin.given(), last.now)
   } else {
-    nothing_recurs(origin.network, last.now)
+    nothing_recurs(origin.network, origin.given(), last.now)
   }
 
   var player = copy origin
-  proof sameness_is_an_equivalence(origin.network)
+  proof sameness_is_an_equivalence(origin.network, origin.given())
 
   // This finds the state at the end of the run, if not before.
   if not player.has_same_state(last) { _ = player.seek(last, last.now) }
   tick = player.now
   if player.seek(last, last.now) { return Recurrence { tick, length: player.now - tick } }
-  proof new_state_rules_out_recurrence(origin.network, last.now)
+  proof new_state_rules_out_recurrence(origin.network, origin.given(), last.now)
   none
 }
 
 // Once a state recurs, so does each one after it, which allows a binary search.
 fn first_recurring_tick(origin: Player, recurrence: Recurrence) -> Int {
-  proved require origin.now == 0 and recurrence.holds(origin.network, max_tick)
-  claim 0 <= result <= recurrence.tick
-  claim is_same_state(origin.network, result, result + recurrence.length)
-  claim result == 0 or not is_same_state(origin.network, result - 1, result - 1 + recurrence.length)
+  proved require origin.is_at_last_cue()
+    and recurrence.holds(origin.network, origin.given(), max_tick)
+  claim origin.now <= result <= recurrence.tick
+  claim is_same_state(origin.network, origin.given(), result, result + recurrence.length)
+  claim result == origin.now
+    or not is_same_state(origin.network, origin.given(), result - 1, result - 1 + recurrence.length)
 
   var behind = copy origin, ahead = moved_to(origin, origin.now + recurrence.length)
   var low = origin.now, high = recurrence.tick
   while low < high {
-    invariant identical(behind.network, origin.network) and behind.now <= low
-    invariant identical(ahead.network, origin.network) and ahead.now <= low + recurrence.length
-    invariant 0 <= low <= high <= recurrence.tick
-    invariant is_same_state(origin.network, high, high + recurrence.length)
-    invariant low == 0 or not is_same_state(origin.network, low - 1, low - 1 + recurrence.length)
+    invariant behind.is_same_show(origin) and origin.now <= behind.now <= low
+    invariant ahead.is_same_show(origin) and ahead.now <= low + recurrence.length
+    invariant origin.now <= low <= high <= recurrence.tick
+    invariant is_same_state(origin.network, origin.given(), high, high + recurrence.length)
+    invariant low == origin.now
+      or not is_same_state(origin.network, origin.given(), low - 1, low - 1 + recurrence.length)
 
     middle = low + (high - low) / 2
     early = moved_to(behind, middle)
@@ -132,67 +138,71 @@ fn first_recurring_tick(origin: Player, recurrence: Recurrence) -> Int {
 }
 
 fn moved_to(take player: Player, tick: Tick) -> Player {
-  claim identical(result.network, player.network) and result.now == max(player.now, tick)
+  claim result.is_same_show(player) and result.now == max(player.now, tick)
 
   player.skip(tick)
   player
 }
 
-// There's a lock exactly when some state has come back by tick `until`, and it's the first.
-pub spec fn is_the_first_lock(network: Network, until: Int, found: Lock?) -> Bool {
-  lock = found else return nothing_recurs(network, until)
-  is_a_lock(network, until, lock) and comes_first(network, lock.start, lock.length)
+// There's a lock exactly when some state from the last cue on has come back by tick `until`, and
+// it's the first.
+pub spec fn is_the_first_lock(network: Network, cues: [Cue], until: Int, found: Lock?) -> Bool {
+  lock = found else return nothing_recurs(network, cues, until)
+  is_a_lock(network, cues, until, lock) and comes_first(network, cues, lock.start, lock.length)
 }
 
-pub spec fn nothing_recurs(network: Network, until: Int) -> Bool {
+pub spec fn nothing_recurs(network: Network, cues: [Cue], until: Int) -> Bool {
   every end in 0..=until {
-    every start in 0..end { not is_same_state(network, start, end) }
+    every start in last_cue(cues)..end { not is_same_state(network, cues, start, end) }
   }
 }
 
-// No repetition starts earlier or is shorter.
-pub spec fn comes_first(network: Network, start: Int, length: Int) -> Bool {
+// From the last cue on, no repetition starts earlier or is shorter.
+pub spec fn comes_first(network: Network, cues: [Cue], start: Int, length: Int) -> Bool {
   every end in 0..=max_tick {
-    every other in 0..end {
-      if is_same_state(network, other, end) { start <= other and length <= end - other }
+    every other in last_cue(cues)..end {
+      if is_same_state(network, cues, other, end) { start <= other and length <= end - other }
     }
   }
 }
 
 // All phases and pulses in flight have recurred by tick `until`, and the beats are those in
 // between.
-pub spec fn is_a_lock(network: Network, until: Int, lock: Lock) -> Bool {
+pub spec fn is_a_lock(network: Network, cues: [Cue], until: Int, lock: Lock) -> Bool {
   end = lock.start + lock.length
-  0 <= lock.start < end <= until
-    and is_same_state(network, lock.start, end)
-    and are_the_beats(network, lock.start, end, lock.beats)
+  last_cue(cues) <= lock.start < end <= until
+    and is_same_state(network, cues, lock.start, end)
+    and are_the_beats(network, cues, lock.start, end, lock.beats)
 }
 
-spec fn Recurrence.holds(self, network: Network, until: Int) -> Bool {
-  0 <= @tick < @tick + @length <= until
-    and is_same_state(network, @tick, @tick + @length)
-    and is_not_seen(network, @tick, @tick, @tick + @length - 1)
+spec fn Recurrence.holds(self, network: Network, cues: [Cue], until: Int) -> Bool {
+  last_cue(cues) <= @tick < @tick + @length <= until
+    and is_same_state(network, cues, @tick, @tick + @length)
+    and is_not_seen(network, cues, @tick, @tick, @tick + @length - 1)
 }
 
-// A lock never breaks: each later lap has exactly the firings that are in its beats.
+// Unless more cues are given, a lock never breaks: each later lap has exactly the firings that are
+// in its beats.
 pub proof fn a_lock_repeats_forever(
   network: Network,
+  cues: [Cue],
   until: Int,
   lock: Lock,
   laps: Int,
   tick: Int,
 ) {
-  require is_a_lock(network, until, lock)
+  require is_a_lock(network, cues, until, lock)
   require laps >= 0, lock.start < tick <= lock.start + lock.length
   decreases laps
   claim every timer in 0..network.timers.size {
-    fires(network, timer, tick + laps * lock.length) == fires_at(lock.beats, timer, tick)
+    fires(network, cues, timer, tick + laps * lock.length) == fires_at(lock.beats, timer, tick)
   }
 
   if laps > 0 {
-    a_lock_repeats_forever(network, until, lock, laps - 1, tick)
+    a_lock_repeats_forever(network, cues, until, lock, laps - 1, tick)
     same_states_stay_the_same(
       network,
+      cues,
       lock.start,
       lock.start + lock.length,
       tick - lock.start + (laps - 1) * lock.length,

@@ -1,11 +1,13 @@
 // Plays a network, jumping from each event to the next.
 
-import ./cue { Cue, Refusal }
+import ./cue { Cue, Refusal, are_welcome, is_welcome, last_cue }
 import ./cycles { Cycles, parked }
 import ./flight { Flight, Pulse, are_in_order }
 import ./network { Network }
 import ./rules
-import ./rules { are_firing, fires, is_in_flight, is_same_state, is_silent, phase_after }
+import ./rules {
+  are_firing, fires, is_in_flight, is_left_alone, is_same_state, is_silent, phase_after,
+}
 import ./sheet { Sheet }
 import ./tick {
   events_are_ahead, follow_the_rules, is_ascending, play_cues, play_tick,
@@ -33,12 +35,12 @@ pub type Player {
   flight: Flight,
   sheet: Sheet,
 }
-  claim follow_the_rules(@network, @cycles, @flight, @now)
+  claim follow_the_rules(@network, @sheet.given, @cycles, @flight, @now)
   claim @sheet.is_at(@network, @now)
 
 pub fn Player.new(take network: Network) -> Player {
   claim terminates
-  claim result.now == 0 and identical(result.network.value, old network)
+  claim result.now == 0 and identical(result.network.value, old network) and result.given() == []
 
   Player {
     now: 0,
@@ -51,22 +53,45 @@ pub fn Player.new(take network: Network) -> Player {
 
 // Starts at tick 0 with some cues waiting, which may be in any order.
 pub fn Player.with_cues(take network: Network, cues: [Cue]) -> Player fails Refusal {
+  claim terminates
+  claim succeeds == are_welcome(old network, 0, [], cues)
+  claim if succeeds {
+    result.now == 0 and identical(result.network.value, old network) and result.given() == cues
+  }
+
+  claim if fails refusal { refusal.is_fair(old network, 0, [], cues) }
+
   var player = Player(network)
   player.cue_all(cues)
   player
 }
 
 // Accepts a cue for a tick after `now`.
-pub fn Player.cue(edit self, cue: Cue) fails Refusal { @cue_all([cue]) }
+pub fn Player.cue(edit self, cue: Cue) fails Refusal {
+  claim terminates
+  claim succeeds == is_welcome(@network, @now, (old self).given(), cue)
+  claim identical(@network, old @network) and @now == old @now
+  claim if succeeds { @given() == (old self).given() + [cue] } else { identical(self, old self) }
+
+  @cue_all([cue])
+}
 
 // Accepts cues for ticks after `now`, in any order. If one is refused, none of them is kept.
-pub fn Player.cue_all(edit self, cues: [Cue]) fails Refusal { @sheet.add_all(@network, @now, cues) }
+pub fn Player.cue_all(edit self, cues: [Cue]) fails Refusal {
+  claim terminates
+  claim succeeds == are_welcome(@network, @now, (old self).given(), cues)
+  claim identical(@network, old @network) and @now == old @now
+  claim if succeeds { @given() == (old self).given() + cues } else { identical(self, old self) }
+  claim if fails refusal { refusal.is_fair(@network, @now, @given(), cues) }
+
+  @sheet.add_all(@network, @now, cues)
+}
 
 // Moves to the next tick at which any timer fires. If none fires by `until`, it moves up to that
 // tick and returns none.
 pub fn Player.next_beat(edit self, until: Tick = max_tick) -> Beat? {
   claim terminates
-  claim identical(@network, old @network)
+  claim @is_same_show(old self)
   claim if result is some(beat) {
     old @now < beat.tick <= until and @now == beat.tick and is_ascending(beat.timers)
   } else {
@@ -74,23 +99,24 @@ pub fn Player.next_beat(edit self, until: Tick = max_tick) -> Beat? {
   }
 
   claim if result is some(beat) {
-    is_silent(@network, old @now, beat.tick - 1) and is_a_beat(@network, beat)
+    is_silent(@network, @given(), old @now, beat.tick - 1) and is_a_beat(@network, @given(), beat)
   } else {
-    is_silent(@network, old @now, @now)
+    is_silent(@network, @given(), old @now, @now)
   }
 
   claim unlinked_fire_on_time(
     @network,
+    @given(),
     old @now,
     @now,
     if result is some(beat) { beat.timers } else { [] },
   ) by {
-    unlinked_fire_alone(@network)
+    unlinked_fire_alone(@network, @given())
   }
 
   // Each pass takes at least a tick, here and in `play` and `skip`.
   for reached in @now..until {
-    invariant identical(@network, old @network) and reached <= @now <= max(old @now, until)
+    invariant @is_same_show(old self) and reached <= @now <= max(old @now, until)
 
     if @next_event() > until { break }
     timers = @play_next_event()
@@ -104,15 +130,15 @@ pub fn Player.next_beat(edit self, until: Tick = max_tick) -> Beat? {
 // Returns the beats after `now`, up to and including `until`. A player never goes back.
 pub fn Player.play(edit self, until: Tick) -> List<Beat> {
   claim terminates
-  claim identical(@network, old @network) and @now == max(old @now, until)
+  claim @is_same_show(old self) and @now == max(old @now, until)
   claim every beat in result { old @now < beat.tick <= until }
   claim no_timer_fires_twice(result)
-  claim are_the_beats(@network, old @now, @now, result)
-  claim unlinked_keep_their_periods(@network, old @now, @now, result)
+  claim are_the_beats(@network, @given(), old @now, @now, result)
+  claim unlinked_keep_their_periods(@network, @given(), old @now, @now, result)
 
   var beats = List<Beat>()
   for reached in @now..until {
-    invariant reached <= @now and are_the_beats(@network, old @now, @now, beats)
+    invariant reached <= @now and are_the_beats(@network, @given(), old @now, @now, beats)
 
     beat = @next_beat(until) else break
     beats.push(beat)
@@ -124,7 +150,7 @@ pub fn Player.play(edit self, until: Tick) -> List<Beat> {
 // Moves up to `until` as `play` does, without keeping the beats.
 pub fn Player.skip(edit self, until: Tick) {
   claim terminates
-  claim identical(@network, old @network) and @now == max(old @now, until)
+  claim @is_same_show(old self) and @now == max(old @now, until)
 
   for reached in @now..until {
     invariant reached <= @now
@@ -135,7 +161,7 @@ pub fn Player.skip(edit self, until: Tick) {
 
 pub fn Player.snapshot(self) -> Snapshot {
   claim terminates
-  claim is_the_snapshot(@network, @now, result)
+  claim is_the_snapshot(@network, @given(), @now, result)
 
   Snapshot {
     phases: List.filled_by(@network.timers.size, timer => @phase(timer)),
@@ -146,7 +172,11 @@ pub fn Player.snapshot(self) -> Snapshot {
 }
 
 // Returns the tick of the last cue, or 0 if it has had none.
-internal fn Player.last_cue(self) -> Int { @sheet.last_tick }
+internal fn Player.last_cue(self) -> Int {
+  claim result == last_cue(@given()) and 0 <= result <= max_tick
+
+  @sheet.last_tick
+}
 
 // Counts the firings and the pulses that it has played, which is what playing costs.
 internal fn Player.work(self) -> u64 { @cycles.work }
@@ -155,14 +185,14 @@ internal fn Player.work(self) -> u64 { @cycles.work }
 // gives up at `until`, or once it has done more than `max_work`. Both have to have played all their
 // cues.
 internal fn Player.seek(edit self, target: Player, until: Tick, max_work: u64? = none) -> Bool {
-  proved require identical(@network, target.network)
+  proved require @is_same_show(target) and @is_past_its_cues() and target.is_past_its_cues()
   claim terminates
-  claim identical(@network, old @network) and old @now <= @now <= max(old @now, until)
+  claim @is_same_show(old self) and old @now <= @now <= max(old @now, until)
   claim if result {
-    old @now < @now and is_same_state(@network, @now, target.now)
+    old @now < @now and is_same_state(@network, @given(), @now, target.now)
   }
 
-  claim is_not_seen(@network, target.now, old @now, if result { @now - 1 } else { @now })
+  claim is_not_seen(@network, @given(), target.now, old @now, if result { @now - 1 } else { @now })
   claim result or @now >= until or (max_work is not none and old @now < @now)
 
   // Equal states have equally long to wait, so only one tick before each event can match. With no
@@ -173,11 +203,11 @@ internal fn Player.seek(edit self, target: Player, until: Tick, max_work: u64? =
   work_before = @work()
   for reached in start..until + 1 {
     // Each event took at least a tick.
-    invariant identical(@network, old @network) and reached <= @now <= max(start, until)
+    invariant @is_same_show(old self) and reached <= @now <= max(start, until)
     invariant start < @now or @work() == work_before
 
     // No tick that has been left behind was a match.
-    invariant is_not_seen(@network, target.now, start, @now - 1)
+    invariant is_not_seen(@network, @given(), target.now, start, @now - 1)
 
     proof only_one_tick_can_match(self, target)
     event = @next_event()
@@ -197,6 +227,8 @@ internal fn Player.seek(edit self, target: Player, until: Tick, max_work: u64? =
 }
 
 fn Player.running_timers(self) -> List<Int> {
+  claim every timer in result { 0 <= timer < @network.timers.size }
+
   var running = List<Int>()
   for timer in 0..@network.timers.size {
     if not @cycles.is_stopped(timer) { running.push(timer) }
@@ -208,6 +240,20 @@ fn Player.running_timers(self) -> List<Int> {
 // Rules out nearly all states that differ, by the pulses and the phases of just these timers. A
 // stopped timer's phase always matches, so a search mustn't look at each of those after each event.
 fn Player.may_match(self, other: Player, timers: [Int]) -> Bool {
+  proved require @is_same_show(other) and @is_past_its_cues() and other.is_past_its_cues()
+  proved require every timer in timers { 0 <= timer < @network.timers.size }
+  claim if is_same_state(@network, @given(), @now, other.now) { result }
+
+  proof same_states_look_alike(
+    @network,
+    @given(),
+    @cycles,
+    @flight,
+    @now,
+    other.cycles,
+    other.flight,
+    other.now,
+  )
   for timer in timers {
     if @phase(timer) != other.phase(timer) { return false }
   }
@@ -218,18 +264,32 @@ fn Player.may_match(self, other: Player, timers: [Int]) -> Bool {
 // Says whether two players of one network have the same phases and pulses in flight, without making
 // snapshots.
 internal fn Player.has_same_state(self, other: Player) -> Bool {
-  proved require identical(@network, other.network)
-  claim result == is_same_state(@network, @now, other.now)
+  proved require @is_same_show(other) and @is_past_its_cues() and other.is_past_its_cues()
+  claim result == is_same_state(@network, @given(), @now, other.now)
 
   proof same_states_look_alike(
-    @network, @cycles, @flight, @now, other.cycles, other.flight, other.now,
+    @network,
+    @given(),
+    @cycles,
+    @flight,
+    @now,
+    other.cycles,
+    other.flight,
+    other.now,
   )
   for timer in 0..@network.timers.size {
     if @phase(timer) != other.phase(timer) { return false }
   }
 
   proof same_firings_send_the_same_pulses(
-    @network, @cycles, @flight, @now, other.cycles, other.flight, other.now,
+    @network,
+    @given(),
+    @cycles,
+    @flight,
+    @now,
+    other.cycles,
+    other.flight,
+    other.now,
   )
   @flight.may_match(@now, other.flight, other.now)
     and @flight.has_same_firings(@network, @now, other.flight, other.now)
@@ -237,6 +297,7 @@ internal fn Player.has_same_state(self, other: Player) -> Bool {
 
 fn Player.phase(self, timer: Int) -> Int {
   require 0 <= timer < @network.timers.size
+  claim result == phase_after(@network, @given(), timer, @now)
 
   @cycles.phase_at(@network, timer, @now)
 }
@@ -246,7 +307,11 @@ fn Player.phase(self, timer: Int) -> Int {
 fn Player.next_event(self) -> Int {
   claim terminates
   claim never panics
-  claim @now < result <= @now + max_tick by { events_are_ahead(@network, @cycles, @flight, @now) }
+  claim @now < result <= @now + max_tick or parked < result <= parked + max_tick by {
+    events_are_ahead(@network, @given(), @cycles, @flight, @now)
+  }
+
+  claim every cue in @given() { cue.tick <= @now or result <= cue.tick }
 
   var next = @cycles.agenda.earliest_tick()
   if @flight.next_arrival() is some(arrival) { next = min(next, arrival) }
@@ -256,25 +321,26 @@ fn Player.next_event(self) -> Int {
 
 fn Player.idle_until(edit self, tick: Tick) {
   require tick < @next_event()
-  claim identical(@network, old @network) and @now == max(old @now, tick)
-  claim is_silent(@network, old @now, @now)
+  claim @is_same_show(old self) and @now == max(old @now, tick)
+  claim is_silent(@network, @given(), old @now, @now)
 
-  proof time_passes(@network, @cycles, @flight, @now, max(@now, tick))
+  proof time_passes(@network, @given(), @cycles, @flight, @now, max(@now, tick))
   @now = max(@now, tick)
 }
 
 // Plays the whole of the next event's tick, and returns the timers that fired.
 fn Player.play_next_event(edit self) -> List<Int> {
   proved require @next_event() <= max_tick
-  claim identical(@network, old @network)
+  claim @is_same_show(old self)
   claim @now == (old self).next_event() and @now > old @now
   claim is_ascending(result)
-  claim is_silent(@network, old @now, @now - 1) and are_firing(@network, result, @now)
+  claim is_silent(@network, @given(), old @now, @now - 1)
+    and are_firing(@network, @given(), result, @now)
 
   tick = @next_event()
-  proof time_passes(@network, @cycles, @flight, @now, tick - 1)
-  if @sheet.next_tick() == tick { play_cues(@network, tick, edit @cycles, edit @sheet) }
-  fired = play_tick(@network, tick, edit @cycles, edit @flight)
+  proof time_passes(@network, @given(), @cycles, @flight, @now, tick - 1)
+  play_cues(@network, tick, edit @cycles, edit @sheet)
+  fired = play_tick(@network, @sheet.given, tick, edit @cycles, edit @flight)
   @now = tick
   fired
 }
@@ -292,38 +358,72 @@ pub fn beats_after(beats: [Beat], tick: Int) -> [Beat] {
   beats[start..]
 }
 
+pub spec fn Player.its_network(self) -> Network { @network.value }
+
+// All the cues that it has accepted, played or not.
+pub spec fn Player.given(self) -> List<Cue> { @sheet.given }
+
+// They have the same network and the same cues, though one may be further on.
+pub spec fn Player.is_same_show(self, other: Player) -> Bool {
+  identical(@network, other.network) and identical(@given(), other.given())
+}
+
+internal spec fn Player.is_at_last_cue(self) -> Bool { @now == last_cue(@given()) }
+
+internal spec fn Player.is_past_its_cues(self) -> Bool { @now >= last_cue(@given()) }
+
 // The state after tick `target` isn't that of any tick after `after` and up to `until`.
-internal spec fn is_not_seen(network: Network, target: Int, after: Int, until: Int) -> Bool {
-  every tick in after + 1..=until { not is_same_state(network, tick, target) }
+internal spec fn is_not_seen(
+  network: Network,
+  cues: [Cue],
+  target: Int,
+  after: Int,
+  until: Int,
+) -> Bool {
+  every tick in after + 1..=until { not is_same_state(network, cues, tick, target) }
 }
 
 // These are all the firings in the ticks after `after` and up to `until`, and no others.
-pub spec fn are_the_beats(network: Network, after: Int, until: Int, beats: [Beat]) -> Bool {
+pub spec fn are_the_beats(
+  network: Network,
+  cues: [Cue],
+  after: Int,
+  until: Int,
+  beats: [Beat],
+) -> Bool {
   no_timer_fires_twice(beats)
-    and (every beat in beats { after < beat.tick <= until and is_a_beat(network, beat) })
+    and (every beat in beats {
+      after < beat.tick <= until and is_a_beat(network, cues, beat)
+    })
     and every tick in after + 1..=until {
       every timer in 0..network.timers.size {
-        fires(network, timer, tick) == fires_at(beats, timer, tick)
+        fires(network, cues, timer, tick) == fires_at(beats, timer, tick)
       }
     }
 }
 
-pub spec fn is_the_snapshot(network: Network, now: Int, snapshot: Snapshot) -> Bool {
+pub spec fn is_the_snapshot(network: Network, cues: [Cue], now: Int, snapshot: Snapshot) -> Bool {
   snapshot.phases.size == network.timers.size
-    and (every timer, phase in snapshot.phases { phase == phase_after(network, timer, now) })
-    and are_the_pulses(network, now, snapshot.in_flight)
+    and (every timer, phase in snapshot.phases { phase == phase_after(network, cues, timer, now) })
+    and snapshot.periods.size == network.timers.size
+    and (every timer, period in snapshot.periods {
+      period == rules.tuning(network, cues, timer, now).period
+    })
+    and snapshot.stopped.size == network.timers.size
+    and (every timer, stopped in snapshot.stopped { stopped == rules.is_stopped(cues, timer, now) })
+    and are_the_pulses(network, cues, now, snapshot.in_flight)
 }
 
 // A pulse is listed once for each link that carries it, and nothing else is.
-pub spec fn are_the_pulses(network: Network, now: Int, pulses: [Pulse]) -> Bool {
+pub spec fn are_the_pulses(network: Network, cues: [Cue], now: Int, pulses: [Pulse]) -> Bool {
   are_in_order(pulses) and every pulse: Pulse {
-    is_carried = is_in_flight(network, pulse.link, now, now + pulse.ticks_left)
+    is_carried = is_in_flight(network, cues, pulse.link, now, now + pulse.ticks_left)
     pulses.count_of(pulse) == if is_carried { network.links.count_of(pulse.link) } else { 0 }
   }
 }
 
-pub spec fn is_a_beat(network: Network, beat: Beat) -> Bool {
-  beat.timers.size > 0 and are_firing(network, beat.timers, beat.tick)
+pub spec fn is_a_beat(network: Network, cues: [Cue], beat: Beat) -> Bool {
+  beat.timers.size > 0 and are_firing(network, cues, beat.timers, beat.tick)
 }
 
 // No tick has two beats, and no beat has a timer twice.
@@ -333,16 +433,22 @@ pub spec fn no_timer_fires_twice(beats: [Beat]) -> Bool {
 }
 
 // In the ticks after `after` and up to `until`, each timer that no link reaches is in the beats
-// exactly when its own period says.
+// exactly when its own period says, until its first cue. rules.stet covers the ticks between its
+// cues.
 pub spec fn unlinked_keep_their_periods(
   network: Network,
+  cues: [Cue],
   after: Int,
   until: Int,
   beats: [Beat],
 ) -> Bool {
   every index, timer in network.timers {
     if network.is_unlinked(index) {
-      every tick in after + 1..=until { timer.fires_alone_at(tick) == fires_at(beats, index, tick) }
+      every tick in after + 1..=until {
+        if is_left_alone(cues, index, 0, tick) {
+          timer.fires_alone_at(tick) == fires_at(beats, index, tick)
+        }
+      }
     }
   }
 }
@@ -352,36 +458,53 @@ pub spec fn fires_at(beats: [Beat], timer: Int, tick: Int) -> Bool {
 }
 
 // The same rule, for a stretch that's silent until its last tick, when `fired` fire.
-pub spec fn unlinked_fire_on_time(network: Network, after: Int, until: Int, fired: [Int]) -> Bool {
+pub spec fn unlinked_fire_on_time(
+  network: Network,
+  cues: [Cue],
+  after: Int,
+  until: Int,
+  fired: [Int],
+) -> Bool {
   every index, timer in network.timers {
     if network.is_unlinked(index) {
       every tick in after + 1..=until {
-        timer.fires_alone_at(tick) == (tick == until and fired.has(index))
+        if is_left_alone(cues, index, 0, tick) {
+          timer.fires_alone_at(tick) == (tick == until and fired.has(index))
+        }
       }
     }
   }
 }
 
-proof fn unlinked_fire_alone(network: Network) {
+proof fn unlinked_fire_alone(network: Network, cues: [Cue]) {
   claim every index, timer in network.timers {
     every tick in 1..=max_tick {
-      if network.is_unlinked(index) { fires(network, index, tick) == timer.fires_alone_at(tick) }
+      if network.is_unlinked(index) and is_left_alone(cues, index, 0, tick) {
+        fires(network, cues, index, tick) == timer.fires_alone_at(tick)
+      }
     }
   } by {
-    rules.unlinked_timers_keep_their_periods(network, index, tick)
+    rules.unlinked_timers_keep_their_periods(network, cues, index, 0, tick)
   }
 }
 
 proof fn only_one_tick_can_match(player: Player, target: Player) {
-  require identical(player.network, target.network)
+  require player.is_same_show(target), player.is_past_its_cues(), target.is_past_its_cues()
   claim every tick in player.now..min(player.next_event(), max_tick + 1) {
-    if is_same_state(player.network, tick, target.now) {
-      player.next_event() - tick == target.next_event() - target.now
+    if is_same_state(player.network, player.given(), tick, target.now) {
+      player.next_event() > parked or player.next_event() - tick == target.next_event() - target.now
     }
   } by {
-    time_passes(player.network, player.cycles, player.flight, player.now, tick)
+    time_passes(player.network, player.given(), player.cycles, player.flight, player.now, tick)
     same_states_look_alike(
-      player.network, player.cycles, player.flight, tick, target.cycles, target.flight, target.now,
+      player.network,
+      player.given(),
+      player.cycles,
+      player.flight,
+      tick,
+      target.cycles,
+      target.flight,
+      target.now,
     )
   }
 }

@@ -146,7 +146,7 @@ fn Sheet.add(edit self, cue: Cue) {
 // Removes one of the plans for the next tick, and returns it with its timer.
 internal fn Sheet.take_next(edit self) -> (Int, Plan) {
   proved require @next_tick() is not none
-  claim @given == old @given and @plans.size < (old @plans).size
+  claim identical(@given, old @given) and @size() < (old self).size()
   claim (old self).next_tick() is some(next)
     and (old self).is_waiting(result.0, next)
     and result.1.stands_for(@given, result.0, next)
@@ -168,6 +168,8 @@ internal spec fn Sheet.is_at(self, network: Network, now: Int) -> Bool {
     cue.is_valid(network) and @is_waiting(cue.timer, cue.tick) == (cue.tick > now)
   }
 }
+
+internal spec fn Sheet.size(self) -> Int { @plans.size }
 
 internal spec fn Sheet.is_waiting(self, timer: Int, tick: Int) -> Bool {
   opaque

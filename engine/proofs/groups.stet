@@ -53,6 +53,7 @@ proof fn sorted_timers_are_a_group(beats: [Beat], ticks: List<Int>, timers: [Int
 
 pub proof fn hold_forever(
   network: Network,
+  cues: [Cue],
   until: Tick,
   lock: Lock,
   group: [Int],
@@ -60,12 +61,12 @@ pub proof fn hold_forever(
   b: Int,
   tick: Int,
 ) {
-  require is_a_lock(network, until, lock), is_a_group(lock.beats, group)
+  require is_a_lock(network, cues, until, lock), is_a_group(lock.beats, group)
   require tick > lock.start, group.has(a), group.has(b)
-  claim fires(network, a, tick) == fires(network, b, tick)
+  claim fires(network, cues, a, tick) == fires(network, cues, b, tick)
 
   laps = (tick - lock.start - 1) / lock.length
   in_first_lap = tick - laps * lock.length
-  a_lock_repeats_forever(network, until, lock, laps, in_first_lap)
+  a_lock_repeats_forever(network, cues, until, lock, laps, in_first_lap)
   prove fires_at(lock.beats, a, in_first_lap) == fires_at(lock.beats, b, in_first_lap)
 }

@@ -3,157 +3,233 @@
 part of rules
 
 // Nothing is left to fire in this tick.
-pub spec fn is_settled(network: Network, tick: Int, fired: [Int]) -> Bool {
+pub spec fn is_settled(network: Network, cues: [Cue], tick: Int, fired: [Int]) -> Bool {
   require tick > 0
 
   every timer in 0..network.timers.size {
-    if is_triggered(network, timer, tick, fired) { fired.has(timer) }
+    if is_triggered(network, cues, timer, tick, fired) { fired.has(timer) }
   }
 }
 
 proof fn more_firings_never_undo_a_trigger(
   network: Network,
+  cues: [Cue],
   timer: Int,
   tick: Int,
   few: [Int],
   many: [Int],
 ) {
   require tick > 0, every each in few { many.has(each) }
-  claim if is_triggered(network, timer, tick, few) { is_triggered(network, timer, tick, many) }
+  claim if is_triggered(network, cues, timer, tick, few) {
+    is_triggered(network, cues, timer, tick, many)
+  }
 
   if 0 <= timer < network.timers.size {
-    first = pulses_for(network, timer, tick, few)
-    all = pulses_for(network, timer, tick, many)
+    first = pulses_for(network, cues, timer, tick, few)
+    all = pulses_for(network, cues, timer, tick, many)
     pulses_add_up(
-      network.timers[timer],
-      phase_after(network, timer, tick - 1) + 1,
+      tuning(network, cues, timer, tick),
+      phase_when_cued(network, cues, timer, tick),
       first,
       all - first,
     )
   }
 }
 
-proof fn chain_ends_settled(network: Network, tick: Int, fired: [Int], waiting: [Int]) {
+proof fn chain_ends_settled(
+  network: Network,
+  cues: [Cue],
+  tick: Int,
+  fired: [Int],
+  waiting: [Int],
+) {
   require tick > 0
   require every timer in 0..network.timers.size { fired.has(timer) or waiting.has(timer) }
   decreases waiting.size
-  claim is_settled(network, tick, set_off(network, tick, fired, waiting))
+  claim is_settled(network, cues, tick, set_off(network, cues, tick, fired, waiting))
 
-  if waiting.find_where(timer => is_triggered(network, timer, tick, fired)) is some(next) {
-    chain_ends_settled(network, tick, fired + [waiting[next]], waiting.without(next))
+  if waiting.find_where(timer => is_triggered(network, cues, timer, tick, fired)) is some(next) {
+    chain_ends_settled(network, cues, tick, fired + [waiting[next]], waiting.without(next))
   }
 }
 
-proof fn chain_has_only_triggered(network: Network, tick: Int, fired: [Int], waiting: [Int]) {
+proof fn chain_has_only_triggered(
+  network: Network,
+  cues: [Cue],
+  tick: Int,
+  fired: [Int],
+  waiting: [Int],
+) {
   require tick > 0
-  require every timer in fired { is_triggered(network, timer, tick, fired) }
+  require every timer in fired { is_triggered(network, cues, timer, tick, fired) }
   decreases waiting.size
-  claim every timer in set_off(network, tick, fired, waiting) {
-    is_triggered(network, timer, tick, set_off(network, tick, fired, waiting))
+  claim every timer in set_off(network, cues, tick, fired, waiting) {
+    is_triggered(network, cues, timer, tick, set_off(network, cues, tick, fired, waiting))
   }
 
-  if waiting.find_where(timer => is_triggered(network, timer, tick, fired)) is some(next) {
+  if waiting.find_where(timer => is_triggered(network, cues, timer, tick, fired)) is some(next) {
     more = fired + [waiting[next]]
-    prove every timer in more { is_triggered(network, timer, tick, more) } by {
-      more_firings_never_undo_a_trigger(network, timer, tick, fired, more)
+    prove every timer in more { is_triggered(network, cues, timer, tick, more) } by {
+      more_firings_never_undo_a_trigger(network, cues, timer, tick, fired, more)
     }
 
-    chain_has_only_triggered(network, tick, more, waiting.without(next))
+    chain_has_only_triggered(network, cues, tick, more, waiting.without(next))
   }
 }
 
 proof fn chain_stays_within(
   network: Network,
+  cues: [Cue],
   tick: Int,
   fired: [Int],
   waiting: [Int],
   settled: [Int],
 ) {
-  require tick > 0, is_settled(network, tick, settled)
+  require tick > 0, is_settled(network, cues, tick, settled)
   require every timer in fired { settled.has(timer) }
   decreases waiting.size
-  claim every timer in set_off(network, tick, fired, waiting) { settled.has(timer) }
+  claim every timer in set_off(network, cues, tick, fired, waiting) { settled.has(timer) }
 
-  if waiting.find_where(timer => is_triggered(network, timer, tick, fired)) is some(next) {
-    more_firings_never_undo_a_trigger(network, waiting[next], tick, fired, settled)
-    chain_stays_within(network, tick, fired + [waiting[next]], waiting.without(next), settled)
+  if waiting.find_where(timer => is_triggered(network, cues, timer, tick, fired)) is some(next) {
+    more_firings_never_undo_a_trigger(network, cues, waiting[next], tick, fired, settled)
+    chain_stays_within(network, cues, tick, fired + [waiting[next]], waiting.without(next), settled)
   }
 }
 
-proof fn all_fired_are_the_triggered(network: Network, tick: Int) {
+proof fn all_fired_are_the_triggered(network: Network, cues: [Cue], tick: Int) {
   require tick > 0
-  claim is_settled(network, tick, all_fired(network, tick))
-  claim every timer in all_fired(network, tick) {
-    is_triggered(network, timer, tick, all_fired(network, tick)) and fires(network, timer, tick)
+  claim is_settled(network, cues, tick, all_fired(network, cues, tick))
+  claim every timer in all_fired(network, cues, tick) {
+    is_triggered(network, cues, timer, tick, all_fired(network, cues, tick))
+      and fires(network, cues, timer, tick)
   }
 
   everyone = range_list(0, network.timers.size)
-  chain_ends_settled(network, tick, [], everyone)
-  chain_has_only_triggered(network, tick, [], everyone)
+  chain_ends_settled(network, cues, tick, [], everyone)
+  chain_has_only_triggered(network, cues, tick, [], everyone)
 }
 
 // The next two let a tick's timers be fired in any order.
-pub proof fn triggered_timers_fire(network: Network, timer: Int, tick: Int, fired: [Int]) {
-  require tick > 0, every each in fired { fires(network, each, tick) }
-  claim if is_triggered(network, timer, tick, fired) { fires(network, timer, tick) }
+pub proof fn triggered_timers_fire(
+  network: Network,
+  cues: [Cue],
+  timer: Int,
+  tick: Int,
+  fired: [Int],
+) {
+  require tick > 0, every each in fired { fires(network, cues, each, tick) }
+  claim if is_triggered(network, cues, timer, tick, fired) { fires(network, cues, timer, tick) }
 
-  all_fired_are_the_triggered(network, tick)
-  more_firings_never_undo_a_trigger(network, timer, tick, fired, all_fired(network, tick))
+  all_fired_are_the_triggered(network, cues, tick)
+  more_firings_never_undo_a_trigger(
+    network,
+    cues,
+    timer,
+    tick,
+    fired,
+    all_fired(network, cues, tick),
+  )
 }
 
-pub proof fn settled_tick_is_complete(network: Network, tick: Int, fired: [Int]) {
+pub proof fn settled_tick_is_complete(network: Network, cues: [Cue], tick: Int, fired: [Int]) {
   require tick > 0,
-    is_settled(network, tick, fired),
-    every each in fired { fires(network, each, tick) }
+    is_settled(network, cues, tick, fired),
+    every each in fired { fires(network, cues, each, tick) }
   claim every timer in 0..network.timers.size {
-    fires(network, timer, tick) == fired.has(timer)
-      and phase_after(network, timer, tick)
-        == if fired.has(timer) { 0 } else { phase_reached(network, timer, tick, fired) }
+    fires(network, cues, timer, tick) == fired.has(timer)
+      and phase_after(network, cues, timer, tick)
+        == if fired.has(timer) { 0 } else { phase_reached(network, cues, timer, tick, fired) }
   }
 
-  none_fire_outside(network, tick, fired)
-  all = all_fired(network, tick)
+  none_fire_outside(network, cues, tick, fired)
+  all = all_fired(network, cues, tick)
   prove every link in network.links {
-    delivers(network, link, tick, fired) == delivers(network, link, tick, all)
+    delivers(network, cues, link, tick, fired) == delivers(network, cues, link, tick, all)
   }
 }
 
-proof fn none_fire_outside(network: Network, tick: Int, settled: [Int]) {
-  require tick > 0, is_settled(network, tick, settled)
+proof fn none_fire_outside(network: Network, cues: [Cue], tick: Int, settled: [Int]) {
+  require tick > 0, is_settled(network, cues, tick, settled)
   claim every timer in 0..network.timers.size {
-    if fires(network, timer, tick) { settled.has(timer) }
+    if fires(network, cues, timer, tick) { settled.has(timer) }
   }
 
-  chain_stays_within(network, tick, [], range_list(0, network.timers.size), settled)
+  chain_stays_within(network, cues, tick, [], range_list(0, network.timers.size), settled)
 }
 
-proof fn same_phases_are_reached(network: Network, a: Int, b: Int, fired: [Int]) {
-  require a >= 0, b >= 0, is_same_state(network, a, b)
+// Only a timer's own cues change its period and table, or stop or start it.
+pub proof fn settings_last(network: Network, cues: [Cue], timer: Int, after: Int, tick: Int) {
+  require 0 <= timer < network.timers.size,
+    0 <= after <= tick,
+    is_left_alone(cues, timer, after, tick)
+  decreases tick
+  claim tuning(network, cues, timer, tick) == tuning(network, cues, timer, after)
+  claim is_stopped(cues, timer, tick) == is_stopped(cues, timer, after)
+
+  if after < tick {
+    prove not is_cued(cues, timer, tick)
+    settings_last(network, cues, timer, after, tick - 1)
+  }
+}
+
+pub proof fn uncued_phase_grows(network: Network, cues: [Cue], timer: Int, tick: Int) {
+  require 0 <= timer < network.timers.size, tick > 0, not is_cued(cues, timer, tick)
+  claim tuning(network, cues, timer, tick) == tuning(network, cues, timer, tick - 1)
+  claim is_stopped(cues, timer, tick) == is_stopped(cues, timer, tick - 1)
+  claim phase_when_cued(network, cues, timer, tick)
+    == phase_after(network, cues, timer, tick - 1) + Int(not is_stopped(cues, timer, tick))
+
+  phases_stay_in_the_cycle(network, cues, timer, tick - 1)
+}
+
+pub proof fn settings_are_final(network: Network, cues: [Cue], a: Int, b: Int) {
+  require a >= last_cue(cues), b >= last_cue(cues)
   claim every timer in 0..network.timers.size {
-    phase_reached(network, timer, a + 1, fired) == phase_reached(network, timer, b + 1, fired)
+    tuning(network, cues, timer, a) == tuning(network, cues, timer, b)
+      and is_stopped(cues, timer, a) == is_stopped(cues, timer, b)
+  } by {
+    settings_last(network, cues, timer, min(a, b), max(a, b))
+  }
+}
+
+proof fn same_phases_are_reached(network: Network, cues: [Cue], a: Int, b: Int, fired: [Int]) {
+  require a >= last_cue(cues), b >= last_cue(cues), is_same_state(network, cues, a, b)
+  claim every timer in 0..network.timers.size {
+    phase_reached(network, cues, timer, a + 1, fired)
+        == phase_reached(network, cues, timer, b + 1, fired)
+      and is_triggered(network, cues, timer, a + 1, fired)
+        == is_triggered(network, cues, timer, b + 1, fired)
+  }
+
+  settings_are_final(network, cues, a + 1, b + 1)
+  prove every timer in 0..network.timers.size {
+    phase_when_cued(network, cues, timer, a + 1) == phase_when_cued(network, cues, timer, b + 1)
+  } by {
+    uncued_phase_grows(network, cues, timer, a + 1)
+    uncued_phase_grows(network, cues, timer, b + 1)
   }
 
   prove every link in network.links {
-    delivers(network, link, a + 1, fired) == delivers(network, link, b + 1, fired)
+    delivers(network, cues, link, a + 1, fired) == delivers(network, cues, link, b + 1, fired)
   }
 }
 
-proof fn next_states_are_the_same(network: Network, a: Int, b: Int) {
-  require a >= 0, b >= 0, is_same_state(network, a, b)
-  claim fire_alike(network, a + 1, b + 1)
-  claim is_same_state(network, a + 1, b + 1)
+proof fn next_states_are_the_same(network: Network, cues: [Cue], a: Int, b: Int) {
+  require a >= last_cue(cues), b >= last_cue(cues), is_same_state(network, cues, a, b)
+  claim fire_alike(network, cues, a + 1, b + 1)
+  claim is_same_state(network, cues, a + 1, b + 1)
 
-  fired_a = all_fired(network, a + 1)
-  fired_b = all_fired(network, b + 1)
-  all_fired_are_the_triggered(network, a + 1)
-  all_fired_are_the_triggered(network, b + 1)
-  same_phases_are_reached(network, a, b, fired_a)
-  same_phases_are_reached(network, a, b, fired_b)
+  fired_a = all_fired(network, cues, a + 1)
+  fired_b = all_fired(network, cues, b + 1)
+  all_fired_are_the_triggered(network, cues, a + 1)
+  all_fired_are_the_triggered(network, cues, b + 1)
+  same_phases_are_reached(network, cues, a, b, fired_a)
+  same_phases_are_reached(network, cues, a, b, fired_b)
 
   // Either tick's firings would settle the other, so neither has more.
-  none_fire_outside(network, a + 1, fired_b)
+  none_fire_outside(network, cues, a + 1, fired_b)
 
   // And the other way round.
-  none_fire_outside(network, b + 1, fired_a)
-  settled_tick_is_complete(network, b + 1, fired_a)
+  none_fire_outside(network, cues, b + 1, fired_a)
+  settled_tick_is_complete(network, cues, b + 1, fired_a)
 }

@@ -2,9 +2,78 @@
 
 part of tick
 
+spec fn is_set(network: Network, cues: [Cue], cycles: Cycles, timer: Int, tick: Int) -> Bool {
+  require 0 <= timer < network.timers.size, cycles.last_fired.size == network.timers.size
+
+  cycles.tuning(network, timer) == tuning(network, cues, timer, tick)
+    and cycles.is_stopped(timer) == is_stopped(cues, timer, tick)
+}
+
+spec fn has_played(network: Network, cues: [Cue], cycles: Cycles, timer: Int, tick: Int) -> Bool {
+  require 0 <= timer < network.timers.size, cycles.last_fired.size == network.timers.size
+
+  is_set(network, cues, cycles, timer, tick)
+    and cycles.last_fired[timer] <= tick
+    and cycles.phase(network, timer, tick) == phase_after(network, cues, timer, tick)
+}
+
+spec fn has_obeyed(network: Network, cues: [Cue], cycles: Cycles, timer: Int, tick: Int) -> Bool {
+  require 0 <= timer < network.timers.size, cycles.last_fired.size == network.timers.size, tick > 0
+
+  is_set(network, cues, cycles, timer, tick)
+    and cycles.last_fired[timer] < tick
+    and cycles.phase(network, timer, tick) == phase_when_cued(network, cues, timer, tick)
+}
+
+// What's true while a tick's cues are being carried out.
+spec fn are_partly_cued(network: Network, tick: Int, cycles: Cycles, sheet: Sheet) -> Bool {
+  tick > 0
+    and cycles.are_at(network, tick)
+    and (every cue in sheet.given {
+      cue.is_valid(network)
+        and (cue.tick == tick or sheet.is_waiting(cue.timer, cue.tick) == (cue.tick > tick))
+    })
+    and every timer in 0..network.timers.size {
+      if sheet.is_waiting(timer, tick) {
+        has_played(network, sheet.given, cycles, timer, tick - 1)
+      } else {
+        has_obeyed(network, sheet.given, cycles, timer, tick)
+      }
+    }
+}
+
+// A timer that has no cue in a tick needs nothing done to it.
+proof fn uncued_timers_have_obeyed(network: Network, cues: [Cue], cycles: Cycles, tick: Int) {
+  require tick <= max_tick, cycle_by_the_rules(network, cues, cycles, tick - 1)
+  claim cycles.are_at(network, tick)
+  claim every timer in 0..network.timers.size {
+    is_cued(cues, timer, tick) or has_obeyed(network, cues, cycles, timer, tick)
+  } by {
+    if not is_cued(cues, timer, tick) { rules.uncued_phase_grows(network, cues, timer, tick) }
+  }
+
+  prove every timer in 0..network.timers.size {
+    cycles.phase(network, timer, tick - 1) < cycles.tuning(network, timer).period
+  } by {
+    rules.phases_stay_in_the_cycle(network, cues, timer, tick - 1)
+  }
+}
+
+proof fn cues_begin(network: Network, tick: Int, cycles: Cycles, sheet: Sheet) {
+  require tick <= max_tick, sheet.is_at(network, tick - 1)
+  require cycle_by_the_rules(network, sheet.given, cycles, tick - 1)
+  claim are_partly_cued(network, tick, cycles, sheet)
+
+  uncued_timers_have_obeyed(network, sheet.given, cycles, tick)
+  prove every timer in 0..network.timers.size {
+    sheet.is_waiting(timer, tick) == is_cued(sheet.given, timer, tick)
+  }
+}
+
 // What's true in the middle of a tick, when `fired` have fired so far.
 spec fn are_partway(
   network: Network,
+  cues: [Cue],
   tick: Int,
   cycles: Cycles,
   flight: Flight,
@@ -13,18 +82,22 @@ spec fn are_partway(
   tick > 0
     and cycles.are_at(network, tick)
     and flight.belongs_to(network)
-    and (every timer in fired { fires(network, timer, tick) })
+    and (every timer in fired { fires(network, cues, timer, tick) })
     and (every index in 0..network.timers.size {
       fired.has(index) == (cycles.last_fired[index] == tick)
     })
-    and (every index, timer in network.timers {
+    and (every index in 0..network.timers.size { is_set(network, cues, cycles, index, tick) })
+    and (every index in 0..network.timers.size {
       cycles.phase(network, index, tick)
         == if fired.has(index) {
           0
         } else {
-          timer.after_pulses(
-            phase_after(network, index, tick - 1) + 1,
-            heard(network, tick, flight, fired, index),
+          phase_on_hearing(
+            network,
+            cues,
+            index,
+            tick,
+            heard(network, cues, tick, flight, fired, index),
           )
         }
     })
@@ -34,7 +107,7 @@ spec fn are_partway(
         is_sent = if arrival == tick + link.delay {
           fired.has(link.from)
         } else {
-          is_in_flight(network, link, tick - 1, arrival)
+          is_in_flight(network, cues, link, tick - 1, arrival)
         }
 
         if arrival == tick { copies <= Int(is_sent) } else { copies == Int(is_sent) }
@@ -43,78 +116,97 @@ spec fn are_partway(
 }
 
 // How many of this tick's pulses have reached a timer so far.
-spec fn heard(network: Network, tick: Int, flight: Flight, fired: [Int], timer: Int) -> Int {
+spec fn heard(
+  network: Network,
+  cues: [Cue],
+  tick: Int,
+  flight: Flight,
+  fired: [Int],
+  timer: Int,
+) -> Int {
   claim result >= 0
 
-  network.links.count(link => link.to == timer and has_landed(network, tick, flight, fired, link))
+  network.links.count(
+    link => link.to == timer and has_landed(network, cues, tick, flight, fired, link)
+  )
 }
 
-spec fn has_landed(network: Network, tick: Int, flight: Flight, fired: [Int], link: Link) -> Bool {
+spec fn has_landed(
+  network: Network,
+  cues: [Cue],
+  tick: Int,
+  flight: Flight,
+  fired: [Int],
+  link: Link,
+) -> Bool {
   tick > 0
-    and rules.delivers(network, link, tick, fired)
+    and rules.delivers(network, cues, link, tick, fired)
     and flight.copies(network, link, tick) == 0
 }
 
 // The timers that haven't fired in this tick, and the links that haven't delivered.
 spec fn steps_left(
   network: Network,
+  cues: [Cue],
   tick: Int,
   cycles: Cycles,
   flight: Flight,
   fired: [Int],
 ) -> Int {
   cycles.last_fired.count(last => last < tick)
-    + network.links.count(link => not has_landed(network, tick, flight, fired, link))
+    + network.links.count(link => not has_landed(network, cues, tick, flight, fired, link))
 }
 
 proof fn no_step_is_left_out(
   network: Network,
+  cues: [Cue],
   tick: Int,
   cycles: Cycles,
   flight: Flight,
   fired: [Int],
 ) {
-  require are_partway(network, tick, cycles, flight, fired)
-  claim if steps_left(network, tick, cycles, flight, fired) <= 0 {
+  require are_partway(network, cues, tick, cycles, flight, fired)
+  claim if steps_left(network, cues, tick, cycles, flight, fired) <= 0 {
     flight.next_arrival() != tick and every due in cycles.agenda.ticks() { due != tick }
   }
 
   next_arrival_is_earliest(flight, network)
 }
 
-proof fn tick_begins(network: Network, tick: Int, cycles: Cycles, flight: Flight) {
-  require tick <= max_tick, follow_the_rules(network, cycles, flight, tick - 1)
-  claim are_partway(network, tick, cycles, flight, [])
+proof fn tick_begins(network: Network, cues: [Cue], tick: Int, cycles: Cycles, flight: Flight) {
+  require are_cued(network, cues, cycles, tick), flies_by_the_rules(network, cues, flight, tick - 1)
+  claim are_partway(network, cues, tick, cycles, flight, [])
 
-  events_are_ahead(network, cycles, flight, tick - 1)
-  prove every link in network.links { not has_landed(network, tick, flight, [], link) }
+  prove every link in network.links { not has_landed(network, cues, tick, flight, [], link) }
 }
 
 proof fn due_timer_fires(
   network: Network,
+  cues: [Cue],
   tick: Int,
   cycles: Cycles,
   flight: Flight,
   fired: [Int],
   timer: Int,
 ) {
-  require are_partway(network, tick, cycles, flight, fired)
+  require are_partway(network, cues, tick, cycles, flight, fired)
   require 0 <= timer < network.timers.size, cycles.agenda.ticks()[timer] == tick
-  claim fires(network, timer, tick)
+  claim fires(network, cues, timer, tick)
 
-  so_far = heard(network, tick, flight, fired, timer)
-  all = rules.pulses_for(network, timer, tick, fired)
+  so_far = heard(network, cues, tick, flight, fired, timer)
+  all = rules.pulses_for(network, cues, timer, tick, fired)
   pulses_add_up(
-    network.timers[timer],
-    phase_after(network, timer, tick - 1) + 1,
+    tuning(network, cues, timer, tick),
+    phase_when_cued(network, cues, timer, tick),
     so_far,
     all - so_far,
   )
-  rules.triggered_timers_fire(network, timer, tick, fired)
+  rules.triggered_timers_fire(network, cues, timer, tick, fired)
 }
 
 proof fn landed_pulses_are_heard(
   network: Network,
+  cues: [Cue],
   tick: Int,
   before: Flight,
   after: Flight,
@@ -123,63 +215,89 @@ proof fn landed_pulses_are_heard(
   timer: Int,
 ) {
   require every link in network.links {
-    Int(has_landed(network, tick, after, fired, link))
-      == Int(has_landed(network, tick, before, fired, link)) + Int(travel_together(link, first))
+    Int(has_landed(network, cues, tick, after, fired, link))
+      == Int(has_landed(network, cues, tick, before, fired, link))
+        + Int(travel_together(link, first))
   }
 
-  claim heard(network, tick, after, fired, timer)
-    == heard(network, tick, before, fired, timer)
+  claim heard(network, cues, tick, after, fired, timer)
+    == heard(network, cues, tick, before, fired, timer)
       + network.links.filter(link => travel_together(link, first)).count(link => link.to == timer)
 }
 
-proof fn tick_ends(network: Network, tick: Int, cycles: Cycles, flight: Flight, fired: [Int]) {
-  require are_partway(network, tick, cycles, flight, fired)
+proof fn tick_ends(
+  network: Network,
+  cues: [Cue],
+  tick: Int,
+  cycles: Cycles,
+  flight: Flight,
+  fired: [Int],
+) {
+  require are_partway(network, cues, tick, cycles, flight, fired)
   require every due in cycles.agenda.ticks() { due != tick }
   require flight.next_arrival() != tick
-  claim follow_the_rules(network, cycles, flight, tick) and are_firing(network, fired, tick)
+  claim follow_the_rules(network, cues, cycles, flight, tick)
+    and are_firing(network, cues, fired, tick)
 
   next_arrival_is_earliest(flight, network)
   prove if flight.next_arrival() is some(next) { next > tick }
 
-  rules.settled_tick_is_complete(network, tick, fired)
+  rules.settled_tick_is_complete(network, cues, tick, fired)
 }
 
-internal proof fn events_are_ahead(network: Network, cycles: Cycles, flight: Flight, now: Int) {
-  require follow_the_rules(network, cycles, flight, now)
-  claim every due in cycles.agenda.ticks() { now < due <= now + max_tick }
+internal proof fn events_are_ahead(
+  network: Network,
+  cues: [Cue],
+  cycles: Cycles,
+  flight: Flight,
+  now: Int,
+) {
+  require follow_the_rules(network, cues, cycles, flight, now)
+  claim every due in cycles.agenda.ticks() {
+    now < due <= now + max_tick or parked < due <= parked + max_tick
+  }
+
   claim if flight.next_arrival() is some(arrival) { now < arrival <= now + max_tick }
 
   next_arrival_is_earliest(flight, network)
-  prove every timer in 0..network.timers.size { cycles.agenda.ticks()[timer] > now } by {
-    rules.phases_stay_in_the_cycle(network, timer, now)
+  prove every timer in 0..network.timers.size {
+    cycles.phase(network, timer, now) < cycles.tuning(network, timer).period
+  } by {
+    rules.phases_stay_in_the_cycle(network, cues, timer, now)
   }
 }
 
 // Until the next event, nothing fires and nothing has to change.
 internal proof fn time_passes(
   network: Network,
+  cues: [Cue],
   cycles: Cycles,
   flight: Flight,
   now: Int,
   later: Int,
 ) {
-  require follow_the_rules(network, cycles, flight, now), now <= later <= max_tick
+  require follow_the_rules(network, cues, cycles, flight, now), now <= later <= max_tick
   require every due in cycles.agenda.ticks() { later < due }
   require if flight.next_arrival() is some(arrival) { later < arrival }
+  require every cue in cues { cue.tick <= now or later < cue.tick }
   decreases later - now
-  claim follow_the_rules(network, cycles, flight, later) and is_silent(network, now, later)
+  claim follow_the_rules(network, cues, cycles, flight, later)
+    and is_silent(network, cues, now, later)
 
   if now < later {
-    time_passes(network, cycles, flight, now, later - 1)
-    tick_begins(network, later, cycles, flight)
-    tick_ends(network, later, cycles, flight, [])
+    time_passes(network, cues, cycles, flight, now, later - 1)
+    uncued_timers_have_obeyed(network, cues, cycles, later)
+    prove every timer in 0..network.timers.size { not is_cued(cues, timer, later) }
+    tick_begins(network, cues, later, cycles, flight)
+    tick_ends(network, cues, later, cycles, flight, [])
   }
 }
 
-// Two players that are in the same state have the same firings in flight, matching fingerprints,
-// and equally long to wait.
+// After their cues, two players that are in the same state have the same firings in flight,
+// matching fingerprints, and equally long to wait.
 internal proof fn same_states_look_alike(
   network: Network,
+  cues: [Cue],
   a_cycles: Cycles,
   a_flight: Flight,
   a: Tick,
@@ -187,24 +305,27 @@ internal proof fn same_states_look_alike(
   b_flight: Flight,
   b: Tick,
 ) {
-  require follow_the_rules(network, a_cycles, a_flight, a),
-    follow_the_rules(network, b_cycles, b_flight, b)
-  claim if is_same_state(network, a, b) {
+  require follow_the_rules(network, cues, a_cycles, a_flight, a),
+    follow_the_rules(network, cues, b_cycles, b_flight, b)
+  require a >= last_cue(cues), b >= last_cue(cues)
+  claim if is_same_state(network, cues, a, b) {
     a_flight.may_match(a, b_flight, b) and have_same_firings(network, a_flight, a, b_flight, b)
   }
 
-  claim if is_same_state(network, a, b) {
-    a_cycles.agenda.earliest_tick() - a == b_cycles.agenda.earliest_tick() - b
+  claim if is_same_state(network, cues, a, b) {
+    is_due_as_soon(a_cycles, a, b_cycles, b) and is_due_as_soon(b_cycles, b, a_cycles, a)
   }
 
-  claim if is_same_state(network, a, b) {
+  claim if is_same_state(network, cues, a, b) {
     arrives_as_soon(a_flight, a, b_flight, b) and arrives_as_soon(b_flight, b, a_flight, a)
   }
 
-  if is_same_state(network, a, b) {
+  if is_same_state(network, cues, a, b) {
     same_flights_may_match(network, a_flight, a, b_flight, b)
-    events_are_ahead(network, a_cycles, a_flight, a)
-    events_are_ahead(network, b_cycles, b_flight, b)
+    events_are_ahead(network, cues, a_cycles, a_flight, a)
+    events_are_ahead(network, cues, b_cycles, b_flight, b)
+    same_phases_are_due_as_soon(network, cues, a_cycles, a, b_cycles, b)
+    same_phases_are_due_as_soon(network, cues, b_cycles, b, a_cycles, a)
     same_copies_arrive_as_soon(network, a_flight, a, b_flight, b)
   }
 }
@@ -212,6 +333,7 @@ internal proof fn same_states_look_alike(
 // A firing that has a pulse on any link still has one on its sender's slowest.
 internal proof fn same_firings_send_the_same_pulses(
   network: Network,
+  cues: [Cue],
   a_cycles: Cycles,
   a_flight: Flight,
   a: Tick,
@@ -219,28 +341,57 @@ internal proof fn same_firings_send_the_same_pulses(
   b_flight: Flight,
   b: Tick,
 ) {
-  require follow_the_rules(network, a_cycles, a_flight, a),
-    follow_the_rules(network, b_cycles, b_flight, b)
+  require follow_the_rules(network, cues, a_cycles, a_flight, a),
+    follow_the_rules(network, cues, b_cycles, b_flight, b)
   claim if have_same_firings(network, a_flight, a, b_flight, b) {
-    rules.have_same_pulses(network, a, b)
+    rules.have_same_pulses(network, cues, a, b)
   }
 
   if have_same_firings(network, a_flight, a, b_flight, b) {
     links_are_in_order(network)
     prove every link in network.links {
       every ticks_left in 1..=link.delay {
-        is_in_flight(network, link, a, a + ticks_left)
-          == is_in_flight(network, link, b, b + ticks_left)
+        is_in_flight(network, cues, link, a, a + ticks_left)
+          == is_in_flight(network, cues, link, b, b + ticks_left)
       }
     } by {
       if network.links.last_where(other => other.from == link.from) is some(slowest) {
         later = ticks_left + slowest.delay - link.delay
         slowest_pulses_agree(network, a_flight, a, b_flight, b, slowest, later)
-        prove is_in_flight(network, slowest, a, a + later)
-          == is_in_flight(network, slowest, b, b + later)
+        prove is_in_flight(network, cues, slowest, a, a + later)
+          == is_in_flight(network, cues, slowest, b, b + later)
       }
     }
   }
+}
+
+internal spec fn is_due_as_soon(cycles: Cycles, now: Int, other: Cycles, other_now: Int) -> Bool {
+  ours = cycles.agenda.earliest_tick()
+  theirs = other.agenda.earliest_tick()
+  theirs > parked or (ours <= parked and ours - now <= theirs - other_now)
+}
+
+proof fn same_phases_are_due_as_soon(
+  network: Network,
+  cues: [Cue],
+  cycles: Cycles,
+  now: Int,
+  other: Cycles,
+  other_now: Int,
+) {
+  require cycle_by_the_rules(network, cues, cycles, now),
+    cycle_by_the_rules(network, cues, other, other_now)
+  require now >= last_cue(cues), other_now >= last_cue(cues)
+  require every timer in 0..network.timers.size {
+    phase_after(network, cues, timer, now) == phase_after(network, cues, timer, other_now)
+  }
+
+  claim is_due_as_soon(cycles, now, other, other_now)
+
+  rules.settings_are_final(network, cues, now, other_now)
+  first = other.agenda.earliest_timer()
+  prove has_played(network, cues, cycles, first, now)
+    and has_played(network, cues, other, first, other_now)
 }
 
 internal spec fn arrives_as_soon(flight: Flight, now: Int, other: Flight, other_now: Int) -> Bool {
