@@ -190,3 +190,16 @@ internal proof fn one_more_cue(cues: [Cue], cue: Cue, timer: Int, tick: Int) {
     retuning(more, timer, tick) == retuning(cues, timer, tick)
   }
 }
+
+internal proof fn later_cues_are_alike(cues: [Cue], more: [Cue], timer: Int, tick: Int) {
+  require every cue in more { cue.tick > tick }
+  decreases more.size
+  claim cue_alike(cues, cues + more, timer, tick)
+
+  if more.last() is some(last) {
+    rest = more[..more.size - 1]
+    later_cues_are_alike(cues, rest, timer, tick)
+    one_more_cue(cues + rest, last, timer, tick)
+    prove cues + rest + [last] == cues + more
+  }
+}

@@ -10,8 +10,8 @@ import ./rules {
 }
 import ./sheet { Sheet }
 import ./tick {
-  events_are_ahead, follow_the_rules, is_ascending, play_cues, play_tick,
-  same_firings_send_the_same_pulses, same_states_look_alike, time_passes,
+  events_are_ahead, follow_the_rules, is_ascending, later_cues_are_followed, rest_lasts, play_cues,
+  play_tick, same_firings_send_the_same_pulses, same_states_look_alike, time_passes,
 }
 import ./timer { Tick, max_tick }
 
@@ -85,6 +85,7 @@ pub fn Player.cue_all(edit self, cues: [Cue]) fails Refusal {
   claim if fails refusal { refusal.is_fair(@network, @now, @given(), cues) }
 
   @sheet.add_all(@network, @now, cues)
+  proof later_cues_are_followed(@network, (old self).given(), cues, @cycles, @flight, @now)
 }
 
 // Moves to the next tick at which any timer fires. If none fires by `until`, it moves up to that
@@ -117,6 +118,7 @@ pub fn Player.next_beat(edit self, until: Tick = max_tick) -> Beat? {
   // Each pass takes at least a tick, here and in `play` and `skip`.
   for reached in @now..until {
     invariant @is_same_show(old self) and reached <= @now <= max(old @now, until)
+    invariant is_silent(@network, @given(), old @now, @now)
 
     if @next_event() > until { break }
     timers = @play_next_event()
@@ -210,6 +212,7 @@ internal fn Player.seek(edit self, target: Player, until: Tick, max_work: u64? =
     invariant is_not_seen(@network, @given(), target.now, start, @now - 1)
 
     proof only_one_tick_can_match(self, target)
+    proof at_rest_all_ticks_match_or_none(self, target)
     event = @next_event()
     candidate = if event > parked { max(@now, start + 1) } else { event - wait }
     if start < candidate and @now <= candidate <= until {
@@ -506,5 +509,18 @@ proof fn only_one_tick_can_match(player: Player, target: Player) {
       target.flight,
       target.now,
     )
+  }
+}
+
+proof fn at_rest_all_ticks_match_or_none(player: Player, target: Player) {
+  require player.is_past_its_cues()
+  claim every tick in player.now..=max_tick {
+    if player.next_event() > parked {
+      is_same_state(player.network, player.given(), tick, target.now)
+        == is_same_state(player.network, player.given(), player.now, target.now)
+    }
+  } by {
+    events_are_ahead(player.network, player.given(), player.cycles, player.flight, player.now)
+    rest_lasts(player.network, player.given(), player.cycles, player.flight, player.now, tick)
   }
 }

@@ -3,7 +3,7 @@
 
 part proofs/rules
 
-import ./cue { Cue, has_cue, is_cued, last_cue, retuning, taps }
+import ./cue { Cue, cue_alike, has_cue, is_cued, last_cue, later_cues_are_alike, retuning, taps }
 import ./network { Link, Network }
 import ./timer { Timer, pulses_add_up }
 
@@ -280,4 +280,46 @@ pub spec fn fire_alike(network: Network, cues: [Cue], a: Int, b: Int) -> Bool {
   every timer in 0..network.timers.size {
     fires(network, cues, timer, a) == fires(network, cues, timer, b)
   }
+}
+
+// With either list of cues, each timer fires or not in this tick, and ends it the same way.
+pub spec fn play_alike(network: Network, a: [Cue], b: [Cue], tick: Int) -> Bool {
+  every timer in 0..network.timers.size {
+    fires(network, a, timer, tick) == fires(network, b, timer, tick)
+      and phase_after(network, a, timer, tick) == phase_after(network, b, timer, tick)
+      and tuning(network, a, timer, tick) == tuning(network, b, timer, tick)
+      and is_stopped(a, timer, tick) == is_stopped(b, timer, tick)
+  }
+}
+
+// What has happened by a tick depends only on what the cues hold for the ticks up to it.
+pub proof fn alike_cues_play_alike(network: Network, a: [Cue], b: [Cue], until: Int) {
+  require until >= 0
+  require every tick in 1..=until {
+    every timer in 0..network.timers.size { cue_alike(a, b, timer, tick) }
+  }
+
+  decreases until
+  claim every tick in 0..=until { play_alike(network, a, b, tick) }
+
+  if until > 0 {
+    alike_cues_play_alike(network, a, b, until - 1)
+    next_ticks_play_alike(network, a, b, until)
+  } else {
+    prove play_alike(network, a, b, 0)
+  }
+}
+
+// So a cue that's given live has the same effect as if it had been there from the start.
+pub proof fn later_cues_leave_the_past(network: Network, cues: [Cue], more: [Cue], now: Int) {
+  require now >= 0, every cue in more { cue.tick > now }
+  claim every tick in 0..=now { play_alike(network, cues, cues + more, tick) }
+
+  prove every tick in 1..=now {
+    every timer in 0..network.timers.size { cue_alike(cues, cues + more, timer, tick) }
+  } by {
+    later_cues_are_alike(cues, more, timer, tick)
+  }
+
+  alike_cues_play_alike(network, cues, cues + more, now)
 }

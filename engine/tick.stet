@@ -143,6 +143,12 @@ inline fn deliver_next(
     < steps_left(network, cues, tick, old cycles, old flight, fired)
 
   links = flight.land(network)
+  prove every link in network.links {
+    Int(has_landed(network, cues, tick, flight, fired, link))
+      == Int(has_landed(network, cues, tick, old flight, fired, link))
+        + Int(travel_together(link, links[0]))
+  }
+
   cycles.receive_all(network, links, tick)
   prove network.links.count(link => not has_landed(network, cues, tick, flight, fired, link))
       + links.size

@@ -233,3 +233,49 @@ proof fn next_states_are_the_same(network: Network, cues: [Cue], a: Int, b: Int)
   none_fire_outside(network, cues, b + 1, fired_a)
   settled_tick_is_complete(network, cues, b + 1, fired_a)
 }
+
+// Both lists have played alike before this tick, and hold the same for it.
+spec fn begin_alike(network: Network, a: [Cue], b: [Cue], tick: Int) -> Bool {
+  tick > 0
+    and (every earlier in 0..tick { play_alike(network, a, b, earlier) })
+    and every timer in 0..network.timers.size { cue_alike(a, b, timer, tick) }
+}
+
+proof fn alike_phases_are_reached(network: Network, a: [Cue], b: [Cue], tick: Int, fired: [Int]) {
+  require begin_alike(network, a, b, tick)
+  claim every timer in 0..network.timers.size {
+    tuning(network, a, timer, tick) == tuning(network, b, timer, tick)
+      and is_stopped(a, timer, tick) == is_stopped(b, timer, tick)
+      and phase_reached(network, a, timer, tick, fired)
+        == phase_reached(network, b, timer, tick, fired)
+  }
+
+  prove play_alike(network, a, b, tick - 1)
+  prove every timer in 0..network.timers.size {
+    tuning(network, a, timer, tick) == tuning(network, b, timer, tick)
+      and is_stopped(a, timer, tick) == is_stopped(b, timer, tick)
+  }
+
+  prove every timer in 0..network.timers.size {
+    phase_when_cued(network, a, timer, tick) == phase_when_cued(network, b, timer, tick)
+  }
+
+  prove every link in network.links {
+    delivers(network, a, link, tick, fired) == delivers(network, b, link, tick, fired)
+  }
+}
+
+proof fn next_ticks_play_alike(network: Network, a: [Cue], b: [Cue], tick: Int) {
+  require begin_alike(network, a, b, tick)
+  claim play_alike(network, a, b, tick)
+
+  fired_a = all_fired(network, a, tick)
+  fired_b = all_fired(network, b, tick)
+  all_fired_are_the_triggered(network, a, tick)
+  all_fired_are_the_triggered(network, b, tick)
+  alike_phases_are_reached(network, a, b, tick, fired_a)
+  alike_phases_are_reached(network, a, b, tick, fired_b)
+  none_fire_outside(network, a, tick, fired_b)
+  settled_tick_is_complete(network, a, tick, fired_a)
+  settled_tick_is_complete(network, b, tick, fired_a)
+}

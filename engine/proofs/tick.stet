@@ -245,6 +245,31 @@ proof fn tick_ends(
   rules.settled_tick_is_complete(network, cues, tick, fired)
 }
 
+internal proof fn later_cues_are_followed(
+  network: Network,
+  cues: [Cue],
+  more: [Cue],
+  cycles: Cycles,
+  flight: Flight,
+  now: Int,
+) {
+  require follow_the_rules(network, cues, cycles, flight, now), every cue in more { cue.tick > now }
+  claim follow_the_rules(network, cues + more, cycles, flight, now)
+
+  rules.later_cues_leave_the_past(network, cues, more, now)
+  prove rules.play_alike(network, cues, cues + more, now)
+  prove every link in network.links {
+    every arrival: Int {
+      is_in_flight(network, cues, link, now, arrival)
+        == is_in_flight(network, cues + more, link, now, arrival)
+    }
+  } by {
+    prove if 0 <= arrival - link.delay <= now {
+      rules.play_alike(network, cues, cues + more, arrival - link.delay)
+    }
+  }
+}
+
 internal proof fn events_are_ahead(
   network: Network,
   cues: [Cue],
@@ -291,6 +316,29 @@ internal proof fn time_passes(
     tick_begins(network, cues, later, cycles, flight)
     tick_ends(network, cues, later, cycles, flight, [])
   }
+}
+
+// With every timer stopped, no pulse in flight and no cue to come, the state stays as it is.
+internal proof fn rest_lasts(
+  network: Network,
+  cues: [Cue],
+  cycles: Cycles,
+  flight: Flight,
+  now: Int,
+  later: Int,
+) {
+  require follow_the_rules(network, cues, cycles, flight, now),
+    last_cue(cues) <= now <= later <= max_tick
+  require cycles.agenda.earliest_tick() > parked, flight.next_arrival() is none
+  claim is_same_state(network, cues, later, now) and is_same_state(network, cues, now, later)
+
+  time_passes(network, cues, cycles, flight, now, later)
+  next_arrival_is_earliest(flight, network)
+  prove every timer in 0..network.timers.size {
+    phase_after(network, cues, timer, later) == phase_after(network, cues, timer, now)
+  }
+
+  prove rules.have_same_pulses(network, cues, later, now)
 }
 
 // After their cues, two players that are in the same state have the same firings in flight,
