@@ -1,6 +1,5 @@
 // The cues that a player has accepted and hasn't played yet.
 
-import sorted { SortedMap }
 import ./cue {
   Action, Cue, CueProblem, Refusal, are_welcome, clash, has_cue, is_cued, is_welcome, last_cue,
   none_clash, one_more_cue, retuning, taps,
@@ -44,13 +43,19 @@ fn Plan.add(edit self, cue: Cue, given: ProofOnly<List<Cue>>) {
 
 internal type Sheet {
   // The key is the tick, and then the timer.
-  plans: SortedMap<(Int, Int), Plan>,
+  plans: Map<(Int, Int), Plan> = Map(),
+  // The same keys, with the earliest first. A SortedMap would do both jobs, but it may panic.
+  queue: Heap<(Int, Int)> = Heap(),
+  // The most plans that it has held since it last gave memory back.
+  peak: Size = 0,
   // The latest tick of any cue that it has accepted, or 0.
   pub readonly last_tick: Int = 0,
   // All the cues that it has accepted, even those that it has forgotten. Only proofs have this.
   pub readonly given: ProofOnly<List<Cue>> = proof_only([]),
 }
-  claim @plans.is_valid() and @last_tick == last_cue(@given) and none_clash(@given)
+  claim is_heap(@queue.items(), is_earlier)
+  claim every key: (Int, Int) { @queue.items().count_of(key) == Int(@plans.has(key)) }
+  claim @last_tick == last_cue(@given) and none_clash(@given)
   claim every timer: Int {
     every tick: Int {
       if @plans.get((tick, timer)) is some(plan) {
@@ -62,7 +67,7 @@ internal type Sheet {
 internal fn Sheet.new() -> Sheet {
   claim result.given == [] and result.next_tick() is none
 
-  Sheet { plans: SortedMap.new() }
+  Sheet {}
 }
 
 internal fn Sheet.next_tick(self) -> Int? {
@@ -76,10 +81,17 @@ internal fn Sheet.next_tick(self) -> Int? {
     }
   }
 
-  first = try @plans.first()
-  prove @plans.get(first.key) is not none
-  prove @is_waiting(first.key.1, first.key.0)
-  first.key.0
+  prove every timer: Int {
+    every tick: Int {
+      if @is_waiting(timer, tick) {
+        @queue.items().count_of((tick, timer)) == 1 and @queue.items().has((tick, timer))
+      }
+    }
+  }
+
+  first = try @queue.peek()
+  prove @queue.items().count_of(first) > 0 and @is_waiting(first.1, first.0)
+  first.0
 }
 
 // Keeps all of the cues, or none of them.
@@ -128,8 +140,10 @@ fn Sheet.add(edit self, cue: Cue) {
     }
   }
 
-  edit plan = @plans.get_or_insert((cue.tick, cue.timer), Plan {})
-  plan.add(cue, @given)
+  key = (cue.tick, cue.timer)
+  if not @plans.has(key) { @queue.push(key, is_earlier) }
+  @plans.get_or_insert(key, Plan {}).add(cue, @given)
+  @peak = max(@peak, @plans.size)
   @last_tick = max(@last_tick, cue.tick)
   @given = proof_only(@given + [cue])
   prove every timer: Int {
@@ -158,9 +172,21 @@ internal fn Sheet.take_next(edit self) -> (Int, Plan) {
     }
   }
 
-  entry = @plans.pop_first() else never
-  (entry.key.1, entry.value)
+  key = @queue.pop(is_earlier) else never
+  plan = @plans.swap_remove(key) else never
+
+  // Otherwise a player, and each copy of it, would keep the room for a long list that's been
+  // played.
+  if @plans.size < @peak / 4 {
+    @plans.shrink_to_fit()
+    @queue.shrink_to_fit()
+    @peak = @plans.size
+  }
+
+  (key.1, plan)
 }
+
+fn is_earlier(a: (Int, Int), b: (Int, Int)) -> Bool { a.0 < b.0 }
 
 // It has just the cues for the ticks after `now`, so it has forgotten those that have been played.
 internal spec fn Sheet.is_at(self, network: Network, now: Int) -> Bool {

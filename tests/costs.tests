@@ -144,3 +144,12 @@ test "silence before a far cue takes no time" {
   )
   expect lock?.start == max_tick - 20 and lock?.length == 10
 }
+
+// Keeping the room for the cues in each copy would take hundreds of megabytes.
+test "copies of a player don't pay for a long list of cues that it has played" {
+  cues = List.filled_by(30_000, index => at(index + 1, 0, :tap)) + [at(max_tick, 0, :stop)]
+  var player = Player.with_cues(Network([Timer { period: max_tick }], []), cues)
+  player.skip(30_000)
+  expect tasks.isolated(tasks.Limits { memory: 4 << 20 }, () => List.filled(1000, player).size)
+    == 1000
+}
