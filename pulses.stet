@@ -136,6 +136,49 @@ pub proof fn locked_groups_never_part(network: Network, until: Tick, a: Int, b: 
   }
 }
 
+// The same goes for a run with cues, unless more are given.
+pub proof fn cued_groups_never_part(
+  network: Network,
+  cues: [Cue],
+  until: Tick,
+  outcome: Run,
+  a: Int,
+  b: Int,
+  tick: Int,
+) {
+  require is_the_run(network, cues, until, outcome)
+  claim every group in outcome.groups {
+    if outcome.lock is some(lock) and tick > lock.start and group.has(a) and group.has(b) {
+      rules.fires(network, cues, a, tick) == rules.fires(network, cues, b, tick)
+    }
+  } by {
+    if outcome.lock is some(found) {
+      groups.hold_forever(network, cues, until, found, group, a, b, tick)
+    }
+  }
+}
+
+// Two players that have accepted the same cues, in any order and at any time, have the same beats
+// in any stretch, and the same snapshot at any tick.
+pub proof fn cue_order_never_matters(
+  a: Player,
+  b: Player,
+  after: Tick,
+  until: Tick,
+  beats: [Beat],
+) {
+  require identical(a.its_network(), b.its_network()), is_permutation(a.given(), b.given())
+  claim if player.are_the_beats(a.its_network(), a.given(), after, until, beats) {
+    player.are_the_beats(b.its_network(), b.given(), after, until, beats)
+  } by {
+    player.same_cues_give_the_same_beats(a, b, after, until, beats)
+  }
+
+  claim if a.now == b.now { a.snapshot() == b.snapshot() } by {
+    player.same_cues_give_the_same_snapshot(a, b, a.snapshot(), b.snapshot())
+  }
+}
+
 // The same links in another order give the same beats, groups and lock.
 pub proof fn link_order_never_matters(
   timers: List<Timer>,

@@ -203,3 +203,20 @@ internal proof fn later_cues_are_alike(cues: [Cue], more: [Cue], timer: Int, tic
     prove cues + rest + [last] == cues + more
   }
 }
+
+internal proof fn shuffled_cues_are_alike(a: [Cue], b: [Cue], timer: Int, tick: Int) {
+  require is_permutation(a, b), none_clash(a)
+  claim cue_alike(a, b, timer, tick)
+
+  prove every action: Action {
+    has_cue(a, timer, tick, action) == has_cue(b, timer, tick, action)
+  }
+
+  prove taps(a, timer, tick) == taps(b, timer, tick)
+  prove (retuning(a, timer, tick) is none) == (retuning(b, timer, tick) is none)
+
+  if retuning(a, timer, tick) is some(ours) and retuning(b, timer, tick) is some(theirs) {
+    prove has_cue(a, timer, tick, :retune(theirs.period, theirs.responses))
+    prove ours.period == theirs.period and ours.responses == theirs.responses
+  }
+}

@@ -2,7 +2,7 @@
 
 import ./cue { Cue, Refusal, are_welcome, is_welcome, last_cue }
 import ./cycles { Cycles, parked }
-import ./flight { Flight, Pulse, are_in_order }
+import ./flight { Flight, Pulse, are_in_order, listings_agree }
 import ./network { Network }
 import ./rules
 import ./rules {
@@ -523,4 +523,51 @@ proof fn at_rest_all_ticks_match_or_none(player: Player, target: Player) {
     events_are_ahead(player.network, player.given(), player.cycles, player.flight, player.now)
     rest_lasts(player.network, player.given(), player.cycles, player.flight, player.now, tick)
   }
+}
+
+pub proof fn same_cues_give_the_same_beats(
+  a: Player,
+  b: Player,
+  after: Tick,
+  until: Tick,
+  beats: [Beat],
+) {
+  require identical(a.its_network(), b.its_network()), is_permutation(a.given(), b.given())
+  require are_the_beats(a.its_network(), a.given(), after, until, beats)
+  claim are_the_beats(b.its_network(), b.given(), after, until, beats)
+
+  rules.cue_order_is_forgotten(a.network, a.given(), b.given(), until)
+  prove every tick in after + 1..=until {
+    every timer: Int {
+      fires(a.network, a.given(), timer, tick) == fires(a.network, b.given(), timer, tick)
+    }
+  } by {
+    prove rules.play_alike(a.network, a.given(), b.given(), tick)
+  }
+}
+
+pub proof fn same_cues_give_the_same_snapshot(
+  a: Player,
+  b: Player,
+  ours: Snapshot,
+  theirs: Snapshot,
+) {
+  require identical(a.its_network(), b.its_network()), is_permutation(a.given(), b.given())
+  require is_the_snapshot(a.its_network(), a.given(), a.now, ours)
+  require is_the_snapshot(a.its_network(), b.given(), a.now, theirs)
+  claim ours == theirs
+
+  rules.cue_order_is_forgotten(a.network, a.given(), b.given(), a.now)
+  prove rules.play_alike(a.network, a.given(), b.given(), a.now)
+  prove ours.phases == theirs.phases
+    and ours.periods == theirs.periods
+    and ours.stopped == theirs.stopped
+  prove every pulse: Pulse {
+    ours.in_flight.count_of(pulse) == theirs.in_flight.count_of(pulse)
+  } by {
+    sent = a.now + pulse.ticks_left - pulse.link.delay
+    prove if 0 <= sent <= a.now { rules.play_alike(a.network, a.given(), b.given(), sent) }
+  }
+
+  listings_agree(ours.in_flight, theirs.in_flight)
 }

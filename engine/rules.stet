@@ -3,7 +3,10 @@
 
 part proofs/rules
 
-import ./cue { Cue, cue_alike, has_cue, is_cued, last_cue, later_cues_are_alike, retuning, taps }
+import ./cue {
+  Cue, cue_alike, has_cue, is_cued, last_cue, later_cues_are_alike, none_clash,
+  shuffled_cues_are_alike, retuning, taps,
+}
 import ./network { Link, Network }
 import ./timer { Timer, pulses_add_up }
 
@@ -231,6 +234,21 @@ pub proof fn phases_stay_in_the_cycle(network: Network, cues: [Cue], index: Int,
   }
 }
 
+// Whatever else reaches it, a stopped timer stands still, and a running one that's struck fires.
+pub proof fn stops_and_strikes_are_obeyed(network: Network, cues: [Cue], index: Int, tick: Int) {
+  require 0 <= index < network.timers.size, tick > 0
+  claim if is_stopped(cues, index, tick) {
+    not fires(network, cues, index, tick)
+      and (retuning(cues, index, tick) is not none
+        or phase_after(network, cues, index, tick) == phase_after(network, cues, index, tick - 1))
+  } else if has_cue(cues, index, tick, :strike) {
+    fires(network, cues, index, tick)
+  }
+
+  phases_stay_in_the_cycle(network, cues, index, tick - 1)
+  timers_follow_their_pulses(network, cues, index, tick)
+}
+
 // The timer has no cue in the ticks after `after` and up to `until`.
 pub spec fn is_left_alone(cues: [Cue], timer: Int, after: Int, until: Int) -> Bool {
   every cue in cues { not (cue.timer == timer and after < cue.tick <= until) }
@@ -322,4 +340,17 @@ pub proof fn later_cues_leave_the_past(network: Network, cues: [Cue], more: [Cue
   }
 
   alike_cues_play_alike(network, cues, cues + more, now)
+}
+
+pub proof fn cue_order_is_forgotten(network: Network, a: [Cue], b: [Cue], until: Int) {
+  require until >= 0, is_permutation(a, b), none_clash(a)
+  claim every tick in 0..=until { play_alike(network, a, b, tick) }
+
+  prove every tick in 1..=until {
+    every timer in 0..network.timers.size { cue_alike(a, b, timer, tick) }
+  } by {
+    shuffled_cues_are_alike(a, b, timer, tick)
+  }
+
+  alike_cues_play_alike(network, a, b, until)
 }

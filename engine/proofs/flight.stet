@@ -212,3 +212,11 @@ proof fn sorted_firings_agree(a: [(Int, Int)], b: [(Int, Int)]) {
 
   if is_permutation(a, b) { permutation_sorted(a, b, (x, y) => x < y) }
 }
+
+// There's only one way to list the same pulses in order.
+internal proof fn listings_agree(a: [Pulse], b: [Pulse]) {
+  require are_in_order(a), are_in_order(b), is_permutation(a, b)
+  claim a == b
+
+  permutation_sorted(a, b, (x, y) => listing_order(x) < listing_order(y))
+}
