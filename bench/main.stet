@@ -1,6 +1,6 @@
 // Times runs of networks that are large or awkward in different ways.
 
-import pulses { Link, Network, Response, Timer }
+import pulses { Action, Cue, Link, Network, Player, Response, Timer }
 import random
 
 fn fireflies(count: Int, edit rng: random.Rng) -> List<Timer> {
@@ -48,10 +48,44 @@ fn time(name: Str, network: Network, until: pulses.Tick) {
   Console.print("{name}: {firings.with_commas()} firings, {outcome}, {elapsed.ms()} ms")
 }
 
+// A million cues of all kinds, one for each tick.
+fn many_cues(timers: Int) -> List<Cue> {
+  var rng = random.new(2)
+  actions: List<Action> = [:tap, :strike, :retune(1_000_000, []), :stop, :start]
+  List.filled_by(1_000_000, index => Cue {
+    tick: index + 1,
+    timer: rng.below(timers),
+    action: actions[rng.below(5)],
+  })
+}
+
+// The timers are so slow that nearly all of the time goes on the cues.
+fn time_cues(timers: Int) {
+  network = Network(List.filled(timers, Timer { period: 1_000_000 }), [])
+  var cues = many_cues(timers), player = Player(network), rng = random.new(3)
+  start = Clock.monotonic()
+  for cue in cues {
+    player.cue(cue)
+    player.skip(cue.tick)
+  }
+
+  live = Clock.monotonic() - start
+  rng.shuffle(edit cues)
+  again = Clock.monotonic()
+  player = Player.with_cues(network, cues)
+  player.skip(cues.size)
+  listed = Clock.monotonic() - again
+  Console.print(
+    "1,000,000 cues for {timers.with_commas()} timers: {live.ms()} ms live, {listed.ms()} ms as a list"
+  )
+}
+
 fn main() {
   time("100 timers with 4 links each", scattered(100, 4, 300), 10_000_000)
   time("100,000 timers with 8 links each", scattered(100_000, 8, 30), 10_000)
   time("1,000 timers with 1,000 links each", scattered(1000, 1000, 0), 100_000)
   time("a chain of 1,000,000 timers", chain(1_000_000), 30)
   time("an echo of 400,000 ticks", long_echo(400_000), 1_000_000)
+  time_cues(100)
+  time_cues(100_000)
 }
