@@ -53,7 +53,7 @@ fn obey_next(network: Network, tick: Int, edit cycles: Cycles, edit sheet: Sheet
 //
 // The order of the work within a tick can't matter, because every pulse that reaches a timer goes
 // through the same table. Only their number counts, and more of them never undo a firing.
-internal fn play_tick(
+internal inline fn play_tick(
   network: Network,
   cues: ProofOnly<List<Cue>>,
   tick: Int,
