@@ -199,8 +199,6 @@ internal proof fn later_cues_are_alike(cues: [Cue], more: [Cue], timer: Int, tic
   if more.last() is some(last) {
     rest = more[..more.size - 1]
     later_cues_are_alike(cues, rest, timer, tick)
-    one_more_cue(cues + rest, last, timer, tick)
-    prove cues + rest + [last] == cues + more
   }
 }
 
@@ -211,9 +209,6 @@ internal proof fn shuffled_cues_are_alike(a: [Cue], b: [Cue], timer: Int, tick: 
   prove every action: Action {
     has_cue(a, timer, tick, action) == has_cue(b, timer, tick, action)
   }
-
-  prove taps(a, timer, tick) == taps(b, timer, tick)
-  prove (retuning(a, timer, tick) is none) == (retuning(b, timer, tick) is none)
 
   if retuning(a, timer, tick) is some(ours) and retuning(b, timer, tick) is some(theirs) {
     prove has_cue(a, timer, tick, :retune(theirs.period, theirs.responses))

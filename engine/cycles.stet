@@ -125,14 +125,7 @@ internal fn Cycles.receive_all(edit self, network: Network, links: [Link], tick:
   claim @are_at(network, tick) and @last_fired == old @last_fired
   claim are_set_alike(self, old self) and have_heard(network, old self, self, links, tick)
 
-  for done, link in links {
-    invariant @are_at(network, tick) and @last_fired == old @last_fired
-    invariant are_set_alike(self, old self)
-      and have_heard(network, old self, self, links[..done], tick)
-
-    @receive(network, link, tick)
-  }
-
+  for link in links { @receive(network, link, tick) }
   @work = @work +% u64(links.size)
 }
 

@@ -206,7 +206,6 @@ internal fn Player.seek(edit self, target: Player, until: Tick, max_work: u64? =
   for reached in start..until + 1 {
     // Each event took at least a tick.
     invariant @is_same_show(old self) and reached <= @now <= max(start, until)
-    invariant start < @now or @work() == work_before
 
     // No tick that has been left behind was a match.
     invariant is_not_seen(@network, @given(), target.now, start, @now - 1)
@@ -541,8 +540,6 @@ pub proof fn same_cues_give_the_same_beats(
     every timer: Int {
       fires(a.network, a.given(), timer, tick) == fires(a.network, b.given(), timer, tick)
     }
-  } by {
-    prove rules.play_alike(a.network, a.given(), b.given(), tick)
   }
 }
 
@@ -558,15 +555,8 @@ pub proof fn same_cues_give_the_same_snapshot(
   claim ours == theirs
 
   rules.cue_order_is_forgotten(a.network, a.given(), b.given(), a.now)
-  prove rules.play_alike(a.network, a.given(), b.given(), a.now)
-  prove ours.phases == theirs.phases
-    and ours.periods == theirs.periods
-    and ours.stopped == theirs.stopped
   prove every pulse: Pulse {
     ours.in_flight.count_of(pulse) == theirs.in_flight.count_of(pulse)
-  } by {
-    sent = a.now + pulse.ticks_left - pulse.link.delay
-    prove if 0 <= sent <= a.now { rules.play_alike(a.network, a.given(), b.given(), sent) }
   }
 
   listings_agree(ours.in_flight, theirs.in_flight)

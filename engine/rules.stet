@@ -323,8 +323,6 @@ pub proof fn alike_cues_play_alike(network: Network, a: [Cue], b: [Cue], until: 
   if until > 0 {
     alike_cues_play_alike(network, a, b, until - 1)
     next_ticks_play_alike(network, a, b, until)
-  } else {
-    prove play_alike(network, a, b, 0)
   }
 }
 

@@ -81,17 +81,7 @@ internal fn Sheet.next_tick(self) -> Int? {
     }
   }
 
-  prove every timer: Int {
-    every tick: Int {
-      if @is_waiting(timer, tick) {
-        @queue.items().count_of((tick, timer)) == 1 and @queue.items().has((tick, timer))
-      }
-    }
-  }
-
-  first = try @queue.peek()
-  prove @queue.items().count_of(first) > 0 and @is_waiting(first.1, first.0)
-  first.0
+  (try @queue.peek()).0
 }
 
 // Keeps all of the cues, or none of them.

@@ -27,8 +27,8 @@ internal inline fn play_cues(network: Network, tick: Int, edit cycles: Cycles, e
 
   proof cues_begin(network, tick, cycles, sheet)
   while sheet.next_tick() == tick {
-    invariant identical(sheet.given, old sheet.given)
-      and are_partly_cued(network, tick, cycles, sheet)
+    // Each timer has either obeyed its cues, or is still as the tick before left it.
+    invariant are_partly_cued(network, tick, cycles, sheet)
     decreases sheet.size()
 
     obey_next(network, tick, edit cycles, edit sheet)
@@ -42,7 +42,6 @@ fn obey_next(network: Network, tick: Int, edit cycles: Cycles, edit sheet: Sheet
   claim are_partly_cued(network, tick, cycles, sheet)
 
   (timer, plan) = sheet.take_next()
-  prove 0 <= timer < network.timers.size
   proof rules.phases_stay_in_the_cycle(network, sheet.given, timer, tick - 1)
   cycles.obey(network, timer, plan, tick)
   prove has_obeyed(network, sheet.given, cycles, timer, tick)
@@ -117,11 +116,6 @@ inline fn fire_next(
   prove every link in network.links {
     has_landed(network, cues, tick, flight, fired + [timer], link)
       == has_landed(network, cues, tick, old flight, fired, link)
-  }
-
-  prove every index in 0..network.timers.size {
-    heard(network, cues, tick, flight, fired + [timer], index)
-      == heard(network, cues, tick, old flight, fired, index)
   }
 
   timer

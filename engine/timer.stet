@@ -59,7 +59,6 @@ internal fn Timer.nudged_times(self, phase: Int, count: Int) -> Int {
 
   var reached = phase
   for done in 0..count {
-    invariant 0 <= reached <= @period
     invariant if @is_valid() { reached == @after_pulses(phase, done) }
 
     if reached < @period { reached = @nudged(reached) }

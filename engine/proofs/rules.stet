@@ -166,10 +166,7 @@ pub proof fn settings_last(network: Network, cues: [Cue], timer: Int, after: Int
   claim tuning(network, cues, timer, tick) == tuning(network, cues, timer, after)
   claim is_stopped(cues, timer, tick) == is_stopped(cues, timer, after)
 
-  if after < tick {
-    prove not is_cued(cues, timer, tick)
-    settings_last(network, cues, timer, after, tick - 1)
-  }
+  if after < tick { settings_last(network, cues, timer, after, tick - 1) }
 }
 
 pub proof fn uncued_phase_grows(network: Network, cues: [Cue], timer: Int, tick: Int) {
@@ -188,6 +185,7 @@ pub proof fn settings_are_final(network: Network, cues: [Cue], a: Int, b: Int) {
     tuning(network, cues, timer, a) == tuning(network, cues, timer, b)
       and is_stopped(cues, timer, a) == is_stopped(cues, timer, b)
   } by {
+    // No timer has a cue between the two.
     settings_last(network, cues, timer, min(a, b), max(a, b))
   }
 }
@@ -204,9 +202,6 @@ proof fn same_phases_are_reached(network: Network, cues: [Cue], a: Int, b: Int, 
   settings_are_final(network, cues, a + 1, b + 1)
   prove every timer in 0..network.timers.size {
     phase_when_cued(network, cues, timer, a + 1) == phase_when_cued(network, cues, timer, b + 1)
-  } by {
-    uncued_phase_grows(network, cues, timer, a + 1)
-    uncued_phase_grows(network, cues, timer, b + 1)
   }
 
   prove every link in network.links {
@@ -250,16 +245,6 @@ proof fn alike_phases_are_reached(network: Network, a: [Cue], b: [Cue], tick: In
         == phase_reached(network, b, timer, tick, fired)
   }
 
-  prove play_alike(network, a, b, tick - 1)
-  prove every timer in 0..network.timers.size {
-    tuning(network, a, timer, tick) == tuning(network, b, timer, tick)
-      and is_stopped(a, timer, tick) == is_stopped(b, timer, tick)
-  }
-
-  prove every timer in 0..network.timers.size {
-    phase_when_cued(network, a, timer, tick) == phase_when_cued(network, b, timer, tick)
-  }
-
   prove every link in network.links {
     delivers(network, a, link, tick, fired) == delivers(network, b, link, tick, fired)
   }
@@ -276,6 +261,5 @@ proof fn next_ticks_play_alike(network: Network, a: [Cue], b: [Cue], tick: Int) 
   alike_phases_are_reached(network, a, b, tick, fired_a)
   alike_phases_are_reached(network, a, b, tick, fired_b)
   none_fire_outside(network, a, tick, fired_b)
-  settled_tick_is_complete(network, a, tick, fired_a)
   settled_tick_is_complete(network, b, tick, fired_a)
 }

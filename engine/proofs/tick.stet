@@ -48,8 +48,6 @@ proof fn uncued_timers_have_obeyed(network: Network, cues: [Cue], cycles: Cycles
   claim cycles.are_at(network, tick)
   claim every timer in 0..network.timers.size {
     is_cued(cues, timer, tick) or has_obeyed(network, cues, cycles, timer, tick)
-  } by {
-    if not is_cued(cues, timer, tick) { rules.uncued_phase_grows(network, cues, timer, tick) }
   }
 
   prove every timer in 0..network.timers.size {
@@ -65,9 +63,6 @@ proof fn cues_begin(network: Network, tick: Int, cycles: Cycles, sheet: Sheet) {
   claim are_partly_cued(network, tick, cycles, sheet)
 
   uncued_timers_have_obeyed(network, sheet.given, cycles, tick)
-  prove every timer in 0..network.timers.size {
-    sheet.is_waiting(timer, tick) == is_cued(sheet.given, timer, tick)
-  }
 }
 
 // What's true in the middle of a tick, when `fired` have fired so far.
@@ -257,17 +252,6 @@ internal proof fn later_cues_are_followed(
   claim follow_the_rules(network, cues + more, cycles, flight, now)
 
   rules.later_cues_leave_the_past(network, cues, more, now)
-  prove rules.play_alike(network, cues, cues + more, now)
-  prove every link in network.links {
-    every arrival: Int {
-      is_in_flight(network, cues, link, now, arrival)
-        == is_in_flight(network, cues + more, link, now, arrival)
-    }
-  } by {
-    prove if 0 <= arrival - link.delay <= now {
-      rules.play_alike(network, cues, cues + more, arrival - link.delay)
-    }
-  }
 }
 
 internal proof fn events_are_ahead(
@@ -312,8 +296,6 @@ internal proof fn time_passes(
   if now < later {
     time_passes(network, cues, cycles, flight, now, later - 1)
     uncued_timers_have_obeyed(network, cues, cycles, later)
-    prove every timer in 0..network.timers.size { not is_cued(cues, timer, later) }
-    tick_begins(network, cues, later, cycles, flight)
     tick_ends(network, cues, later, cycles, flight, [])
   }
 }
@@ -333,12 +315,6 @@ internal proof fn rest_lasts(
   claim is_same_state(network, cues, later, now) and is_same_state(network, cues, now, later)
 
   time_passes(network, cues, cycles, flight, now, later)
-  next_arrival_is_earliest(flight, network)
-  prove every timer in 0..network.timers.size {
-    phase_after(network, cues, timer, later) == phase_after(network, cues, timer, now)
-  }
-
-  prove rules.have_same_pulses(network, cues, later, now)
 }
 
 // After their cues, two players that are in the same state have the same firings in flight,
@@ -406,8 +382,6 @@ internal proof fn same_firings_send_the_same_pulses(
       if network.links.last_where(other => other.from == link.from) is some(slowest) {
         later = ticks_left + slowest.delay - link.delay
         slowest_pulses_agree(network, a_flight, a, b_flight, b, slowest, later)
-        prove is_in_flight(network, cues, slowest, a, a + later)
-          == is_in_flight(network, cues, slowest, b, b + later)
       }
     }
   }
@@ -437,9 +411,6 @@ proof fn same_phases_are_due_as_soon(
   claim is_due_as_soon(cycles, now, other, other_now)
 
   rules.settings_are_final(network, cues, now, other_now)
-  first = other.agenda.earliest_timer()
-  prove has_played(network, cues, cycles, first, now)
-    and has_played(network, cues, other, first, other_now)
 }
 
 internal spec fn arrives_as_soon(flight: Flight, now: Int, other: Flight, other_now: Int) -> Bool {
