@@ -1,6 +1,6 @@
 # pulses
 
-A Stet package that runs networks of firefly-like timers, which nudge one another when they fire. Lights or drums can use it to find a common beat without a conductor. It jumps from one event to the next in whole ticks, and returns the firings, the groups that fire together and any exact repetition.
+A Stet package that runs networks of firefly-like timers, which nudge one another when they fire. Lights or drums can use it to find a common beat without a conductor. It jumps from one event to the next in whole ticks, and returns the firings, the groups that fire together and any exact repetition. Cues let a visitor or a drummer join in while it plays.
 
 Add it to a program with `stet add PATH/TO/THIS/FOLDER local/pulses`.
 
@@ -54,11 +54,14 @@ Locked from tick 40, repeating every 12 ticks.
 | `Network(timers, links)` | Checks them, and fails with a `Problem` that says what's wrong. Timers go by their positions in the list. |
 | `run(network, until)` | Plays ticks 1 to `until`, and returns the `beats`, the `groups` and any `lock`. |
 | `find_lock(network, until)` | Returns just the lock, and stops soon after it finds one. |
+| `run_with_cues(network, cues, until)`, `find_lock_with_cues(network, cues, until)` | Do the same with a list of cues, or fail with a `Refusal`. |
 | `groups_in(beats)` | Returns the groups in any beats that you choose. They may have gaps, overlap or be out of order. |
 | `Player(network)` | Starts at tick 0, for live use. It keeps no history, and its `now` is the last tick played. |
-| `player.next_beat(until)` | Moves to the next firing, or returns none if there isn't one by `until`, which you can leave out. |
+| `Player.with_cues(network, cues)` | Does the same with cues waiting, or fails with a `Refusal`. |
+| `player.cue(cue)`, `player.cue_all(cues)` | Accept more cues for ticks after `now`, or fail with a `Refusal`. |
+| `player.next_beat(until)` | Moves to the next firing, or if there isn't one by `until`, moves to `until` and returns none. Left out, `until` is the last tick there is. |
 | `player.play(until)`, `player.skip(until)` | Move up to a tick, with or without returning the beats on the way. A tick that has passed does nothing. |
-| `player.snapshot()` | Returns each timer's phase and the pulses in flight, such as for drawing a frame. |
+| `player.snapshot()` | Returns each timer's phase, its present period and whether it's stopped, and the pulses in flight, such as for drawing a frame. |
 
 ## How a network behaves
 
@@ -66,29 +69,102 @@ Locked from tick 40, repeating every 12 ticks.
 - **Links.** A firing sends a pulse along each of the timer's links, which arrives `delay` ticks later. With no delay it arrives in the same tick, and can set off a chain of triggers. A link goes one way, and may lead back to its sender. A link that's given twice carries two pulses.
 - **Tables.** Each `Response` covers the phases from its `from_phase` up to the next row's, so rows go in rising order. A pulse adds that row's `shift` to the phase, and does nothing before the first row. Reaching the period fires the timer at once, with nothing carried over. Holding back stops at phase 0. A phase grows before that tick's pulses arrive, so the first of them finds it at 1 or more.
 - **Ties.** Pulses that arrive together apply one after another, and each looks up the phase that the last one left. Once a timer reaches its period, it ignores the rest of that tick's pulses.
-- **Locks.** A run has locked if all phases and pulses in flight after tick `start + length` are as they were after tick `start`. The lock has the earliest such start, the shortest length and the `beats` between them, which then loop forever. Locked doesn't mean in unison: unlinked timers with periods 4 and 6 lock with a length of 12.
+- **Locks.** A run has locked if all phases and pulses in flight after tick `start + length` are as they were after tick `start`. The lock has the earliest such start from the last cue on, the shortest length and the `beats` between them, which then loop forever. Locked doesn't mean in unison: unlinked timers with periods 4 and 6 lock with a length of 12.
 - **Groups.** A group is the timers that fire on exactly the same ticks. `run` looks at the lock's beats, or if there's no lock, at the second half of the run. Those groups are only a guess: timers that met once by chance can be in one, and timers that fell into step late aren't. A timer that fires on its own is a group of one, and a silent one is in none.
 
-Periods, delays and runs can be up to 10^18 ticks (`max_tick`). The cost of playing depends on the firings and pulses, and not on the ticks between them. Looking for a lock plays them a few times more, or some dozens of times if they come in a burst before a very long silence. In bench/main.stet, a `run` of a million firings takes about 1 s with 100 timers and 400 links, and 5 s with 100,000 timers and 800,000 links. `run` keeps every beat, so use a `Player` for a show that doesn't end.
+## Cues
+
+A `Cue` names a tick from 1 to 10^18, a timer and one of these actions:
+
+| Action | What it does |
+|-|-|
+| `:tap` | The timer receives one pulse, as from a link. Two taps are two pulses. |
+| `:strike` | The timer fires, whatever its phase and table. It sends its pulses as usual, and can set off a chain. |
+| `:retune(period, responses)` | The timer has this period and table from that tick on. It keeps its phase, cut down to the new period less one if it's more. |
+| `:stop` | The timer's phase stands still. It doesn't fire, and pulses, taps and strikes that reach it are lost. Pulses that it has sent still arrive, and it can be retuned. |
+| `:start` | A stopped timer goes on from its phase. Starting a running timer, or stopping a stopped one, does nothing. |
+
+In a tick, retunes, stops and starts come first. Then phases grow, and then strikes, taps and pulses arrive. This is demo/live.stet:
+
+```stet
+import local/pulses { Cue, Link, Network, Player, Response, Timer }
+
+fn play_to(edit player: Player, until: pulses.Tick) {
+  for beat in player.play(until) { Console.print("tick {beat.tick}: {beat.timers}") }
+}
+
+fn main() {
+  // Any pulse fires either of these, so timer 1 answers timer 0 after 5 ticks.
+  responses: List<Response> = [Response { from_phase: 0, shift: 100 }]
+  network = Network(
+    [Timer { period: 10, responses }, Timer { period: 20, responses }],
+    [Link { from: 0, to: 1, delay: 5 }],
+  )
+
+  // A change of tempo is planned from the start.
+  var player =
+    Player.with_cues(network, [Cue { tick: 21, timer: 0, action: :retune(8, responses) }])
+  play_to(edit player, 16)
+
+  // The drummer taps along, and drops a voice.
+  player.cue(Cue { tick: player.now + 1, timer: 0, action: :tap })
+  player.cue(Cue { tick: 26, timer: 1, action: :stop })
+  play_to(edit player, 40)
+
+  // This one comes too late, and the show goes on without it.
+  player.cue(Cue { tick: 40, timer: 1, action: :start }) catch refusal {
+    Console.print("refused {refusal}")
+  }
+
+  frame = player.snapshot()
+  Console.print("phases {frame.phases}, periods {frame.periods}, stopped {frame.stopped}")
+}
+```
+```text
+tick 10: [0]
+tick 15: [1]
+tick 17: [0]
+tick 22: [1]
+tick 25: [0]
+tick 33: [0]
+refused cue 0, for timer 1 at tick 40: the player has already reached that tick
+phases [7, 3], periods [8, 20], stopped [false, true]
+```
+
+- **Order.** Cues can be given in any order, beforehand or live. A copy of a player has its waiting cues, and takes new ones on its own.
+- **Refusals.** A `Refusal` has the `cue`, its `position` in your list and the `problem`. That's an unknown timer, a tick that's out of range or that the player has reached, a period or table that a new timer would be refused for, or a clash. A stop clashes with a start, and a retune with a different retune, for one timer in one tick, counting cues that are waiting. None of a refused list is kept.
+- **Locks.** A lock starts no earlier than the last cue's tick, even if that cue does nothing, so a run that ends before then has none. If every timer is stopped, the network locks once its pulses have landed, with a length of 1, no beats and no groups.
+- **In a live show, give `next_beat` an `until`.** Without one, a player with nothing left to fire moves to the last tick, and any more cues are too late.
+
+## Limits
+
+Periods, delays and runs can be up to 10^18 ticks (`max_tick`). The cost of playing depends on the firings, pulses and cues, and not on the ticks between them. Looking for a lock plays them a few times more, or some dozens of times if they come in a burst before a very long silence. In bench/main.stet, a `run` of a million firings takes about 1 s with 100 timers and 400 links, and 5 s with 100,000 timers and 800,000 links. `run` keeps every beat, so use a `Player` for a show that doesn't end.
+
+- A cue's cost doesn't grow with the show's age, and grows only with the logarithm of the timers and the cues that are waiting. A player forgets the cues that it has played. Giving and playing a million takes about 0.2 s one at a time, and 1 s as one shuffled list.
+- `skip` plays every event, and doesn't jump over the laps of a lock. One timer with a period of 997 takes about 20 s to skip to tick 10^12, so count a show's ticks from its own start. A search for a lock likewise plays every event before the last cue.
+- `find_lock` has no limit on its work but `until`. Four unlinked timers with periods near 1,000 lock after 10^12 ticks, and with a far `until` it plays all of them, which takes minutes.
+- `until` has to be a `Tick`, from 0 to `max_tick`. Your program checks that as it makes the call, and panics if it isn't, so use `Tick.of(n)` on a number from outside.
 
 ## What's proved, and what's tested
 
-engine/rules.stet states "How a network behaves" one tick at a time, and shares no code with the player. These are proved for every network and every run:
+engine/rules.stet states "How a network behaves" and what cues do, one tick at a time, and shares no code with the player. These are proved for every network, any accepted cues and every run, and what's said of `run` and `find_lock` goes for their versions with cues:
 
-- **Firings.** `run`, `play` and `next_beat` return exactly the firings that those rules give, in order. So every pulse arrives once and on time, and does what its receiver's table says. Timers can't set one another off in a circle that nothing started.
-- **No timer fires twice in one tick,** and one that no link reaches fires exactly when its own period says.
-- **Players.** `play` and `skip` stop at the tick that you give, and `next_beat` at the first firing up to it. None of them goes back. After any mix of them, a snapshot has exactly the phases and the pulses in flight at `now`.
-- **Locks.** `run` and `find_lock` return a lock exactly when all phases and pulses in flight have recurred by `until`. It has the earliest start and the shortest length. Its beats are the firings of one lap, and every later lap has the same ones.
+- **Firings.** `run`, `play` and `next_beat` return exactly the firings that those rules give, in order. So every pulse arrives once and on time, and does what its receiver's table says, unless that timer is stopped. Timers can't set one another off in a circle that nothing started.
+- **No timer fires twice in one tick,** and between its own cues, a running one that no link reaches fires exactly when its period says.
+- **Cues.** A stopped timer never fires, and only a retune changes its phase. A running timer that's struck fires. The same accepted cues give the same beats and snapshots, in any order, and whether beforehand or live. A player holds only the cues that it hasn't played.
+- **Refusals.** A list is accepted exactly when each cue is valid, is after the player's tick and clashes with none. Otherwise the refusal names the first that's wrong, and the player is unchanged.
+- **Players.** `play` and `skip` stop at the tick that you give, and `next_beat` at the first firing up to it. None of them goes back. After any mix of them, a snapshot has exactly the phases, periods, stopped timers and pulses in flight at `now`.
+- **Locks.** `run` and `find_lock` return a lock exactly when all phases and pulses in flight have recurred between the last cue's tick and `until`. From there, it has the earliest start and the shortest length. Its beats are the firings of one lap, and unless more cues are given, every later lap has the same ones.
 - **Groups.** For any beats, each timer that fires is in one group, with just the timers that fire on the same ticks. `run` gives the groups of the lock's beats, which never part after its start, or else those of the run's second half.
-- **Networks.** One is accepted exactly when its timers and links are valid, and keeps them all. The same links in any order then give the same network, beats, groups and lock.
+- **Networks.** One is accepted exactly when its timers and links are valid, and keeps them all. The same links in any order then give the same network, and so the same beats, groups and lock.
 - **No call panics or loops forever.**
 
 Where the proofs stop:
 - They don't limit time or memory, and a program can still run out of either. A call has to play each event up to `until`, which takes very long for a busy network and a far tick, even once it has locked. So does `find_lock` if there's no early lock.
-- `until` has to be a `Tick`, from 0 to `max_tick`. Your program checks that as it makes the call, and panics if it isn't, so use `Tick.of(n)` on a number from outside.
+- The check that `until` is a `Tick` is in your program, so its panic isn't covered.
 
 Only tested:
 - That engine/rules.stet says what this page does. The package is compared with a second model, tests/model.tests, which plays every tick and remembers every state, and with examples worked by hand.
-- Which `Problem` a bad network fails with, and its wording.
+- Which `Problem` a bad network fails with, which `problem` a refusal gives, and their wording.
 - The order of the pulses in a snapshot.
-- That long silences, delays and chains of triggers are quick, that `find_lock` stops soon after a lock, and that pulses still in flight don't add to the cost of finding one. The times above are measured by hand.
+- That long silences, delays and chains of triggers are quick, that `find_lock` stops soon after a lock, and that pulses still in flight don't add to the cost of finding one. That a cue's cost doesn't grow with the show's age or in step with the timers or the waiting cues, and that stopped timers don't slow the search for a lock. The times above are measured by hand.
