@@ -84,6 +84,13 @@ internal fn Sheet.next_tick(self) -> Int? {
   (try @queue.peek()).0
 }
 
+// Counts the plans that are waiting.
+internal fn Sheet.size(self) -> Int {
+  claim result > 0 or @next_tick() is none
+
+  @plans.size
+}
+
 // Keeps all of the cues, or none of them.
 internal fn Sheet.add_all(edit self, network: Network, now: Int, cues: [Cue]) fails Refusal {
   proved require @is_at(network, now)
@@ -184,8 +191,6 @@ internal spec fn Sheet.is_at(self, network: Network, now: Int) -> Bool {
     cue.is_valid(network) and @is_waiting(cue.timer, cue.tick) == (cue.tick > now)
   }
 }
-
-internal spec fn Sheet.size(self) -> Int { @plans.size }
 
 internal spec fn Sheet.is_waiting(self, timer: Int, tick: Int) -> Bool {
   opaque

@@ -26,11 +26,13 @@ internal inline fn play_cues(network: Network, tick: Int, edit cycles: Cycles, e
   claim are_cued(network, sheet.given, cycles, tick)
 
   proof cues_begin(network, tick, cycles, sheet)
-  while sheet.next_tick() == tick {
+  waiting = sheet.size()
+  for done in 0..waiting {
     // Each timer has either obeyed its cues, or is still as the tick before left it.
     invariant are_partly_cued(network, tick, cycles, sheet)
-    decreases sheet.size()
+    invariant sheet.size() <= waiting - done
 
+    if sheet.next_tick() != tick { break }
     obey_next(network, tick, edit cycles, edit sheet)
   }
 }
