@@ -209,9 +209,4 @@ internal proof fn shuffled_cues_are_alike(a: [Cue], b: [Cue], timer: Int, tick: 
   prove every action: Action {
     has_cue(a, timer, tick, action) == has_cue(b, timer, tick, action)
   }
-
-  if retuning(a, timer, tick) is some(ours) and retuning(b, timer, tick) is some(theirs) {
-    prove has_cue(a, timer, tick, :retune(theirs.period, theirs.responses))
-    prove ours.period == theirs.period and ours.responses == theirs.responses
-  }
 }

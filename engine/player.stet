@@ -536,11 +536,6 @@ pub proof fn same_cues_give_the_same_beats(
   claim are_the_beats(b.its_network(), b.given(), after, until, beats)
 
   rules.cue_order_is_forgotten(a.network, a.given(), b.given(), until)
-  prove every tick in after + 1..=until {
-    every timer: Int {
-      fires(a.network, a.given(), timer, tick) == fires(a.network, b.given(), timer, tick)
-    }
-  }
 }
 
 pub proof fn same_cues_give_the_same_snapshot(
