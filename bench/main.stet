@@ -75,9 +75,8 @@ fn time_cues(timers: Int) {
   player = Player.with_cues(network, cues)
   player.skip(cues.size)
   listed = Clock.monotonic() - again
-  Console.print(
-    "1,000,000 cues for {timers.with_commas()} timers: {live.ms()} ms live, {listed.ms()} ms as a list"
-  )
+  name = "1,000,000 cues for {timers.with_commas()} timers"
+  Console.print("{name}: {live.ms()} ms live, {listed.ms()} ms as a list")
 }
 
 fn main() {
