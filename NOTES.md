@@ -1,8 +1,8 @@
 # Notes
 
 ## Open questions
-The ticket for cues leaves this open. It has the answer that the package gives today.
-- **Where should `next_beat()` with no `until` leave a player that has nothing left to fire?** At the last tick, 10^18, as it always has. But now that every timer can be stopped, a live show can get there by accident, and every later cue is then refused as too late. README.md tells live callers to pass `until`. The alternative is to stay put.
+The ticket for strengths leaves this open. It has the answer that the package gives today.
+- **In what order do taps of different strengths apply, when they share a timer and a tick?** Softest first, with a plain tap counting as 100. The order matters: at phase 4 with the table 0: +2, 6: +10, taps of 50 and then 150 leave phase 8, and the other way round leave 12. It can't be the order in which they were given, because of rule 12. The alternatives are hardest first, or to refuse them as a clash.
 
 ## Rules that must always hold
 1. Whatever the cues, no timer fires twice in one tick.
@@ -19,12 +19,15 @@ The ticket for cues leaves this open. It has the answer that the package gives t
 12. The same accepted cues give the same beats and snapshots, in whatever order they're given, and whether beforehand or live.
 13. A refused list of cues changes nothing.
 14. Giving and playing a cue takes no longer as a show grows old, and doesn't visit every timer. A player forgets the cues that it has played.
+15. A tap of strength 100 does exactly what a plain tap does.
+16. However hard a tap is, the timer's phase stays inside its cycle.
 
 ## Other rules
 - Pulses that reach a timer in the same tick apply one after another, each looking up the phase that the last one left.
 - A timer can be held back to the start of its cycle, and no further.
 - In a run that hasn't locked, a group is the timers that fired on exactly the same ticks in its second half.
 - The pulses that a run returns are the firings. A snapshot lists the deliveries that are on their way.
+- Asked for its next beat with no `until`, a player with nothing left to fire moves to the last tick, 10^18.
 - `skip` plays every event, and doesn't jump over the laps of a lock.
 - `find_lock` has no limit on its work but `until`.
 - An `until` below 0 isn't a `Tick`, so the caller panics.
@@ -32,6 +35,10 @@ The ticket for cues leaves this open. It has the answer that the package gives t
 - A snapshot lists pulses by how soon they arrive, and then by sender, delay and receiver.
 - Pulses in flight count as the same only if their links have the same sender, receiver and delay, and they have as long to go. Those on their way to a stopped timer count too.
 - Of several mistakes in a network, the first timer's is reported. Links come after timers, by sender, delay and receiver.
-- Of several wrong cues in a list, the first is reported, and of two that clash, the later. A cue's timer is checked first, then its tick, its period and table, and any clash.
+- Of several wrong cues in a list, the first is reported, and of two that clash, the later. A cue's timer is checked first, then its tick, its strength or its period and table, and any clash.
 - Two retunes differ unless their periods and rows are equal, even if their tables would do the same.
 - A run or a search checks all of its cues, even those after `until`.
+- A tap's strength is a whole percentage from 0 to 1,000, and 100 if none is given. Any other is refused, even for a stopped timer.
+- A tap's shift is its row's shift times its strength, divided by 100 and rounded toward zero. Pulses from links have no strength.
+- A timer's taps in one tick apply softest first, and before that tick's pulses from links.
+- A tap of strength 0 is still a cue, so a lock starts no earlier than its tick.
