@@ -115,6 +115,12 @@ test "a player skips any silence at once, and can be started after it" {
   expect player.next_beat()?.tick == far + 7
 }
 
+test "with no limit, next_beat moves a player that has nothing left to fire to the last tick" {
+  var player = Player.with_cues(lone_timer(), [at(4, 0, :stop)])
+  expect player.next_beat() is none and player.now == max_tick
+  expect player.cue(at(max_tick, 0, :start)) fails Refusal { problem: :too_late, .. }
+}
+
 test "a network that's all stopped locks once its pulses have landed" {
   result = run_with_cues(lone_timer(), [at(14, 0, :stop)], max_tick)
   expect result.beats == [Beat { tick: 10, timers: [0] }] and result.groups == []
