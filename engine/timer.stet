@@ -1,9 +1,13 @@
-// One timer, and what a pulse does to its cycle.
+// One timer, and what a pulse or a tap does to its cycle.
 
 // The longest period, delay or run. A few of these have to add up within an Int.
 pub const max_tick = 1_000_000_000_000_000_000
 
 pub type Tick = Int where 0 <= it <= max_tick
+
+// A tap's strength is a percentage of the shift that a pulse would get.
+pub const plain_strength = 100
+pub const max_strength = 1000
 
 // A row of a timer's table. It covers the phases from `from_phase` up to the next row's, or to the
 // end of the cycle. A positive shift advances the cycle by that many ticks, and a negative one
@@ -46,9 +50,28 @@ internal fn Timer.nudged(self, phase: Int) -> Int {
   claim 0 <= result <= @period
   claim if @is_valid() { result == @after_pulse(phase) }
 
+  shift = @shift_at(phase) else return phase
+  phase + shift.clamp(-phase, @period - phase)
+}
+
+// Returns the phase after one tap.
+internal fn Timer.tapped(self, phase: Int, strength: Int) -> Int {
+  require 0 <= phase < @period
+  claim 0 <= result <= @period
+  claim if @is_valid() { result == @after_tap(phase, strength) }
+
+  shift = @shift_at(phase) else return phase
+
+  // The product may not fit in an Int, and a soft tap can bring a huge shift inside the cycle.
+  scaled = i128(shift) * strength / plain_strength
+  phase + Int(scaled.clamp(-phase, @period - phase))
+}
+
+// Returns the shift of the row that covers a phase, or none before the first row.
+inline fn Timer.shift_at(self, phase: Int) -> Int? {
   rows_begun = @responses.partition_point(response => response.from_phase <= phase)
-  if rows_begun == 0 { return phase }
-  phase + @responses[rows_begun - 1].shift.clamp(-phase, @period - phase)
+  if rows_begun == 0 { return none }
+  @responses[rows_begun - 1].shift
 }
 
 // Returns the phase after several pulses in one tick.
@@ -88,6 +111,16 @@ pub spec fn Timer.after_pulse(self, phase: Int) -> Int {
 
   row = @responses.last_where(response => response.from_phase <= phase)
   min(max(phase + (row?.shift else 0), 0), @period)
+}
+
+// A tap does the same with a percentage of that shift, rounded toward zero.
+pub spec fn Timer.after_tap(self, phase: Int, strength: Int) -> Int {
+  opaque
+
+  claim if 0 <= @period { 0 <= result <= @period }
+
+  row = @responses.last_where(response => response.from_phase <= phase)
+  min(max(phase + (row?.shift else 0) * strength / 100, 0), @period)
 }
 
 // Pulses that arrive together apply one after another, until the timer reaches its period.
