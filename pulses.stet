@@ -18,6 +18,9 @@ import ./engine/timer
 // The longest period, delay or run.
 pub const max_tick = timer.max_tick
 
+// The hardest tap, as a percentage of a plain one.
+pub const max_strength = timer.max_strength
+
 // Describing a network.
 pub type Timer = timer.Timer
 pub type Response = timer.Response

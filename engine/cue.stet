@@ -1,7 +1,7 @@
 // Something that's done to a timer from outside, and why it may be refused.
 
 import ./network { Network }
-import ./timer { Response, Timer, TimerProblem, max_tick }
+import ./timer { Response, Timer, TimerProblem, max_strength, max_tick }
 
 // `timer` is a position in the network's list.
 pub data Cue { tick: Int, timer: Int, action: Action }
@@ -9,6 +9,9 @@ pub data Cue { tick: Int, timer: Int, action: Action }
 pub type Action =
   // The timer receives one pulse, as from a link.
   | tap
+  // A tap whose shift is this percentage of its row's, from 0 to `max_strength`. A plain tap's
+  // is 100.
+  | tap_with(Int)
   // The timer fires, whatever its phase and table.
   | strike
   // The timer gets a new period and table. It keeps its phase, or the last of the new cycle.
@@ -27,6 +30,7 @@ pub type CueProblem =
   | unknown_timer
   | bad_tick
   | too_late
+  | bad_strength
   | bad_retune(TimerProblem)
   | clashing_retunes
   | stop_and_start
@@ -43,6 +47,7 @@ pub CueProblem is Shown {
       :unknown_timer => "there's no such timer"
       :bad_tick => "its tick must be from 1 to {max_tick}"
       :too_late => "the player has already reached that tick"
+      :bad_strength => "its strength must be from 0 to {max_strength}"
       :bad_retune(problem) => "{problem}"
       :clashing_retunes => "the timer has a different retune in that tick"
       :stop_and_start => "the timer can't be both stopped and started in one tick"
@@ -57,6 +62,7 @@ internal fn Cue.problem(self, network: Network, now: Int) -> CueProblem? {
   if not 0 <= @timer < network.timers.size { return :unknown_timer }
   if not 1 <= @tick <= max_tick { return :bad_tick }
   if @tick <= now { return :too_late }
+  if @action is :tap_with(strength) and not 0 <= strength <= max_strength { return :bad_strength }
   if @action is :retune(period, responses) {
     if (Timer { period, responses }).problem() is some(problem) { return :bad_retune(problem) }
   }
@@ -69,7 +75,17 @@ pub spec fn Cue.is_valid(self, network: Network) -> Bool {
 }
 
 pub spec fn Action.is_valid(self) -> Bool {
-  if self is :retune(period, responses) { (Timer { period, responses }).is_valid() }
+  match self {
+    :tap_with(strength) => 0 <= strength <= 1000
+    :retune(period, responses) => (Timer { period, responses }).is_valid()
+    else => true
+  }
+}
+
+pub spec fn Action.is_tap(self) -> Bool { self is :tap | :tap_with(_) }
+
+pub spec fn Action.strength(self) -> Int {
+  if self is :tap_with(strength) { strength } else { 100 }
 }
 
 pub spec fn Cue.is_for(self, timer: Int, tick: Int) -> Bool { @timer == timer and @tick == tick }
@@ -120,12 +136,15 @@ pub spec fn has_cue(cues: [Cue], timer: Int, tick: Int, action: Action) -> Bool 
   any cue in cues { cue.is_for(timer, tick) and cue.action == action }
 }
 
-pub spec fn taps(cues: [Cue], timer: Int, tick: Int) -> Int {
+// The strengths of its taps, in the order of the list.
+pub spec fn taps(cues: [Cue], timer: Int, tick: Int) -> [Int] {
   opaque
 
-  claim result >= 0 and (result == 0 or is_cued(cues, timer, tick))
+  claim result.size == 0 or is_cued(cues, timer, tick)
 
-  cues.count(cue => cue.is_for(timer, tick) and cue.action is :tap)
+  cues
+    .filter(cue => cue.is_for(timer, tick) and cue.action.is_tap())
+    .map(cue => cue.action.strength())
 }
 
 // The timer's new period and table, if it gets any.
@@ -171,7 +190,7 @@ pub spec fn cue_alike(a: [Cue], b: [Cue], timer: Int, tick: Int) -> Bool {
     and has_cue(a, timer, tick, :stop) == has_cue(b, timer, tick, :stop)
     and has_cue(a, timer, tick, :start) == has_cue(b, timer, tick, :start)
     and has_cue(a, timer, tick, :strike) == has_cue(b, timer, tick, :strike)
-    and taps(a, timer, tick) == taps(b, timer, tick)
+    and taps(a, timer, tick).sorted() == taps(b, timer, tick).sorted()
 }
 
 internal proof fn one_more_cue(cues: [Cue], cue: Cue, timer: Int, tick: Int) {
@@ -183,7 +202,9 @@ internal proof fn one_more_cue(cues: [Cue], cue: Cue, timer: Int, tick: Int) {
       == (has_cue(cues, timer, tick, action) or (is_its and cue.action == action))
   }
 
-  claim taps(more, timer, tick) == taps(cues, timer, tick) + Int(is_its and cue.action is :tap)
+  claim taps(more, timer, tick)
+    == taps(cues, timer, tick)
+      + if is_its and cue.action.is_tap() { [cue.action.strength()] } else { [] }
   claim if is_its and cue.action is :retune(period, responses) and cue.action.is_valid() {
     retuning(more, timer, tick) == Timer { period, responses }
   } else {

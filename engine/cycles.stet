@@ -62,8 +62,8 @@ internal fn Cycles.is_stopped(self, timer: Int) -> Bool {
   @agenda.ticks()[timer] > parked
 }
 
-// Carries out a timer's cues, before anything else happens in their tick. A tap is a pulse like any
-// other, so it makes no difference that the taps come first.
+// Carries out a timer's cues, before anything else happens in their tick. Its taps go softest
+// first, since the order in which they were given mustn't matter.
 internal fn Cycles.obey(edit self, network: Network, index: Int, plan: Plan, tick: Int) {
   proved require @are_at(network, tick) and tick > 0 and 0 <= index < network.timers.size
   proved require @last_fired[index] < tick and @phase(network, index, tick - 1) >= 0
@@ -93,10 +93,10 @@ internal fn Cycles.obey(edit self, network: Network, index: Int, plan: Plan, tic
     return
   }
 
-  phase = if plan.arrivals.has(:strike) {
+  phase = if plan.is_struck {
     timer.period
   } else {
-    timer.nudged_times(kept + 1, plan.arrivals.count(action => action is :tap))
+    timer.tapped_in_turn(kept + 1, plan.taps.sorted())
   }
 
   @agenda.reschedule(index, tick + timer.period - phase)
@@ -183,8 +183,8 @@ internal spec fn Cycles.phase(self, network: Network, timer: Int, tick: Int) -> 
 spec fn phase_by_plan(plan: Plan, timer: Timer, is_stopped: Bool, before: Int) -> Int {
   kept = min(before, timer.period - 1)
   if is_stopped { return kept }
-  if plan.arrivals.has(:strike) { return timer.period }
-  timer.after_pulses(kept + 1, plan.arrivals.count(action => action is :tap))
+  if plan.is_struck { return timer.period }
+  timer.after_taps(kept + 1, plan.taps.sorted())
 }
 
 // The same timers are stopped, and each has the same period and table.

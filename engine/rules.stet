@@ -170,7 +170,8 @@ pub spec fn phase_on_hearing(
   }
 }
 
-// Retunes, stops and starts come first. Then the phase grows, and strikes and taps arrive.
+// Retunes, stops and starts come first. Then the phase grows, and strikes and taps arrive, the
+// softest tap first.
 pub spec fn phase_when_cued(network: Network, cues: [Cue], timer: Int, tick: Int) -> Int {
   opaque
 
@@ -182,7 +183,7 @@ pub spec fn phase_when_cued(network: Network, cues: [Cue], timer: Int, tick: Int
   kept = min(phase_after(network, cues, timer, tick - 1), tuned.period - 1)
   if is_stopped(cues, timer, tick) { return kept }
   if has_cue(cues, timer, tick, :strike) { return tuned.period }
-  tuned.after_pulses(kept + 1, taps(cues, timer, tick))
+  tuned.after_taps(kept + 1, taps(cues, timer, tick).sorted())
 }
 
 pub spec fn pulses_for(network: Network, cues: [Cue], timer: Int, tick: Int, fired: [Int]) -> Int {

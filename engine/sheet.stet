@@ -5,7 +5,7 @@ import ./cue {
   none_clash, one_more_cue, retuning, taps,
 }
 import ./network { Network }
-import ./timer { Timer }
+import ./timer { Timer, plain_strength }
 
 // All of one timer's cues for one tick.
 internal data Plan {
@@ -13,8 +13,9 @@ internal data Plan {
   retuned: Timer? = none,
   // True for a stop, and false for a start.
   stops: Bool? = none,
-  // Its strikes and taps.
-  arrivals: List<Action> = [],
+  is_struck: Bool = false,
+  // The strengths of its taps, in the order that they were given.
+  taps: List<Int> = [],
 }
 
 fn Plan.clash(self, action: Action) -> CueProblem? {
@@ -34,7 +35,9 @@ fn Plan.add(edit self, cue: Cue, given: ProofOnly<List<Cue>>) {
 
   proof one_more_cue(given, cue, cue.timer, cue.tick)
   match cue.action {
-    :tap | :strike => @arrivals.push(cue.action)
+    :tap => @taps.push(plain_strength)
+    :tap_with(strength) => @taps.push(strength)
+    :strike => @is_struck = true
     :retune(period, responses) => @retuned = Timer { period, responses }
     :stop => @stops = true
     :start => @stops = false
@@ -211,6 +214,6 @@ internal spec fn Plan.stands_for(self, cues: [Cue], timer: Int, tick: Int) -> Bo
   @retuned == retuning(cues, timer, tick)
     and (@stops == true) == has_cue(cues, timer, tick, :stop)
     and (@stops == false) == has_cue(cues, timer, tick, :start)
-    and @arrivals.has(:strike) == has_cue(cues, timer, tick, :strike)
-    and @arrivals.count(action => action is :tap) == taps(cues, timer, tick)
+    and @is_struck == has_cue(cues, timer, tick, :strike)
+    and @taps == taps(cues, timer, tick)
 }

@@ -52,8 +52,9 @@ fn obey_next(network: Network, tick: Int, edit cycles: Cycles, edit sheet: Sheet
 // Returns the timers that fired. A pulse with no delay is due as soon as it's launched, so this
 // loop also follows chains of triggers.
 //
-// The order of the work within a tick can't matter, because every pulse that reaches a timer goes
-// through the same table. Only their number counts, and more of them never undo a firing.
+// The order of the work within a tick can't matter, because the taps are over, and every pulse
+// that reaches a timer goes through the same table. Only their number counts, and more of them
+// never undo a firing.
 internal inline fn play_tick(
   network: Network,
   cues: ProofOnly<List<Cue>>,

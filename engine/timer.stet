@@ -67,27 +67,27 @@ internal fn Timer.tapped(self, phase: Int, strength: Int) -> Int {
   phase + Int(scaled.clamp(-phase, @period - phase))
 }
 
+// Returns the phase after several taps in one tick, in the order of the list.
+internal fn Timer.tapped_in_turn(self, phase: Int, strengths: [Int]) -> Int {
+  require 0 <= phase <= @period
+  claim 0 <= result <= @period
+  claim if @is_valid() { result == @after_taps(phase, strengths) }
+
+  var reached = phase
+  for done, strength in strengths {
+    invariant if @is_valid() { reached == @after_taps(phase, strengths[..done]) }
+
+    if reached < @period { reached = @tapped(reached, strength) }
+  }
+
+  reached
+}
+
 // Returns the shift of the row that covers a phase, or none before the first row.
 inline fn Timer.shift_at(self, phase: Int) -> Int? {
   rows_begun = @responses.partition_point(response => response.from_phase <= phase)
   if rows_begun == 0 { return none }
   @responses[rows_begun - 1].shift
-}
-
-// Returns the phase after several pulses in one tick.
-internal fn Timer.nudged_times(self, phase: Int, count: Int) -> Int {
-  require 0 <= phase <= @period
-  claim 0 <= result <= @period
-  claim if @is_valid() { result == @after_pulses(phase, count) }
-
-  var reached = phase
-  for done in 0..count {
-    invariant if @is_valid() { reached == @after_pulses(phase, done) }
-
-    if reached < @period { reached = @nudged(reached) }
-  }
-
-  reached
 }
 
 pub spec fn Timer.is_valid(self) -> Bool {
@@ -132,6 +132,16 @@ pub spec fn Timer.after_pulses(self, phase: Int, count: Int) -> Int {
   if count <= 0 { return phase }
   before = @after_pulses(phase, count - 1)
   if before == @period { before } else { @after_pulse(before) }
+}
+
+// So do taps, in the order of the list.
+pub spec fn Timer.after_taps(self, phase: Int, strengths: [Int]) -> Int {
+  decreases strengths.size
+  claim if 0 <= phase <= @period { 0 <= result <= @period }
+
+  strength = strengths.last() else return phase
+  before = @after_taps(phase, strengths[..strengths.size - 1])
+  if before == @period { before } else { @after_tap(before, strength) }
 }
 
 pub proof fn pulses_add_up(timer: Timer, phase: Int, first: Int, more: Int) {

@@ -1,6 +1,6 @@
 import pulses {
   Beat, Cue, Link, Lock, Network, Player, Pulse, Refusal, Response, Snapshot, Timer, find_lock,
-  find_lock_with_cues, max_tick, run_with_cues,
+  find_lock_with_cues, max_strength, max_tick, run_with_cues,
 }
 import ./networks { at, shifted_by }
 
@@ -33,6 +33,86 @@ test "a tap is one pulse, and two taps are two" {
   expect ticks(network, cues, 45) == [10, 17, 22, 32, 42]
   expect lock(network, cues, 45)
     == Lock { start: 22, length: 10, beats: [Beat { tick: 32, timers: [0] }] }
+}
+
+fn with_rows(period: Int, rows: [(Int, Int)]) -> Timer {
+  Timer { period, responses: rows.map(((from_phase, shift)) => Response { from_phase, shift }) }
+}
+
+fn phases(network: Network, cues: [Cue], tick: Int) -> List<Int> {
+  var player = Player.with_cues(network, cues)
+  player.skip(tick)
+  player.snapshot().phases
+}
+
+test "a soft tap advances a timer less, and a hard one more" {
+  network = Network([shifted_by(5, 20)], [])
+  cues = [at(3, 0, :tap_with(50)), at(20, 0, :tap_with(300))]
+  expect phases(network, cues, 3) == [5] and phases(network, cues, 20) == [17]
+  expect ticks(network, cues, 50) == [18, 23, 43]
+  expect start_and_length(network, cues, 50) == (20, 20)
+}
+
+test "a tap that holds back is rounded toward zero, and stops at phase 0" {
+  network = Network([shifted_by(-3, 10)], [])
+  cues = [at(5, 0, :tap_with(50)), at(15, 0, :tap_with(200))]
+  expect phases(network, cues, 5) == [4] and phases(network, cues, 15) == [0]
+  expect ticks(network, cues, 40) == [11, 25, 35]
+}
+
+test "a hard tap does nothing before the first row, and after it can set off a chain" {
+  network = Network([with_rows(10, [(5, 1)]), shifted_by(100, 30)], [Link { from: 0, to: 1 }])
+  cues = [at(3, 0, :tap_with(1000)), at(6, 0, :tap_with(900))]
+  expect beats(network, cues, 30) == [(6, [0, 1]), (16, [0, 1]), (26, [0, 1])]
+}
+
+test "the pulses that a hard tap sets off are no harder" {
+  network = Network([shifted_by(1, 10), shifted_by(2, 30)], [Link { from: 0, to: 1 }])
+  expect phases(network, [at(3, 0, :tap_with(1000))], 3) == [0, 5]
+}
+
+test "the second tap in a tick looks up the phase that the first left" {
+  network = Network([with_rows(20, [(0, 2), (6, 10)])], [])
+  expect ticks(network, [at(4, 0, :tap_with(150)); 2], 30) == [4, 24]
+}
+
+test "taps in one tick go softest first, in whatever order they're given" {
+  network = Network([with_rows(40, [(0, 2), (6, 10)])], [])
+  cues = [at(4, 0, :tap_with(50)), at(4, 0, :tap), at(4, 0, :tap_with(150))]
+  order = each([0, 1, 2], [0, 2, 1], [1, 0, 2], [1, 2, 0], [2, 0, 1], [2, 1, 0])
+  var player = Player.with_cues(network, [cues[order[0]], cues[order[1]]])
+  player.skip(3)
+  player.cue(cues[order[2]])
+  player.skip(4)
+  expect player.snapshot().phases == [4 + 1 + 2 + 15]
+}
+
+test "a tap comes before its tick's pulses from links" {
+  timers = [Timer { period: 10 }, with_rows(30, [(0, 2), (12, 10)])]
+  network = Network(timers, [Link { from: 0, to: 1 }])
+  cues = [at(10, 1, :tap_with(150))]
+  expect phases(network, cues, 10) == [0, 23]
+  expect ticks(network, cues, 30, timer: 1).first() == 17
+}
+
+test "a hard tap is lost on a stopped timer and follows a retune, and a silent one delays a lock" {
+  network = Network([shifted_by(4, 10)], [])
+  cues = [
+    at(3, 0, :stop),
+    at(4, 0, :tap_with(1000)),
+    at(6, 0, :start),
+    at(6, 0, :retune(12, with_rows(12, [(0, -1), (3, 3)]).responses)),
+    at(6, 0, :tap_with(200)),
+    at(30, 0, :tap_with(0)),
+  ]
+  expect phases(network, cues, 4) == [2] and phases(network, cues, 6) == [9]
+  expect ticks(network, cues, 50) == [9, 21, 33, 45]
+  expect start_and_length(network, cues, 50) == (30, 12)
+}
+
+test "a soft tap brings a huge shift inside the cycle" {
+  network = Network([shifted_by(9 * max_tick, max_tick)], [])
+  expect ticks(network, [at(1, 0, :tap_with(10))], max_tick).first() == max_tick / 10
 }
 
 test "a strike is an ordinary firing, and happens once in its tick" {
@@ -207,6 +287,38 @@ test "a retune is refused for whatever a new timer would be" {
   }
 }
 
+test "a strength that's out of range is refused, and the show goes on" {
+  network = Network([shifted_by(5, 20)], [])
+  var player = Player(network)
+  player.skip(2)
+  expect player.cue(at(3, 0, :tap_with(-1))) fails Refusal { problem: :bad_strength, .. }
+  expect player.cue_all([at(3, 0, :tap_with(50)), at(4, 0, :tap_with(1001))]) fails Refusal {
+    position: 1,
+    problem: :bad_strength,
+    ..,
+  }
+
+  player.cue(at(5, 0, :tap_with(100)))
+  expect player.play(40).map(beat => beat.tick) == [15, 35]
+  expect ticks(network, [at(5, 0, :tap)], 40) == [15, 35]
+}
+
+test "a run or a search refuses a bad strength, even for a stopped timer" {
+  strength = each(Int.min_value(), -1, max_strength + 1, Int.max_value())
+  cues = [at(1, 0, :stop), at(2, 0, :tap_with(strength))]
+  expect run_with_cues(lone_timer(), cues, 5) fails Refusal {
+    position: 1,
+    problem: :bad_strength,
+    ..,
+  }
+
+  expect find_lock_with_cues(lone_timer(), cues, 5) fails Refusal {
+    position: 1,
+    problem: :bad_strength,
+    ..,
+  }
+}
+
 test "two retunes clash only if they differ, for one timer in one tick" {
   first = at(5, 0, :retune(8, []))
   var player = Player.with_cues(Network([Timer { period: 10 }; 2], []), [first, first])
@@ -258,4 +370,6 @@ test "refused cues leave a player as it was" {
 test "a refusal says which cue is wrong and why" {
   expect "{Refusal { position: 2, cue: at(12, 0, :tap), problem: :too_late }}"
     == "cue 2, for timer 0 at tick 12: the player has already reached that tick"
+  expect "{Refusal { position: 1, cue: at(4, 0, :tap_with(1001)), problem: :bad_strength }}"
+    == "cue 1, for timer 0 at tick 4: its strength must be from 0 to 1000"
 }

@@ -35,7 +35,7 @@ fn adjust(edit state: Snapshot, edit timers: List<Timer>, cue: Cue) {
     }
     :stop => state.stopped[cue.timer] = true
     :start => state.stopped[cue.timer] = false
-    :tap | :strike => {}
+    :tap | :tap_with(_) | :strike => {}
   }
 }
 
@@ -45,11 +45,17 @@ fn play_tick(edit state: Snapshot, timers: [Timer], links: [Link], cues: [Cue]) 
   }
 
   for edit pulse in state.in_flight { pulse.ticks_left -= 1 }
+  var taps = List<(Int, Int)>()
   for cue in cues {
     if state.stopped[cue.timer] { continue }
-    link = Link { from: cue.timer, to: cue.timer }
-    if cue.action is :tap { state.in_flight.push(Pulse { link, ticks_left: 0 }) }
+    if cue.action is :tap { taps.push((100, cue.timer)) }
+    if cue.action is :tap_with(strength) { taps.push((strength, cue.timer)) }
     if cue.action is :strike { state.phases[cue.timer] = timers[cue.timer].period }
+  }
+
+  while taps.find_min_by(tap => tap.0) is some(softest) {
+    (strength, to) = taps.remove(softest)
+    receive(edit state, timers, to, strength)
   }
 
   // The package fires timers before it delivers pulses. This does the opposite, which mustn't
@@ -59,10 +65,7 @@ fn play_tick(edit state: Snapshot, timers: [Timer], links: [Link], cues: [Cue]) 
   loop {
     while state.in_flight.find_where(pulse => pulse.ticks_left == 0) is some(at) {
       to = state.in_flight.remove(at).link.to
-      if not state.stopped[to] and state.phases[to] < timers[to].period {
-        row = timers[to].responses.last_where(response => response.from_phase <= state.phases[to])
-        state.phases[to] = max(0, state.phases[to] + (row?.shift else 0))
-      }
+      receive(edit state, timers, to, 100)
     }
 
     ripe = everyone.filter(index => state.phases[index] >= timers[index].period)
@@ -81,6 +84,13 @@ fn play_tick(edit state: Snapshot, timers: [Timer], links: [Link], cues: [Cue]) 
     pulse => (pulse.ticks_left, pulse.link.from, pulse.link.delay, pulse.link.to)
   )
   fired
+}
+
+fn receive(edit state: Snapshot, timers: [Timer], to: Int, strength: Int) {
+  if state.stopped[to] or state.phases[to] >= timers[to].period { return }
+  row = timers[to].responses.last_where(response => response.from_phase <= state.phases[to])
+  shift = row?.shift else 0
+  state.phases[to] = max(0, state.phases[to] + shift.sign() * (shift.abs() * strength / 100))
 }
 
 pub fn first_lock(history: History, cues: [Cue] = []) -> Lock? {

@@ -59,11 +59,13 @@ pub fn draw_cues(seed: u64, timers: [Timer]) -> List<Cue> {
 }
 
 pub fn draw_action(edit rng: random.Rng) -> Action {
-  match rng.below(10) {
+  match rng.below(14) {
     0..=2 => :tap
     3 => :strike
     4 | 5 => :stop
     6 | 7 => :start
+    8..=10 => :tap_with(rng.between(0, 200))
+    11 => :tap_with([0, 100, 1000, rng.between(0, 1000)][rng.below(4)])
     else => {
       timer = draw_timer(edit rng, 12)
       :retune(timer.period, timer.responses)
