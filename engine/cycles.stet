@@ -64,7 +64,7 @@ internal fn Cycles.is_stopped(self, timer: Int) -> Bool {
 
 // Carries out a timer's cues, before anything else happens in their tick. Its taps go softest
 // first, since the order in which they were given mustn't matter.
-internal fn Cycles.obey(edit self, network: Network, index: Int, plan: Plan, tick: Int) {
+internal fn Cycles.obey(edit self, network: Network, index: Int, take plan: Plan, tick: Int) {
   proved require @are_at(network, tick) and tick > 0 and 0 <= index < network.timers.size
   proved require @last_fired[index] < tick and @phase(network, index, tick - 1) >= 0
   proved require if plan.retuned is some(retuned) { retuned.is_valid() }
@@ -93,12 +93,9 @@ internal fn Cycles.obey(edit self, network: Network, index: Int, plan: Plan, tic
     return
   }
 
-  phase = if plan.is_struck {
-    timer.period
-  } else {
-    timer.tapped_in_turn(kept + 1, plan.taps.sorted())
-  }
-
+  var taps = take plan.taps
+  if taps.size > 1 { taps.sort() }
+  phase = if plan.is_struck { timer.period } else { timer.tapped_in_turn(kept + 1, taps) }
   @agenda.reschedule(index, tick + timer.period - phase)
 }
 
