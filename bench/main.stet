@@ -79,6 +79,20 @@ fn time_cues(timers: Int) {
   Console.print("{name}: {live.ms()} ms live, {listed.ms()} ms as a list")
 }
 
+// They all go to one timer in one tick, where they have to be sorted by strength.
+fn time_taps() {
+  responses: List<Response> = [Response { from_phase: 0, shift: 7 }]
+  var player = Player(Network([Timer { period: pulses.max_tick, responses }], []))
+  var rng = random.new(4)
+  start = Clock.monotonic()
+  for _ in 0..1_000_000 {
+    player.cue(Cue { tick: 1, timer: 0, action: :tap_with(rng.between(0, pulses.max_strength)) })
+  }
+
+  player.skip(1)
+  Console.print("1,000,000 taps in one tick: {(Clock.monotonic() - start).ms()} ms")
+}
+
 fn main() {
   time("100 timers with 4 links each", scattered(100, 4, 300), 10_000_000)
   time("100,000 timers with 8 links each", scattered(100_000, 8, 30), 10_000)
@@ -87,4 +101,5 @@ fn main() {
   time("an echo of 400,000 ticks", long_echo(400_000), 1_000_000)
   time_cues(100)
   time_cues(100_000)
+  time_taps()
 }

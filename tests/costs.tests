@@ -112,6 +112,20 @@ test "a cue costs no more for the other timers, or for the cues that are waiting
   expect beats > count / 5
 }
 
+// Putting each tap in its place as it's given would take some 2,500,000,000 steps.
+test "a tap costs little more for the others in its tick" {
+  count = 100_000
+  network = Network([shifted_by(100, max_tick)], [])
+  phases = tasks.isolated(tasks.Limits { cpu: :total(1s) }, () => {
+    var player = Player(network)
+    for index in 0..count { player.cue(at(1, 0, :tap_with(1000 - index % 1000))) }
+    player.skip(1)
+    player.snapshot().phases
+  })
+
+  expect phases == [1 + count / 1000 * 500_500]
+}
+
 // The stopped timers' phases always match, so comparing them after each of the 60,000 firings would
 // take 1,200,000,000 steps.
 test "a search for a lock costs no more for the timers that are stopped" {

@@ -1,5 +1,6 @@
 import pulses {
-  Beat, Cue, Network, Player, Refusal, find_lock_with_cues, groups_in, max_tick, run_with_cues,
+  Action, Beat, Cue, Network, Player, Refusal, find_lock_with_cues, groups_in, max_tick,
+  run_with_cues,
 }
 import random
 import ./model
@@ -51,6 +52,23 @@ test "cues that are given live, in any order and between any calls, match the mo
     }
 
     expect player.snapshot() == history.states[player.now]
+  }
+}
+
+test "taps that crowd into one tick match the model, in any order" (seed: u64, tap_seed: u64) {
+  (timers, links) = draw(seed)
+  var rng = random.new(tap_seed)
+  var cues = List.filled_by(8 * timers.size, _ => {
+    action: Action = if rng.chance(0.3) { :tap } else { :tap_with(rng.between(0, 250)) }
+    at(3 * rng.between(1, 3), rng.below(timers.size), action)
+  })
+
+  history = model.play(timers, links, 10, cues)
+  rng.shuffle(edit cues)
+  var player = Player.with_cues(Network(timers, links), cues)
+  for tick, state in history.states {
+    player.skip(tick)
+    expect player.snapshot() == state
   }
 }
 
