@@ -1,6 +1,7 @@
 // Where each of a network's timers is in its cycle.
 
 import ./agenda { Agenda }
+import ./cue { softest_first, sorted_taps_agree }
 import ./network { Link, Network }
 import ./sheet { Plan }
 import ./timer { Timer, max_tick }
@@ -95,6 +96,7 @@ internal fn Cycles.obey(edit self, network: Network, index: Int, take plan: Plan
 
   var taps = take plan.taps
   if taps.size > 1 { taps.sort() }
+  proof sorted_taps_agree((old plan).taps, taps)
   phase = if plan.is_struck { timer.period } else { timer.tapped_in_turn(kept + 1, taps) }
   @agenda.reschedule(index, tick + timer.period - phase)
 }
@@ -181,7 +183,7 @@ spec fn phase_by_plan(plan: Plan, timer: Timer, is_stopped: Bool, before: Int) -
   kept = min(before, timer.period - 1)
   if is_stopped { return kept }
   if plan.is_struck { return timer.period }
-  timer.after_taps(kept + 1, plan.taps.sorted())
+  timer.after_taps(kept + 1, softest_first(plan.taps))
 }
 
 // The same timers are stopped, and each has the same period and table.

@@ -5,7 +5,7 @@ part proofs/rules
 
 import ./cue {
   Cue, cue_alike, has_cue, is_cued, last_cue, later_cues_are_alike, none_clash,
-  shuffled_cues_are_alike, retuning, taps,
+  shuffled_cues_are_alike, retuning, softest_first, taps,
 }
 import ./network { Link, Network }
 import ./timer { Timer, pulses_add_up }
@@ -183,7 +183,7 @@ pub spec fn phase_when_cued(network: Network, cues: [Cue], timer: Int, tick: Int
   kept = min(phase_after(network, cues, timer, tick - 1), tuned.period - 1)
   if is_stopped(cues, timer, tick) { return kept }
   if has_cue(cues, timer, tick, :strike) { return tuned.period }
-  tuned.after_taps(kept + 1, taps(cues, timer, tick).sorted())
+  tuned.after_taps(kept + 1, softest_first(taps(cues, timer, tick)))
 }
 
 pub spec fn pulses_for(network: Network, cues: [Cue], timer: Int, tick: Int, fired: [Int]) -> Int {
