@@ -209,6 +209,13 @@ pub spec fn cue_alike(a: [Cue], b: [Cue], timer: Int, tick: Int) -> Bool {
     and softest_first(taps(a, timer, tick)) == softest_first(taps(b, timer, tick))
 }
 
+// The lists are the same, except that `b` may give a strength of 100 to any of `a`'s plain taps.
+pub spec fn spells_out_taps(a: [Cue], b: [Cue]) -> Bool {
+  a.size == b.size and every i, cue in a {
+    b[i] == cue or (cue.action is :tap and b[i] == Cue { ..cue, action: :tap_with(100) })
+  }
+}
+
 internal proof fn one_more_cue(cues: [Cue], cue: Cue, timer: Int, tick: Int) {
   spec more = cues + [cue]
   spec is_its = cue.is_for(timer, tick)
@@ -263,4 +270,18 @@ internal proof fn shuffled_cues_are_alike(a: [Cue], b: [Cue], timer: Int, tick: 
   )
   prove is_permutation(taps(a, timer, tick), taps(b, timer, tick))
   sorted_taps_agree(taps(a, timer, tick), softest_first(taps(b, timer, tick)))
+}
+
+internal proof fn spelled_out_taps_are_alike(a: [Cue], b: [Cue], timer: Int, tick: Int) {
+  require spells_out_taps(a, b)
+  decreases a.size
+  claim cue_alike(a, b, timer, tick) and taps(a, timer, tick) == taps(b, timer, tick)
+
+  if a.size > 0 {
+    last = a.size - 1
+    spelled_out_taps_are_alike(a[..last], b[..last], timer, tick)
+    one_more_cue(a[..last], a[last], timer, tick)
+    one_more_cue(b[..last], b[last], timer, tick)
+    prove a[..last] + [a[last]] == a and b[..last] + [b[last]] == b
+  }
 }

@@ -165,6 +165,11 @@ pub fn Player.snapshot(self) -> Snapshot {
   claim terminates
   claim is_the_snapshot(@network, @given(), @now, result)
 
+  // However hard a timer has been tapped, its phase is inside its cycle.
+  claim every timer, phase in result.phases { 0 <= phase < result.periods[timer] } by {
+    rules.phases_stay_in_the_cycle(@network, @given(), timer, @now)
+  }
+
   Snapshot {
     phases: List.filled_by(@network.timers.size, timer => @phase(timer)),
     periods: List.filled_by(@network.timers.size, timer => @cycles.timer(@network, timer).period),

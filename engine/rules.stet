@@ -5,7 +5,8 @@ part proofs/rules
 
 import ./cue {
   Cue, cue_alike, has_cue, is_cued, last_cue, later_cues_are_alike, none_clash,
-  shuffled_cues_are_alike, retuning, softest_first, taps,
+  shuffled_cues_are_alike, retuning, softest_first, spelled_out_taps_are_alike, spells_out_taps,
+  taps,
 }
 import ./network { Link, Network }
 import ./timer { Timer, pulses_add_up }
@@ -349,6 +350,21 @@ pub proof fn cue_order_is_forgotten(network: Network, a: [Cue], b: [Cue], until:
     every timer in 0..network.timers.size { cue_alike(a, b, timer, tick) }
   } by {
     shuffled_cues_are_alike(a, b, timer, tick)
+  }
+
+  alike_cues_play_alike(network, a, b, until)
+}
+
+// A tap of strength 100 does exactly what a plain tap does, and a lock waits as long for it.
+pub proof fn strength_100_is_plain(network: Network, a: [Cue], b: [Cue], until: Int) {
+  require until >= 0, spells_out_taps(a, b)
+  claim every tick in 0..=until { play_alike(network, a, b, tick) }
+  claim last_cue(a) == last_cue(b)
+
+  prove every tick in 1..=until {
+    every timer in 0..network.timers.size { cue_alike(a, b, timer, tick) }
+  } by {
+    spelled_out_taps_are_alike(a, b, timer, tick)
   }
 
   alike_cues_play_alike(network, a, b, until)

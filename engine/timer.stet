@@ -144,6 +144,27 @@ pub spec fn Timer.after_taps(self, phase: Int, strengths: [Int]) -> Int {
   if before == @period { before } else { @after_tap(before, strength) }
 }
 
+// Taps of strength 100 are so many pulses, as plain taps were before they had a strength.
+pub proof fn plain_taps_are_pulses(timer: Timer, phase: Int, strengths: [Int]) {
+  require every strength in strengths { strength == 100 }
+  decreases strengths.size
+  claim timer.after_taps(phase, strengths) == timer.after_pulses(phase, strengths.size)
+
+  if strengths.size > 0 {
+    plain_taps_are_pulses(timer, phase, strengths[..strengths.size - 1])
+  }
+}
+
+// A tap of strength 0 moves nothing. Hitting harder never moves a timer less, or the other way.
+pub proof fn harder_taps_go_further(timer: Timer, phase: Int, softer: Int, harder: Int) {
+  require 0 <= phase < timer.period, 0 <= softer <= harder
+
+  spec near = timer.after_tap(phase, softer)
+  spec far = timer.after_tap(phase, harder)
+  claim timer.after_tap(phase, 0) == phase
+  claim 0 <= far <= near <= phase or phase <= near <= far <= timer.period
+}
+
 pub proof fn pulses_add_up(timer: Timer, phase: Int, first: Int, more: Int) {
   require first >= 0, more >= 0
   claim timer.after_pulses(timer.after_pulses(phase, first), more)
