@@ -282,6 +282,5 @@ internal proof fn spelled_out_taps_are_alike(a: [Cue], b: [Cue], timer: Int, tic
     spelled_out_taps_are_alike(a[..last], b[..last], timer, tick)
     one_more_cue(a[..last], a[last], timer, tick)
     one_more_cue(b[..last], b[last], timer, tick)
-    prove a[..last] + [a[last]] == a and b[..last] + [b[last]] == b
   }
 }

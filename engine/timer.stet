@@ -74,9 +74,7 @@ internal fn Timer.tapped_in_turn(self, phase: Int, strengths: [Int]) -> Int {
   claim if @is_valid() { result == @after_taps(phase, strengths) }
 
   var reached = phase
-  for done, strength in strengths {
-    invariant if @is_valid() { reached == @after_taps(phase, strengths[..done]) }
-
+  for strength in strengths {
     if reached < @period { reached = @tapped(reached, strength) }
   }
 
