@@ -38,7 +38,4 @@ The ticket for strengths leaves this open. It has the answer that the package gi
 - Of several wrong cues in a list, the first is reported, and of two that clash, the later. A cue's timer is checked first, then its tick, its strength or its period and table, and any clash.
 - Two retunes differ unless their periods and rows are equal, even if their tables would do the same.
 - A run or a search checks all of its cues, even those after `until`.
-- A tap's strength is a whole percentage from 0 to 1,000, and 100 if none is given. Any other is refused, even for a stopped timer.
-- A tap's shift is its row's shift times its strength, divided by 100 and rounded toward zero. Pulses from links have no strength.
-- A timer's taps in one tick apply softest first, and before that tick's pulses from links.
-- A tap of strength 0 is still a cue, so a lock starts no earlier than its tick.
+- A bad strength is refused even for a timer that's stopped, where the tap would be lost.

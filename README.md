@@ -79,12 +79,13 @@ A `Cue` names a tick from 1 to 10^18, a timer and one of these actions:
 | Action | What it does |
 |-|-|
 | `:tap` | The timer receives one pulse, as from a link. Two taps are two pulses. |
+| `:tap_with(strength)` | A soft or hard tap, whose shift is that percentage of a plain one's. See "Strengths". |
 | `:strike` | The timer fires, whatever its phase and table. It sends its pulses as usual, and can set off a chain. |
 | `:retune(period, responses)` | The timer has this period and table from that tick on. It keeps its phase, cut down to the new period less one if it's more. |
 | `:stop` | The timer's phase stands still. It doesn't fire, and pulses, taps and strikes that reach it are lost. Pulses that it has sent still arrive, and it can be retuned. |
 | `:start` | A stopped timer goes on from its phase. Starting a running timer, or stopping a stopped one, does nothing. |
 
-In a tick, retunes, stops and starts come first. Then phases grow, and then strikes, taps and pulses arrive. This is demo/live.stet:
+In a tick, retunes, stops and starts come first. Then phases grow, and then come strikes, taps and pulses from links, in that order. This is demo/live.stet:
 
 ```stet
 import local/pulses { Cue, Link, Network, Player, Response, Timer }
@@ -132,15 +133,48 @@ phases [7, 3], periods [8, 20], stopped [false, true]
 ```
 
 - **Order.** Cues can be given in any order, beforehand or live. A copy of a player has its waiting cues, and takes new ones on its own.
-- **Refusals.** A `Refusal` has the `cue`, its `position` in your list and the `problem`. That's an unknown timer, a tick that's out of range or that the player has reached, a period or table that a new timer would be refused for, or a clash. A stop clashes with a start, and a retune with a different retune, for one timer in one tick, counting cues that are waiting. None of a refused list is kept.
+- **Refusals.** A `Refusal` has the `cue`, its `position` in your list and the `problem`. That's an unknown timer, a tick that's out of range or that the player has reached, a strength that's out of range, a period or table that a new timer would be refused for, or a clash. A stop clashes with a start, and a retune with a different retune, for one timer in one tick, counting cues that are waiting. None of a refused list is kept.
 - **Locks.** A lock starts no earlier than the last cue's tick, even if that cue does nothing, so a run that ends before then has none. If every timer is stopped, the network locks once its pulses have landed, with a length of 1, no beats and no groups.
 - **In a live show, give `next_beat` an `until`.** Without one, a player with nothing left to fire moves to the last tick, and any more cues are too late.
+
+## Strengths
+
+`:tap_with(strength)` says how hard a tap is, as a whole percentage from 0 to 1,000 (`max_strength`). Any other is refused with `:bad_strength`. A plain `:tap` has 100. This is demo/accents.stet:
+
+```stet
+import local/pulses { Cue, Network, Player, Response, Timer }
+
+fn main() {
+  // A plain tap advances this timer by 5 ticks.
+  timer = Timer { period: 20, responses: [Response { from_phase: 0, shift: 5 }] }
+  var player = Player(Network([timer], []))
+
+  // A ghost note advances it by 2, and an accent by 15.
+  player.cue(Cue { tick: 3, timer: 0, action: :tap_with(50) })
+  player.cue(Cue { tick: 20, timer: 0, action: :tap_with(300) })
+  Console.print("fires at {player.play(50).map(beat => beat.tick)}")
+
+  player.cue(Cue { tick: 51, timer: 0, action: :tap_with(1001) }) catch refusal {
+    Console.print("refused {refusal}")
+  }
+}
+```
+```text
+fires at [18, 23, 43]
+refused cue 0, for timer 0 at tick 51: its strength must be from 0 to 1000
+```
+
+- **Shift.** A tap looks up its row in the timer's present table. Its shift is the row's shift times its strength, divided by 100 and rounded toward zero, which is exact for any shift. So at strength 50, +5 becomes +2, -3 becomes -1 and +1 becomes 0.
+- **Then it acts as any pulse does.** Reaching the period fires the timer, with nothing carried over, and holding back stops at phase 0. However hard it is, it does nothing before the first row, and is lost on a stopped timer.
+- **Taps that share a timer and a tick go softest first,** in whatever order you gave them. Each looks up the phase that the last one left, and once the timer reaches its period it ignores the rest. They all come before that tick's pulses from links.
+- **Pulses from links have no strength,** even when a hard tap set them off.
+- **A tap of strength 0 moves nothing,** but it's still a cue, so a lock starts no earlier than its tick.
 
 ## Limits
 
 Periods, delays and runs can be up to 10^18 ticks (`max_tick`). The cost of playing depends on the firings, pulses and cues, and not on the ticks between them. Looking for a lock plays them a few times more, or some dozens of times if they come in a burst before a very long silence. In bench/main.stet, a `run` of a million firings takes about 1 s with 100 timers and 400 links, and 5 s with 100,000 timers and 800,000 links. `run` keeps every beat, so use a `Player` for a show that doesn't end.
 
-- A cue's cost doesn't grow with the show's age, and grows only with the logarithm of the timers and the cues that are waiting. A player forgets the cues that it has played. Giving and playing a million takes about 0.2 s one at a time, and 1 s as one shuffled list.
+- A cue's cost doesn't grow with the show's age, and grows only with the logarithm of the timers and the cues that are waiting. A player forgets the cues that it has played. Giving and playing a million takes about 0.2 s one at a time, and 1 s as one shuffled list. A million taps of mixed strengths in one tick take about 0.1 s.
 - `skip` plays every event, and doesn't jump over the laps of a lock. One timer with a period of 997 takes about 20 s to skip to tick 10^12, so count a show's ticks from its own start. A search for a lock likewise plays every event before the last cue.
 - `find_lock` has no limit on its work but `until`. Four unlinked timers with periods near 1,000 lock after 10^12 ticks, and with a far `until` it plays all of them, which takes minutes.
 - `until` has to be a `Tick`, from 0 to `max_tick`. Your program checks that as it makes the call, and panics if it isn't, so use `Tick.of(n)` on a number from outside.
@@ -152,6 +186,7 @@ engine/rules.stet states "How a network behaves" and what cues do, one tick at a
 - **Firings.** `run`, `play` and `next_beat` return exactly the firings that those rules give, in order. So every pulse arrives once and on time, and does what its receiver's table says, unless that timer is stopped. Timers can't set one another off in a circle that nothing started.
 - **No timer fires twice in one tick,** and between its own cues, a running one that no link reaches fires exactly when its period says.
 - **Cues.** A stopped timer never fires, and only a retune changes its phase. A running timer that's struck fires. The same accepted cues give the same beats and snapshots, in any order, and whether beforehand or live. A player holds only the cues that it hasn't played.
+- **Strengths.** A tap shifts its timer by exactly the amount that "Strengths" gives, for any table, and a tick's taps go softest first and before its pulses from links. Giving plain taps a strength of 100 changes no firing or phase. However hard the taps, each phase in a snapshot is at least 0 and less than its period. From any one phase, a tap of strength 0 moves nothing, and a harder tap never moves a timer less than a softer one, or in the opposite direction.
 - **Refusals.** A list is accepted exactly when each cue is valid, is after the player's tick and clashes with none. Otherwise the refusal names the first that's wrong, and the player is unchanged.
 - **Players.** `play` and `skip` stop at the tick that you give, and `next_beat` at the first firing up to it. None of them goes back. After any mix of them, a snapshot has exactly the phases, periods, stopped timers and pulses in flight at `now`.
 - **Locks.** `run` and `find_lock` return a lock exactly when all phases and pulses in flight have recurred between the last cue's tick and `until`. From there, it has the earliest start and the shortest length. Its beats are the firings of one lap, and unless more cues are given, every later lap has the same ones.
@@ -167,4 +202,4 @@ Only tested:
 - That engine/rules.stet says what this page does. The package is compared with a second model, tests/model.tests, which plays every tick and remembers every state, and with examples worked by hand.
 - Which `Problem` a bad network fails with, which `problem` a refusal gives, and their wording.
 - The order of the pulses in a snapshot.
-- That long silences, delays and chains of triggers are quick, that `find_lock` stops soon after a lock, and that pulses still in flight don't add to the cost of finding one. That a cue's cost doesn't grow with the show's age or in step with the timers or the waiting cues, and that stopped timers don't slow the search for a lock. The times above are measured by hand.
+- That long silences, delays and chains of triggers are quick, that `find_lock` stops soon after a lock, and that pulses still in flight don't add to the cost of finding one. That a cue's cost doesn't grow with the show's age or in step with the timers, the waiting cues or the other taps in its tick, and that stopped timers don't slow the search for a lock. The times above are measured by hand.
