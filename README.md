@@ -181,16 +181,18 @@ Periods, delays and runs can be up to 10^18 ticks (`max_tick`). The cost of play
 
 ## What's proved, and what's tested
 
-engine/rules.stet states "How a network behaves" and what cues do, one tick at a time, and shares no code with the player. These are proved for every network, any accepted cues and every run, and what's said of `run` and `find_lock` goes for their versions with cues:
+engine/rules.stet states "How a network behaves" and what cues do, one tick at a time, and shares only its types and the limit `max_tick` with the player. The following are proved for every network, any accepted cues and every run. What's said of `run` and `find_lock` also goes for their versions with cues.
 
-- **Firings.** `run`, `play` and `next_beat` return exactly the firings that those rules give, in order. So every pulse arrives once and on time, and does what its receiver's table says, unless that timer is stopped. Timers can't set one another off in a circle that nothing started.
-- **No timer fires twice in one tick,** and between its own cues, a running one that no link reaches fires exactly when its period says.
+- **Firings.** `run`, `play` and `next_beat` return exactly the firings that those rules give, in order. So every pulse arrives once and on time, and does what its receiver's table says, unless that timer is stopped or has already reached its period in that tick. Timers can't set one another off in a circle that nothing started.
+- **No timer fires twice in one tick.**
+- **An unlinked timer keeps its exact period.** If no link leads to a running timer, only its own cues can change when it fires.
 - **Cues.** A stopped timer never fires, and only a retune changes its phase. A running timer that's struck fires. The same accepted cues give the same beats and snapshots, in any order, and whether beforehand or live. A player holds only the cues that it hasn't played.
-- **Strengths.** A tap shifts its timer by exactly the amount that "Strengths" gives, for any table, and a tick's taps go softest first and before its pulses from links. Giving plain taps a strength of 100 changes no firing or phase. However hard the taps, each phase in a snapshot is at least 0 and less than its period. From any one phase, a tap of strength 0 moves nothing, and a harder tap never moves a timer less than a softer one, or in the opposite direction.
+- **Strengths.** A tap shifts its timer exactly as "Strengths" says, for any table. A tick's taps go softest first, and before its pulses from links. Giving plain taps a strength of 100 changes no firing or phase. However hard the taps, each phase in a snapshot is at least 0 and less than its period. A tap of strength 0 moves nothing.
+- **One harder tap never moves a timer less,** or the opposite way, than a softer one would from the same phase. That doesn't hold for several taps together, since a harder one can leave the next in a different row.
 - **Refusals.** A list is accepted exactly when each cue is valid, is after the player's tick and clashes with none. Otherwise the refusal names the first that's wrong, and the player is unchanged.
-- **Players.** `play` and `skip` stop at the tick that you give, and `next_beat` at the first firing up to it. None of them goes back. After any mix of them, a snapshot has exactly the phases, periods, stopped timers and pulses in flight at `now`.
-- **Locks.** `run` and `find_lock` return a lock exactly when all phases and pulses in flight have recurred between the last cue's tick and `until`. From there, it has the earliest start and the shortest length. Its beats are the firings of one lap, and unless more cues are given, every later lap has the same ones.
-- **Groups.** For any beats, each timer that fires is in one group, with just the timers that fire on the same ticks. `run` gives the groups of the lock's beats, which never part after its start, or else those of the run's second half.
+- **Players.** `play` and `skip` stop at the tick that you give. `next_beat` stops at the next firing, or at that tick if it comes first. None of them goes back. After any mix of them, a snapshot has exactly the phases, periods, stopped timers and pulses in flight at `now`.
+- **Locks.** `run` and `find_lock` return a lock exactly when all phases and pulses in flight have recurred between the last cue's tick and `until`. No repetition from the last cue's tick on starts earlier or is shorter. The lock's beats are the firings of one lap, and unless more cues are given, every later lap has the same ones.
+- **Groups.** For any beats, each timer that fires is in one group, with just the timers that fire on the same ticks. With a lock, `run` gives the groups in its beats, and they stay together from then on. Without one, it gives the groups in the run's second half, which may part later.
 - **Networks.** One is accepted exactly when its timers and links are valid, and keeps them all. The same links in any order then give the same network, and so the same beats, groups and lock.
 - **No call panics or loops forever.**
 
