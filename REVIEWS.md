@@ -20,3 +20,23 @@ README.md or NOTES.md gives each of these rules, so they aren't bugs, but they c
 5. **An `until` of -1 ends the caller's program** with a panic, though any other tick that has passed does nothing. A live show that works out its tick from a clock could give one as it starts.
 
 Also tried: `next_beat()` with every timer stopped moves to 10^18, and a `:start` is then refused. The owner has already chosen to keep that.
+
+## 2027-01-08, at 037c5e7 (a second look at the same code)
+
+**No bug found.**
+
+### What was tried
+- **Long live shows.** 1,500 networks of 7 to 70 timers each took 300 mixed calls, which cued, played, skipped, took snapshots, and went back and forth between a player and an earlier copy. Every answer matched a new model in Python, as did the beats, groups and lock of a run with the cues that had been accepted.
+- **Which mistake is named.** 4,500 bad networks and 34,312 refused lists, drawn with one mistake or several, gave the model's message word for word.
+- **Other builds.** The package's tests pass as JavaScript (106), and as Wasm and optimized code (the 96 that can run there).
+- **Inside a program.** Eight tasks cued one shared player while a ninth played it, and got the beats of a run with those cues. Timers, links, cues, a run and a snapshot came back whole from JSON, with the largest values. A program that uses every call can be released, and `stet prove deps` passes there.
+- **Costs.** A live cue took at most 0.25 µs on average with 6 to 115,000 others waiting, also with ticks 44,100 or 2^32 apart. These each took under 2 s a call: a crowd of 100,000 beside one fast timer, a crowd that's held at phase 0, a ring of 100,000, a fan of 100,000 delays, a 100 × 100 grid at three sizes of tick, 500 timers that are all linked, a show that stops with a million echoes on their way, and `groups_in` on 2,000 long histories that differ in one tick.
+
+### For the owner to decide
+None of these breaks a rule, but they could hurt a user. The numbers go on from the last review's.
+
+6. **A long lock fills the memory, even from `find_lock`.** README.md says that four unlinked timers with periods near 1,000 take "minutes". With 997, 991, 983 and 977 and an `until` of `max_tick`, the call used under 1 GB for six minutes, and then grew by 1 GB a second until I killed it at 8 GB. That lock has 3.8 billion beats, which would need some 240 GB. Periods 251, 250, 249 and 247 did finish, in 9 s and 3.8 GB. README.md says that memory can run out, but names only `run` as keeping beats, and there's no way to ask for just a lock's start and length.
+7. **Tapping one voice harder can split it from the band, and the drummer is still outvoted.** The ticket's story gives no table, so I used 1: -2, 250: +10 for eight voices of period 500, each linked to the others with no delay. Voice 0 is tapped every 480 ticks, 500 times, in a run to 240,000. With plain taps they're one group, which fires 486 times. At strength 1,000, voice 0 fires 500 times, in a group of its own, and the other seven still fire 486 times. That follows from the rule that pulses from links are unchanged. Tapping all eight at 1,000 does bring the band along, which README.md could suggest.
+8. **A faster tempo can merge voices for good.** Four unlinked timers of period 100, with phases 0, 25, 50 and 75, take turns every 25 ticks. Retune them all to period 50 at tick 125, and timers 1, 2 and 3 fire together at 125, 175, 225 and so on. Their phases were cut down to the same one, as README.md says, so the pattern is lost.
+9. **A waiting cue can't be corrected or taken back.** Give a timer of period 500 a retune to 5 at tick 1,000 by mistake. While the player is still at tick 0, the right retune for that tick is refused as a clash. It can only go in a later tick, after the wrong one has acted, or to a new player that replays the show.
+10. **A program that says `must not panic` can't be released with the package.** Put that line above a `main` that prints `pulses.run(Network([Timer { period: 4 }], []), 10).groups`. It runs, but `stet release` refuses it, saying that `run` "may panic" at engine/cycles.stet:56 and 60 other places. The calls that search for a lock, move a player or take a snapshot are refused too. I saw no panic, and this may be a limit of the toolchain, but README.md's "No call panics" would lead a user to expect it to work. With `must only panic explicitly` and `must terminate`, the release passes.
