@@ -1,5 +1,8 @@
-import pulses { Beat, Link, Network, Player, Pulse, Response, Snapshot, Timer, max_tick }
-import ./networks { eager, shifted_by }
+import pulses {
+  Beat, Link, Network, Player, Pulse, Refusal, Response, Run, Snapshot, Timer, find_lock, max_tick,
+  run, run_with_cues,
+}
+import ./networks { at, eager, shifted_by }
 
 fn firings(timers: List<Timer>, links: [Link], until: Int) -> List<(Int, List<Int>)> {
   var player = Player(Network(timers, links))
@@ -69,6 +72,24 @@ test "a skip sends and delivers pulses as usual, and never goes back" {
   }
 
   expect player.next_beat() == Beat { tick: 25, timers: [1] }
+}
+
+test "a tick below 0 does nothing, like any other that has passed" {
+  network = Network([Timer { period: 10 }], [])
+  until = each(-1, Int.min_value())
+  var player = Player(network)
+  expect player.play(until) == []
+  player.skip(until)
+  expect player.next_beat(until) is none and player.now == 0
+  expect player.play(25).map(beat => beat.tick) == [10, 20]
+  expect player.play(until) == [] and player.now == 25 and player.snapshot().phases == [5]
+
+  expect run(network, until) == Run { beats: [], groups: [], lock: none }
+  expect find_lock(network, until) is none
+  expect run_with_cues(network, [at(1, 1, :tap)], until) fails Refusal {
+    problem: :unknown_timer,
+    ..,
+  }
 }
 
 test "a copy of a player plays on by itself" {
