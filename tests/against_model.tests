@@ -21,7 +21,7 @@ test "jumping between events matches playing every tick, wherever it pauses" (
 
 type Call = play | skip | next_beat
 
-// A step aims a little way ahead of the player, or at a tick that it has passed.
+// A step aims a little way ahead of the player, or behind it, which may be below 0.
 type Reach = Int where -3 <= it <= 20
 type Steps = List<(Call, Reach)> where it.size <= 20
 
@@ -30,7 +30,7 @@ test "any mix of play, skip and next_beat stays with the model" (seed: u64, step
   history = model.play(timers, links, 20 * steps.size)
   var player = Player(Network(timers, links))
   for (call, reach) in steps {
-    until = max(0, player.now + reach)
+    until = player.now + reach
     ahead = history.beats.filter(beat => player.now < beat.tick <= until)
     var expected_now = max(player.now, until)
     match call {
