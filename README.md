@@ -63,6 +63,8 @@ Locked from tick 40, repeating every 12 ticks.
 | `player.play(until)`, `player.skip(until)` | Move up to a tick, with or without returning the beats on the way. A tick that has passed does nothing. |
 | `player.snapshot()` | Returns each timer's phase, its present period and whether it's stopped, and the pulses in flight, such as for drawing a frame. |
 
+An `until` below 0 acts just as 0 does. A player stays where it is, a run has no beats, groups or lock, and a search finds no lock. Cues are still checked.
+
 ## How a network behaves
 
 - **Timers.** A phase starts at `phase` and grows by one each tick. When it reaches `period`, the timer fires and goes back to 0. Nothing fires at tick 0.
@@ -90,7 +92,7 @@ In a tick, retunes, stops and starts come first. Then phases grow, and then come
 ```stet
 import local/pulses { Cue, Link, Network, Player, Response, Timer }
 
-fn play_to(edit player: Player, until: pulses.Tick) {
+fn play_to(edit player: Player, until: pulses.Until) {
   for beat in player.play(until) { Console.print("tick {beat.tick}: {beat.timers}") }
 }
 
@@ -177,7 +179,7 @@ Periods, delays and runs can be up to 10^18 ticks (`max_tick`). The cost of play
 - A cue's cost doesn't grow with the show's age, and grows only with the logarithm of the timers and the cues that are waiting. A player forgets the cues that it has played. Giving and playing a million takes about 0.2 s one at a time, and 1 s as one shuffled list. A million taps of mixed strengths in one tick take about 0.1 s.
 - `skip` plays every event, and doesn't jump over the laps of a lock. One timer with a period of 997 takes about 20 s to skip to tick 10^12, so count a show's ticks from its own start. A search for a lock likewise plays every event before the last cue.
 - `find_lock` has no limit on its work but `until`. Four unlinked timers with periods near 1,000 lock after 10^12 ticks, and with a far `until` it plays all of them, which takes minutes.
-- `until` has to be a `Tick`, from 0 to `max_tick`. Your program checks that as it makes the call, and panics if it isn't, so use `Tick.of(n)` on a number from outside.
+- `until` has to be an `Until`, which is any Int up to `max_tick`. Your program checks that as it makes the call, and panics if it's more, so use `Until.of(n)` on a number from outside.
 
 ## What's proved, and what's tested
 
@@ -198,7 +200,7 @@ engine/rules.stet states "How a network behaves" and what cues do, one tick at a
 
 Where the proofs stop:
 - They don't limit time or memory, and a program can still run out of either. A call has to play each event up to `until`, which takes very long for a busy network and a far tick, even once it has locked. So does `find_lock` if there's no early lock.
-- The check that `until` is a `Tick` is in your program, so its panic isn't covered.
+- The check that `until` is at most `max_tick` is in your program, so its panic isn't covered.
 
 Only tested:
 - That engine/rules.stet says what this page does. The package is compared with a second model, tests/model.tests, which plays every tick and remembers every state, and with examples worked by hand.

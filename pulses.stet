@@ -32,6 +32,7 @@ pub type TimerProblem = timer.TimerProblem
 // Playing one.
 pub type Player = player.Player
 pub type Tick = timer.Tick
+pub type Until = timer.Until
 pub type Beat = player.Beat
 pub type Snapshot = player.Snapshot
 pub type Pulse = flight.Pulse
@@ -53,7 +54,7 @@ pub data Run {
 }
 
 // Plays a network from tick 1 up to and including `until`.
-pub fn run(network: Network, until: Tick) -> Run {
+pub fn run(network: Network, until: Until) -> Run {
   claim terminates
   claim is_the_run(network, [], until, result)
 
@@ -62,7 +63,7 @@ pub fn run(network: Network, until: Tick) -> Run {
 
 // Runs a network with some cues, which may be in any order. A lock starts no earlier than the last
 // of them, so a run that ends before that has none.
-pub fn run_with_cues(network: Network, cues: [Cue], until: Tick) -> Run fails Refusal {
+pub fn run_with_cues(network: Network, cues: [Cue], until: Until) -> Run fails Refusal {
   claim terminates
   claim succeeds == cue.are_welcome(network, 0, [], cues)
   claim if succeeds { is_the_run(network, cues, until, result) }
@@ -71,7 +72,7 @@ pub fn run_with_cues(network: Network, cues: [Cue], until: Tick) -> Run fails Re
   run_from(Player.with_cues(network, cues), until)
 }
 
-fn run_from(take origin: Player, until: Tick) -> Run {
+fn run_from(take origin: Player, until: Until) -> Run {
   proved require origin.now == 0
   claim is_the_run(origin.its_network(), origin.given(), until, result)
 
@@ -85,7 +86,7 @@ fn run_from(take origin: Player, until: Tick) -> Run {
 
 // Returns the network's first exact repetition, if its state has come back by tick `until`. It
 // stops soon after it finds one, so `until` can be generous.
-pub fn find_lock(network: Network, until: Tick) -> Lock? {
+pub fn find_lock(network: Network, until: Until) -> Lock? {
   claim terminates
   claim locks.is_the_first_lock(network, [], until, result)
 
@@ -93,7 +94,7 @@ pub fn find_lock(network: Network, until: Tick) -> Lock? {
 }
 
 // Returns the first exact repetition that starts at or after the last cue's tick.
-pub fn find_lock_with_cues(network: Network, cues: [Cue], until: Tick) -> Lock? fails Refusal {
+pub fn find_lock_with_cues(network: Network, cues: [Cue], until: Until) -> Lock? fails Refusal {
   claim terminates
   claim succeeds == cue.are_welcome(network, 0, [], cues)
   claim if succeeds { locks.is_the_first_lock(network, cues, until, result) }
@@ -126,7 +127,7 @@ pub spec fn is_the_run(network: Network, cues: [Cue], until: Int, outcome: Run) 
 }
 
 // In a run that has locked, two timers of one group fire on the same ticks forever.
-pub proof fn locked_groups_never_part(network: Network, until: Tick, a: Int, b: Int, tick: Int) {
+pub proof fn locked_groups_never_part(network: Network, until: Until, a: Int, b: Int, tick: Int) {
   spec outcome = run(network, until)
   claim every group in outcome.groups {
     if outcome.lock is some(lock) and tick > lock.start and group.has(a) and group.has(b) {
@@ -143,7 +144,7 @@ pub proof fn locked_groups_never_part(network: Network, until: Tick, a: Int, b: 
 pub proof fn cued_groups_never_part(
   network: Network,
   cues: [Cue],
-  until: Tick,
+  until: Until,
   outcome: Run,
   a: Int,
   b: Int,
@@ -167,7 +168,7 @@ pub proof fn cue_order_never_matters(
   a: Player,
   b: Player,
   after: Tick,
-  until: Tick,
+  until: Until,
   beats: [Beat],
 ) {
   require identical(a.its_network(), b.its_network()), is_permutation(a.given(), b.given())
@@ -187,7 +188,7 @@ pub proof fn link_order_never_matters(
   timers: List<Timer>,
   links: List<Link>,
   shuffled: List<Link>,
-  until: Tick,
+  until: Until,
 ) {
   require is_permutation(links, shuffled)
 

@@ -1,6 +1,6 @@
 import pulses { Cue, Link, Network, Player, Response, Timer }
 
-fn play_to(edit player: Player, until: pulses.Tick) {
+fn play_to(edit player: Player, until: pulses.Until) {
   for beat in player.play(until) { Console.print("tick {beat.tick}: {beat.timers}") }
 }
 

@@ -8,7 +8,7 @@ import ./network { Network }
 import ./player { Beat, fires_at }
 import ./rules { fires }
 import ./tick { is_ascending }
-import ./timer { Tick }
+import ./timer { Until }
 
 pub fn find(beats: [Beat]) -> List<List<Int>> {
   claim are_the_groups(beats, result)

@@ -9,7 +9,7 @@ import ./cue { Cue, last_cue }
 import ./network { Network }
 import ./player { Beat, Player, are_the_beats, fires_at, is_not_seen }
 import ./rules { fires, is_same_state, same_states_stay_the_same }
-import ./timer { Tick, max_tick }
+import ./timer { Tick, Until, max_tick }
 
 // The state after tick `start + length` is the state after tick `start`, so the beats between them
 // repeat forever. It doesn't start before the last cue, and from there no earlier start and no
@@ -20,7 +20,7 @@ pub data Lock { start: Int, length: Int, beats: List<Beat> }
 data Recurrence { tick: Int, length: Int }
 
 // Plays only as much of the run as it needs to.
-pub fn find(take player: Player, until: Tick) -> Lock? {
+pub fn find(take player: Player, until: Until) -> Lock? {
   proved require player.now == 0
   claim terminates
   claim is_the_first_lock(player.network, player.given(), until, result)

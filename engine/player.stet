@@ -13,7 +13,7 @@ import ./tick {
   events_are_ahead, follow_the_rules, is_ascending, later_cues_are_followed, rest_lasts, play_cues,
   play_tick, same_firings_send_the_same_pulses, same_states_look_alike, time_passes,
 }
-import ./timer { Tick, max_tick }
+import ./timer { Tick, Until, max_tick }
 
 // The timers that fired in one tick, in ascending order.
 pub data Beat { tick: Int, timers: List<Int> }
@@ -90,7 +90,7 @@ pub fn Player.cue_all(edit self, cues: [Cue]) fails Refusal {
 
 // Moves to the next tick at which any timer fires. If none fires by `until`, it moves up to that
 // tick and returns none.
-pub fn Player.next_beat(edit self, until: Tick = max_tick) -> Beat? {
+pub fn Player.next_beat(edit self, until: Until = max_tick) -> Beat? {
   claim terminates
   claim @is_same_show(old self)
   claim if result is some(beat) {
@@ -130,7 +130,7 @@ pub fn Player.next_beat(edit self, until: Tick = max_tick) -> Beat? {
 }
 
 // Returns the beats after `now`, up to and including `until`. A player never goes back.
-pub fn Player.play(edit self, until: Tick) -> List<Beat> {
+pub fn Player.play(edit self, until: Until) -> List<Beat> {
   claim terminates
   claim @is_same_show(old self) and @now == max(old @now, until)
   claim every beat in result { old @now < beat.tick <= until }
@@ -150,7 +150,7 @@ pub fn Player.play(edit self, until: Tick) -> List<Beat> {
 }
 
 // Moves up to `until` as `play` does, without keeping the beats.
-pub fn Player.skip(edit self, until: Tick) {
+pub fn Player.skip(edit self, until: Until) {
   claim terminates
   claim @is_same_show(old self) and @now == max(old @now, until)
 
@@ -326,7 +326,7 @@ fn Player.next_event(self) -> Int {
   next
 }
 
-fn Player.idle_until(edit self, tick: Tick) {
+fn Player.idle_until(edit self, tick: Until) {
   require tick < @next_event()
   claim @is_same_show(old self) and @now == max(old @now, tick)
   claim is_silent(@network, @given(), old @now, @now)
@@ -533,14 +533,14 @@ pub proof fn same_cues_give_the_same_beats(
   a: Player,
   b: Player,
   after: Tick,
-  until: Tick,
+  until: Until,
   beats: [Beat],
 ) {
   require identical(a.its_network(), b.its_network()), is_permutation(a.given(), b.given())
   require are_the_beats(a.its_network(), a.given(), after, until, beats)
   claim are_the_beats(b.its_network(), b.given(), after, until, beats)
 
-  rules.cue_order_is_forgotten(a.network, a.given(), b.given(), until)
+  rules.cue_order_is_forgotten(a.network, a.given(), b.given(), max(until, 0))
 }
 
 pub proof fn same_cues_give_the_same_snapshot(

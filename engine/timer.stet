@@ -5,6 +5,9 @@ pub const max_tick = 1_000_000_000_000_000_000
 
 pub type Tick = Int where 0 <= it <= max_tick
 
+// A tick to go up to. One below 0 has passed before anything starts, so it acts just as 0 does.
+pub type Until = Int where it <= max_tick
+
 // A tap's strength is a percentage of the shift that a pulse would get.
 pub const plain_strength = 100
 pub const max_strength = 1000

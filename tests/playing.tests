@@ -1,6 +1,6 @@
 import pulses {
-  Beat, Link, Network, Player, Pulse, Refusal, Response, Run, Snapshot, Timer, find_lock, max_tick,
-  run, run_with_cues,
+  Beat, Link, Network, Player, Pulse, Refusal, Response, Run, Snapshot, Tick, Timer, Until,
+  find_lock, max_tick, run, run_with_cues,
 }
 import ./networks { at, eager, shifted_by }
 
@@ -90,6 +90,11 @@ test "a tick below 0 does nothing, like any other that has passed" {
     problem: :unknown_timer,
     ..,
   }
+}
+
+test "a tick to go up to can't be after the last, and a Tick can't be below 0 either" {
+  expect Until.of(max_tick) == max_tick and Until.of(max_tick + 1) is none
+  expect Tick.of(each(-1, max_tick + 1)) is none
 }
 
 test "a copy of a player plays on by itself" {

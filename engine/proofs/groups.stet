@@ -54,7 +54,7 @@ proof fn sorted_timers_are_a_group(beats: [Beat], ticks: List<Int>, timers: [Int
 pub proof fn hold_forever(
   network: Network,
   cues: [Cue],
-  until: Tick,
+  until: Until,
   lock: Lock,
   group: [Int],
   a: Int,
