@@ -57,6 +57,13 @@ test "a crowd that falls into step is found to be locked, however far off until 
   expect start_and_length(timers, links, each(2 * period, max_tick)) == (period, period)
 }
 
+// The lap has 84,390 beats, which would take some 5 MB.
+test "a long lap's start and length take little memory" {
+  timers: List<Timer> = [31, 30, 29, 23].map(period => Timer { period })
+  limits = tasks.Limits { memory: 1 << 20 }
+  expect tasks.isolated(limits, () => start_and_length(timers, [], max_tick)) == (0, 620_310)
+}
+
 test "a run with millions of pulses in flight fits in the memory that playing it does" {
   // Each of 300 timers reaches all of them, 100 periods later.
   timers = List.filled_by(300, index => Timer { period: 100, phase: index % 100 })
