@@ -6,7 +6,8 @@ import pulses {
 }
 import random
 import tasks
-import ./networks { at, eager, shifted_by }
+import ./model
+import ./networks { at, draw, draw_cues, eager, shifted_by }
 
 // What goes on before the crowd starts.
 type LeadIn = silence | firings | arrivals
@@ -66,6 +67,29 @@ test "a search for a lock costs no more for the pulses that are still in flight"
   limits = tasks.Limits { cpu: :total(2s), memory: 32 << 20 }
   expect tasks.isolated(limits, () => run(network, until).lock)?.start == expected
   expect tasks.isolated(limits, () => find_lock(network, until))?.start == expected
+}
+
+// Two more timers stretch any lock's lap to 5,000 beats or so, which would take some 300 KB.
+test "asking for a lock's start and length takes no more memory for a long lap" (
+  seed: u64,
+  cue_seed: u64?,
+) {
+  (timers, links) = draw(seed)
+  cues = if cue_seed is some(drawn) { draw_cues(drawn, timers) } else { [] }
+  short = model.first_lock(model.play(timers, links, 100, cues), cues) else return
+  length = Int(5000).round_up(short.length)
+  network = Network(timers + [Timer { period: 1 }, Timer { period: length }], links)
+  found = tasks.isolated(tasks.Limits { memory: 64 << 10 }, () => {
+    lock = if cues.is_empty() {
+      find_lock(network, max_tick)
+    } else {
+      find_lock_with_cues(network, cues, max_tick)
+    }
+
+    lock.map(it => (it.start, it.length))
+  })
+
+  expect found == (short.start, length)
 }
 
 test "a long show forgets the cues that it has played" {
