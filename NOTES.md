@@ -22,6 +22,7 @@ The ticket for strengths leaves this open. It has the answer that the package gi
 15. A tap of strength 100 does exactly what a plain tap does.
 16. However hard a tap is, the timer's phase stays inside its cycle.
 17. Wherever a call is given a tick to go up to, one below 0 acts just as 0 does.
+18. A start and length asked for alone are exactly those of the full search, and there are none exactly when it finds no lock. Asking for them takes no more memory for the beats in a lap.
 
 ## Other rules
 - Pulses that reach a timer in the same tick apply one after another, each looking up the phase that the last one left.
@@ -30,7 +31,6 @@ The ticket for strengths leaves this open. It has the answer that the package gi
 - The pulses that a run returns are the firings. A snapshot lists the deliveries that are on their way.
 - Asked for its next beat with no `until`, a player with nothing left to fire moves to the last tick, 10^18.
 - `skip` plays every event, and doesn't jump over the laps of a lock.
-- `find_lock` has no limit on its work but `until`.
 - A network with no timers is refused.
 - A snapshot lists pulses by how soon they arrive, and then by sender, delay and receiver.
 - Pulses in flight count as the same only if their links have the same sender, receiver and delay, and they have as long to go. Those on their way to a stopped timer count too.

@@ -53,8 +53,9 @@ Locked from tick 40, repeating every 12 ticks.
 |-|-|
 | `Network(timers, links)` | Checks them, and fails with a `Problem` that says what's wrong. Timers go by their positions in the list. |
 | `run(network, until)` | Plays ticks 1 to `until`, and returns the `beats`, the `groups` and any `lock`. |
-| `find_lock(network, until)` | Returns just the lock, and stops soon after it finds one. |
-| `run_with_cues(network, cues, until)`, `find_lock_with_cues(network, cues, until)` | Do the same with a list of cues, or fail with a `Refusal`. |
+| `find_lock(network, until)` | Plays every event until it finds a lock, and returns just that, with all the beats of its lap. |
+| `find_span(network, until)` | Makes the same search, and returns a `Span`, which is just the lock's `start` and `length`. It keeps no beats. |
+| `run_with_cues(network, cues, until)`, `find_lock_with_cues(network, cues, until)`, `find_span_with_cues(network, cues, until)` | Do the same with a list of cues, or fail with a `Refusal`. |
 | `groups_in(beats)` | Returns the groups in any beats that you choose. They may have gaps, overlap or be out of order. |
 | `Player(network)` | Starts at tick 0, for live use. It keeps no history, and its `now` is the last tick played. |
 | `Player.with_cues(network, cues)` | Does the same with cues waiting, or fails with a `Refusal`. |
@@ -178,12 +179,13 @@ Periods, delays and runs can be up to 10^18 ticks (`max_tick`). The cost of play
 
 - A cue's cost doesn't grow with the show's age, and grows only with the logarithm of the timers and the cues that are waiting. A player forgets the cues that it has played. Giving and playing a million takes about 0.2 s one at a time, and 1 s as one shuffled list. A million taps of mixed strengths in one tick take about 0.1 s.
 - `skip` plays every event, and doesn't jump over the laps of a lock. One timer with a period of 997 takes about 20 s to skip to tick 10^12, so count a show's ticks from its own start. A search for a lock likewise plays every event before the last cue.
-- `find_lock` has no limit on its work but `until`. Four unlinked timers with periods near 1,000 lock after 10^12 ticks, and with a far `until` it plays all of them, which takes minutes.
+- **A search plays every event until it finds a lock,** and has no limit on its work but `until`. Four unlinked timers with periods near 1,000 lock after 10^12 ticks, and with a far `until` it plays all of them, which takes minutes.
+- **`run`, `find_lock` and their versions with cues keep all the beats of a lock's lap,** at some 60 bytes each. For unlinked periods 251, 250, 249 and 247 that's 3.8 GB, and for periods near 1,000 it's hundreds of gigabytes. `find_span` and `find_span_with_cues` keep none, so their memory doesn't grow with the lap. For those four timers they need a few megabytes.
 - `until` has to be an `Until`, which is any Int up to `max_tick`. Your program checks that as it makes the call, and panics if it's more, so use `Until.of(n)` on a number from outside.
 
 ## What's proved, and what's tested
 
-engine/rules.stet states "How a network behaves" and what cues do, one tick at a time, and shares only its types and the limit `max_tick` with the player. The following are proved for every network, any accepted cues and every run. What's said of `run` and `find_lock` also goes for their versions with cues.
+engine/rules.stet states "How a network behaves" and what cues do, one tick at a time, and shares only its types and the limit `max_tick` with the player. The following are proved for every network, any accepted cues and every run. What's said of `run`, `find_lock` and `find_span` also goes for their versions with cues.
 
 - **Firings.** `run`, `play` and `next_beat` return exactly the firings that those rules give, in order. So every pulse arrives once and on time, and does what its receiver's table says, unless that timer is stopped or has already reached its period in that tick. Timers can't set one another off in a circle that nothing started.
 - **No timer fires twice in one tick.**
@@ -193,17 +195,17 @@ engine/rules.stet states "How a network behaves" and what cues do, one tick at a
 - **One harder tap never moves a timer less,** or the opposite way, than a softer one would from the same phase. That doesn't hold for several taps together, since a harder one can leave the next in a different row.
 - **Refusals.** A list is accepted exactly when each cue is valid, is after the player's tick and clashes with none. Otherwise the refusal names the first that's wrong, and the player is unchanged.
 - **Players.** `play` and `skip` stop at the tick that you give. `next_beat` stops at the next firing, or at that tick if it comes first. None of them goes back. After any mix of them, a snapshot has exactly the phases, periods, stopped timers and pulses in flight at `now`.
-- **Locks.** `run` and `find_lock` return a lock exactly when all phases and pulses in flight have recurred between the last cue's tick and `until`. No repetition from the last cue's tick on starts earlier or is shorter. The lock's beats are the firings of one lap, and unless more cues are given, every later lap has the same ones.
+- **Locks.** `run` and `find_lock` return a lock exactly when all phases and pulses in flight have recurred between the last cue's tick and `until`. No repetition from the last cue's tick on starts earlier or is shorter. The lock's beats are the firings of one lap, and unless more cues are given, every later lap has the same ones. `find_span` returns exactly the start and length of that lock, and none just when there's no lock.
 - **Groups.** For any beats, each timer that fires is in one group, with just the timers that fire on the same ticks. With a lock, `run` gives the groups in its beats, and they stay together from then on. Without one, it gives the groups in the run's second half, which may part later.
 - **Networks.** One is accepted exactly when its timers and links are valid, and keeps them all. The same links in any order then give the same network, and so the same beats, groups and lock.
 - **No call panics or loops forever.**
 
 Where the proofs stop:
-- They don't limit time or memory, and a program can still run out of either. A call has to play each event up to `until`, which takes very long for a busy network and a far tick, even once it has locked. So does `find_lock` if there's no early lock.
+- They don't limit time or memory, and a program can still run out of either. A call has to play each event up to `until`, which takes very long for a busy network and a far tick, even once it has locked. So does a search if there's no early lock.
 - The check that `until` is at most `max_tick` is in your program, so its panic isn't covered.
 
 Only tested:
 - That engine/rules.stet says what this page does. The package is compared with a second model, tests/model.tests, which plays every tick and remembers every state, and with examples worked by hand.
 - Which `Problem` a bad network fails with, which `problem` a refusal gives, and their wording.
 - The order of the pulses in a snapshot.
-- That long silences, delays and chains of triggers are quick, that `find_lock` stops soon after a lock, and that pulses still in flight don't add to the cost of finding one. That a cue's cost doesn't grow with the show's age or in step with the timers, the waiting cues or the other taps in its tick, and that stopped timers don't slow the search for a lock. The times above are measured by hand.
+- That long silences, delays and chains of triggers are quick, that `find_lock` stops soon after a lock, and that pulses still in flight don't add to the cost of finding one. That `find_span`'s memory doesn't grow with the lap. That a cue's cost doesn't grow with the show's age or in step with the timers, the waiting cues or the other taps in its tick, and that stopped timers don't slow the search for a lock. The times above are measured by hand.

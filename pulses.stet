@@ -37,6 +37,7 @@ pub type Beat = player.Beat
 pub type Snapshot = player.Snapshot
 pub type Pulse = flight.Pulse
 pub type Lock = locks.Lock
+pub type Span = locks.Span
 
 // Cueing one from outside.
 pub type Cue = cue.Cue
@@ -53,7 +54,8 @@ pub data Run {
   lock: Lock?,
 }
 
-// Plays a network from tick 1 up to and including `until`.
+// Plays a network from tick 1 up to and including `until`. It keeps every beat, and a lock has its
+// lap's beats as well.
 pub fn run(network: Network, until: Until) -> Run {
   claim terminates
   claim is_the_run(network, [], until, result)
@@ -85,7 +87,8 @@ fn run_from(take origin: Player, until: Until) -> Run {
 }
 
 // Returns the network's first exact repetition, if its state has come back by tick `until`. It
-// stops soon after it finds one, so `until` can be generous.
+// plays every event until it finds one, and keeps all the beats of a lap. Even a small network can
+// have billions, so use `find_span` if you don't need them.
 pub fn find_lock(network: Network, until: Until) -> Lock? {
   claim terminates
   claim locks.is_the_first_lock(network, [], until, result)
@@ -93,7 +96,8 @@ pub fn find_lock(network: Network, until: Until) -> Lock? {
   locks.find(Player(network), until)
 }
 
-// Returns the first exact repetition that starts at or after the last cue's tick.
+// Returns the first exact repetition that starts at or after the last cue's tick. It too plays
+// every event until it finds one, and keeps a lap's beats.
 pub fn find_lock_with_cues(network: Network, cues: [Cue], until: Until) -> Lock? fails Refusal {
   claim terminates
   claim succeeds == cue.are_welcome(network, 0, [], cues)
@@ -101,6 +105,25 @@ pub fn find_lock_with_cues(network: Network, cues: [Cue], until: Until) -> Lock?
   claim if fails refusal { refusal.is_fair(network, 0, [], cues) }
 
   locks.find(Player.with_cues(network, cues), until)
+}
+
+// Returns just the start and length of the lock that `find_lock` would. It keeps no beats, but
+// still plays every event until it finds the lock.
+pub fn find_span(network: Network, until: Until) -> Span? {
+  claim terminates
+  claim locks.is_the_first_span(network, [], until, result)
+
+  locks.find_span(Player(network), until)
+}
+
+// Does the same for the lock that `find_lock_with_cues` would return.
+pub fn find_span_with_cues(network: Network, cues: [Cue], until: Until) -> Span? fails Refusal {
+  claim terminates
+  claim succeeds == cue.are_welcome(network, 0, [], cues)
+  claim if succeeds { locks.is_the_first_span(network, cues, until, result) }
+  claim if fails refusal { refusal.is_fair(network, 0, [], cues) }
+
+  locks.find_span(Player.with_cues(network, cues), until)
 }
 
 // Groups the timers that fire on exactly the same ticks in these beats. A timer that fires on its
@@ -124,6 +147,15 @@ pub spec fn is_the_run(network: Network, cues: [Cue], until: Int, outcome: Run) 
     } else {
       groups.are_the_groups(outcome.beats.filter(beat => beat.tick > until / 2), outcome.groups)
     }
+}
+
+// A start and length that are asked for alone are those of the full search, and there are none
+// just when it finds no lock.
+pub proof fn spans_are_those_of_locks(network: Network, cues: [Cue], until: Until) {
+  claim find_span(network, until) == find_lock(network, until).map(lock => lock.span())
+  claim if find_lock_with_cues(network, cues, until) returns found {
+    find_span_with_cues(network, cues, until) == found.map(lock => lock.span())
+  }
 }
 
 // In a run that has locked, two timers of one group fire on the same ticks forever.

@@ -16,10 +16,13 @@ import ./timer { Tick, Until, max_tick }
 // shorter length would do.
 pub data Lock { start: Int, length: Int, beats: List<Beat> }
 
+// A lock's start and length, without its beats.
+pub data Span { start: Int, length: Int }
+
 // A tick whose state next comes back `length` ticks later.
 data Recurrence { tick: Int, length: Int }
 
-// Plays only as much of the run as it needs to.
+// Plays every event until it finds a lock, and then plays one lap to collect its beats.
 pub fn find(take player: Player, until: Until) -> Lock? {
   proved require player.now == 0
   claim terminates
@@ -28,6 +31,17 @@ pub fn find(take player: Player, until: Until) -> Lock? {
   if until <= player.last_cue() { return none }
   origin = moved_to(player, player.last_cue())
   first_lock(origin, try find_recurrence(origin, until))
+}
+
+// Makes the same search, and keeps no beats.
+pub fn find_span(take player: Player, until: Until) -> Span? {
+  proved require player.now == 0
+  claim terminates
+  claim is_the_first_span(player.network, player.given(), until, result)
+
+  if until <= player.last_cue() { return none }
+  origin = moved_to(player, player.last_cue())
+  first_span(origin, try find_recurrence(origin, until))
 }
 
 // Returns the lock in a run that has been played already, from `first` to `last`.
@@ -48,10 +62,20 @@ fn first_lock(origin: Player, recurrence: Recurrence) -> Lock {
   claim is_a_lock(origin.network, origin.given(), recurrence.tick + recurrence.length, result)
   claim comes_first(origin.network, origin.given(), result.start, result.length)
 
+  Span { start, length } = first_span(origin, recurrence)
+  var player = moved_to(origin, start)
+  Lock { start, length, beats: player.play(start + length) }
+}
+
+fn first_span(origin: Player, recurrence: Recurrence) -> Span {
+  proved require origin.is_at_last_cue()
+    and recurrence.holds(origin.network, origin.given(), max_tick)
+  claim is_a_span(origin.network, origin.given(), recurrence.tick + recurrence.length, result)
+  claim comes_first(origin.network, origin.given(), result.start, result.length)
+
   start = first_recurring_tick(origin, recurrence)
   proof first_recurrence_comes_first(origin.network, origin.given(), recurrence, start)
-  var player = moved_to(origin, start)
-  Lock { start, length: recurrence.length, beats: player.play(start + recurrence.length) }
+  Span { start, length: recurrence.length }
 }
 
 // This is Brent's method: mark a state, and wait for it to come back for as long as it took to get
@@ -151,6 +175,11 @@ pub spec fn is_the_first_lock(network: Network, cues: [Cue], until: Int, found: 
   is_a_lock(network, cues, until, lock) and comes_first(network, cues, lock.start, lock.length)
 }
 
+pub spec fn is_the_first_span(network: Network, cues: [Cue], until: Int, found: Span?) -> Bool {
+  span = found else return nothing_recurs(network, cues, until)
+  is_a_span(network, cues, until, span) and comes_first(network, cues, span.start, span.length)
+}
+
 pub spec fn nothing_recurs(network: Network, cues: [Cue], until: Int) -> Bool {
   every end in 0..=until {
     every start in last_cue(cues)..end { not is_same_state(network, cues, start, end) }
@@ -166,14 +195,19 @@ pub spec fn comes_first(network: Network, cues: [Cue], start: Int, length: Int) 
   }
 }
 
-// All phases and pulses in flight have recurred by tick `until`, and the beats are those in
-// between.
-pub spec fn is_a_lock(network: Network, cues: [Cue], until: Int, lock: Lock) -> Bool {
-  end = lock.start + lock.length
-  last_cue(cues) <= lock.start < end <= until
-    and is_same_state(network, cues, lock.start, end)
-    and are_the_beats(network, cues, lock.start, end, lock.beats)
+// All phases and pulses in flight have recurred by tick `until`.
+pub spec fn is_a_span(network: Network, cues: [Cue], until: Int, span: Span) -> Bool {
+  end = span.start + span.length
+  last_cue(cues) <= span.start < end <= until and is_same_state(network, cues, span.start, end)
 }
+
+// They've recurred, and the beats are those in between.
+pub spec fn is_a_lock(network: Network, cues: [Cue], until: Int, lock: Lock) -> Bool {
+  is_a_span(network, cues, until, lock.span())
+    and are_the_beats(network, cues, lock.start, lock.start + lock.length, lock.beats)
+}
+
+pub spec fn Lock.span(self) -> Span { Span { start: @start, length: @length } }
 
 spec fn Recurrence.holds(self, network: Network, cues: [Cue], until: Int) -> Bool {
   last_cue(cues) <= @tick < @tick + @length <= until

@@ -1,4 +1,6 @@
-import pulses { Beat, Link, Lock, Network, Player, Response, Timer, find_lock, max_tick, run }
+import pulses {
+  Beat, Link, Lock, Network, Player, Response, Timer, find_lock, find_span, max_tick, run,
+}
 import random
 import ./model
 import ./networks { draw }
@@ -64,6 +66,7 @@ test "the lock is the first repeated state, and is found on the very tick that i
 fn expect_lock(network: Network, until: Int, expected: Lock?) {
   expect find_lock(network, until) == expected
   expect run(network, until).lock == expected
+  expect find_span(network, until) == model.span_of(expected)
 }
 
 fn ticks_of(timer: Int, beats: [Beat]) -> List<Int> {

@@ -2,7 +2,8 @@
 // test measures CPU time in steps, so the limits don't depend on the machine.
 
 import pulses {
-  Action, Link, Network, Player, Timer, find_lock, find_lock_with_cues, max_tick, run,
+  Action, Link, Network, Player, Span, Timer, find_lock, find_lock_with_cues, find_span,
+  find_span_with_cues, max_tick, run,
 }
 import random
 import tasks
@@ -80,16 +81,14 @@ test "asking for a lock's start and length takes no more memory for a long lap" 
   length = Int(5000).round_up(short.length)
   network = Network(timers + [Timer { period: 1 }, Timer { period: length }], links)
   found = tasks.isolated(tasks.Limits { memory: 64 << 10 }, () => {
-    lock = if cues.is_empty() {
-      find_lock(network, max_tick)
+    if cues.is_empty() {
+      find_span(network, max_tick)
     } else {
-      find_lock_with_cues(network, cues, max_tick)
+      find_span_with_cues(network, cues, max_tick)
     }
-
-    lock.map(it => (it.start, it.length))
   })
 
-  expect found == (short.start, length)
+  expect found == Span { start: short.start, length }
 }
 
 test "a long show forgets the cues that it has played" {

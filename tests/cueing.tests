@@ -1,7 +1,9 @@
 import pulses {
-  Beat, Cue, Link, Lock, Network, Player, Pulse, Refusal, Response, Snapshot, Timer, find_lock,
-  find_lock_with_cues, max_strength, max_tick, run_with_cues,
+  Beat, Cue, Link, Lock, Network, Player, Pulse, Refusal, Response, Snapshot, Span, Timer,
+  find_lock, find_lock_with_cues, find_span, find_span_with_cues, max_strength, max_tick,
+  run_with_cues,
 }
+import ./model
 import ./networks { at, shifted_by }
 
 const late_nudge: List<Response> = [Response { from_phase: 5, shift: 3 }]
@@ -10,10 +12,11 @@ fn beats(network: Network, cues: [Cue], until: Int) -> List<(Int, List<Int>)> {
   run_with_cues(network, cues, until).beats.map(beat => (beat.tick, beat.timers))
 }
 
-// A run and a search have to agree on it.
+// A run and both searches have to agree on it.
 fn lock(network: Network, cues: [Cue], until: Int) -> Lock? {
   found = find_lock_with_cues(network, cues, until)
   expect run_with_cues(network, cues, until).lock == found
+  expect find_span_with_cues(network, cues, until) == model.span_of(found)
   found
 }
 
@@ -214,14 +217,19 @@ test "a network that's all stopped locks once its pulses have landed" {
     == Lock { start: 10 + delay, length: 1, beats: [] }
 }
 
-test "a lock waits for the last cue" {
-  network = Network(
+// The first network in README.md.
+fn two_fireflies() -> Network {
+  Network(
     [
       Timer { period: 10, responses: late_nudge },
       Timer { period: 11, phase: 4, responses: late_nudge },
     ],
     [Link { from: 0, to: 1 }, Link { from: 1, to: 0, delay: 1 }],
   )
+}
+
+test "a lock waits for the last cue" {
+  network = two_fireflies()
   cues = [at(42, 1, :strike)]
   expect lock(network, cues, 41) is none and find_lock(network, 41)?.start == 18
   played = beats(network, cues, 100).filter(beat => beat.0 > 38)
@@ -229,6 +237,18 @@ test "a lock waits for the last cue" {
   expect played[4..] == [(64, [0, 1]), (74, [0, 1]), (84, [0, 1]), (94, [0, 1])]
   expect start_and_length(network, cues, 100) == (64, 10)
   expect find_lock_with_cues(network, cues, max_tick) == lock(network, cues, 100)
+}
+
+test "a lock's start and length can be asked for alone, with or without cues" {
+  network = two_fireflies()
+  expect find_span(network, 28) == Span { start: 18, length: 10 }
+  expect find_span(network, 27) is none
+  expect find_span_with_cues(network, [at(42, 1, :strike)], 74) == Span { start: 64, length: 10 }
+  expect find_span_with_cues(network, [at(42, 1, :strike)], 73) is none
+  expect find_span_with_cues(network, [at(0, 1, :strike)], 74) fails Refusal {
+    problem: :bad_tick,
+    ..,
+  }
 }
 
 test "a lock waits even for a cue that does nothing" {
@@ -240,6 +260,7 @@ test "a run or a search refuses a wrong cue, even one after its end" {
   cues = [at(50, 0, :stop), at(50, 0, :start)]
   expect run_with_cues(lone_timer(), cues, 5) fails Refusal { position: 1, .. }
   expect find_lock_with_cues(lone_timer(), cues, 5) fails Refusal { position: 1, .. }
+  expect find_span_with_cues(lone_timer(), cues, 5) fails Refusal { position: 1, .. }
 }
 
 test "the longest period doesn't overflow when it's stopped or started at the last tick" {

@@ -1,6 +1,6 @@
 import pulses {
-  Action, Beat, Cue, Network, Player, Refusal, find_lock, find_lock_with_cues, groups_in, max_tick,
-  run, run_with_cues,
+  Action, Beat, Cue, Network, Player, Refusal, find_lock, find_lock_with_cues, find_span,
+  find_span_with_cues, groups_in, max_tick, run, run_with_cues,
 }
 import random
 import ./model
@@ -123,6 +123,7 @@ test "a cued run has the model's beats, lock and groups, whatever the order of i
   result = run_with_cues(network, cues, until)
   expect result.beats == history.beats and result.lock == expected
   expect find_lock_with_cues(network, cues, until) == expected
+  expect find_span_with_cues(network, cues, until) == model.span_of(expected)
 
   grouped = expected?.beats else history.beats.filter(beat => beat.tick > until / 2)
   expect result.groups == groups_in(grouped)
@@ -142,11 +143,13 @@ test "every call takes any tick below 0 as it takes 0" (
   expect run(network, until) == run(network, 0)
   expect run_with_cues(network, cues, until) == run_with_cues(network, cues, 0)
   expect find_lock(network, until) is none and find_lock_with_cues(network, cues, until) is none
+  expect find_span(network, until) is none and find_span_with_cues(network, cues, until) is none
 
   wrong = cues + [at(1, timers.size, :tap)]
   refusal = Refusal { position: cues.size, cue: wrong[cues.size], problem: :unknown_timer }
   expect run_with_cues(network, wrong, until) fails found and found == refusal
   expect find_lock_with_cues(network, wrong, until) fails found and found == refusal
+  expect find_span_with_cues(network, wrong, until) fails found and found == refusal
 
   var player = Player.with_cues(network, cues)
   player.skip(now)

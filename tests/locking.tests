@@ -1,9 +1,13 @@
-import pulses { Beat, Link, Lock, Network, Timer, find_lock, max_tick, run }
+import pulses { Beat, Link, Lock, Network, Span, Timer, find_lock, find_span, max_tick, run }
 import tasks
 import ./networks { eager }
 
+// Both searches have to agree on them.
 fn start_and_length(timers: List<Timer>, links: [Link], until: Int) -> (Int, Int)? {
-  find_lock(Network(timers, links), until).map(lock => (lock.start, lock.length))
+  network = Network(timers, links)
+  found = find_lock(network, until).map(lock => (lock.start, lock.length))
+  expect find_span(network, until).map(span => (span.start, span.length)) == found
+  found
 }
 
 test "unlinked timers repeat after the least common multiple of their periods" {
@@ -59,9 +63,9 @@ test "a crowd that falls into step is found to be locked, however far off until 
 
 // The lap has 84,390 beats, which would take some 5 MB.
 test "a long lap's start and length take little memory" {
-  timers: List<Timer> = [31, 30, 29, 23].map(period => Timer { period })
-  limits = tasks.Limits { memory: 1 << 20 }
-  expect tasks.isolated(limits, () => start_and_length(timers, [], max_tick)) == (0, 620_310)
+  network = Network([31, 30, 29, 23].map(period => Timer { period }), [])
+  expect tasks.isolated(tasks.Limits { memory: 1 << 20 }, () => find_span(network, max_tick))
+    == Span { start: 0, length: 620_310 }
 }
 
 test "a run with millions of pulses in flight fits in the memory that playing it does" {
