@@ -142,6 +142,41 @@ test "a retune keeps the phase, cut down to the new cycle, and comes before a ta
   expect player.snapshot().phases == [1] and player.snapshot().periods == [8]
 }
 
+test "timers that take turns still do so evenly at a faster or a slower tempo" {
+  network = Network([0, 25, 50, 75].map(phase => Timer { period: 100, phase }), [])
+  faster = List.filled_by(4, timer => at(125, timer, :retune(50, [])))
+  expect phases(network, faster, 125) == [13, 25, 38, 0]
+  expect beats(network, faster, 200).filter(beat => beat.0 > 100)
+    == [(125, [3]), (137, [2]), (150, [1]), (162, [0]), (175, [3]), (187, [2]), (200, [1])]
+  expect start_and_length(network, faster, 200) == (125, 50)
+  expect run_with_cues(network, faster, 200).groups == [[0], [1], [2], [3]]
+
+  slower = List.filled_by(4, timer => at(125, timer, :retune(200, [])))
+  expect beats(network, slower, 330).filter(beat => beat.0 > 100)
+    == [(126, [3]), (176, [2]), (226, [1]), (276, [0]), (326, [3])]
+}
+
+test "a stopped timer keeps its place through retunes, and two equal ones act as one" {
+  cues = [
+    at(8, 0, :stop),
+    at(9, 0, :retune(4, [])),
+    at(9, 0, :retune(4, [])),
+    at(12, 0, :retune(4, [Response { from_phase: 0, shift: 1 }])),
+    at(15, 0, :retune(10, [])),
+    at(20, 0, :start),
+  ]
+  expect [8, 9, 12, 15].map(tick => phases(lone_timer(), cues, tick)[0]) == [7, 2, 2, 5]
+  expect ticks(lone_timer(), cues, 40) == [24, 34]
+}
+
+test "a retune is exact for the longest periods" {
+  tenth = max_tick / 10
+  network = Network([Timer { period: max_tick, phase: 7 * tenth - 1 }], [])
+  cues = [at(1, 0, :retune(3 * tenth, []))]
+  expect phases(network, cues, 1) == [210_000_000_000_000_000]
+  expect ticks(network, cues, max_tick).first() == 90_000_000_000_000_001
+}
+
 const slow_link = Link { from: 0, to: 1, delay: 5 }
 const pause: List<Cue> = [at(13, 0, :stop), at(17, 0, :strike), at(18, 0, :tap), at(30, 0, :start)]
 
