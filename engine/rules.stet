@@ -251,6 +251,24 @@ pub proof fn stops_and_strikes_are_obeyed(network: Network, cues: [Cue], index: 
   timers_follow_their_pulses(network, cues, index, tick)
 }
 
+// A retune leaves a timer the same share of the way through its cycle, to within one tick of the
+// new one. A running timer's phase then grows, and its other cues and pulses may move it.
+pub proof fn retunes_keep_the_place(network: Network, cues: [Cue], index: Int, tick: Int) {
+  require 0 <= index < network.timers.size, tick > 0
+  require not has_cue(cues, index, tick, :strike), taps(cues, index, tick).size == 0
+
+  spec before = phase_after(network, cues, index, tick - 1)
+  spec old_period = tuning(network, cues, index, tick - 1).period
+  spec period = tuning(network, cues, index, tick).period
+  spec kept = phase_when_cued(network, cues, index, tick) - Int(not is_stopped(cues, index, tick))
+
+  // That is, kept / period <= before / old_period < (kept + 1) / period.
+  claim kept * old_period <= before * period < (kept + 1) * old_period
+  claim if period == old_period { kept == before }
+
+  phases_stay_in_the_cycle(network, cues, index, tick - 1)
+}
+
 // The timer has no cue in the ticks after `after` and up to `until`.
 pub spec fn is_left_alone(cues: [Cue], timer: Int, after: Int, until: Int) -> Bool {
   every cue in cues { not (cue.timer == timer and after < cue.tick <= until) }

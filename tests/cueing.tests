@@ -3,6 +3,7 @@ import pulses {
   find_lock, find_lock_with_cues, find_span, find_span_with_cues, max_strength, max_tick,
   run_with_cues,
 }
+import random
 import ./model
 import ./networks { at, shifted_by }
 
@@ -175,6 +176,22 @@ test "a retune is exact for the longest periods" {
   cues = [at(1, 0, :retune(3 * tenth, []))]
   expect phases(network, cues, 1) == [210_000_000_000_000_000]
   expect ticks(network, cues, max_tick).first() == 90_000_000_000_000_001
+}
+
+type Period = Int where 1 <= it <= max_tick
+
+test "a retune between any two periods keeps a timer's share of its cycle, to within one tick" (
+  old_period: Period,
+  period: Period,
+  seed: u64,
+) {
+  var rng = random.new(seed)
+  before = each(0, rng.below(old_period), old_period - 1)
+  network = Network([Timer { period: old_period, phase: before }], [])
+  retune = at(1, 0, :retune(period, []))
+  kept = phases(network, [retune, at(1, 0, :stop)], 1)[0]
+  expect i128(kept) * old_period <= i128(before) * period < i128(kept + 1) * old_period
+  expect ticks(network, [retune], period - kept) == [period - kept]
 }
 
 const slow_link = Link { from: 0, to: 1, delay: 5 }
