@@ -23,6 +23,7 @@ The ticket for strengths leaves this open. It has the answer that the package gi
 16. However hard a tap is, the timer's phase stays inside its cycle.
 17. Wherever a call is given a tick to go up to, one below 0 acts just as 0 does.
 18. A start and length asked for alone are exactly those of the full search, and there are none exactly when it finds no lock. Asking for them takes no more memory for the beats in a lap.
+19. A retune leaves a timer the same share of the way through its cycle, to within one tick.
 
 ## Other rules
 - Pulses that reach a timer in the same tick apply one after another, each looking up the phase that the last one left.

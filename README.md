@@ -84,7 +84,7 @@ A `Cue` names a tick from 1 to 10^18, a timer and one of these actions:
 | `:tap` | The timer receives one pulse, as from a link. Two taps are two pulses. |
 | `:tap_with(strength)` | A soft or hard tap, whose shift is that percentage of a plain one's. See "Strengths". |
 | `:strike` | The timer fires, whatever its phase and table. It sends its pulses as usual, and can set off a chain. |
-| `:retune(period, responses)` | The timer has this period and table from that tick on. It keeps its phase, cut down to the new period less one if it's more. |
+| `:retune(period, responses)` | The timer has this period and table from that tick on. It keeps its place in its cycle: its phase after the tick before is multiplied by the new period, divided by the old one and rounded down. So the same period leaves the phase alone, and two equal retunes in one tick act as one. |
 | `:stop` | The timer's phase stands still. It doesn't fire, and pulses, taps and strikes that reach it are lost. Pulses that it has sent still arrive, and it can be retuned. |
 | `:start` | A stopped timer goes on from its phase. Starting a running timer, or stopping a stopped one, does nothing. |
 
@@ -129,10 +129,10 @@ tick 10: [0]
 tick 15: [1]
 tick 17: [0]
 tick 22: [1]
-tick 25: [0]
-tick 33: [0]
+tick 26: [0]
+tick 34: [0]
 refused cue 0, for timer 1 at tick 40: the player has already reached that tick
-phases [7, 3], periods [8, 20], stopped [false, true]
+phases [6, 3], periods [8, 20], stopped [false, true]
 ```
 
 - **Order.** Cues can be given in any order, beforehand or live. A copy of a player has its waiting cues, and takes new ones on its own.
@@ -190,7 +190,7 @@ engine/rules.stet states "How a network behaves" and what cues do, one tick at a
 - **Firings.** `run`, `play` and `next_beat` return exactly the firings that those rules give, in order. So every pulse arrives once and on time, and does what its receiver's table says, unless that timer is stopped or has already reached its period in that tick. Timers can't set one another off in a circle that nothing started.
 - **No timer fires twice in one tick.**
 - **An unlinked timer keeps its exact period.** If no link leads to a running timer, only its own cues can change when it fires.
-- **Cues.** A stopped timer never fires, and only a retune changes its phase. A running timer that's struck fires. The same accepted cues give the same beats and snapshots, in any order, and whether beforehand or live. A player holds only the cues that it hasn't played.
+- **Cues.** A stopped timer never fires, and only a retune changes its phase. A running timer that's struck fires. A retune leaves a timer the same share of the way through its cycle, to within one tick, for any two periods. The same accepted cues give the same beats and snapshots, in any order, and whether beforehand or live. A player holds only the cues that it hasn't played.
 - **Strengths.** A tap shifts its timer exactly as "Strengths" says, for any table. A tick's taps go softest first, and before its pulses from links. Giving plain taps a strength of 100 changes no firing or phase. However hard the taps, each phase in a snapshot is at least 0 and less than its period. A tap of strength 0 moves nothing.
 - **One harder tap never moves a timer less,** or the opposite way, than a softer one would from the same phase. That doesn't hold for several taps together, since a harder one can leave the next in a different row.
 - **Refusals.** A list is accepted exactly when each cue is valid, is after the player's tick and clashes with none. Otherwise the refusal names the first that's wrong, and the player is unchanged.

@@ -9,10 +9,10 @@ test "the live example prints what README.md shows" {
     tick 15: [1]
     tick 17: [0]
     tick 22: [1]
-    tick 25: [0]
-    tick 33: [0]
+    tick 26: [0]
+    tick 34: [0]
     refused cue 0, for timer 1 at tick 40: the player has already reached that tick
-    phases [7, 3], periods [8, 20], stopped [false, true]
+    phases [6, 3], periods [8, 20], stopped [false, true]
 
     """
 }

@@ -14,7 +14,7 @@ pub type Action =
   | tap_with(Int)
   // The timer fires, whatever its phase and table.
   | strike
-  // The timer gets a new period and table. It keeps its phase, or the last of the new cycle.
+  // The timer gets a new period and table. It stays the same share of the way through its cycle.
   | retune(Int, List<Response>)
   // The timer's phase stands still, and whatever reaches it is lost.
   | stop

@@ -82,13 +82,17 @@ internal fn Cycles.obey(edit self, network: Network, index: Int, take plan: Plan
     plan,
     @tuning(network, index),
     @is_stopped(index),
-    (old self).phase(network, index, tick - 1),
+    (old self).tuning(network, index)
+      .after_retune((old self).phase(network, index, tick - 1), @tuning(network, index).period),
   )
 
-  before = @phase_at(network, index, tick - 1)
-  if plan.retuned is some(retuned) { @retuned[index] = retuned }
+  var kept = @phase_at(network, index, tick - 1)
+  if plan.retuned is some(retuned) {
+    kept = @timer(network, index).rescaled(kept, retuned.period)
+    @retuned[index] = retuned
+  }
+
   timer = @timer(network, index)
-  kept = min(before, timer.period - 1)
   if plan.stops else @is_stopped(index) {
     @agenda.reschedule(index, parked + timer.period - kept)
     return
@@ -178,9 +182,8 @@ internal spec fn Cycles.phase(self, network: Network, timer: Int, tick: Int) -> 
   @tuning(network, timer).period - (due - if due > parked { parked } else { tick })
 }
 
-// Where a plan leaves a timer, from the phase that it had after the tick before.
-spec fn phase_by_plan(plan: Plan, timer: Timer, is_stopped: Bool, before: Int) -> Int {
-  kept = min(before, timer.period - 1)
+// Where a plan leaves a timer, from the phase that it has kept from the tick before.
+spec fn phase_by_plan(plan: Plan, timer: Timer, is_stopped: Bool, kept: Int) -> Int {
   if is_stopped { return kept }
   if plan.is_struck { return timer.period }
   timer.after_taps(kept + 1, softest_first(plan.taps))

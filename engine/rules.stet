@@ -178,10 +178,10 @@ pub spec fn phase_when_cued(network: Network, cues: [Cue], timer: Int, tick: Int
 
   require tick > 0, 0 <= timer < network.timers.size
   decreases (tick, 1, 1)
-  claim if is_stopped(cues, timer, tick) { result < tuning(network, cues, timer, tick).period }
 
   tuned = tuning(network, cues, timer, tick)
-  kept = min(phase_after(network, cues, timer, tick - 1), tuned.period - 1)
+  before = phase_after(network, cues, timer, tick - 1)
+  kept = tuning(network, cues, timer, tick - 1).after_retune(before, tuned.period)
   if is_stopped(cues, timer, tick) { return kept }
   if has_cue(cues, timer, tick, :strike) { return tuned.period }
   tuned.after_taps(kept + 1, softest_first(taps(cues, timer, tick)))
@@ -229,6 +229,9 @@ pub proof fn phases_stay_in_the_cycle(network: Network, cues: [Cue], index: Int,
   require 0 <= index < network.timers.size
   decreases tick
   claim 0 <= phase_after(network, cues, index, tick) < tuning(network, cues, index, tick).period
+  claim if tick > 0 and is_stopped(cues, index, tick) {
+    phase_when_cued(network, cues, index, tick) < tuning(network, cues, index, tick).period
+  }
 
   if tick > 0 {
     phases_stay_in_the_cycle(network, cues, index, tick - 1)

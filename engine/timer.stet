@@ -84,6 +84,14 @@ internal fn Timer.tapped_in_turn(self, phase: Int, strengths: [Int]) -> Int {
   reached
 }
 
+// Returns the phase that's as far through a cycle of another period, rounded down.
+internal fn Timer.rescaled(self, phase: Int, period: Int) -> Int {
+  require 0 <= phase < @period, period > 0
+  claim result == @after_retune(phase, period)
+
+  phase.mul_div(period, @period, :floor) else never
+}
+
 // Returns the shift of the row that covers a phase, or none before the first row.
 inline fn Timer.shift_at(self, phase: Int) -> Int? {
   rows_begun = @responses.partition_point(response => response.from_phase <= phase)
@@ -122,6 +130,17 @@ pub spec fn Timer.after_tap(self, phase: Int, strength: Int) -> Int {
 
   row = @responses.last_where(response => response.from_phase <= phase)
   min(max(phase + (row?.shift else 0) * strength / 100, 0), @period)
+}
+
+// A retune keeps a timer's place in its cycle, rounded down.
+pub spec fn Timer.after_retune(self, phase: Int, period: Int) -> Int {
+  opaque
+
+  require @period > 0
+  claim if 0 <= phase < @period and period > 0 { 0 <= result < period }
+  claim if period == @period { result == phase }
+
+  phase * period / @period
 }
 
 // Pulses that arrive together apply one after another, until the timer reaches its period.

@@ -127,18 +127,18 @@ test "a strike is an ordinary firing, and happens once in its tick" {
   expect start_and_length(network, cues, 30) == (14, 10)
 }
 
-test "a retune keeps the phase, cut down to the new cycle, and comes before a tap" {
+test "a retune scales the phase to the new cycle, and comes before a tap" {
   cues = [
     at(10, 0, :retune(15, [])),
     at(23, 0, :retune(4, [])),
     at(29, 0, :tap),
     at(29, 0, :retune(8, [Response { from_phase: 2, shift: -1 }])),
   ]
-  expect ticks(lone_timer(), cues, 50) == [15, 23, 27, 36, 44]
+  expect ticks(lone_timer(), cues, 50) == [11, 24, 28, 36, 44]
 
   var player = Player.with_cues(lone_timer(), cues)
   player.skip(10)
-  expect player.snapshot().phases == [10] and player.snapshot().periods == [15]
+  expect player.snapshot().phases == [14] and player.snapshot().periods == [15]
   player.skip(29)
   expect player.snapshot().phases == [1] and player.snapshot().periods == [8]
 }
@@ -238,7 +238,7 @@ test "a stop or a start comes before the rest of its tick, and a second one does
 
 test "a stopped timer can be retuned, and stays stopped" {
   cues = [at(9, 0, :stop), at(12, 0, :retune(3, [])), at(13, 0, :retune(6, [])), at(20, 0, :start)]
-  expect ticks(lone_timer(), cues, 30) == [23, 29]
+  expect ticks(lone_timer(), cues, 30) == [21, 27]
 }
 
 test "a player skips any silence at once, and can be started after it" {
@@ -401,7 +401,7 @@ test "two retunes clash only if they differ, for one timer in one tick" {
   }
 
   player.cue_all([first, at(6, 0, :retune(9, [])), at(5, 1, :retune(7, []))])
-  expect player.play(9) == [Beat { tick: 7, timers: [1] }, Beat { tick: 9, timers: [0] }]
+  expect player.play(10) == [Beat { tick: 9, timers: [1] }, Beat { tick: 10, timers: [0] }]
 }
 
 test "a refused list names its first wrong cue, and none of it is kept" {

@@ -30,8 +30,8 @@ fn adjust(edit state: Snapshot, edit timers: List<Timer>, cue: Cue) {
   match cue.action {
     :retune(period, responses) => {
       timers[cue.timer] = Timer { period, responses }
+      state.phases[cue.timer] = state.phases[cue.timer] * period / state.periods[cue.timer]
       state.periods[cue.timer] = period
-      if state.phases[cue.timer] > period - 1 { state.phases[cue.timer] = period - 1 }
     }
     :stop => state.stopped[cue.timer] = true
     :start => state.stopped[cue.timer] = false
