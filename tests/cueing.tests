@@ -91,6 +91,18 @@ test "taps in one tick go softest first, in whatever order they're given" {
   expect player.snapshot().phases == [4 + 1 + 2 + 15]
 }
 
+test "a ghost note doesn't cancel an accent in its tick" {
+  order = each([50, 1000], [1000, 50])
+  cues = order.map(strength => at(4, 0, :tap_with(strength)))
+  expect ticks(Network([with_rows(20, [(0, 2), (5, -1)])], []), cues, 30) == [4, 24]
+}
+
+test "the harder of two taps looks up its row first" {
+  network = Network([with_rows(20, [(0, 2), (6, 10)])], [])
+  cues = [at(4, 0, :tap_with(50)), at(4, 0, :tap_with(150))]
+  expect phases(network, cues, 4) == [12] and ticks(network, cues, 30).first() == 12
+}
+
 test "a tap comes before its tick's pulses from links" {
   timers = [Timer { period: 10 }, with_rows(30, [(0, 2), (12, 10)])]
   network = Network(timers, [Link { from: 0, to: 1 }])
