@@ -254,6 +254,28 @@ pub proof fn stops_and_strikes_are_obeyed(network: Network, cues: [Cue], index: 
   timers_follow_their_pulses(network, cues, index, tick)
 }
 
+// A tap that would fire a running timer by itself still fires it, whatever other taps and pulses
+// share its tick.
+pub proof fn no_tap_cancels_a_firing(
+  network: Network,
+  cues: [Cue],
+  index: Int,
+  tick: Int,
+  strength: Int,
+) {
+  require 0 <= index < network.timers.size, tick > 0, not is_stopped(cues, index, tick)
+  require every cue in cues { cue.action.is_valid() }
+  require taps(cues, index, tick).has(strength)
+
+  spec tuned = tuning(network, cues, index, tick)
+  spec before = phase_after(network, cues, index, tick - 1)
+  spec grown = tuning(network, cues, index, tick - 1).after_retune(before, tuned.period) + 1
+  claim if tuned.after_taps(grown, [strength]) == tuned.period { fires(network, cues, index, tick) }
+
+  phases_stay_in_the_cycle(network, cues, index, tick - 1)
+  timers_follow_their_pulses(network, cues, index, tick)
+}
+
 // A retune leaves a timer the same share of the way through its cycle, to within one tick of the
 // new one. A running timer's phase then grows, and its other cues and pulses may move it.
 pub proof fn retunes_keep_the_place(network: Network, cues: [Cue], index: Int, tick: Int) {

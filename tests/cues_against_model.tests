@@ -72,6 +72,31 @@ test "taps that crowd into one tick match the model, in any order" (seed: u64, t
   }
 }
 
+fn fires(network: Network, cues: [Cue], timer: Int, tick: Int) -> Bool {
+  run_with_cues(network, cues, tick).beats.any(beat => beat.tick == tick and beat.timers.has(timer))
+}
+
+test "a tap that would fire a timer by itself still does, whatever taps share its tick" (
+  seed: u64,
+  tap_seed: u64,
+) {
+  // With no links, only its taps can fire a timer early.
+  (timers, _) = draw(seed)
+  network = Network(timers, [])
+  var rng = random.new(tap_seed)
+  for timer in 0..timers.size {
+    tick = rng.between(1, 15)
+    taps = List.filled_by(rng.between(2, 4), _ => {
+      action: Action = if rng.chance(0.3) { :tap } else { :tap_with(rng.between(0, 400)) }
+      at(tick, timer, action)
+    })
+
+    if taps.any(tap => fires(network, [tap], timer, tick)) {
+      expect fires(network, taps, timer, tick)
+    }
+  }
+}
+
 fn refusal_of(edit player: Player, cues: [Cue]) -> Refusal? {
   player.cue_all(cues) catch refusal { return refusal }
   none
