@@ -1,8 +1,7 @@
 # Notes
 
 ## Open questions
-The ticket for strengths leaves this open. It has the answer that the package gives today.
-- **In what order do taps of different strengths apply, when they share a timer and a tick?** Softest first, with a plain tap counting as 100. The order matters: at phase 4 with the table 0: +2, 6: +10, taps of 50 and then 150 leave phase 8, and the other way round leave 12. It can't be the order in which they were given, because of rule 12. The alternatives are hardest first, or to refuse them as a clash.
+None.
 
 ## Rules that must always hold
 1. Whatever the cues, no timer fires twice in one tick.
@@ -24,6 +23,7 @@ The ticket for strengths leaves this open. It has the answer that the package gi
 17. Wherever a call is given a tick to go up to, one below 0 acts just as 0 does.
 18. A start and length asked for alone are exactly those of the full search, and there are none exactly when it finds no lock. Asking for them takes no more memory for the beats in a lap.
 19. A retune leaves a timer the same share of the way through its cycle, to within one tick.
+20. A tap that would fire a timer by itself still fires it, whatever softer taps share its tick.
 
 ## Other rules
 - Pulses that reach a timer in the same tick apply one after another, each looking up the phase that the last one left.

@@ -169,7 +169,7 @@ refused cue 0, for timer 0 at tick 51: its strength must be from 0 to 1000
 
 - **Shift.** A tap looks up its row in the timer's present table. Its shift is the row's shift times its strength, divided by 100 and rounded toward zero, which is exact for any shift. So at strength 50, +5 becomes +2, -3 becomes -1 and +1 becomes 0.
 - **Then it acts as any pulse does.** Reaching the period fires the timer, with nothing carried over, and holding back stops at phase 0. However hard it is, it does nothing before the first row, and is lost on a stopped timer.
-- **Taps that share a timer and a tick go softest first,** in whatever order you gave them. Each looks up the phase that the last one left, and once the timer reaches its period it ignores the rest. They all come before that tick's pulses from links.
+- **Taps that share a timer and a tick go hardest first,** in whatever order you gave them. So a tap that would fire the timer by itself still does, and a ghost note can't cancel an accent. Each looks up the phase that the last one left, and once the timer reaches its period it ignores the rest. They all come before that tick's pulses from links.
 - **Pulses from links have no strength,** even when a hard tap set them off.
 - **A tap of strength 0 moves nothing,** but it's still a cue, so a lock starts no earlier than its tick.
 
@@ -191,7 +191,7 @@ engine/rules.stet states "How a network behaves" and what cues do, one tick at a
 - **No timer fires twice in one tick.**
 - **An unlinked timer keeps its exact period.** If no link leads to a running timer, only its own cues can change when it fires.
 - **Cues.** A stopped timer never fires, and only a retune changes its phase. A running timer that's struck fires. A retune leaves a timer the same share of the way through its cycle, to within one tick, for any two periods. The same accepted cues give the same beats and snapshots, in any order, and whether beforehand or live. A player holds only the cues that it hasn't played.
-- **Strengths.** A tap shifts its timer exactly as "Strengths" says, for any table. A tick's taps go softest first, and before its pulses from links. Giving plain taps a strength of 100 changes no firing or phase. However hard the taps, each phase in a snapshot is at least 0 and less than its period. A tap of strength 0 moves nothing.
+- **Strengths.** A tap shifts its timer exactly as "Strengths" says, for any table. A tick's taps go hardest first, and before its pulses from links. A tap that would fire a running timer with no help from other taps or pulses still fires it, whatever taps share its tick. Giving plain taps a strength of 100 changes no firing or phase. However hard the taps, each phase in a snapshot is at least 0 and less than its period. A tap of strength 0 moves nothing.
 - **One harder tap never moves a timer less,** or the opposite way, than a softer one would from the same phase. That doesn't hold for several taps together, since a harder one can leave the next in a different row.
 - **Refusals.** A list is accepted exactly when each cue is valid, is after the player's tick and clashes with none. Otherwise the refusal names the first that's wrong, and the player is unchanged.
 - **Players.** `play` and `skip` stop at the tick that you give. `next_beat` stops at the next firing, or at that tick if it comes first. None of them goes back. After any mix of them, a snapshot has exactly the phases, periods, stopped timers and pulses in flight at `now`.

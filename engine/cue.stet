@@ -147,20 +147,20 @@ pub spec fn taps(cues: [Cue], timer: Int, tick: Int) -> [Int] {
     .map(cue => cue.action.strength())
 }
 
-pub spec fn softest_first(strengths: [Int]) -> [Int] {
+pub spec fn hardest_first(strengths: [Int]) -> [Int] {
   opaque
 
   decreases strengths.size
-  claim is_permutation(result, strengths) and never_get_softer(result)
+  claim is_permutation(result, strengths) and never_get_harder(result)
 
   last = strengths.last() else return []
-  rest = softest_first(strengths[..strengths.size - 1])
-  place = rest.find_where(strength => strength > last) else rest.size
+  rest = hardest_first(strengths[..strengths.size - 1])
+  place = rest.find_where(strength => strength < last) else rest.size
   rest[..place] + [last] + rest[place..]
 }
 
-pub spec fn never_get_softer(strengths: [Int]) -> Bool {
-  every i in 1..strengths.size { strengths[i - 1] <= strengths[i] }
+pub spec fn never_get_harder(strengths: [Int]) -> Bool {
+  every i in 1..strengths.size { strengths[i - 1] >= strengths[i] }
 }
 
 // The timer's new period and table, if it gets any.
@@ -206,7 +206,7 @@ pub spec fn cue_alike(a: [Cue], b: [Cue], timer: Int, tick: Int) -> Bool {
     and has_cue(a, timer, tick, :stop) == has_cue(b, timer, tick, :stop)
     and has_cue(a, timer, tick, :start) == has_cue(b, timer, tick, :start)
     and has_cue(a, timer, tick, :strike) == has_cue(b, timer, tick, :strike)
-    and softest_first(taps(a, timer, tick)) == softest_first(taps(b, timer, tick))
+    and hardest_first(taps(a, timer, tick)) == hardest_first(taps(b, timer, tick))
 }
 
 // The lists are the same, except that `b` may give a strength of 100 to any of `a`'s plain taps.
@@ -237,10 +237,10 @@ internal proof fn one_more_cue(cues: [Cue], cue: Cue, timer: Int, tick: Int) {
 
 // There's only one way to put the same strengths in order.
 internal proof fn sorted_taps_agree(strengths: [Int], sorted: [Int]) {
-  require is_permutation(sorted, strengths), never_get_softer(sorted)
-  claim softest_first(strengths) == sorted
+  require is_permutation(sorted, strengths), never_get_harder(sorted)
+  claim hardest_first(strengths) == sorted
 
-  permutation_sorted(softest_first(strengths), sorted, (a, b) => a < b)
+  permutation_sorted(hardest_first(strengths), sorted, (a, b) => a > b)
 }
 
 internal proof fn later_cues_are_alike(cues: [Cue], more: [Cue], timer: Int, tick: Int) {
@@ -269,7 +269,7 @@ internal proof fn shuffled_cues_are_alike(a: [Cue], b: [Cue], timer: Int, tick: 
     cue => cue.action.strength(),
   )
   prove is_permutation(taps(a, timer, tick), taps(b, timer, tick))
-  sorted_taps_agree(taps(a, timer, tick), softest_first(taps(b, timer, tick)))
+  sorted_taps_agree(taps(a, timer, tick), hardest_first(taps(b, timer, tick)))
 }
 
 internal proof fn spelled_out_taps_are_alike(a: [Cue], b: [Cue], timer: Int, tick: Int) {

@@ -1,7 +1,7 @@
 // Where each of a network's timers is in its cycle.
 
 import ./agenda { Agenda }
-import ./cue { softest_first, sorted_taps_agree }
+import ./cue { hardest_first, sorted_taps_agree }
 import ./network { Link, Network }
 import ./sheet { Plan }
 import ./timer { Timer, max_tick }
@@ -63,8 +63,8 @@ internal fn Cycles.is_stopped(self, timer: Int) -> Bool {
   @agenda.ticks()[timer] > parked
 }
 
-// Carries out a timer's cues, before anything else happens in their tick. Its taps go softest
-// first, since the order in which they were given mustn't matter.
+// Carries out a timer's cues, before anything else happens in their tick. Its taps go hardest
+// first, so that a softer one can't cancel a firing, and the order they were given in can't matter.
 internal fn Cycles.obey(edit self, network: Network, index: Int, take plan: Plan, tick: Int) {
   proved require @are_at(network, tick) and tick > 0 and 0 <= index < network.timers.size
   proved require @last_fired[index] < tick and @phase(network, index, tick - 1) >= 0
@@ -99,7 +99,12 @@ internal fn Cycles.obey(edit self, network: Network, index: Int, take plan: Plan
   }
 
   var taps = take plan.taps
-  if taps.size > 1 { taps.sort() }
+  if taps.size > 1 {
+    // This is faster than sorting with a comparison.
+    taps.sort()
+    taps.reverse()
+  }
+
   proof sorted_taps_agree((old plan).taps, taps)
   phase = if plan.is_struck { timer.period } else { timer.tapped_in_turn(kept + 1, taps) }
   @agenda.reschedule(index, tick + timer.period - phase)
@@ -186,7 +191,7 @@ internal spec fn Cycles.phase(self, network: Network, timer: Int, tick: Int) -> 
 spec fn phase_by_plan(plan: Plan, timer: Timer, is_stopped: Bool, kept: Int) -> Int {
   if is_stopped { return kept }
   if plan.is_struck { return timer.period }
-  timer.after_taps(kept + 1, softest_first(plan.taps))
+  timer.after_taps(kept + 1, hardest_first(plan.taps))
 }
 
 // The same timers are stopped, and each has the same period and table.

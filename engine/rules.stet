@@ -5,11 +5,11 @@ part proofs/rules
 
 import ./cue {
   Cue, cue_alike, has_cue, is_cued, last_cue, later_cues_are_alike, none_clash,
-  shuffled_cues_are_alike, retuning, softest_first, spelled_out_taps_are_alike, spells_out_taps,
+  shuffled_cues_are_alike, retuning, hardest_first, spelled_out_taps_are_alike, spells_out_taps,
   taps,
 }
 import ./network { Link, Network }
-import ./timer { Timer, pulses_add_up }
+import ./timer { Timer, pulses_add_up, the_first_tap_fires }
 
 // Whether a timer fires at a tick.
 pub spec fn fires(network: Network, cues: [Cue], timer: Int, tick: Int) -> Bool {
@@ -172,7 +172,7 @@ pub spec fn phase_on_hearing(
 }
 
 // Retunes, stops and starts come first. Then the phase grows, and strikes and taps arrive, the
-// softest tap first.
+// hardest tap first.
 pub spec fn phase_when_cued(network: Network, cues: [Cue], timer: Int, tick: Int) -> Int {
   opaque
 
@@ -184,7 +184,7 @@ pub spec fn phase_when_cued(network: Network, cues: [Cue], timer: Int, tick: Int
   kept = tuning(network, cues, timer, tick - 1).after_retune(before, tuned.period)
   if is_stopped(cues, timer, tick) { return kept }
   if has_cue(cues, timer, tick, :strike) { return tuned.period }
-  tuned.after_taps(kept + 1, softest_first(taps(cues, timer, tick)))
+  tuned.after_taps(kept + 1, hardest_first(taps(cues, timer, tick)))
 }
 
 pub spec fn pulses_for(network: Network, cues: [Cue], timer: Int, tick: Int, fired: [Int]) -> Int {
@@ -274,6 +274,8 @@ pub proof fn no_tap_cancels_a_firing(
 
   phases_stay_in_the_cycle(network, cues, index, tick - 1)
   timers_follow_their_pulses(network, cues, index, tick)
+  prove every each in taps(cues, index, tick) { each >= 0 }
+  the_first_tap_fires(tuned, grown, strength, hardest_first(taps(cues, index, tick)))
 }
 
 // A retune leaves a timer the same share of the way through its cycle, to within one tick of the

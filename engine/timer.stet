@@ -185,6 +185,21 @@ pub proof fn harder_taps_go_further(timer: Timer, phase: Int, softer: Int, harde
   claim 0 <= far <= near <= phase or phase <= near <= far <= timer.period
 }
 
+// If a tap would bring a timer to its period, so do any taps that begin with one as hard.
+pub proof fn the_first_tap_fires(timer: Timer, phase: Int, strength: Int, strengths: [Int]) {
+  require 0 <= phase <= timer.period, strengths.size > 0, 0 <= strength <= strengths[0]
+  decreases strengths.size
+  claim if timer.after_taps(phase, [strength]) == timer.period {
+    timer.after_taps(phase, strengths) == timer.period
+  }
+
+  if strengths.size > 1 {
+    the_first_tap_fires(timer, phase, strength, strengths[..strengths.size - 1])
+  } else if phase < timer.period {
+    harder_taps_go_further(timer, phase, strength, strengths[0])
+  }
+}
+
 pub proof fn pulses_add_up(timer: Timer, phase: Int, first: Int, more: Int) {
   require first >= 0, more >= 0
   claim timer.after_pulses(timer.after_pulses(phase, first), more)

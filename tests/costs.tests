@@ -141,7 +141,7 @@ test "a tap costs little more for the others in its tick" {
   network = Network([shifted_by(100, max_tick)], [])
   phases = tasks.isolated(tasks.Limits { cpu: :total(1s) }, () => {
     var player = Player(network)
-    for index in 0..count { player.cue(at(1, 0, :tap_with(1000 - index % 1000))) }
+    for index in 0..count { player.cue(at(1, 0, :tap_with(1 + index % 1000))) }
     player.skip(1)
     player.snapshot().phases
   })

@@ -80,7 +80,7 @@ test "the second tap in a tick looks up the phase that the first left" {
   expect ticks(network, [at(4, 0, :tap_with(150)); 2], 30) == [4, 24]
 }
 
-test "taps in one tick go softest first, in whatever order they're given" {
+test "taps in one tick go hardest first, in whatever order they're given" {
   network = Network([with_rows(40, [(0, 2), (6, 10)])], [])
   cues = [at(4, 0, :tap_with(50)), at(4, 0, :tap), at(4, 0, :tap_with(150))]
   order = each([0, 1, 2], [0, 2, 1], [1, 0, 2], [1, 2, 0], [2, 0, 1], [2, 1, 0])
@@ -88,7 +88,7 @@ test "taps in one tick go softest first, in whatever order they're given" {
   player.skip(3)
   player.cue(cues[order[2]])
   player.skip(4)
-  expect player.snapshot().phases == [4 + 1 + 2 + 15]
+  expect player.snapshot().phases == [4 + 3 + 10 + 5]
 }
 
 test "a ghost note doesn't cancel an accent in its tick" {

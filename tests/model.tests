@@ -53,8 +53,8 @@ fn play_tick(edit state: Snapshot, timers: [Timer], links: [Link], cues: [Cue]) 
     if cue.action is :strike { state.phases[cue.timer] = timers[cue.timer].period }
   }
 
-  while taps.find_min_by(tap => tap.0) is some(softest) {
-    (strength, to) = taps.remove(softest)
+  while taps.find_max_by(tap => tap.0) is some(hardest) {
+    (strength, to) = taps.remove(hardest)
     receive(edit state, timers, to, strength)
   }
 
