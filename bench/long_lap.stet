@@ -1,4 +1,4 @@
-// Finds a lap of 62 million beats, which would take 3.8 GB to keep.
+// Finds a lap of 62 million beats, which would take 3.8 GB to keep. test/long_lap.sh runs it.
 
 import pulses { Network, Span, Timer, find_span, max_tick }
 import tasks
