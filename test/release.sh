@@ -1,5 +1,5 @@
 #!/bin/sh
-# Releases a program that says `must not panic`, which gets the package as a user's would.
+# Releases programs that say `must not panic`, which get the package as a user's would.
 set -eu
 
 package=$PWD
@@ -20,3 +20,7 @@ fn main() {
 END
 stet release
 test "$(out/main)" = "[[0]]"
+
+sed 's|^import pulses|import local/pulses|' "$package/demo/every_call.stet" > src/main.stet
+stet release
+out/main 10
