@@ -14,7 +14,7 @@ None.
 8. Every pulse that's sent arrives once, and on time. One that reaches a stopped timer is lost there.
 9. A lock's beats are the firings of its first lap, and of every lap after it, unless more cues are given.
 10. Skipping leaves a player just where playing would.
-11. No call panics or hangs.
+11. No call panics or hangs, and a program that says `must not panic` can be released with the package.
 12. The same accepted cues give the same beats and snapshots, in whatever order they're given, and whether beforehand or live.
 13. A refused list of cues changes nothing.
 14. Giving and playing a cue takes no longer as a show grows old, and doesn't visit every timer. A player forgets the cues that it has played.

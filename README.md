@@ -180,8 +180,9 @@ Periods, delays and runs can be up to 10^18 ticks (`max_tick`). The cost of play
 - A cue's cost doesn't grow with the show's age, and grows only with the logarithm of the timers and the cues that are waiting. A player forgets the cues that it has played. Giving and playing a million takes about 0.2 s one at a time, and 1 s as one shuffled list. A million taps of mixed strengths in one tick take about 0.1 s.
 - `skip` plays every event, and doesn't jump over the laps of a lock. One timer with a period of 997 takes about 20 s to skip to tick 10^12, so count a show's ticks from its own start. A search for a lock likewise plays every event before the last cue.
 - **A search plays every event until it finds a lock,** and has no limit on its work but `until`. Four unlinked timers with periods near 1,000 lock after 10^12 ticks, and with a far `until` it plays all of them, which takes minutes.
-- **`run`, `find_lock` and their versions with cues keep all the beats of a lock's lap,** at some 60 bytes each. For unlinked periods 251, 250, 249 and 247 that's 3.8 GB, and for periods near 1,000 it's hundreds of gigabytes. `find_span` and `find_span_with_cues` keep none, so their memory doesn't grow with the lap. For those four timers they need a few megabytes.
+- **`run`, `find_lock` and their versions with cues keep all the beats of a lock's lap,** at some 60 bytes each. For unlinked periods 251, 250, 249 and 247 that's 3.8 GB, and for periods near 1,000 it's hundreds of gigabytes. `find_span` and `find_span_with_cues` keep none, so their memory doesn't grow with the lap. For the periods near 250 they need about 1 MB, and 6 s.
 - `until` has to be an `Until`, which is any Int up to `max_tick`. Your program checks that as it makes the call, and panics if it's more, so use `Until.of(n)` on a number from outside.
+- A program that says `must not panic` can be released with any of the calls. demo/every_call.stet is one.
 
 ## What's proved, and what's tested
 
@@ -208,4 +209,5 @@ Only tested:
 - That engine/rules.stet says what this page does. The package is compared with a second model, tests/model.tests, which plays every tick and remembers every state, and with examples worked by hand.
 - Which `Problem` a bad network fails with, which `problem` a refusal gives, and their wording.
 - The order of the pulses in a snapshot.
+- That a program which says `must not panic` can be released.
 - That long silences, delays and chains of triggers are quick, that `find_lock` stops soon after a lock, and that pulses still in flight don't add to the cost of finding one. That `find_span`'s memory doesn't grow with the lap. That a cue's cost doesn't grow with the show's age or in step with the timers, the waiting cues or the other taps in its tick, and that stopped timers don't slow the search for a lock. The times above are measured by hand.

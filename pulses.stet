@@ -3,6 +3,10 @@
 pub module
 
 // A live show can't afford a panic or a hang. These cover all of the package's code.
+//
+// A program that says `must not panic` proves that again, and can't if one of our `proved require`s
+// leads to a function that the code under it also calls. So those use only spec functions, and a
+// condition that needs code is a plain `require`. test/release.sh checks this.
 must not panic
 must terminate
 

@@ -18,8 +18,12 @@ internal fn Agenda.new(ticks: [Int]) -> Agenda {
   Agenda { nodes }
 }
 
-// Returns each timer's tick.
-internal fn Agenda.ticks(self) -> [Int] { @nodes[@nodes.size / 2..] }
+internal fn Agenda.tick_of(self, timer: Int) -> Int {
+  require 0 <= timer < @nodes.size / 2
+  claim result == @ticks()[timer]
+
+  @nodes[@nodes.size / 2 + timer]
+}
 
 internal fn Agenda.earliest_tick(self) -> Int {
   claim every tick in @ticks() { result <= tick }
@@ -47,7 +51,7 @@ internal fn Agenda.earliest_timer(self) -> Int {
 }
 
 internal fn Agenda.reschedule(edit self, timer: Int, tick: Int) {
-  require 0 <= timer < @ticks().size
+  require 0 <= timer < @nodes.size / 2
   claim @ticks() == (old self).ticks().with_item_at(timer, tick)
 
   leaf = @nodes.size / 2 + timer
@@ -66,6 +70,9 @@ internal fn Agenda.reschedule(edit self, timer: Int, tick: Int) {
     node /= 2
   }
 }
+
+// Each timer's tick.
+internal spec fn Agenda.ticks(self) -> [Int] { @nodes[@nodes.size / 2..] }
 
 spec fn holds_earlier_child(nodes: [Int], node: Int) -> Bool {
   0 <= node < nodes.size / 2 and nodes[node] == min(nodes[2 * node], nodes[2 * node + 1])

@@ -5,7 +5,7 @@ test "an agenda agrees with a plain list" (first: u8, rest: List<u8>, changes: L
     timer = Int(pick) % ticks.size
     ticks[timer] = tick
     agenda.reschedule(timer, tick)
-    expect agenda.ticks() == ticks
+    expect List.filled_by(ticks.size, index => agenda.tick_of(index)) == ticks
     expect agenda.earliest_tick() == ticks.min()
     expect ticks[agenda.earliest_timer()] == ticks.min()
   }

@@ -53,14 +53,16 @@ internal fn Cycles.phase_at(self, network: Network, timer: Int, tick: Int) -> In
   proved require -1 <= @phase(network, timer, tick) <= max_tick
   claim result == @phase(network, timer, tick)
 
-  its_time = if @is_stopped(timer) { parked } else { tick }
-  @timer(network, timer).period - (@agenda.ticks()[timer] - its_time)
+  its_time = if @is_parked(timer) { parked } else { tick }
+  @timer(network, timer).period - (@agenda.tick_of(timer) - its_time)
 }
 
-internal fn Cycles.is_stopped(self, timer: Int) -> Bool {
+// Says whether a timer is stopped.
+internal fn Cycles.is_parked(self, timer: Int) -> Bool {
   require 0 <= timer < @last_fired.size
+  claim result == @is_stopped(timer)
 
-  @agenda.ticks()[timer] > parked
+  @agenda.tick_of(timer) > parked
 }
 
 // Carries out a timer's cues, before anything else happens in their tick. Its taps go hardest
@@ -93,7 +95,7 @@ internal fn Cycles.obey(edit self, network: Network, index: Int, take plan: Plan
   }
 
   timer = @timer(network, index)
-  if plan.stops else @is_stopped(index) {
+  if plan.stops else @is_parked(index) {
     @agenda.reschedule(index, parked + timer.period - kept)
     return
   }
@@ -112,7 +114,8 @@ internal fn Cycles.obey(edit self, network: Network, index: Int, take plan: Plan
 
 // Starts a new cycle for one of the timers that are due at this tick, and returns that timer.
 internal fn Cycles.fire_next(edit self, network: Network, tick: Int) -> Int {
-  proved require @are_at(network, tick) and @agenda.earliest_tick() == tick
+  proved require @are_at(network, tick)
+  require @agenda.earliest_tick() == tick
   claim @are_at(network, tick) and are_set_alike(self, old self)
   claim 0 <= result < network.timers.size and (old @last_fired)[result] < tick
   claim (old @agenda).ticks()[result] == tick
@@ -153,8 +156,8 @@ fn Cycles.receive(edit self, network: Network, link: Link, tick: Int) {
     @phase(network, index, tick) == if hears { timer.after_pulse(before) } else { before }
   }
 
-  due = @agenda.ticks()[link.to]
-  if due == tick or @last_fired[link.to] == tick or @is_stopped(link.to) { return }
+  due = @agenda.tick_of(link.to)
+  if due == tick or @last_fired[link.to] == tick or @is_parked(link.to) { return }
   timer = @timer(network, link.to)
   phase = timer.nudged(timer.period - (due - tick))
   @agenda.reschedule(link.to, tick + timer.period - phase)
@@ -178,6 +181,12 @@ internal spec fn Cycles.tuning(self, network: Network, index: Int) -> Timer {
   require 0 <= index < network.timers.size
 
   @retuned.get(index) else network.timers[index]
+}
+
+internal spec fn Cycles.is_stopped(self, timer: Int) -> Bool {
+  require 0 <= timer < @last_fired.size
+
+  @agenda.ticks()[timer] > parked
 }
 
 internal spec fn Cycles.phase(self, network: Network, timer: Int, tick: Int) -> Int {

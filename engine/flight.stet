@@ -69,7 +69,8 @@ internal fn Flight.launch(edit self, network: Network, sender: Int, tick: Int) {
 // Removes one firing's pulses that are due at the next arrival, and returns their links.
 internal fn Flight.land(edit self, network: Network) -> [Link] {
   from network
-  proved require @belongs_to(network) and @next_arrival() is not none
+  proved require @belongs_to(network)
+  require @next_arrival() is not none
   claim @belongs_to(network)
   claim result.size > 0 and result == network.links.filter(link => travel_together(link, result[0]))
   claim every link in network.links {

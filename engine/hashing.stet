@@ -6,10 +6,8 @@ internal fn firing_hash(sender: Size, tick: Int) -> u64 {
   proved require tick >= 0
   claim result == wrapped(exact_hash(sender, tick))
 
-  sender_hash(sender) *% tick_weight(tick)
+  (splitmix.mix(u64(sender)) | 1) *% tick_weight(tick)
 }
-
-fn sender_hash(sender: Size) -> u64 { splitmix.mix(u64(sender)) | 1 }
 
 // Raises an odd constant to the power of the tick. So moving every firing later by n ticks
 // multiplies a fingerprint by the weight of n.
@@ -37,7 +35,14 @@ internal fn tick_weight(tick: Int) -> u64 {
 internal spec fn exact_hash(sender: Int, tick: Int) -> Int {
   opaque
 
-  if Size.of(sender) is some(known) { sender_hash(known) * exact_weight(tick) } else { 0 }
+  if Size.of(sender) is some(known) { sender_hash(u64(known)) * exact_weight(tick) } else { 0 }
+}
+
+// This spells out `splitmix.mix`, which a spec can't call while the code does (see pulses.stet).
+spec fn sender_hash(sender: u64) -> u64 {
+  once = (sender ^ (sender >> 30)) *% 0xbf58_476d_1ce4_e5b9
+  twice = (once ^ (once >> 27)) *% 0x94d0_49bb_1331_11eb
+  (twice ^ (twice >> 31)) | 1
 }
 
 internal spec fn exact_weight(tick: Int) -> Int { Int(splitmix.increment).power(tick) }

@@ -173,7 +173,7 @@ pub fn Player.snapshot(self) -> Snapshot {
   Snapshot {
     phases: List.filled_by(@network.timers.size, timer => @phase(timer)),
     periods: List.filled_by(@network.timers.size, timer => @cycles.timer(@network, timer).period),
-    stopped: List.filled_by(@network.timers.size, timer => @cycles.is_stopped(timer)),
+    stopped: List.filled_by(@network.timers.size, timer => @cycles.is_parked(timer)),
     in_flight: @flight.pulses(@network, @now),
   }
 }
@@ -238,7 +238,7 @@ fn Player.running_timers(self) -> List<Int> {
 
   var running = List<Int>()
   for timer in 0..@network.timers.size {
-    if not @cycles.is_stopped(timer) { running.push(timer) }
+    if not @cycles.is_parked(timer) { running.push(timer) }
   }
 
   running
@@ -337,7 +337,7 @@ fn Player.idle_until(edit self, tick: Until) {
 
 // Plays the whole of the next event's tick, and returns the timers that fired.
 fn Player.play_next_event(edit self) -> List<Int> {
-  proved require @next_event() <= max_tick
+  require @next_event() <= max_tick
   claim @is_same_show(old self)
   claim @now == (old self).next_event() and @now > old @now
   claim is_ascending(result)

@@ -159,7 +159,7 @@ fn Sheet.add(edit self, cue: Cue) {
 
 // Removes one of the plans for the next tick, and returns it with its timer.
 internal fn Sheet.take_next(edit self) -> (Int, Plan) {
-  proved require @next_tick() is not none
+  require @next_tick() is not none
   claim identical(@given, old @given) and @size() < (old self).size()
   claim (old self).next_tick() is some(next)
     and (old self).is_waiting(result.0, next)
@@ -200,8 +200,9 @@ internal spec fn Sheet.is_waiting(self, timer: Int, tick: Int) -> Bool {
 
   claim if result { is_cued(@given, timer, tick) }
 
-  Int.min_value() <= timer <= Int.max_value()
-    and Int.min_value() <= tick <= Int.max_value()
+  // An Int's limits are spelled out, since the code calls `Int.max_value` (see pulses.stet).
+  -(1 << 63) <= timer < 1 << 63
+    and -(1 << 63) <= tick < 1 << 63
     and @plans.get((tick, timer)) is not none
 }
 

@@ -39,7 +39,8 @@ internal inline fn play_cues(network: Network, tick: Int, edit cycles: Cycles, e
 
 // Carries out one timer's cues.
 fn obey_next(network: Network, tick: Int, edit cycles: Cycles, edit sheet: Sheet) {
-  proved require are_partly_cued(network, tick, cycles, sheet) and sheet.next_tick() == tick
+  proved require are_partly_cued(network, tick, cycles, sheet)
+  require sheet.next_tick() == tick
   claim identical(sheet.given, old sheet.given) and sheet.size() < (old sheet).size()
   claim are_partly_cued(network, tick, cycles, sheet)
 
@@ -108,7 +109,7 @@ inline fn fire_next(
   fired: ProofOnly<List<Int>>,
 ) -> Int {
   proved require are_partway(network, cues, tick, cycles, flight, fired)
-  proved require cycles.agenda.earliest_tick() == tick
+  require cycles.agenda.earliest_tick() == tick
   claim not fired.has(result) and are_partway(network, cues, tick, cycles, flight, fired + [result])
   claim steps_left(network, cues, tick, cycles, flight, fired + [result])
     < steps_left(network, cues, tick, old cycles, old flight, fired)
@@ -134,7 +135,7 @@ inline fn deliver_next(
   fired: ProofOnly<List<Int>>,
 ) {
   proved require are_partway(network, cues, tick, cycles, flight, fired)
-  proved require flight.next_arrival() == tick
+  require flight.next_arrival() == tick
   claim are_partway(network, cues, tick, cycles, flight, fired)
   claim steps_left(network, cues, tick, cycles, flight, fired)
     < steps_left(network, cues, tick, old cycles, old flight, fired)
