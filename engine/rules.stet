@@ -218,9 +218,6 @@ pub proof fn timers_follow_their_pulses(network: Network, cues: [Cue], index: In
 
   all = all_fired(network, cues, tick)
   all_fired_are_the_triggered(network, cues, tick)
-  prove every link in network.links {
-    delivers(network, cues, link, tick, all) == fires(network, cues, link.from, tick - link.delay)
-  }
 
   prove arrivals == pulses_for(network, cues, index, tick, all)
 }

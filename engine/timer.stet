@@ -196,6 +196,7 @@ pub proof fn the_first_tap_fires(timer: Timer, phase: Int, strength: Int, streng
   if strengths.size > 1 {
     the_first_tap_fires(timer, phase, strength, strengths[..strengths.size - 1])
   } else if phase < timer.period {
+    // The first finds the same phase and row, and goes at least as far.
     harder_taps_go_further(timer, phase, strength, strengths[0])
   }
 }

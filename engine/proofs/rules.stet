@@ -175,8 +175,6 @@ pub proof fn uncued_phase_grows(network: Network, cues: [Cue], timer: Int, tick:
   claim is_stopped(cues, timer, tick) == is_stopped(cues, timer, tick - 1)
   claim phase_when_cued(network, cues, timer, tick)
     == phase_after(network, cues, timer, tick - 1) + Int(not is_stopped(cues, timer, tick))
-
-  phases_stay_in_the_cycle(network, cues, timer, tick - 1)
 }
 
 pub proof fn settings_are_final(network: Network, cues: [Cue], a: Int, b: Int) {

@@ -164,8 +164,6 @@ proof fn no_step_is_left_out(
   claim if steps_left(network, cues, tick, cycles, flight, fired) <= 0 {
     flight.next_arrival() != tick and every due in cycles.agenda.ticks() { due != tick }
   }
-
-  next_arrival_is_earliest(flight, network)
 }
 
 proof fn tick_begins(network: Network, cues: [Cue], tick: Int, cycles: Cycles, flight: Flight) {
