@@ -1,25 +1,23 @@
-fn with_rows(rows: [(Int, Int)]) -> Timer {
-  Timer { period: 10, responses: rows.map(((from_phase, shift)) => Response { from_phase, shift }) }
-}
+import /tests/helpers { with_rows }
 
 test "a row lasts until the next, and phases before the first are deaf" {
-  timer = with_rows([(2, -1), (5, 0), (7, 2)])
+  timer = with_rows(10, [(2, -1), (5, 0), (7, 2)])
   expect List.filled_by(10, phase => timer.nudged(phase)) == [0, 1, 1, 2, 3, 5, 6, 9, 10, 10]
 }
 
 test "the largest shifts stop at the ends of the cycle" {
   phase = each(0..10)
-  expect with_rows([(0, Int.max_value())]).nudged(phase) == 10
-  expect with_rows([(0, Int.min_value())]).nudged(phase) == 0
+  expect with_rows(10, [(0, Int.max_value())]).nudged(phase) == 10
+  expect with_rows(10, [(0, Int.min_value())]).nudged(phase) == 0
 }
 
 test "a tap's shift is scaled by its strength, and rounded toward zero" {
   strengths = [0, 33, 34, 50, 100, 133, 134, 1000]
-  expect strengths.map(strength => with_rows([(0, 3)]).tapped(5, strength))
+  expect strengths.map(strength => with_rows(10, [(0, 3)]).tapped(5, strength))
     == [5, 5, 6, 6, 8, 8, 9, 10]
-  expect strengths.map(strength => with_rows([(0, -3)]).tapped(5, strength))
+  expect strengths.map(strength => with_rows(10, [(0, -3)]).tapped(5, strength))
     == [5, 5, 4, 4, 2, 2, 1, 0]
-  expect with_rows([(6, 3)]).tapped(5, max_strength) == 5
+  expect with_rows(10, [(6, 3)]).tapped(5, max_strength) == 5
 }
 
 test "a tap is exact for the largest shifts" {
@@ -44,7 +42,7 @@ test "a period or a phase that's out of range is a problem" {
 }
 
 test "rows have to rise, and stay inside the cycle" {
-  expect with_rows([(0, 1), (9, 1)]).problem() is none
-  expect with_rows([(-1, 1)]).problem() == :bad_response(0)
-  expect with_rows([(3, 1), (each(2, 3, 10), 1)]).problem() == :bad_response(1)
+  expect with_rows(10, [(0, 1), (9, 1)]).problem() is none
+  expect with_rows(10, [(-1, 1)]).problem() == :bad_response(0)
+  expect with_rows(10, [(3, 1), (each(2, 3, 10), 1)]).problem() == :bad_response(1)
 }

@@ -2,8 +2,9 @@ import pulses {
   Beat, Link, Lock, Network, Player, Response, Timer, find_lock, find_span, max_tick, run,
 }
 import random
+import ./drawing { draw }
+import ./helpers { agreed_lock, looped, ticks_of }
 import ./model
-import ./networks { draw }
 
 test "jumping between events matches playing every tick, wherever it pauses" (
   seed: u64,
@@ -56,21 +57,11 @@ test "the lock is the first repeated state, and is found on the very tick that i
   (timers, links) = draw(seed)
   network = Network(timers, links)
   expected = model.first_lock(model.play(timers, links, until))
-  expect_lock(network, until, expected)
+  expect agreed_lock(network, [], until) == expected
   if expected is some(lock) {
-    expect_lock(network, lock.start + lock.length, lock)
-    expect_lock(network, lock.start + lock.length - 1, none)
+    expect agreed_lock(network, [], lock.start + lock.length) == lock
+    expect agreed_lock(network, [], lock.start + lock.length - 1) is none
   }
-}
-
-fn expect_lock(network: Network, until: Int, expected: Lock?) {
-  expect find_lock(network, until) == expected
-  expect run(network, until).lock == expected
-  expect find_span(network, until) == model.span_of(expected)
-}
-
-fn ticks_of(timer: Int, beats: [Beat]) -> List<Int> {
-  beats.filter(beat => beat.timers.has(timer)).map(beat => beat.tick)
 }
 
 test "timers share a group exactly when they share their ticks" (seed: u64, until: u8) {
@@ -99,12 +90,7 @@ test "looping a lock's beats predicts all that follows" (seed: u64) {
   (timers, links) = draw(seed)
   lock = find_lock(Network(timers, links), 100) else return
   later = model.play(timers, links, lock.start + 3 * lock.length).beats
-  looped = [0, 1, 2].flat_map(lap => lock.beats.map(beat => Beat {
-    ..beat,
-    tick: beat.tick + lap * lock.length,
-  }))
-
-  expect later.filter(beat => beat.tick > lock.start) == looped
+  expect later.filter(beat => beat.tick > lock.start) == looped(lock, 3)
 }
 
 test "shuffling the links changes nothing in a run" (seed: u64, shuffle_seed: u64, until: u8) {

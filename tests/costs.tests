@@ -7,8 +7,9 @@ import pulses {
 }
 import random
 import tasks
+import ./drawing { draw, draw_cues }
+import ./helpers { at, eager, shifted_by }
 import ./model
-import ./networks { at, draw, draw_cues, eager, shifted_by }
 
 // What goes on before the crowd starts.
 type LeadIn = silence | firings | arrivals

@@ -4,70 +4,38 @@ import pulses {
   run_with_cues,
 }
 import random
-import ./model
-import ./networks { at, shifted_by }
-
-const late_nudge: List<Response> = [Response { from_phase: 5, shift: 3 }]
-
-fn beats(network: Network, cues: [Cue], until: Int) -> List<(Int, List<Int>)> {
-  run_with_cues(network, cues, until).beats.map(beat => (beat.tick, beat.timers))
+import ./helpers {
+  agreed_lock, as_pairs, at, late_nudge, lone_timer, phases, played, shifted_by, span_of, ticks_of,
+  two_fireflies, with_rows,
 }
-
-// A run and both searches have to agree on it.
-fn lock(network: Network, cues: [Cue], until: Int) -> Lock? {
-  found = find_lock_with_cues(network, cues, until)
-  expect run_with_cues(network, cues, until).lock == found
-  expect find_span_with_cues(network, cues, until) == model.span_of(found)
-  found
-}
-
-fn start_and_length(network: Network, cues: [Cue], until: Int) -> (Int, Int)? {
-  lock(network, cues, until).map(found => (found.start, found.length))
-}
-
-fn ticks(network: Network, cues: [Cue], until: Int, timer: Int = 0) -> List<Int> {
-  beats(network, cues, until).filter(beat => beat.1.has(timer)).map(beat => beat.0)
-}
-
-fn lone_timer() -> Network { Network([Timer { period: 10 }], []) }
 
 test "a tap is one pulse, and two taps are two" {
   network = Network([Timer { period: 10, responses: late_nudge }], [])
   cues = [3, 16, 22, 22].map(tick => at(tick, 0, :tap))
-  expect ticks(network, cues, 45) == [10, 17, 22, 32, 42]
-  expect lock(network, cues, 45)
+  expect ticks_of(0, played(network, cues, 45)) == [10, 17, 22, 32, 42]
+  expect agreed_lock(network, cues, 45)
     == Lock { start: 22, length: 10, beats: [Beat { tick: 32, timers: [0] }] }
-}
-
-fn with_rows(period: Int, rows: [(Int, Int)]) -> Timer {
-  Timer { period, responses: rows.map(((from_phase, shift)) => Response { from_phase, shift }) }
-}
-
-fn phases(network: Network, cues: [Cue], tick: Int) -> List<Int> {
-  var player = Player.with_cues(network, cues)
-  player.skip(tick)
-  player.snapshot().phases
 }
 
 test "a soft tap advances a timer less, and a hard one more" {
   network = Network([shifted_by(5, 20)], [])
   cues = [at(3, 0, :tap_with(50)), at(20, 0, :tap_with(300))]
   expect phases(network, cues, 3) == [5] and phases(network, cues, 20) == [17]
-  expect ticks(network, cues, 50) == [18, 23, 43]
-  expect start_and_length(network, cues, 50) == (20, 20)
+  expect ticks_of(0, played(network, cues, 50)) == [18, 23, 43]
+  expect span_of(agreed_lock(network, cues, 50)) == Span { start: 20, length: 20 }
 }
 
 test "a tap that holds back is rounded toward zero, and stops at phase 0" {
   network = Network([shifted_by(-3, 10)], [])
   cues = [at(5, 0, :tap_with(50)), at(15, 0, :tap_with(200))]
   expect phases(network, cues, 5) == [4] and phases(network, cues, 15) == [0]
-  expect ticks(network, cues, 40) == [11, 25, 35]
+  expect ticks_of(0, played(network, cues, 40)) == [11, 25, 35]
 }
 
 test "a hard tap does nothing before the first row, and after it can set off a chain" {
   network = Network([with_rows(10, [(5, 1)]), shifted_by(100, 30)], [Link { from: 0, to: 1 }])
   cues = [at(3, 0, :tap_with(1000)), at(6, 0, :tap_with(900))]
-  expect beats(network, cues, 30) == [(6, [0, 1]), (16, [0, 1]), (26, [0, 1])]
+  expect as_pairs(played(network, cues, 30)) == [(6, [0, 1]), (16, [0, 1]), (26, [0, 1])]
 }
 
 test "the pulses that a hard tap sets off are no harder" {
@@ -77,7 +45,7 @@ test "the pulses that a hard tap sets off are no harder" {
 
 test "the second tap in a tick looks up the phase that the first left" {
   network = Network([with_rows(20, [(0, 2), (6, 10)])], [])
-  expect ticks(network, [at(4, 0, :tap_with(150)); 2], 30) == [4, 24]
+  expect ticks_of(0, played(network, [at(4, 0, :tap_with(150)); 2], 30)) == [4, 24]
 }
 
 test "taps in one tick go hardest first, in whatever order they're given" {
@@ -94,13 +62,13 @@ test "taps in one tick go hardest first, in whatever order they're given" {
 test "a ghost note doesn't cancel an accent in its tick" {
   order = each([50, 1000], [1000, 50])
   cues = order.map(strength => at(4, 0, :tap_with(strength)))
-  expect ticks(Network([with_rows(20, [(0, 2), (5, -1)])], []), cues, 30) == [4, 24]
+  expect ticks_of(0, played(Network([with_rows(20, [(0, 2), (5, -1)])], []), cues, 30)) == [4, 24]
 }
 
 test "the harder of two taps looks up its row first" {
   network = Network([with_rows(20, [(0, 2), (6, 10)])], [])
   cues = [at(4, 0, :tap_with(50)), at(4, 0, :tap_with(150))]
-  expect phases(network, cues, 4) == [12] and ticks(network, cues, 30).first() == 12
+  expect phases(network, cues, 4) == [12] and ticks_of(0, played(network, cues, 30)).first() == 12
 }
 
 test "a tap comes before its tick's pulses from links" {
@@ -108,7 +76,7 @@ test "a tap comes before its tick's pulses from links" {
   network = Network(timers, [Link { from: 0, to: 1 }])
   cues = [at(10, 1, :tap_with(150))]
   expect phases(network, cues, 10) == [0, 23]
-  expect ticks(network, cues, 30, timer: 1).first() == 17
+  expect ticks_of(1, played(network, cues, 30)).first() == 17
 }
 
 test "a hard tap is lost on a stopped timer and follows a retune, and a silent one delays a lock" {
@@ -122,21 +90,21 @@ test "a hard tap is lost on a stopped timer and follows a retune, and a silent o
     at(30, 0, :tap_with(0)),
   ]
   expect phases(network, cues, 4) == [2] and phases(network, cues, 6) == [9]
-  expect ticks(network, cues, 50) == [9, 21, 33, 45]
-  expect start_and_length(network, cues, 50) == (30, 12)
+  expect ticks_of(0, played(network, cues, 50)) == [9, 21, 33, 45]
+  expect span_of(agreed_lock(network, cues, 50)) == Span { start: 30, length: 12 }
 }
 
 test "a soft tap brings a huge shift inside the cycle" {
   network = Network([shifted_by(9 * max_tick, max_tick)], [])
-  expect ticks(network, [at(1, 0, :tap_with(10))], max_tick).first() == max_tick / 10
+  expect ticks_of(0, played(network, [at(1, 0, :tap_with(10))], max_tick)).first() == max_tick / 10
 }
 
 test "a strike is an ordinary firing, and happens once in its tick" {
   links = [Link { from: 0, to: 1 }, Link { from: 1, to: 0 }]
   network = Network([shifted_by(100, 10), shifted_by(100, 12)], links)
   cues = [at(4, 1, :strike), at(4, 1, :strike), at(14, 0, :strike)]
-  expect beats(network, cues, 30) == [(4, [0, 1]), (14, [0, 1]), (24, [0, 1])]
-  expect start_and_length(network, cues, 30) == (14, 10)
+  expect as_pairs(played(network, cues, 30)) == [(4, [0, 1]), (14, [0, 1]), (24, [0, 1])]
+  expect span_of(agreed_lock(network, cues, 30)) == Span { start: 14, length: 10 }
 }
 
 test "a retune scales the phase to the new cycle, and comes before a tap" {
@@ -146,7 +114,7 @@ test "a retune scales the phase to the new cycle, and comes before a tap" {
     at(29, 0, :tap),
     at(29, 0, :retune(8, [Response { from_phase: 2, shift: -1 }])),
   ]
-  expect ticks(lone_timer(), cues, 50) == [11, 24, 28, 36, 44]
+  expect ticks_of(0, played(lone_timer(), cues, 50)) == [11, 24, 28, 36, 44]
 
   var player = Player.with_cues(lone_timer(), cues)
   player.skip(10)
@@ -159,13 +127,13 @@ test "timers that take turns still do so evenly at a faster or a slower tempo" {
   network = Network([0, 25, 50, 75].map(phase => Timer { period: 100, phase }), [])
   faster = List.filled_by(4, timer => at(125, timer, :retune(50, [])))
   expect phases(network, faster, 125) == [13, 25, 38, 0]
-  expect beats(network, faster, 200).filter(beat => beat.0 > 100)
+  expect as_pairs(played(network, faster, 200)).filter(beat => beat.0 > 100)
     == [(125, [3]), (137, [2]), (150, [1]), (162, [0]), (175, [3]), (187, [2]), (200, [1])]
-  expect start_and_length(network, faster, 200) == (125, 50)
+  expect span_of(agreed_lock(network, faster, 200)) == Span { start: 125, length: 50 }
   expect run_with_cues(network, faster, 200).groups == [[0], [1], [2], [3]]
 
   slower = List.filled_by(4, timer => at(125, timer, :retune(200, [])))
-  expect beats(network, slower, 330).filter(beat => beat.0 > 100)
+  expect as_pairs(played(network, slower, 330)).filter(beat => beat.0 > 100)
     == [(126, [3]), (176, [2]), (226, [1]), (276, [0]), (326, [3])]
 }
 
@@ -179,7 +147,7 @@ test "a stopped timer keeps its place through retunes, and two equal ones act as
     at(20, 0, :start),
   ]
   expect [8, 9, 12, 15].map(tick => phases(lone_timer(), cues, tick)[0]) == [7, 2, 2, 5]
-  expect ticks(lone_timer(), cues, 40) == [24, 34]
+  expect ticks_of(0, played(lone_timer(), cues, 40)) == [24, 34]
 }
 
 test "a retune is exact for the longest periods" {
@@ -187,7 +155,7 @@ test "a retune is exact for the longest periods" {
   network = Network([Timer { period: max_tick, phase: 7 * tenth - 1 }], [])
   cues = [at(1, 0, :retune(3 * tenth, []))]
   expect phases(network, cues, 1) == [210_000_000_000_000_000]
-  expect ticks(network, cues, max_tick).first() == 90_000_000_000_000_001
+  expect ticks_of(0, played(network, cues, max_tick)).first() == 90_000_000_000_000_001
 }
 
 type Period = Int where 1 <= it <= max_tick
@@ -203,7 +171,7 @@ test "a retune between any two periods keeps a timer's share of its cycle, to wi
   retune = at(1, 0, :retune(period, []))
   kept = phases(network, [retune, at(1, 0, :stop)], 1)[0]
   expect i128(kept) * old_period <= i128(before) * period < i128(kept + 1) * old_period
-  expect ticks(network, [retune], period - kept) == [period - kept]
+  expect ticks_of(0, played(network, [retune], period - kept)) == [period - kept]
 }
 
 const slow_link = Link { from: 0, to: 1, delay: 5 }
@@ -214,9 +182,9 @@ fn leader_and_follower() -> Network {
 }
 
 test "a stopped timer stands still and loses what reaches it, but its pulses still arrive" {
-  expect ticks(leader_and_follower(), pause, 70, timer: 0) == [10, 37, 47, 57, 67]
-  expect ticks(leader_and_follower(), pause, 70, timer: 1) == [15, 35, 42, 52, 62]
-  expect start_and_length(leader_and_follower(), pause, 70) == (42, 10)
+  expect ticks_of(0, played(leader_and_follower(), pause, 70)) == [10, 37, 47, 57, 67]
+  expect ticks_of(1, played(leader_and_follower(), pause, 70)) == [15, 35, 42, 52, 62]
+  expect span_of(agreed_lock(leader_and_follower(), pause, 70)) == Span { start: 42, length: 10 }
 
   var player = Player.with_cues(leader_and_follower(), pause)
   player.skip(14)
@@ -231,26 +199,30 @@ test "a stopped timer stands still and loses what reaches it, but its pulses sti
 test "cues can be given live, and don't reach a copy that was made before" {
   var player = Player(leader_and_follower())
   player.cue(at(30, 0, :start))
-  var played = player.play(12), earlier = copy player
+  var beats = player.play(12), earlier = copy player
   player.cue(at(13, 0, :stop))
-  played.append(player.play(16))
+  beats.append(player.play(16))
   player.cue(at(18, 0, :tap))
   player.cue(at(17, 0, :strike))
-  played.append(player.play(70))
-  expect played.map(beat => (beat.tick, beat.timers)) == beats(leader_and_follower(), pause, 70)
-  expect earlier.play(30).filter(beat => beat.timers.has(0)).map(beat => beat.tick) == [20, 30]
+  beats.append(player.play(70))
+  expect beats == played(leader_and_follower(), pause, 70)
+  expect ticks_of(0, earlier.play(30)) == [20, 30]
 }
 
 test "a stop or a start comes before the rest of its tick, and a second one does nothing" {
-  expect ticks(lone_timer(), [at(10, 0, :strike), at(10, 0, :stop)], 30) == []
-  expect ticks(lone_timer(), [at(2, 0, :stop), at(5, 0, :strike), at(5, 0, :start)], 15) == [5, 15]
-  expect ticks(lone_timer(), [at(4, 0, :start)], 20) == [10, 20]
-  expect ticks(lone_timer(), [at(2, 0, :stop), at(4, 0, :stop), at(7, 0, :start)], 20) == [15]
+  expect ticks_of(0, played(lone_timer(), [at(10, 0, :strike), at(10, 0, :stop)], 30)) == []
+  expect ticks_of(
+    0,
+    played(lone_timer(), [at(2, 0, :stop), at(5, 0, :strike), at(5, 0, :start)], 15),
+  ) == [5, 15]
+  expect ticks_of(0, played(lone_timer(), [at(4, 0, :start)], 20)) == [10, 20]
+  expect ticks_of(0, played(lone_timer(), [at(2, 0, :stop), at(4, 0, :stop), at(7, 0, :start)], 20))
+    == [15]
 }
 
 test "a stopped timer can be retuned, and stays stopped" {
   cues = [at(9, 0, :stop), at(12, 0, :retune(3, [])), at(13, 0, :retune(6, [])), at(20, 0, :start)]
-  expect ticks(lone_timer(), cues, 30) == [21, 27]
+  expect ticks_of(0, played(lone_timer(), cues, 30)) == [21, 27]
 }
 
 test "a player skips any silence at once, and can be started after it" {
@@ -271,36 +243,25 @@ test "with no limit, next_beat moves a player that has nothing left to fire to t
 test "a network that's all stopped locks once its pulses have landed" {
   result = run_with_cues(lone_timer(), [at(14, 0, :stop)], max_tick)
   expect result.beats == [Beat { tick: 10, timers: [0] }] and result.groups == []
-  expect lock(lone_timer(), [at(14, 0, :stop)], each(15, max_tick))
+  expect agreed_lock(lone_timer(), [at(14, 0, :stop)], each(15, max_tick))
     == Lock { start: 14, length: 1, beats: [] }
-  expect lock(lone_timer(), [at(14, 0, :stop)], 14) is none
+  expect agreed_lock(lone_timer(), [at(14, 0, :stop)], 14) is none
 
   delay = each(5, max_tick - 11)
   echo = Network([Timer { period: 10 }], [Link { from: 0, to: 0, delay }])
-  expect lock(echo, [at(14, 0, :stop)], max_tick)
+  expect agreed_lock(echo, [at(14, 0, :stop)], max_tick)
     == Lock { start: 10 + delay, length: 1, beats: [] }
-}
-
-// The first network in README.md.
-fn two_fireflies() -> Network {
-  Network(
-    [
-      Timer { period: 10, responses: late_nudge },
-      Timer { period: 11, phase: 4, responses: late_nudge },
-    ],
-    [Link { from: 0, to: 1 }, Link { from: 1, to: 0, delay: 1 }],
-  )
 }
 
 test "a lock waits for the last cue" {
   network = two_fireflies()
   cues = [at(42, 1, :strike)]
-  expect lock(network, cues, 41) is none and find_lock(network, 41)?.start == 18
-  played = beats(network, cues, 100).filter(beat => beat.0 > 38)
-  expect played[..4] == [(42, [1]), (45, [0]), (53, [1]), (54, [0])]
-  expect played[4..] == [(64, [0, 1]), (74, [0, 1]), (84, [0, 1]), (94, [0, 1])]
-  expect start_and_length(network, cues, 100) == (64, 10)
-  expect find_lock_with_cues(network, cues, max_tick) == lock(network, cues, 100)
+  expect agreed_lock(network, cues, 41) is none and find_lock(network, 41)?.start == 18
+  later = as_pairs(played(network, cues, 100)).filter(beat => beat.0 > 38)
+  expect later[..4] == [(42, [1]), (45, [0]), (53, [1]), (54, [0])]
+  expect later[4..] == [(64, [0, 1]), (74, [0, 1]), (84, [0, 1]), (94, [0, 1])]
+  expect span_of(agreed_lock(network, cues, 100)) == Span { start: 64, length: 10 }
+  expect find_lock_with_cues(network, cues, max_tick) == agreed_lock(network, cues, 100)
 }
 
 test "a lock's start and length can be asked for alone, with or without cues" {
@@ -316,8 +277,9 @@ test "a lock's start and length can be asked for alone, with or without cues" {
 }
 
 test "a lock waits even for a cue that does nothing" {
-  expect start_and_length(lone_timer(), [at(33, 0, each(:start, :tap))], 43) == (33, 10)
-  expect lock(lone_timer(), [at(33, 0, :start)], each(32, 33, 42)) is none
+  expect span_of(agreed_lock(lone_timer(), [at(33, 0, each(:start, :tap))], 43))
+    == Span { start: 33, length: 10 }
+  expect agreed_lock(lone_timer(), [at(33, 0, :start)], each(32, 33, 42)) is none
 }
 
 test "a run or a search refuses a wrong cue, even one after its end" {
@@ -337,7 +299,8 @@ test "the longest period doesn't overflow when it's stopped or started at the la
 
 test "a cue can be for the first tick or the last" {
   network = Network([Timer { period: max_tick }], [])
-  expect ticks(network, [at(max_tick, 0, :strike), at(1, 0, :strike)], max_tick) == [1, max_tick]
+  expect ticks_of(0, played(network, [at(max_tick, 0, :strike), at(1, 0, :strike)], max_tick))
+    == [1, max_tick]
 }
 
 test "a copy has the waiting cues, and takes new ones on its own" {
@@ -385,7 +348,7 @@ test "a strength that's out of range is refused, and the show goes on" {
 
   player.cue(at(5, 0, :tap_with(100)))
   expect player.play(40).map(beat => beat.tick) == [15, 35]
-  expect ticks(network, [at(5, 0, :tap)], 40) == [15, 35]
+  expect ticks_of(0, played(network, [at(5, 0, :tap)], 40)) == [15, 35]
 }
 
 test "a run or a search refuses a bad strength, even for a stopped timer" {

@@ -3,8 +3,9 @@ import pulses {
   find_span_with_cues, groups_in, max_tick, run, run_with_cues,
 }
 import random
+import ./drawing { clash, draw, draw_action, draw_cues }
+import ./helpers { at, looped, played, span_of, ticks_of }
 import ./model
-import ./networks { at, clash, draw, draw_action, draw_cues }
 
 test "cues that are given beforehand match the model after every tick" (seed: u64, cue_seed: u64) {
   (timers, links) = draw(seed)
@@ -73,7 +74,7 @@ test "taps that crowd into one tick match the model, in any order" (seed: u64, t
 }
 
 fn fires(network: Network, cues: [Cue], timer: Int, tick: Int) -> Bool {
-  run_with_cues(network, cues, tick).beats.any(beat => beat.tick == tick and beat.timers.has(timer))
+  ticks_of(timer, played(network, cues, tick)).has(tick)
 }
 
 test "a tap that would fire a timer by itself still does, whatever taps share its tick" (
@@ -148,7 +149,7 @@ test "a cued run has the model's beats, lock and groups, whatever the order of i
   result = run_with_cues(network, cues, until)
   expect result.beats == history.beats and result.lock == expected
   expect find_lock_with_cues(network, cues, until) == expected
-  expect find_span_with_cues(network, cues, until) == model.span_of(expected)
+  expect find_span_with_cues(network, cues, until) == span_of(expected)
 
   grouped = expected?.beats else history.beats.filter(beat => beat.tick > until / 2)
   expect result.groups == groups_in(grouped)
@@ -200,12 +201,7 @@ test "a cued lock is found on the very tick that it closes, and predicts all tha
   expect find_lock_with_cues(network, cues, end - 1) is none
 
   later = model.play(timers, links, lock.start + 3 * lock.length, cues).beats
-  looped = [0, 1, 2].flat_map(lap => lock.beats.map(beat => Beat {
-    ..beat,
-    tick: beat.tick + lap * lock.length,
-  }))
-
-  expect later.filter(beat => beat.tick > lock.start) == looped
+  expect later.filter(beat => beat.tick > lock.start) == looped(lock, 3)
 }
 
 test "the drawn cues lead to plenty of locks that are silent, at the last cue and later" {

@@ -1,5 +1,5 @@
 import pulses { Beat, Link, Network, Run, Timer, groups_in, run }
-import ./networks { eager, shifted_by }
+import ./helpers { eager, shifted_by }
 
 test "timers that only sometimes coincide aren't a group" {
   timers = [4, 8, 4, 8, 6].map(period => Timer { period })

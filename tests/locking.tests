@@ -1,19 +1,12 @@
 import pulses { Beat, Link, Lock, Network, Span, Timer, find_lock, find_span, max_tick, run }
 import tasks
-import ./networks { eager }
-
-// Both searches have to agree on them.
-fn start_and_length(timers: List<Timer>, links: [Link], until: Int) -> (Int, Int)? {
-  network = Network(timers, links)
-  found = find_lock(network, until).map(lock => (lock.start, lock.length))
-  expect find_span(network, until).map(span => (span.start, span.length)) == found
-  found
-}
+import ./helpers { eager, searched_lock, span_of }
 
 test "unlinked timers repeat after the least common multiple of their periods" {
-  timers: List<Timer> = [Timer { period: 4 }, Timer { period: 6, phase: 1 }]
-  expect start_and_length(timers, [], each(0..12)) is none
-  expect start_and_length(timers, [], each(12, 13, max_tick)) == (0, 12)
+  network = Network([Timer { period: 4 }, Timer { period: 6, phase: 1 }], [])
+  expect searched_lock(network, [], each(0..12)) is none
+  expect span_of(searched_lock(network, [], each(12, 13, max_tick)))
+    == Span { start: 0, length: 12 }
 }
 
 test "phases that recur aren't a lock while the pulses in flight still differ" {
@@ -25,40 +18,39 @@ test "phases that recur aren't a lock while the pulses in flight still differ" {
 }
 
 test "a steady beat isn't a lock if a pulse on its way will upset it" {
-  timers: List<Timer> = [Timer { period: 4 }, eager(4)]
-  links = [Link { from: 0, to: 1, delay: 1001 }]
-  expect start_and_length(timers, links, 1000) is none
-  expect start_and_length(timers, links, max_tick) == (1005, 4)
+  network = Network([Timer { period: 4 }, eager(4)], [Link { from: 0, to: 1, delay: 1001 }])
+  expect searched_lock(network, [], 1000) is none
+  expect span_of(searched_lock(network, [], max_tick)) == Span { start: 1005, length: 4 }
 }
 
 test "a lock can be as long as the longest run" {
-  expect start_and_length([Timer { period: max_tick, phase: 7 }], [], max_tick) == (0, max_tick)
-  expect start_and_length(
-    [eager(max_tick, 7)],
-    [Link { from: 0, to: 0, delay: max_tick }],
-    max_tick,
-  ) is none
+  network = Network([Timer { period: max_tick, phase: 7 }], [])
+  expect span_of(searched_lock(network, [], max_tick)) == Span { start: 0, length: max_tick }
+
+  echo = Network([eager(max_tick, 7)], [Link { from: 0, to: 0, delay: max_tick }])
+  expect searched_lock(echo, [], max_tick) is none
 }
 
 test "a long silence doesn't make the search play a long stretch of what follows it" {
   // From its first firing on, this timer triggers itself on every tick.
   period = 1_000_000_000_000
-  links = [Link { from: 0, to: 0, delay: 1 }]
-  expect start_and_length([eager(period)], links, period) is none
-  expect start_and_length([eager(period)], links, max_tick) == (period, 1)
+  network = Network([eager(period)], [Link { from: 0, to: 0, delay: 1 }])
+  expect searched_lock(network, [], period) is none
+  expect span_of(searched_lock(network, [], max_tick)) == Span { start: period, length: 1 }
 }
 
 test "a link that holds thousands of pulses doesn't slow the search" {
-  links = [Link { from: 0, to: 0, delay: 40_000 }]
-  expect start_and_length([Timer { period: 2 }], links, max_tick) == (40_000, 2)
+  network = Network([Timer { period: 2 }], [Link { from: 0, to: 0, delay: 40_000 }])
+  expect span_of(searched_lock(network, [], max_tick)) == Span { start: 40_000, length: 2 }
 }
 
 test "a crowd that falls into step is found to be locked, however far off until is" {
   // They fire one by one, until timer 0 triggers them all at once.
   (count, period) = (20_000, 100_000)
   timers = [Timer { period }] + List.filled_by(count, phase => eager(period, phase))
-  links = List.filled_by(count, index => Link { from: 0, to: index + 1 })
-  expect start_and_length(timers, links, each(2 * period, max_tick)) == (period, period)
+  network = Network(timers, List.filled_by(count, index => Link { from: 0, to: index + 1 }))
+  expect span_of(searched_lock(network, [], each(2 * period, max_tick)))
+    == Span { start: period, length: period }
 }
 
 // The lap has 84,390 beats, which would take some 5 MB.

@@ -1,7 +1,7 @@
 // A slow, plain version that plays every tick and remembers every state. It shares only its record
 // types with the package.
 
-import pulses { Beat, Cue, Link, Lock, Pulse, Snapshot, Span, Timer }
+import pulses { Beat, Cue, Link, Lock, Pulse, Snapshot, Timer }
 
 // `states` has the state after each tick, starting with tick 0.
 pub data History { states: List<Snapshot>, beats: List<Beat> }
@@ -104,8 +104,4 @@ pub fn first_lock(history: History, cues: [Cue] = []) -> Lock? {
   }
 
   none
-}
-
-pub fn span_of(found: Lock?) -> Span? {
-  found.map(lock => Span { start: lock.start, length: lock.length })
 }

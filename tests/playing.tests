@@ -2,44 +2,41 @@ import pulses {
   Beat, Link, Network, Player, Pulse, Refusal, Response, Run, Snapshot, Tick, Timer, Until,
   find_lock, max_tick, run, run_with_cues,
 }
-import ./networks { at, eager, shifted_by }
-
-fn firings(timers: List<Timer>, links: [Link], until: Int) -> List<(Int, List<Int>)> {
-  var player = Player(Network(timers, links))
-  player.play(until).map(beat => (beat.tick, beat.timers))
-}
+import ./helpers { as_pairs, at, eager, played, shifted_by, with_rows }
 
 test "unlinked timers fire on their own periods, from their starting phases" {
-  expect firings([Timer { period: 3 }, Timer { period: 4, phase: 2 }], [], 10)
-    == [(2, [1]), (3, [0]), (6, [0, 1]), (9, [0]), (10, [1])]
+  network = Network([Timer { period: 3 }, Timer { period: 4, phase: 2 }], [])
+  expect as_pairs(played(network, [], 10)) == [(2, [1]), (3, [0]), (6, [0, 1]), (9, [0]), (10, [1])]
 }
 
 test "a pulse advances or holds back its receiver when it arrives" {
   sender = Timer { period: 100, phase: 98 }
   links = [Link { from: 0, to: 1, delay: 3 }]
-  expect firings([sender, shifted_by(2, 10)], links, 20) == [(2, [0]), (8, [1]), (18, [1])]
-  expect firings([sender, shifted_by(-2, 10)], links, 20) == [(2, [0]), (12, [1])]
-  expect firings([sender, shifted_by(-50, 10)], links, 20) == [(2, [0]), (15, [1])]
-  expect firings([sender, shifted_by(50, 10)], links, 20) == [(2, [0]), (5, [1]), (15, [1])]
+  expect as_pairs(played(Network([sender, shifted_by(2, 10)], links), [], 20))
+    == [(2, [0]), (8, [1]), (18, [1])]
+  expect as_pairs(played(Network([sender, shifted_by(-2, 10)], links), [], 20))
+    == [(2, [0]), (12, [1])]
+  expect as_pairs(played(Network([sender, shifted_by(-50, 10)], links), [], 20))
+    == [(2, [0]), (15, [1])]
+  expect as_pairs(played(Network([sender, shifted_by(50, 10)], links), [], 20))
+    == [(2, [0]), (5, [1]), (15, [1])]
 }
 
 test "a chain of triggers around a ring fires each timer once" {
   links = [Link { from: 2, to: 1 }, Link { from: 1, to: 0 }, Link { from: 0, to: 2 }]
-  expect firings([eager(9), eager(7), eager(5)], links, 10) == [(5, [0, 1, 2]), (10, [0, 1, 2])]
+  network = Network([eager(9), eager(7), eager(5)], links)
+  expect as_pairs(played(network, [], 10)) == [(5, [0, 1, 2]), (10, [0, 1, 2])]
 }
 
 test "a timer that's due can't be held back in that tick" {
-  expect firings([Timer { period: 5 }, shifted_by(-3, 5)], [Link { from: 0, to: 1 }], 10)
-    == [(5, [0, 1]), (10, [0, 1])]
+  network = Network([Timer { period: 5 }, shifted_by(-3, 5)], [Link { from: 0, to: 1 }])
+  expect as_pairs(played(network, [], 10)) == [(5, [0, 1]), (10, [0, 1])]
 }
 
 test "the second of two pulses sees the phase that the first left" {
-  responses: List<Response> = [
-    Response { from_phase: 0, shift: 4 },
-    Response { from_phase: 5, shift: -1 },
-  ]
-  timers: List<Timer> = [Timer { period: 100, phase: 98 }, Timer { period: 10, responses }]
-  expect firings(timers, [Link { from: 0, to: 1 }; 2], 10) == [(2, [0]), (7, [1])]
+  timers: List<Timer> = [Timer { period: 100, phase: 98 }, with_rows(10, [(0, 4), (5, -1)])]
+  network = Network(timers, [Link { from: 0, to: 1 }; 2])
+  expect as_pairs(played(network, [], 10)) == [(2, [0]), (7, [1])]
 }
 
 test "a player stops between events, and never goes back" {
@@ -123,12 +120,14 @@ test "a player that has reached the last tick stays there" {
 test "the longest periods and delays take no longer, and don't overflow" {
   timers: List<Timer> = [Timer { period: max_tick, phase: max_tick - 1 }, eager(max_tick, 1)]
   links = [Link { from: 0, to: 1, delay: max_tick - 1 }, Link { from: 1, to: 0, delay: max_tick }]
-  expect firings(timers, links, max_tick) == [(1, [0]), (max_tick - 1, [1]), (max_tick, [1])]
+  expect as_pairs(played(Network(timers, links), [], max_tick))
+    == [(1, [0]), (max_tick - 1, [1]), (max_tick, [1])]
 }
 
 test "a chain of 50,000 triggers is resolved in one tick" {
   count = 50_000
   timers = List.filled(count, eager(9)) + [Timer { period: 2 }]
   links = List.filled_by(count, to => Link { from: to + 1, to })
-  expect firings(timers, links, 3) == [(2, List.filled_by(count + 1, timer => timer))]
+  expect as_pairs(played(Network(timers, links), [], 3))
+    == [(2, List.filled_by(count + 1, timer => timer))]
 }

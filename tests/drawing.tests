@@ -1,15 +1,8 @@
-// Networks and cues for the other tests to use.
+// Helpers that draw random networks and cues for the generated tests.
 
 import pulses { Action, Cue, Link, Response, Timer }
 import random
-
-// A timer that gives every pulse the same response.
-pub fn shifted_by(shift: Int, period: Int, phase: Int = 0) -> Timer {
-  Timer { period, phase, responses: [Response { from_phase: 0, shift }] }
-}
-
-// A timer that any pulse triggers.
-pub fn eager(period: Int, phase: Int = 0) -> Timer { shifted_by(period, period, phase) }
+import ./helpers { at }
 
 // Draws a network that's small enough for its events to collide often, and for most runs to lock.
 // It may have repeated links, links from a timer to itself, and delays of several periods.
@@ -39,8 +32,6 @@ fn draw_timer(edit rng: random.Rng, longest_period: Int) -> Timer {
 
   Timer { period, phase: rng.below(period), responses }
 }
-
-pub fn at(tick: Int, timer: Int, action: Action) -> Cue { Cue { tick, timer, action } }
 
 // Draws cues for up to tick 60, in no order. They're often crowded into a few ticks, and may
 // repeat, but none clash.
