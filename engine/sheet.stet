@@ -1,8 +1,8 @@
 // The cues that a player has accepted and hasn't played yet.
 
 import ./cue {
-  Action, Cue, CueProblem, Refusal, are_welcome, clash, has_cue, is_cued, is_welcome, last_cue,
-  none_clash, one_more_cue, retuning, taps,
+  Action, Cue, CueProblem, Refusal, are_welcome, clash, has_cue, is_cued, last_cue, none_clash,
+  one_more_cue, retuning, taps,
 }
 import ./network { Network }
 import ./timer { Timer, plain_strength }

@@ -3,7 +3,7 @@
 part proofs/tick
 
 import ./cue { Cue, is_cued, last_cue }
-import ./cycles { Cycles, have_heard, parked }
+import ./cycles { Cycles, parked }
 import ./flight {
   Flight, have_same_copies, have_same_firings, next_arrival_is_earliest, same_flights_may_match,
   slowest_pulses_agree, travel_together,

@@ -1,6 +1,4 @@
-import pulses {
-  Beat, Link, Lock, Network, Player, Response, Timer, find_lock, find_span, max_tick, run,
-}
+import pulses { Beat, Link, Network, Player, Response, Timer, find_lock, max_tick, run }
 import random
 import ./drawing { draw }
 import ./helpers { agreed_lock, looped, ticks_of }

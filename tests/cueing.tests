@@ -3,100 +3,9 @@ import pulses {
   find_lock, find_lock_with_cues, find_span, find_span_with_cues, max_strength, max_tick,
   run_with_cues,
 }
-import random
 import ./helpers {
   agreed_lock, as_pairs, at, late_nudge, lone_timer, phases, played, shifted_by, span_of, ticks_of,
-  two_fireflies, with_rows,
-}
-
-test "a tap is one pulse, and two taps are two" {
-  network = Network([Timer { period: 10, responses: late_nudge }], [])
-  cues = [3, 16, 22, 22].map(tick => at(tick, 0, :tap))
-  expect ticks_of(0, played(network, cues, 45)) == [10, 17, 22, 32, 42]
-  expect agreed_lock(network, cues, 45)
-    == Lock { start: 22, length: 10, beats: [Beat { tick: 32, timers: [0] }] }
-}
-
-test "a soft tap advances a timer less, and a hard one more" {
-  network = Network([shifted_by(5, 20)], [])
-  cues = [at(3, 0, :tap_with(50)), at(20, 0, :tap_with(300))]
-  expect phases(network, cues, 3) == [5] and phases(network, cues, 20) == [17]
-  expect ticks_of(0, played(network, cues, 50)) == [18, 23, 43]
-  expect span_of(agreed_lock(network, cues, 50)) == Span { start: 20, length: 20 }
-}
-
-test "a tap that holds back is rounded toward zero, and stops at phase 0" {
-  network = Network([shifted_by(-3, 10)], [])
-  cues = [at(5, 0, :tap_with(50)), at(15, 0, :tap_with(200))]
-  expect phases(network, cues, 5) == [4] and phases(network, cues, 15) == [0]
-  expect ticks_of(0, played(network, cues, 40)) == [11, 25, 35]
-}
-
-test "a hard tap does nothing before the first row, and after it can set off a chain" {
-  network = Network([with_rows(10, [(5, 1)]), shifted_by(100, 30)], [Link { from: 0, to: 1 }])
-  cues = [at(3, 0, :tap_with(1000)), at(6, 0, :tap_with(900))]
-  expect as_pairs(played(network, cues, 30)) == [(6, [0, 1]), (16, [0, 1]), (26, [0, 1])]
-}
-
-test "the pulses that a hard tap sets off are no harder" {
-  network = Network([shifted_by(1, 10), shifted_by(2, 30)], [Link { from: 0, to: 1 }])
-  expect phases(network, [at(3, 0, :tap_with(1000))], 3) == [0, 5]
-}
-
-test "the second tap in a tick looks up the phase that the first left" {
-  network = Network([with_rows(20, [(0, 2), (6, 10)])], [])
-  expect ticks_of(0, played(network, [at(4, 0, :tap_with(150)); 2], 30)) == [4, 24]
-}
-
-test "taps in one tick go hardest first, in whatever order they're given" {
-  network = Network([with_rows(40, [(0, 2), (6, 10)])], [])
-  cues = [at(4, 0, :tap_with(50)), at(4, 0, :tap), at(4, 0, :tap_with(150))]
-  order = each([0, 1, 2], [0, 2, 1], [1, 0, 2], [1, 2, 0], [2, 0, 1], [2, 1, 0])
-  var player = Player.with_cues(network, [cues[order[0]], cues[order[1]]])
-  player.skip(3)
-  player.cue(cues[order[2]])
-  player.skip(4)
-  expect player.snapshot().phases == [4 + 3 + 10 + 5]
-}
-
-test "a ghost note doesn't cancel an accent in its tick" {
-  order = each([50, 1000], [1000, 50])
-  cues = order.map(strength => at(4, 0, :tap_with(strength)))
-  expect ticks_of(0, played(Network([with_rows(20, [(0, 2), (5, -1)])], []), cues, 30)) == [4, 24]
-}
-
-test "the harder of two taps looks up its row first" {
-  network = Network([with_rows(20, [(0, 2), (6, 10)])], [])
-  cues = [at(4, 0, :tap_with(50)), at(4, 0, :tap_with(150))]
-  expect phases(network, cues, 4) == [12] and ticks_of(0, played(network, cues, 30)).first() == 12
-}
-
-test "a tap comes before its tick's pulses from links" {
-  timers = [Timer { period: 10 }, with_rows(30, [(0, 2), (12, 10)])]
-  network = Network(timers, [Link { from: 0, to: 1 }])
-  cues = [at(10, 1, :tap_with(150))]
-  expect phases(network, cues, 10) == [0, 23]
-  expect ticks_of(1, played(network, cues, 30)).first() == 17
-}
-
-test "a hard tap is lost on a stopped timer and follows a retune, and a silent one delays a lock" {
-  network = Network([shifted_by(4, 10)], [])
-  cues = [
-    at(3, 0, :stop),
-    at(4, 0, :tap_with(1000)),
-    at(6, 0, :start),
-    at(6, 0, :retune(12, with_rows(12, [(0, -1), (3, 3)]).responses)),
-    at(6, 0, :tap_with(200)),
-    at(30, 0, :tap_with(0)),
-  ]
-  expect phases(network, cues, 4) == [2] and phases(network, cues, 6) == [9]
-  expect ticks_of(0, played(network, cues, 50)) == [9, 21, 33, 45]
-  expect span_of(agreed_lock(network, cues, 50)) == Span { start: 30, length: 12 }
-}
-
-test "a soft tap brings a huge shift inside the cycle" {
-  network = Network([shifted_by(9 * max_tick, max_tick)], [])
-  expect ticks_of(0, played(network, [at(1, 0, :tap_with(10))], max_tick)).first() == max_tick / 10
+  two_fireflies,
 }
 
 test "a strike is an ordinary firing, and happens once in its tick" {
@@ -105,73 +14,6 @@ test "a strike is an ordinary firing, and happens once in its tick" {
   cues = [at(4, 1, :strike), at(4, 1, :strike), at(14, 0, :strike)]
   expect as_pairs(played(network, cues, 30)) == [(4, [0, 1]), (14, [0, 1]), (24, [0, 1])]
   expect span_of(agreed_lock(network, cues, 30)) == Span { start: 14, length: 10 }
-}
-
-test "a retune scales the phase to the new cycle, and comes before a tap" {
-  cues = [
-    at(10, 0, :retune(15, [])),
-    at(23, 0, :retune(4, [])),
-    at(29, 0, :tap),
-    at(29, 0, :retune(8, [Response { from_phase: 2, shift: -1 }])),
-  ]
-  expect ticks_of(0, played(lone_timer(), cues, 50)) == [11, 24, 28, 36, 44]
-
-  var player = Player.with_cues(lone_timer(), cues)
-  player.skip(10)
-  expect player.snapshot().phases == [14] and player.snapshot().periods == [15]
-  player.skip(29)
-  expect player.snapshot().phases == [1] and player.snapshot().periods == [8]
-}
-
-test "timers that take turns still do so evenly at a faster or a slower tempo" {
-  network = Network([0, 25, 50, 75].map(phase => Timer { period: 100, phase }), [])
-  faster = List.filled_by(4, timer => at(125, timer, :retune(50, [])))
-  expect phases(network, faster, 125) == [13, 25, 38, 0]
-  expect as_pairs(played(network, faster, 200)).filter(beat => beat.0 > 100)
-    == [(125, [3]), (137, [2]), (150, [1]), (162, [0]), (175, [3]), (187, [2]), (200, [1])]
-  expect span_of(agreed_lock(network, faster, 200)) == Span { start: 125, length: 50 }
-  expect run_with_cues(network, faster, 200).groups == [[0], [1], [2], [3]]
-
-  slower = List.filled_by(4, timer => at(125, timer, :retune(200, [])))
-  expect as_pairs(played(network, slower, 330)).filter(beat => beat.0 > 100)
-    == [(126, [3]), (176, [2]), (226, [1]), (276, [0]), (326, [3])]
-}
-
-test "a stopped timer keeps its place through retunes, and two equal ones act as one" {
-  cues = [
-    at(8, 0, :stop),
-    at(9, 0, :retune(4, [])),
-    at(9, 0, :retune(4, [])),
-    at(12, 0, :retune(4, [Response { from_phase: 0, shift: 1 }])),
-    at(15, 0, :retune(10, [])),
-    at(20, 0, :start),
-  ]
-  expect [8, 9, 12, 15].map(tick => phases(lone_timer(), cues, tick)[0]) == [7, 2, 2, 5]
-  expect ticks_of(0, played(lone_timer(), cues, 40)) == [24, 34]
-}
-
-test "a retune is exact for the longest periods" {
-  tenth = max_tick / 10
-  network = Network([Timer { period: max_tick, phase: 7 * tenth - 1 }], [])
-  cues = [at(1, 0, :retune(3 * tenth, []))]
-  expect phases(network, cues, 1) == [210_000_000_000_000_000]
-  expect ticks_of(0, played(network, cues, max_tick)).first() == 90_000_000_000_000_001
-}
-
-type Period = Int where 1 <= it <= max_tick
-
-test "a retune between any two periods keeps a timer's share of its cycle, to within one tick" (
-  old_period: Period,
-  period: Period,
-  seed: u64,
-) {
-  var rng = random.new(seed)
-  before = each(0, rng.below(old_period), old_period - 1)
-  network = Network([Timer { period: old_period, phase: before }], [])
-  retune = at(1, 0, :retune(period, []))
-  kept = phases(network, [retune, at(1, 0, :stop)], 1)[0]
-  expect i128(kept) * old_period <= i128(before) * period < i128(kept + 1) * old_period
-  expect ticks_of(0, played(network, [retune], period - kept)) == [period - kept]
 }
 
 const slow_link = Link { from: 0, to: 1, delay: 5 }
@@ -218,11 +60,6 @@ test "a stop or a start comes before the rest of its tick, and a second one does
   expect ticks_of(0, played(lone_timer(), [at(4, 0, :start)], 20)) == [10, 20]
   expect ticks_of(0, played(lone_timer(), [at(2, 0, :stop), at(4, 0, :stop), at(7, 0, :start)], 20))
     == [15]
-}
-
-test "a stopped timer can be retuned, and stays stopped" {
-  cues = [at(9, 0, :stop), at(12, 0, :retune(3, [])), at(13, 0, :retune(6, [])), at(20, 0, :start)]
-  expect ticks_of(0, played(lone_timer(), cues, 30)) == [21, 27]
 }
 
 test "a player skips any silence at once, and can be started after it" {

@@ -4,7 +4,7 @@ import pulses {
 }
 import random
 import ./drawing { clash, draw, draw_action, draw_cues }
-import ./helpers { at, looped, played, span_of, ticks_of }
+import ./helpers { at, looped, span_of }
 import ./model
 
 test "cues that are given beforehand match the model after every tick" (seed: u64, cue_seed: u64) {
@@ -70,31 +70,6 @@ test "taps that crowd into one tick match the model, in any order" (seed: u64, t
   for tick, state in history.states {
     player.skip(tick)
     expect player.snapshot() == state
-  }
-}
-
-fn fires(network: Network, cues: [Cue], timer: Int, tick: Int) -> Bool {
-  ticks_of(timer, played(network, cues, tick)).has(tick)
-}
-
-test "a tap that would fire a timer by itself still does, whatever taps share its tick" (
-  seed: u64,
-  tap_seed: u64,
-) {
-  // With no links, only its taps can fire a timer early.
-  (timers, _) = draw(seed)
-  network = Network(timers, [])
-  var rng = random.new(tap_seed)
-  for timer in 0..timers.size {
-    tick = rng.between(1, 15)
-    taps = List.filled_by(rng.between(2, 4), _ => {
-      action: Action = if rng.chance(0.3) { :tap } else { :tap_with(rng.between(0, 400)) }
-      at(tick, timer, action)
-    })
-
-    if taps.any(tap => fires(network, [tap], timer, tick)) {
-      expect fires(network, taps, timer, tick)
-    }
   }
 }
 

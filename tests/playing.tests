@@ -1,6 +1,6 @@
 import pulses {
-  Beat, Link, Network, Player, Pulse, Refusal, Response, Run, Snapshot, Tick, Timer, Until,
-  find_lock, max_tick, run, run_with_cues,
+  Beat, Link, Network, Player, Pulse, Refusal, Run, Snapshot, Tick, Timer, Until, find_lock,
+  max_tick, run, run_with_cues,
 }
 import ./helpers { as_pairs, at, eager, played, shifted_by, with_rows }
 
