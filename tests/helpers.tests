@@ -33,6 +33,21 @@ pub fn two_fireflies() -> Network {
   )
 }
 
+pub const slow_link = Link { from: 0, to: 1, delay: 5 }
+
+// Any pulse fires either of these, so timer 1 answers timer 0 along the slow link.
+pub fn leader_and_follower() -> Network {
+  Network([shifted_by(100, 10), shifted_by(100, 20)], [slow_link])
+}
+
+// The leader is struck and tapped while it's stopped.
+pub const pause: List<Cue> = [
+  at(13, 0, :stop),
+  at(17, 0, :strike),
+  at(18, 0, :tap),
+  at(30, 0, :start),
+]
+
 pub fn at(tick: Int, timer: Int, action: Action) -> Cue { Cue { tick, timer, action } }
 
 // Returns the beats up to a tick, which a player and a run have to agree on.

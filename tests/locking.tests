@@ -1,6 +1,11 @@
-import pulses { Beat, Link, Lock, Network, Span, Timer, find_lock, find_span, max_tick, run }
+import pulses {
+  Beat, Link, Lock, Network, Refusal, Span, Timer, find_lock, find_lock_with_cues, find_span,
+  find_span_with_cues, max_tick, run,
+}
 import tasks
-import ./helpers { eager, searched_lock, span_of }
+import ./helpers {
+  agreed_lock, as_pairs, at, eager, lone_timer, played, searched_lock, span_of, two_fireflies,
+}
 
 test "unlinked timers repeat after the least common multiple of their periods" {
   network = Network([Timer { period: 4 }, Timer { period: 6, phase: 1 }], [])
@@ -68,4 +73,33 @@ test "a run with millions of pulses in flight fits in the memory that playing it
   limits = tasks.Limits { memory: 64 << 20 }
   expect tasks.isolated(limits, () => run(network, 10_099).lock) is none
   expect tasks.isolated(limits, () => run(network, 10_100).lock)?.start == 10_000
+}
+
+test "a lock waits for the last cue" {
+  network = two_fireflies()
+  cues = [at(42, 1, :strike)]
+  expect agreed_lock(network, cues, 41) is none and find_lock(network, 41)?.start == 18
+  later = as_pairs(played(network, cues, 100)).filter(beat => beat.0 > 38)
+  expect later[..4] == [(42, [1]), (45, [0]), (53, [1]), (54, [0])]
+  expect later[4..] == [(64, [0, 1]), (74, [0, 1]), (84, [0, 1]), (94, [0, 1])]
+  expect span_of(agreed_lock(network, cues, 100)) == Span { start: 64, length: 10 }
+  expect find_lock_with_cues(network, cues, max_tick) == agreed_lock(network, cues, 100)
+}
+
+test "a lock waits even for a cue that does nothing" {
+  expect span_of(agreed_lock(lone_timer(), [at(33, 0, each(:start, :tap))], 43))
+    == Span { start: 33, length: 10 }
+  expect agreed_lock(lone_timer(), [at(33, 0, :start)], each(32, 33, 42)) is none
+}
+
+test "a lock's start and length can be asked for alone, with or without cues" {
+  network = two_fireflies()
+  expect find_span(network, 28) == Span { start: 18, length: 10 }
+  expect find_span(network, 27) is none
+  expect find_span_with_cues(network, [at(42, 1, :strike)], 74) == Span { start: 64, length: 10 }
+  expect find_span_with_cues(network, [at(42, 1, :strike)], 73) is none
+  expect find_span_with_cues(network, [at(0, 1, :strike)], 74) fails Refusal {
+    problem: :bad_tick,
+    ..,
+  }
 }
