@@ -4,6 +4,21 @@ import ./drawing { draw }
 import ./helpers { agreed_lock, looped, ticks_of }
 import ./model
 
+type Call = play | skip | next_beat
+
+// A step aims a little way ahead of the player, or behind it, which may be below 0.
+type Reach = Int where -3 <= it <= 20
+type Steps = List<(Call, Reach)> where it.size <= 20
+
+fn slowed(timer: Timer, scale: Int) -> Timer {
+  responses = timer.responses.map(row => Response {
+    from_phase: row.from_phase * scale,
+    shift: row.shift * scale,
+  })
+
+  Timer { period: timer.period * scale, phase: timer.phase * scale, responses }
+}
+
 test "jumping between events matches playing every tick, wherever it pauses" (
   seed: u64,
   pauses: List<u8>,
@@ -19,12 +34,6 @@ test "jumping between events matches playing every tick, wherever it pauses" (
 
   expect beats == history.beats
 }
-
-type Call = play | skip | next_beat
-
-// A step aims a little way ahead of the player, or behind it, which may be below 0.
-type Reach = Int where -3 <= it <= 20
-type Steps = List<(Call, Reach)> where it.size <= 20
 
 test "any mix of play, skip and next_beat stays with the model" (seed: u64, steps: Steps) {
   (timers, links) = draw(seed)
@@ -98,15 +107,6 @@ test "shuffling the links changes nothing in a run" (seed: u64, shuffle_seed: u6
   result = run(Network(timers, shuffled), until)
   expect result == run(Network(timers, links), until)
   expect result.beats == model.play(timers, links, until).beats
-}
-
-fn slowed(timer: Timer, scale: Int) -> Timer {
-  responses = timer.responses.map(row => Response {
-    from_phase: row.from_phase * scale,
-    shift: row.shift * scale,
-  })
-
-  Timer { period: timer.period * scale, phase: timer.phase * scale, responses }
 }
 
 test "a network that's slowed down to fill the longest run plays the same pattern" (seed: u64) {

@@ -14,6 +14,16 @@ import ./model
 // What goes on before the crowd starts.
 type LeadIn = silence | firings | arrivals
 
+fn each_in_turn(tick: Int) -> Action {
+  match tick % 5 {
+    0 => :tap
+    1 => :strike
+    2 => :retune(1 + tick % 9, [])
+    3 => :stop
+    else => :start
+  }
+}
+
 // Playing up to the lock takes some 50,000 firings and pulses, which is a small part of the limit.
 // Playing on for as many ticks or events again would take 200,000,000.
 test "find_lock stops soon after a lock, however much busier that is than what led to it" (
@@ -71,6 +81,23 @@ test "a search for a lock costs no more for the pulses that are still in flight"
   expect tasks.isolated(limits, () => find_lock(network, until))?.start == expected
 }
 
+test "a run with millions of pulses in flight fits in the memory that playing it does" {
+  // Each of 300 timers reaches all of them, 100 periods later.
+  timers = List.filled_by(300, index => Timer { period: 100, phase: index % 100 })
+  links = List.filled_by(90_000, at => Link { from: at / 300, to: at % 300, delay: 10_000 })
+  network = Network(timers, links)
+  limits = tasks.Limits { memory: 64 << 20 }
+  expect tasks.isolated(limits, () => run(network, 10_099).lock) is none
+  expect tasks.isolated(limits, () => run(network, 10_100).lock)?.start == 10_000
+}
+
+// The lap has 84,390 beats, which would take some 5 MB.
+test "a long lap's start and length take little memory" {
+  network = Network([31, 30, 29, 23].map(period => Timer { period }), [])
+  expect tasks.isolated(tasks.Limits { memory: 1 << 20 }, () => find_span(network, max_tick))
+    == Span { start: 0, length: 620_310 }
+}
+
 // Two more timers stretch any lock's lap to 5,000 beats or so, which would take some 300 KB.
 test "asking for a lock's start and length takes no more memory for a long lap" (
   seed: u64,
@@ -104,16 +131,6 @@ test "a long show forgets the cues that it has played" {
   })
 
   expect reached == 99_999
-}
-
-fn each_in_turn(tick: Int) -> Action {
-  match tick % 5 {
-    0 => :tap
-    1 => :strike
-    2 => :retune(1 + tick % 9, [])
-    3 => :stop
-    else => :start
-  }
 }
 
 // Visiting each timer or each waiting cue for each cue would take 900,000,000 steps or more.

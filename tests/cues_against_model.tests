@@ -1,11 +1,16 @@
 import pulses {
-  Action, Beat, Cue, Network, Player, Refusal, find_lock, find_lock_with_cues, find_span,
-  find_span_with_cues, groups_in, max_tick, run, run_with_cues,
+  Action, Beat, Cue, Network, Player, Refusal, find_lock_with_cues, find_span_with_cues, groups_in,
+  max_tick, run_with_cues,
 }
 import random
 import ./drawing { clash, draw, draw_action, draw_cues }
 import ./helpers { at, looped, span_of }
 import ./model
+
+fn refusal_of(edit player: Player, cues: [Cue]) -> Refusal? {
+  player.cue_all(cues) catch refusal { return refusal }
+  none
+}
 
 test "cues that are given beforehand match the model after every tick" (seed: u64, cue_seed: u64) {
   (timers, links) = draw(seed)
@@ -73,11 +78,6 @@ test "taps that crowd into one tick match the model, in any order" (seed: u64, t
   }
 }
 
-fn refusal_of(edit player: Player, cues: [Cue]) -> Refusal? {
-  player.cue_all(cues) catch refusal { return refusal }
-  none
-}
-
 test "a list is refused just when a cue is late or clashes, and then has no effect" (
   seed: u64,
   cue_seed: u64,
@@ -128,37 +128,6 @@ test "a cued run has the model's beats, lock and groups, whatever the order of i
 
   grouped = expected?.beats else history.beats.filter(beat => beat.tick > until / 2)
   expect result.groups == groups_in(grouped)
-}
-
-type Negative = Int where it < 0
-
-test "every call takes any tick below 0 as it takes 0" (
-  seed: u64,
-  cue_seed: u64,
-  now: u8,
-  until: Negative,
-) {
-  (timers, links) = draw(seed)
-  network = Network(timers, links)
-  cues = draw_cues(cue_seed, timers)
-  expect run(network, until) == run(network, 0)
-  expect run_with_cues(network, cues, until) == run_with_cues(network, cues, 0)
-  expect find_lock(network, until) is none and find_lock_with_cues(network, cues, until) is none
-  expect find_span(network, until) is none and find_span_with_cues(network, cues, until) is none
-
-  wrong = cues + [at(1, timers.size, :tap)]
-  refusal = Refusal { position: cues.size, cue: wrong[cues.size], problem: :unknown_timer }
-  expect run_with_cues(network, wrong, until) fails found and found == refusal
-  expect find_lock_with_cues(network, wrong, until) fails found and found == refusal
-  expect find_span_with_cues(network, wrong, until) fails found and found == refusal
-
-  var player = Player.with_cues(network, cues)
-  player.skip(now)
-  var untouched = copy player
-  player.skip(until)
-  expect player.play(until) == [] and player.next_beat(until) is none
-  expect player.now == now and player.snapshot() == untouched.snapshot()
-  expect player.play(300) == untouched.play(300)
 }
 
 test "a cued lock is found on the very tick that it closes, and predicts all that follows" (

@@ -1,6 +1,13 @@
 import pulses { Beat, Link, Network, Run, Timer, groups_in, run }
 import ./helpers { eager, shifted_by }
 
+// With so few ticks and timers, generated beats often overlap.
+type Few = Int where 0 <= it < 4
+
+fn groups_of(beats: [(Int, List<Int>)]) -> List<List<Int>> {
+  groups_in(beats.map(((tick, timers)) => Beat { tick, timers }))
+}
+
 test "timers that only sometimes coincide aren't a group" {
   timers = [4, 8, 4, 8, 6].map(period => Timer { period })
   expect run(Network(timers, []), 24).groups == [[0, 2], [1, 3], [4]]
@@ -30,10 +37,6 @@ test "a run of no ticks has nothing in it" {
   expect run(Network([Timer { period: 1 }], []), 0) == Run { beats: [], groups: [], lock: none }
 }
 
-fn groups_of(beats: [(Int, List<Int>)]) -> List<List<Int>> {
-  groups_in(beats.map(((tick, timers)) => Beat { tick, timers }))
-}
-
 test "no beats, or only silent ones, have no groups" {
   expect groups_of([]) == []
   expect groups_of([(3, []), (4, [])]) == []
@@ -59,9 +62,6 @@ test "any numbers can be ticks and timers" {
   (low, high) = (Int.min_value(), Int.max_value())
   expect groups_of([(high, [high, low, 0]), (low, [low, high])]) == [[low, high], [0]]
 }
-
-// With so few ticks and timers, generated beats often overlap.
-type Few = Int where 0 <= it < 4
 
 test "any beats are grouped by the set of ticks at which each timer fires" (
   beats: List<(Few, List<Few>)>,

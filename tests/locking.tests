@@ -1,8 +1,7 @@
 import pulses {
   Beat, Link, Lock, Network, Refusal, Span, Timer, find_lock, find_lock_with_cues, find_span,
-  find_span_with_cues, max_tick, run,
+  find_span_with_cues, max_tick,
 }
-import tasks
 import ./helpers {
   agreed_lock, as_pairs, at, eager, lone_timer, played, searched_lock, span_of, two_fireflies,
 }
@@ -56,23 +55,6 @@ test "a crowd that falls into step is found to be locked, however far off until 
   network = Network(timers, List.filled_by(count, index => Link { from: 0, to: index + 1 }))
   expect span_of(searched_lock(network, [], each(2 * period, max_tick)))
     == Span { start: period, length: period }
-}
-
-// The lap has 84,390 beats, which would take some 5 MB.
-test "a long lap's start and length take little memory" {
-  network = Network([31, 30, 29, 23].map(period => Timer { period }), [])
-  expect tasks.isolated(tasks.Limits { memory: 1 << 20 }, () => find_span(network, max_tick))
-    == Span { start: 0, length: 620_310 }
-}
-
-test "a run with millions of pulses in flight fits in the memory that playing it does" {
-  // Each of 300 timers reaches all of them, 100 periods later.
-  timers = List.filled_by(300, index => Timer { period: 100, phase: index % 100 })
-  links = List.filled_by(90_000, at => Link { from: at / 300, to: at % 300, delay: 10_000 })
-  network = Network(timers, links)
-  limits = tasks.Limits { memory: 64 << 20 }
-  expect tasks.isolated(limits, () => run(network, 10_099).lock) is none
-  expect tasks.isolated(limits, () => run(network, 10_100).lock)?.start == 10_000
 }
 
 test "a lock waits for the last cue" {

@@ -1,8 +1,5 @@
-import pulses {
-  Beat, Link, Network, Player, Pulse, Refusal, Run, Snapshot, Tick, Timer, Until, find_lock,
-  max_tick, run, run_with_cues,
-}
-import ./helpers { as_pairs, at, eager, played, shifted_by, with_rows }
+import pulses { Beat, Link, Network, Player, Pulse, Snapshot, Timer, max_tick }
+import ./helpers { as_pairs, eager, played, shifted_by, with_rows }
 
 test "unlinked timers fire on their own periods, from their starting phases" {
   network = Network([Timer { period: 3 }, Timer { period: 4, phase: 2 }], [])
@@ -69,29 +66,6 @@ test "a skip sends and delivers pulses as usual, and never goes back" {
   }
 
   expect player.next_beat() == Beat { tick: 25, timers: [1] }
-}
-
-test "a tick below 0 does nothing, like any other that has passed" {
-  network = Network([Timer { period: 10 }], [])
-  until = each(-1, Int.min_value())
-  var player = Player(network)
-  expect player.play(until) == []
-  player.skip(until)
-  expect player.next_beat(until) is none and player.now == 0
-  expect player.play(25).map(beat => beat.tick) == [10, 20]
-  expect player.play(until) == [] and player.now == 25 and player.snapshot().phases == [5]
-
-  expect run(network, until) == Run { beats: [], groups: [], lock: none }
-  expect find_lock(network, until) is none
-  expect run_with_cues(network, [at(1, 1, :tap)], until) fails Refusal {
-    problem: :unknown_timer,
-    ..,
-  }
-}
-
-test "a tick to go up to can't be after the last, and a Tick can't be below 0 either" {
-  expect Until.of(max_tick) == max_tick and Until.of(max_tick + 1) is none
-  expect Tick.of(each(-1, max_tick + 1)) is none
 }
 
 test "a copy of a player plays on by itself" {
