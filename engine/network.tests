@@ -1,5 +1,10 @@
 const pair: List<Timer> = [Timer { period: 4 }, Timer { period: 6 }]
 
+fn message(timers: List<Timer>, link: Link) -> Text? {
+  _ = Network(timers, [link]) catch problem { return "{problem}" }
+  none
+}
+
 test "a network needs timers, and names the first that's wrong" {
   expect Network([], []) fails :no_timers
   expect Network(pair + [Timer { period: 0 }], []) fails :bad_timer(2, :bad_period)
@@ -21,6 +26,17 @@ test "of two bad links, the same one is reported in either order" {
   lost = Link { from: 1, to: 7 }
   expect Network(pair, [early, lost]) fails :bad_delay(_)
   expect Network(pair, [lost, early]) fails :bad_delay(_)
+}
+
+test "a network's timers are checked first, then a link's ends, and then its delay" {
+  expect message([], Link { from: 0, to: 0 }) == "a network needs at least one timer"
+
+  lost = Link { from: 0, to: 7, delay: -1 }
+  expect message([Timer { period: 4 }, Timer { period: 6, phase: 6 }], lost)
+    == "timer 1: its phase must be at least 0 and less than its period"
+  expect message(pair, lost) == "link from 0 to 7: there's no such timer"
+  expect message(pair, Link { ..lost, to: 1 })
+    == "link from 0 to 1: its delay must be 0 to 1000000000000000000"
 }
 
 test "a problem says where it is" {

@@ -27,6 +27,17 @@ test "a pair that falls into step is found though the whole network hasn't locke
   expect result.groups == [[0, 1], [2]]
 }
 
+test "without a lock, a chance meeting makes a group that a longer run parts" {
+  network = Network([Timer { period: 100 }, Timer { period: 101, phase: 1 }], [])
+  meeting = Beat { tick: 100, timers: [0, 1] }
+  expect run(network, 150) == Run { beats: [meeting], groups: [[0, 1]], lock: none }
+  expect run(network, 250) == Run {
+    beats: [meeting, Beat { tick: 200, timers: [0] }, Beat { tick: 201, timers: [1] }],
+    groups: [[0], [1]],
+    lock: none,
+  }
+}
+
 test "a late lock decides the groups, whatever came just before it" {
   result = run(Network([Timer { period: 10 }, shifted_by(1, 10, 2)], [Link { from: 0, to: 1 }]), 90)
   expect result.lock?.start == 80

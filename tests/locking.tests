@@ -1,6 +1,6 @@
 import pulses {
-  Beat, Link, Lock, Network, Refusal, Span, Timer, find_lock, find_lock_with_cues, find_span,
-  find_span_with_cues, max_tick,
+  Beat, Link, Lock, Network, Refusal, Run, Span, Timer, find_lock, find_lock_with_cues, find_span,
+  find_span_with_cues, max_tick, run_with_cues,
 }
 import ./helpers {
   agreed_lock, as_pairs, at, eager, lone_timer, played, searched_lock, span_of, two_fireflies,
@@ -72,6 +72,15 @@ test "a lock waits even for a cue that does nothing" {
   expect span_of(agreed_lock(lone_timer(), [at(33, 0, each(:start, :tap))], 43))
     == Span { start: 33, length: 10 }
   expect agreed_lock(lone_timer(), [at(33, 0, :start)], each(32, 33, 42)) is none
+}
+
+test "a cue after a run's end takes away its lock, which changes its groups" {
+  network = Network([Timer { period: 10 }, Timer { period: 10, phase: 5 }], [])
+  strike = at(60, 1, :strike)
+  locked = run_with_cues(network, [strike], 100)
+  expect span_of(locked.lock) == Span { start: 60, length: 10 } and locked.groups == [[0, 1]]
+  expect run_with_cues(network, [strike, at(1000, 0, :tap_with(0))], 100)
+    == Run { beats: locked.beats, groups: [[0], [1]], lock: none }
 }
 
 test "a lock's start and length can be asked for alone, with or without cues" {

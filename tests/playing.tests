@@ -68,6 +68,22 @@ test "a skip sends and delivers pulses as usual, and never goes back" {
   expect player.next_beat() == Beat { tick: 25, timers: [1] }
 }
 
+test "a snapshot lists pulses by how soon they arrive, and then by sender, delay and receiver" {
+  links = [(1, 0, 3), (0, 1, 5), (0, 0, 5), (0, 1, 3), (0, 1, 5)].map(((from, to, delay)) => Link {
+    from,
+    to,
+    delay,
+  })
+
+  var player = Player(Network([Timer { period: 4 }, Timer { period: 6 }], links))
+  player.skip(8)
+  snapshot = player.snapshot()
+  expect snapshot.phases == [0, 2]
+  expect snapshot.in_flight.map(pulse => pulse.ticks_left) == [1, 1, 1, 1, 3, 5, 5, 5]
+  expect snapshot.in_flight.map(pulse => (pulse.link.from, pulse.link.to, pulse.link.delay))
+    == [(0, 0, 5), (0, 1, 5), (0, 1, 5), (1, 0, 3), (0, 1, 3), (0, 0, 5), (0, 1, 5), (0, 1, 5)]
+}
+
 test "a copy of a player plays on by itself" {
   var player =
     Player(Network([Timer { period: 10 }, eager(50)], [Link { from: 0, to: 1, delay: 5 }]))

@@ -79,6 +79,24 @@ test "a run or a search refuses a bad strength, even for a stopped timer" {
   }
 }
 
+test "a cue's timer is checked first, then its tick, what it holds, and any clash" {
+  var player = Player.with_cues(lone_timer(), [at(20, 0, :retune(8, []))])
+  player.skip(12)
+  expect player.cue(at(0, 1, :tap_with(2000))) fails Refusal { problem: :unknown_timer, .. }
+  expect player.cue(at(0, 0, :tap_with(2000))) fails Refusal { problem: :bad_tick, .. }
+  expect player.cue(at(12, 0, :tap_with(2000))) fails Refusal { problem: :too_late, .. }
+  expect player.cue(at(13, 0, :tap_with(2000))) fails Refusal { problem: :bad_strength, .. }
+  expect player.cue(at(20, 0, :retune(0, []))) fails Refusal {
+    problem: :bad_retune(:bad_period),
+    ..,
+  }
+
+  // This table does nothing, but it isn't the waiting retune's.
+  idle: List<Response> = [Response { from_phase: 0, shift: 0 }]
+  expect player.cue(at(20, 0, :retune(8, idle))) fails Refusal { problem: :clashing_retunes, .. }
+  expect ticks_of(0, player.play(40)) == [20, 28, 36]
+}
+
 test "a refused list names its first wrong cue, and none of it is kept" {
   var player = Player(lone_timer())
   player.skip(12)

@@ -34,6 +34,13 @@ test "timers that take turns still do so evenly at a faster or a slower tempo" {
     == [(126, [3]), (176, [2]), (226, [1]), (276, [0]), (326, [3])]
 }
 
+test "a much shorter period can merge phases that were close" {
+  network = Network([10, 19, 20].map(phase => Timer { period: 100, phase }), [])
+  result = run_with_cues(network, List.filled_by(3, timer => at(1, timer, :retune(10, []))), 20)
+  expect as_pairs(result.beats) == [(8, [2]), (9, [0, 1]), (18, [2]), (19, [0, 1])]
+  expect span_of(result.lock) == Span { start: 1, length: 10 } and result.groups == [[0, 1], [2]]
+}
+
 test "a stopped timer keeps its place through retunes, and two equal ones act as one" {
   cues = [
     at(8, 0, :stop),

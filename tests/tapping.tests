@@ -1,8 +1,22 @@
-import pulses { Action, Beat, Link, Lock, Network, Player, Span, Timer, max_tick }
+import pulses {
+  Action, Beat, Link, Lock, Network, Player, Run, Span, Timer, max_tick, run_with_cues,
+}
 import random
 import ./drawing { draw }
 import ./helpers {
   agreed_lock, as_pairs, at, late_nudge, phases, played, shifted_by, span_of, ticks_of, with_rows,
+}
+
+// Runs a band of eight voices that all hear one another, while a drummer taps some of them hard,
+// a little faster than their period.
+fn tapped_band(voices: [Int]) -> Run {
+  links = List
+    .filled_by(64, index => Link { from: index / 8, to: index % 8 })
+    .filter(link => link.from != link.to)
+  network = Network(List.filled(8, with_rows(500, [(1, -2), (250, 10)])), links)
+  cues =
+    voices.flat_map(voice => List.filled_by(100, n => at(480 * (n + 1), voice, :tap_with(1000))))
+  run_with_cues(network, cues, 48_000)
 }
 
 test "a tap is one pulse, and two taps are two" {
@@ -114,4 +128,15 @@ test "a tap that would fire a timer by itself still does, whatever taps share it
       expect ticks_of(timer, played(network, taps, tick)).has(tick)
     }
   }
+}
+
+test "hard taps on one voice split it from its band, and on every voice bring the band along" {
+  everyone = List.filled_by(8, voice => voice)
+  split = tapped_band([0])
+  expect everyone.map(voice => ticks_of(voice, split.beats).size) == [100] + List.filled(7, 97)
+  expect split.groups == [[0], [1, 2, 3, 4, 5, 6, 7]] and split.lock is none
+
+  together = tapped_band(everyone)
+  expect everyone.map(voice => ticks_of(voice, together.beats).size) == List.filled(8, 100)
+  expect together.groups == [everyone] and together.lock is none
 }
