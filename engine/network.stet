@@ -1,5 +1,7 @@
 // Timers and the links between them, checked and put in one fixed order.
 
+part proofs/network
+
 import ./timer { Timer, TimerProblem, max_tick }
 
 // Each firing of `from` sends a pulse that reaches `to` after `delay` ticks, which may be 0. Timers
@@ -67,26 +69,4 @@ pub spec fn is_valid_network(timers: [Timer], links: [Link]) -> Bool {
 // No link reaches the timer, though it may send to others.
 pub spec fn Network.is_unlinked(self, timer: Int) -> Bool {
   every link in @links { link.to != timer }
-}
-
-pub proof fn links_are_in_order(network: Network) {
-  claim every j, later in network.links {
-    every i in 0..j {
-      earlier = network.links[i]
-      earlier.from < later.from or (earlier.from == later.from and earlier.delay <= later.delay)
-    }
-  }
-}
-
-// Everything else is worked out from the Network alone, so nothing can tell these two apart.
-pub proof fn link_order_is_forgotten(timers: List<Timer>, links: List<Link>, shuffled: List<Link>) {
-  require is_permutation(links, shuffled)
-
-  claim if Network.new(timers, links) returns network {
-    identical(Network.new(timers, shuffled), network)
-  }
-
-  if Network.new(timers, links) returns ours and Network.new(timers, shuffled) returns theirs {
-    permutation_sorted(ours.links, theirs.links, (a, b) => sending_order(a) < sending_order(b))
-  }
 }

@@ -1,5 +1,7 @@
 // One timer, and what a pulse or a tap does to its cycle.
 
+part proofs/timer
+
 // The longest period, delay or run. A few of these have to add up within an Int.
 pub const max_tick = 1_000_000_000_000_000_000
 
@@ -183,26 +185,4 @@ pub proof fn harder_taps_go_further(timer: Timer, phase: Int, softer: Int, harde
   spec far = timer.after_tap(phase, harder)
   claim timer.after_tap(phase, 0) == phase
   claim 0 <= far <= near <= phase or phase <= near <= far <= timer.period
-}
-
-// If a tap would bring a timer to its period, so do any taps that begin with one as hard.
-pub proof fn the_first_tap_fires(timer: Timer, phase: Int, strength: Int, strengths: [Int]) {
-  require 0 <= phase <= timer.period, strengths.size > 0, 0 <= strength <= strengths[0]
-  decreases strengths.size
-  claim if timer.after_taps(phase, [strength]) == timer.period {
-    timer.after_taps(phase, strengths) == timer.period
-  }
-
-  if strengths.size > 1 {
-    the_first_tap_fires(timer, phase, strength, strengths[..strengths.size - 1])
-  } else if phase < timer.period {
-    // The first finds the same phase and row, and goes at least as far.
-    harder_taps_go_further(timer, phase, strength, strengths[0])
-  }
-}
-
-pub proof fn pulses_add_up(timer: Timer, phase: Int, first: Int, more: Int) {
-  require first >= 0, more >= 0
-  claim timer.after_pulses(timer.after_pulses(phase, first), more)
-    == timer.after_pulses(phase, first + more)
 }
