@@ -10,6 +10,10 @@ pub module
 must not panic
 must terminate
 
+import ./engine/beat
+import ./engine/beat {
+  are_the_beats, beats_after, no_timer_fires_twice, unlinked_keep_their_periods,
+}
 import ./engine/cue
 import ./engine/flight
 import ./engine/groups
@@ -17,6 +21,7 @@ import ./engine/lock as locks
 import ./engine/network as networks
 import ./engine/player
 import ./engine/rules
+import ./engine/snapshot
 import ./engine/timer
 
 // The longest period, delay or run.
@@ -37,8 +42,8 @@ pub type TimerProblem = timer.TimerProblem
 pub type Player = player.Player
 pub type Tick = timer.Tick
 pub type Until = timer.Until
-pub type Beat = player.Beat
-pub type Snapshot = player.Snapshot
+pub type Beat = beat.Beat
+pub type Snapshot = snapshot.Snapshot
 pub type Pulse = flight.Pulse
 pub type Lock = locks.Lock
 pub type Span = locks.Span
@@ -85,7 +90,7 @@ fn run_from(take origin: Player, until: Until) -> Run {
   var playing = copy origin
   beats = playing.play(until)
   lock = locks.find_in_run(origin, playing)
-  second_half = player.beats_after(beats, until / 2)
+  second_half = beats_after(beats, until / 2)
   together = if lock is some(found) { groups_in(found.beats) } else { groups_in(second_half) }
   Run { beats, groups: together, lock }
 }
@@ -142,9 +147,9 @@ pub fn groups_in(beats: [Beat]) -> List<List<Int>> {
 
 pub spec fn is_the_run(network: Network, cues: [Cue], until: Int, outcome: Run) -> Bool {
   (every beat in outcome.beats { 1 <= beat.tick <= until })
-    and player.no_timer_fires_twice(outcome.beats)
-    and player.are_the_beats(network, cues, 0, until, outcome.beats)
-    and player.unlinked_keep_their_periods(network, cues, 0, until, outcome.beats)
+    and no_timer_fires_twice(outcome.beats)
+    and are_the_beats(network, cues, 0, until, outcome.beats)
+    and unlinked_keep_their_periods(network, cues, 0, until, outcome.beats)
     and locks.is_the_first_lock(network, cues, until, outcome.lock)
     and if outcome.lock is some(lock) {
       groups.are_the_groups(lock.beats, outcome.groups)
@@ -208,8 +213,8 @@ pub proof fn cue_order_never_matters(
   beats: [Beat],
 ) {
   require identical(a.its_network(), b.its_network()), is_permutation(a.given(), b.given())
-  claim if player.are_the_beats(a.its_network(), a.given(), after, until, beats) {
-    player.are_the_beats(b.its_network(), b.given(), after, until, beats)
+  claim if are_the_beats(a.its_network(), a.given(), after, until, beats) {
+    are_the_beats(b.its_network(), b.given(), after, until, beats)
   } by {
     player.same_cues_give_the_same_beats(a, b, after, until, beats)
   }

@@ -2,12 +2,12 @@
 
 part proofs/groups
 
+import ./beat { Beat, fires_at }
 import ./cue { Cue }
+import ./lists { is_ascending }
 import ./lock { Lock, a_lock_repeats_forever, is_a_lock }
 import ./network { Network }
-import ./player { Beat, fires_at }
 import ./rules { fires }
-import ./tick { is_ascending }
 import ./timer { Until }
 
 pub fn find(beats: [Beat]) -> List<List<Int>> {

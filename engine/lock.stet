@@ -5,9 +5,10 @@
 
 part proofs/lock
 
+import ./beat { Beat, are_the_beats, fires_at }
 import ./cue { Cue, last_cue }
 import ./network { Network }
-import ./player { Beat, Player, are_the_beats, fires_at, is_not_seen }
+import ./player { Player, is_not_seen }
 import ./rules { fires, is_same_state, same_states_stay_the_same }
 import ./timer { Tick, Until, max_tick }
 

@@ -2,31 +2,24 @@
 
 part proofs/player
 
+import ./beat {
+  Beat, are_the_beats, is_a_beat, no_timer_fires_twice, unlinked_fire_on_time,
+  unlinked_keep_their_periods,
+}
 import ./cue { Cue, Refusal, are_welcome, is_welcome, last_cue }
 import ./cycles { Cycles, parked }
-import ./flight { Flight, Pulse, are_in_order, listings_agree }
+import ./flight { Flight, Pulse, listings_agree }
+import ./lists { is_ascending }
 import ./network { Network }
 import ./rules
-import ./rules {
-  are_firing, fires, is_in_flight, is_left_alone, is_same_state, is_silent, phase_after,
-}
+import ./rules { are_firing, fires, is_left_alone, is_same_state, is_silent, phase_after }
 import ./sheet { Sheet }
+import ./snapshot { Snapshot, is_the_snapshot }
 import ./tick {
-  events_are_ahead, follow_the_rules, is_ascending, later_cues_are_followed, rest_lasts, play_cues,
-  play_tick, same_firings_send_the_same_pulses, same_states_look_alike, time_passes,
+  events_are_ahead, follow_the_rules, later_cues_are_followed, rest_lasts, play_cues, play_tick,
+  same_firings_send_the_same_pulses, same_states_look_alike, time_passes,
 }
 import ./timer { Tick, Until, max_tick }
-
-// The timers that fired in one tick, in ascending order.
-pub data Beat { tick: Int, timers: List<Int> }
-
-// Each timer's phase and present period, whether it's stopped, and the pulses in flight.
-pub data Snapshot {
-  phases: List<Int>,
-  periods: List<Int>,
-  stopped: List<Bool>,
-  in_flight: List<Pulse>,
-}
 
 // A network in motion. A copy has the same cues waiting, and plays on by itself.
 pub type Player {
@@ -354,19 +347,6 @@ fn Player.play_next_event(edit self) -> List<Int> {
   fired
 }
 
-// Returns the beats that come after a tick.
-pub fn beats_after(beats: [Beat], tick: Int) -> [Beat] {
-  proved require no_timer_fires_twice(beats)
-  claim result == beats.filter(beat => beat.tick > tick)
-
-  prove every j in 0..beats.size {
-    every i in 0..j { beats[i].tick < beats[j].tick }
-  }
-
-  start = beats.partition_point(beat => beat.tick <= tick)
-  beats[start..]
-}
-
 pub spec fn Player.its_network(self) -> Network { @network.value }
 
 // All the cues that it has accepted, played or not.
@@ -390,97 +370,4 @@ internal spec fn is_not_seen(
   until: Int,
 ) -> Bool {
   every tick in after + 1..=until { not is_same_state(network, cues, tick, target) }
-}
-
-// These are all the firings in the ticks after `after` and up to `until`, and no others.
-pub spec fn are_the_beats(
-  network: Network,
-  cues: [Cue],
-  after: Int,
-  until: Int,
-  beats: [Beat],
-) -> Bool {
-  no_timer_fires_twice(beats)
-    and (every beat in beats {
-      after < beat.tick <= until and is_a_beat(network, cues, beat)
-    })
-    and every tick in after + 1..=until {
-      every timer in 0..network.timers.size {
-        fires(network, cues, timer, tick) == fires_at(beats, timer, tick)
-      }
-    }
-}
-
-pub spec fn is_the_snapshot(network: Network, cues: [Cue], now: Int, snapshot: Snapshot) -> Bool {
-  snapshot.phases.size == network.timers.size
-    and (every timer, phase in snapshot.phases { phase == phase_after(network, cues, timer, now) })
-    and snapshot.periods.size == network.timers.size
-    and (every timer, period in snapshot.periods {
-      period == rules.tuning(network, cues, timer, now).period
-    })
-    and snapshot.stopped.size == network.timers.size
-    and (every timer, stopped in snapshot.stopped { stopped == rules.is_stopped(cues, timer, now) })
-    and are_the_pulses(network, cues, now, snapshot.in_flight)
-}
-
-// A pulse is listed once for each link that carries it, and nothing else is.
-pub spec fn are_the_pulses(network: Network, cues: [Cue], now: Int, pulses: [Pulse]) -> Bool {
-  are_in_order(pulses) and every pulse: Pulse {
-    is_carried = is_in_flight(network, cues, pulse.link, now, now + pulse.ticks_left)
-    pulses.count_of(pulse) == if is_carried { network.links.count_of(pulse.link) } else { 0 }
-  }
-}
-
-pub spec fn is_a_beat(network: Network, cues: [Cue], beat: Beat) -> Bool {
-  beat.timers.size > 0 and are_firing(network, cues, beat.timers, beat.tick)
-}
-
-// No tick has two beats, and no beat has a timer twice.
-pub spec fn no_timer_fires_twice(beats: [Beat]) -> Bool {
-  (every i in 1..beats.size { beats[i - 1].tick < beats[i].tick })
-    and every beat in beats { is_ascending(beat.timers) }
-}
-
-// In the ticks after `after` and up to `until`, each timer that no link reaches is in the beats
-// exactly when its own period says, until its first cue. rules.stet covers the ticks between its
-// cues.
-pub spec fn unlinked_keep_their_periods(
-  network: Network,
-  cues: [Cue],
-  after: Int,
-  until: Int,
-  beats: [Beat],
-) -> Bool {
-  every index, timer in network.timers {
-    if network.is_unlinked(index) {
-      every tick in after + 1..=until {
-        if is_left_alone(cues, index, 0, tick) {
-          timer.fires_alone_at(tick) == fires_at(beats, index, tick)
-        }
-      }
-    }
-  }
-}
-
-pub spec fn fires_at(beats: [Beat], timer: Int, tick: Int) -> Bool {
-  any beat in beats { beat.tick == tick and beat.timers.has(timer) }
-}
-
-// The same rule, for a stretch that's silent until its last tick, when `fired` fire.
-pub spec fn unlinked_fire_on_time(
-  network: Network,
-  cues: [Cue],
-  after: Int,
-  until: Int,
-  fired: [Int],
-) -> Bool {
-  every index, timer in network.timers {
-    if network.is_unlinked(index) {
-      every tick in after + 1..=until {
-        if is_left_alone(cues, index, 0, tick) {
-          timer.fires_alone_at(tick) == (tick == until and fired.has(index))
-        }
-      }
-    }
-  }
 }

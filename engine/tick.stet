@@ -8,6 +8,7 @@ import ./flight {
   Flight, have_same_copies, have_same_firings, next_arrival_is_earliest, same_flights_may_match,
   slowest_pulses_agree, travel_together,
 }
+import ./lists { is_ascending }
 import ./network { Link, Network, links_are_in_order }
 import ./rules
 import ./rules {
@@ -211,8 +212,4 @@ internal spec fn flies_by_the_rules(
       flight.copies(network, link, arrival) == Int(is_in_flight(network, cues, link, now, arrival))
     }
   }
-}
-
-pub spec fn is_ascending(timers: [Int]) -> Bool {
-  every i in 1..timers.size { timers[i - 1] < timers[i] }
 }
