@@ -26,9 +26,9 @@ internal type Cycles {
 internal fn Cycles.new(network: Network) -> Cycles {
   claim result.are_at(network, 0)
   claim every index, timer in network.timers {
-    result.phase(network, index, 0) == timer.phase
-      and identical(result.tuning(network, index), timer)
-      and not result.is_stopped(index)
+    result.phase_spec(network, index, 0) == timer.phase
+      and identical(result.tuning_spec(network, index), timer)
+      and not result.is_stopped_spec(index)
   }
 
   Cycles {
@@ -38,29 +38,28 @@ internal fn Cycles.new(network: Network) -> Cycles {
 }
 
 // Returns a timer's present period and table.
-internal inline fn Cycles.timer(self, network: Network, index: Int) -> read Timer {
+internal inline fn Cycles.tuning(self, network: Network, index: Int) -> read Timer {
   require 0 <= index < network.timers.size
-  claim identical(result, @tuning(network, index))
+  claim identical(result, @tuning_spec(network, index))
 
   // Even a lookup in an empty map would slow a network that has no cues.
   if @retuned.is_empty() { return network.timers[index] }
   @retuned.get(index) else network.timers[index]
 }
 
-internal fn Cycles.phase_at(self, network: Network, timer: Int, tick: Int) -> Int {
+internal fn Cycles.phase(self, network: Network, timer: Int, tick: Int) -> Int {
   proved require 0 <= timer < network.timers.size and 0 <= tick <= max_tick
-  proved require @last_fired.size == network.timers.size and @tuning(network, timer).is_valid()
-  proved require -1 <= @phase(network, timer, tick) <= max_tick
-  claim result == @phase(network, timer, tick)
+  proved require @last_fired.size == network.timers.size and @tuning_spec(network, timer).is_valid()
+  proved require -1 <= @phase_spec(network, timer, tick) <= max_tick
+  claim result == @phase_spec(network, timer, tick)
 
-  its_time = if @is_parked(timer) { parked } else { tick }
-  @timer(network, timer).period - (@agenda.tick_of(timer) - its_time)
+  its_time = if @is_stopped(timer) { parked } else { tick }
+  @tuning(network, timer).period - (@agenda.tick_of(timer) - its_time)
 }
 
-// Says whether a timer is stopped.
-internal fn Cycles.is_parked(self, timer: Int) -> Bool {
+internal fn Cycles.is_stopped(self, timer: Int) -> Bool {
   require 0 <= timer < @last_fired.size
-  claim result == @is_stopped(timer)
+  claim result == @is_stopped_spec(timer)
 
   @agenda.tick_of(timer) > parked
 }
@@ -69,33 +68,38 @@ internal fn Cycles.is_parked(self, timer: Int) -> Bool {
 // first, so that a softer one can't cancel a firing, and the order they were given in can't matter.
 internal fn Cycles.obey(edit self, network: Network, index: Int, take plan: Plan, tick: Int) {
   proved require @are_at(network, tick) and tick > 0 and 0 <= index < network.timers.size
-  proved require @last_fired[index] < tick and @phase(network, index, tick - 1) >= 0
+  proved require @last_fired[index] < tick and @phase_spec(network, index, tick - 1) >= 0
   proved require if plan.retuned is some(retuned) { retuned.is_valid() }
   claim @are_at(network, tick) and @last_fired == old @last_fired
   claim every other in 0..network.timers.size {
     other == index
-      or (identical(@tuning(network, other), (old self).tuning(network, other))
+      or (identical(@tuning_spec(network, other), (old self).tuning_spec(network, other))
         and @agenda.ticks()[other] == (old @agenda).ticks()[other])
   }
 
-  claim identical(@tuning(network, index), plan.retuned else (old self).tuning(network, index))
-  claim @is_stopped(index) == (plan.stops else (old self).is_stopped(index))
-  claim @phase(network, index, tick) == phase_by_plan(
+  claim identical(
+    @tuning_spec(network, index),
+    plan.retuned else (old self).tuning_spec(network, index),
+  )
+  claim @is_stopped_spec(index) == (plan.stops else (old self).is_stopped_spec(index))
+  claim @phase_spec(network, index, tick) == phase_by_plan(
     plan,
-    @tuning(network, index),
-    @is_stopped(index),
-    (old self).tuning(network, index)
-      .after_retune((old self).phase(network, index, tick - 1), @tuning(network, index).period),
+    @tuning_spec(network, index),
+    @is_stopped_spec(index),
+    (old self).tuning_spec(network, index).after_retune_spec(
+      (old self).phase_spec(network, index, tick - 1),
+      @tuning_spec(network, index).period,
+    ),
   )
 
-  var kept = @phase_at(network, index, tick - 1)
+  var kept = @phase(network, index, tick - 1)
   if plan.retuned is some(retuned) {
-    kept = @timer(network, index).rescaled(kept, retuned.period)
+    kept = @tuning(network, index).after_retune(kept, retuned.period)
     @retuned[index] = retuned
   }
 
-  timer = @timer(network, index)
-  if plan.stops else @is_parked(index) {
+  timer = @tuning(network, index)
+  if plan.stops else @is_stopped(index) {
     @agenda.reschedule(index, parked + timer.period - kept)
     return
   }
@@ -108,7 +112,7 @@ internal fn Cycles.obey(edit self, network: Network, index: Int, take plan: Plan
   }
 
   proof sorted_taps_agree((old plan).taps, taps)
-  phase = if plan.is_struck { timer.period } else { timer.tapped_in_turn(kept + 1, taps) }
+  phase = if plan.is_struck { timer.period } else { timer.after_taps(kept + 1, taps) }
   @agenda.reschedule(index, tick + timer.period - phase)
 }
 
@@ -121,10 +125,10 @@ internal fn Cycles.fire_next(edit self, network: Network, tick: Int) -> Int {
   claim (old @agenda).ticks()[result] == tick
   claim @last_fired == (old @last_fired).with_item_at(result, tick)
   claim @agenda.ticks()
-    == (old @agenda).ticks().with_item_at(result, tick + @tuning(network, result).period)
+    == (old @agenda).ticks().with_item_at(result, tick + @tuning_spec(network, result).period)
 
   timer = @agenda.earliest_timer()
-  @agenda.reschedule(timer, tick + @timer(network, timer).period)
+  @agenda.reschedule(timer, tick + @tuning(network, timer).period)
   @last_fired[timer] = tick
   @work = @work +% 1
   timer
@@ -147,19 +151,19 @@ fn Cycles.receive(edit self, network: Network, link: Link, tick: Int) {
   claim @are_at(network, tick) and @last_fired == old @last_fired
   claim are_set_alike(self, old self)
   claim every index in 0..network.timers.size {
-    timer = @tuning(network, index)
-    before = (old self).phase(network, index, tick)
+    timer = @tuning_spec(network, index)
+    before = (old self).phase_spec(network, index, tick)
     hears = index == link.to
       and @last_fired[index] < tick
-      and not @is_stopped(index)
+      and not @is_stopped_spec(index)
       and before < timer.period
-    @phase(network, index, tick) == if hears { timer.after_pulse(before) } else { before }
+    @phase_spec(network, index, tick) == if hears { timer.after_pulse_spec(before) } else { before }
   }
 
   due = @agenda.tick_of(link.to)
-  if due == tick or @last_fired[link.to] == tick or @is_parked(link.to) { return }
-  timer = @timer(network, link.to)
-  phase = timer.nudged(timer.period - (due - tick))
+  if due == tick or @last_fired[link.to] == tick or @is_stopped(link.to) { return }
+  timer = @tuning(network, link.to)
+  phase = timer.after_pulse(timer.period - (due - tick))
   @agenda.reschedule(link.to, tick + timer.period - phase)
 }
 
@@ -169,45 +173,44 @@ internal spec fn Cycles.are_at(self, network: Network, tick: Int) -> Bool {
   0 <= tick <= max_tick
     and @last_fired.size == network.timers.size
     and every index in 0..network.timers.size {
-      timer = @tuning(network, index)
+      timer = @tuning_spec(network, index)
       timer.is_valid()
         and @last_fired[index] <= tick
-        and 0 <= @phase(network, index, tick) <= timer.period
+        and 0 <= @phase_spec(network, index, tick) <= timer.period
     }
 }
 
-// A timer's present period and table.
-internal spec fn Cycles.tuning(self, network: Network, index: Int) -> Timer {
+internal spec fn Cycles.tuning_spec(self, network: Network, index: Int) -> Timer {
   require 0 <= index < network.timers.size
 
   @retuned.get(index) else network.timers[index]
 }
 
-internal spec fn Cycles.is_stopped(self, timer: Int) -> Bool {
+internal spec fn Cycles.is_stopped_spec(self, timer: Int) -> Bool {
   require 0 <= timer < @last_fired.size
 
   @agenda.ticks()[timer] > parked
 }
 
-internal spec fn Cycles.phase(self, network: Network, timer: Int, tick: Int) -> Int {
+internal spec fn Cycles.phase_spec(self, network: Network, timer: Int, tick: Int) -> Int {
   require 0 <= timer < network.timers.size, @last_fired.size == network.timers.size
 
   due = @agenda.ticks()[timer]
-  @tuning(network, timer).period - (due - if due > parked { parked } else { tick })
+  @tuning_spec(network, timer).period - (due - if due > parked { parked } else { tick })
 }
 
 // Where a plan leaves a timer, from the phase that it has kept from the tick before.
 spec fn phase_by_plan(plan: Plan, timer: Timer, is_stopped: Bool, kept: Int) -> Int {
   if is_stopped { return kept }
   if plan.is_struck { return timer.period }
-  timer.after_taps(kept + 1, hardest_first(plan.taps))
+  timer.after_taps_spec(kept + 1, hardest_first(plan.taps))
 }
 
 // The same timers are stopped, and each has the same period and table.
 internal spec fn are_set_alike(a: Cycles, b: Cycles) -> Bool {
   identical(a.retuned, b.retuned)
     and a.last_fired.size == b.last_fired.size
-    and every timer in 0..a.last_fired.size { a.is_stopped(timer) == b.is_stopped(timer) }
+    and every timer in 0..a.last_fired.size { a.is_stopped_spec(timer) == b.is_stopped_spec(timer) }
 }
 
 // Each timer has taken one pulse for each of these links that reaches it, unless it had fired or
@@ -223,10 +226,11 @@ internal spec fn have_heard(
     after.last_fired.size == network.timers.size
 
   every index in 0..network.timers.size {
-    phase = before.phase(network, index, tick)
-    after.phase(network, index, tick)
-      == if before.last_fired[index] < tick and not before.is_stopped(index) {
-        before.tuning(network, index).after_pulses(phase, links.count(link => link.to == index))
+    phase = before.phase_spec(network, index, tick)
+    after.phase_spec(network, index, tick)
+      == if before.last_fired[index] < tick and not before.is_stopped_spec(index) {
+        before.tuning_spec(network, index)
+          .after_pulses_spec(phase, links.count(link => link.to == index))
       } else {
         phase
       }

@@ -62,8 +62,8 @@ internal fn Flight.launch(edit self, network: Network, sender: Int, tick: Int) {
   next_link = @first_links[sender] else return
   @waves.push(Wave { arrival: tick + network.links[next_link].delay, next_link }, arrives_before)
   @fingerprint = @fingerprint +% firing_hash(sender, tick)
-  prove @exact_fingerprint(network, 0)
-    == (old self).exact_fingerprint(network, 0) + hashing.exact_hash(sender, tick)
+  prove @fingerprint_spec(network, 0)
+    == (old self).fingerprint_spec(network, 0) + hashing.firing_hash_spec(sender, tick)
 }
 
 // Removes one firing's pulses that are due at the next arrival, and returns their links.
@@ -93,12 +93,12 @@ internal fn Flight.land(edit self, network: Network) -> [Link] {
   sent = wave.arrival - first.delay
   if end < links.size and links[end].from == first.from {
     @waves.replace_first(Wave { arrival: sent + links[end].delay, next_link: end }, arrives_before)
-    prove @exact_fingerprint(network, 0) == (old self).exact_fingerprint(network, 0)
+    prove @fingerprint_spec(network, 0) == (old self).fingerprint_spec(network, 0)
   } else {
     @waves.pop(arrives_before)
     @fingerprint = @fingerprint -% firing_hash(first.from, sent)
-    prove @exact_fingerprint(network, 0)
-      == (old self).exact_fingerprint(network, 0) - hashing.exact_hash(first.from, sent)
+    prove @fingerprint_spec(network, 0)
+      == (old self).fingerprint_spec(network, 0) - hashing.firing_hash_spec(first.from, sent)
   }
 
   links[wave.next_link..end]
@@ -217,7 +217,7 @@ internal fn Flight.has_same_firings(
 ) -> Bool {
   proved require @belongs_to(network) and other.belongs_to(network)
   proved require 0 <= now <= max_tick and 0 <= other_now <= max_tick
-  claim result == have_same_firings(network, self, now, other, other_now)
+  claim result == @has_same_firings_spec(network, now, other, other_now)
 
   ours = @sorted_firings(network, other_now)
   theirs = other.sorted_firings(network, now)
@@ -264,5 +264,5 @@ internal spec fn Flight.belongs_to(self, network: Network) -> Bool {
   @first_links.size == network.timers.size
     and (every sender, first in @first_links { is_first_link(network, sender, first, 0) })
     and (every wave in @waves.items() { wave.belongs_to(network) })
-    and @fingerprint == hashing.wrapped(@exact_fingerprint(network, 0))
+    and @fingerprint == hashing.wrapped(@fingerprint_spec(network, 0))
 }

@@ -6,7 +6,7 @@ import splitmix
 
 internal fn firing_hash(sender: Size, tick: Int) -> u64 {
   proved require tick >= 0
-  claim result == wrapped(exact_hash(sender, tick))
+  claim result == wrapped(firing_hash_spec(sender, tick))
 
   (splitmix.mix(u64(sender)) | 1) *% tick_weight(tick)
 }
@@ -14,14 +14,15 @@ internal fn firing_hash(sender: Size, tick: Int) -> u64 {
 // Raises an odd constant to the power of the tick. So moving every firing later by n ticks
 // multiplies a fingerprint by the weight of n.
 internal fn tick_weight(tick: Int) -> u64 {
-  claim if tick >= 0 { result == wrapped(exact_weight(tick)) }
+  claim if tick >= 0 { result == wrapped(tick_weight_spec(tick)) }
   claim terminates
   claim never panics
 
   var weight = u64(1), square = splitmix.increment, exponent = tick
   while exponent > 0 {
     invariant if tick >= 0 {
-      exponent >= 0 and wrapped(weight * Int(square).power(exponent)) == wrapped(exact_weight(tick))
+      exponent >= 0
+        and wrapped(weight * Int(square).power(exponent)) == wrapped(tick_weight_spec(tick))
     }
 
     proof squaring_halves(weight, square, exponent)
@@ -34,10 +35,10 @@ internal fn tick_weight(tick: Int) -> u64 {
 }
 
 // The same numbers, before they wrap.
-internal spec fn exact_hash(sender: Int, tick: Int) -> Int {
+internal spec fn firing_hash_spec(sender: Int, tick: Int) -> Int {
   opaque
 
-  if Size.of(sender) is some(known) { sender_hash(u64(known)) * exact_weight(tick) } else { 0 }
+  if Size.of(sender) is some(known) { sender_hash(u64(known)) * tick_weight_spec(tick) } else { 0 }
 }
 
 // This spells out `splitmix.mix`, which a spec can't call while the code does (see pulses.stet).
@@ -47,6 +48,6 @@ spec fn sender_hash(sender: u64) -> u64 {
   (twice ^ (twice >> 31)) | 1
 }
 
-internal spec fn exact_weight(tick: Int) -> Int { Int(splitmix.increment).power(tick) }
+internal spec fn tick_weight_spec(tick: Int) -> Int { Int(splitmix.increment).power(tick) }
 
 internal spec fn wrapped(n: Int) -> Int { n.floor_mod(1 << 64) }

@@ -167,8 +167,8 @@ pub fn Player.snapshot(self) -> Snapshot {
 
   Snapshot {
     phases: List.filled_by(@network.timers.size, timer => @phase(timer)),
-    periods: List.filled_by(@network.timers.size, timer => @cycles.timer(@network, timer).period),
-    stopped: List.filled_by(@network.timers.size, timer => @cycles.is_parked(timer)),
+    periods: List.filled_by(@network.timers.size, timer => @cycles.tuning(@network, timer).period),
+    stopped: List.filled_by(@network.timers.size, timer => @cycles.is_stopped(timer)),
     in_flight: @flight.pulses(@network, @now),
   }
 }
@@ -233,7 +233,7 @@ fn Player.running_timers(self) -> List<Int> {
 
   var running = List<Int>()
   for timer in 0..@network.timers.size {
-    if not @cycles.is_parked(timer) { running.push(timer) }
+    if not @cycles.is_stopped(timer) { running.push(timer) }
   }
 
   running
@@ -301,7 +301,7 @@ fn Player.phase(self, timer: Int) -> Int {
   require 0 <= timer < @network.timers.size
   claim result == phase_after(@network, @given(), timer, @now)
 
-  @cycles.phase_at(@network, timer, @now)
+  @cycles.phase(@network, timer, @now)
 }
 
 // Returns the next tick at which a timer is due, a pulse arrives or a cue is waiting. If there's

@@ -167,7 +167,7 @@ pub spec fn phase_on_hearing(
   if is_stopped(cues, timer, tick) {
     phase
   } else {
-    tuning(network, cues, timer, tick).after_pulses(phase, count)
+    tuning(network, cues, timer, tick).after_pulses_spec(phase, count)
   }
 }
 
@@ -181,10 +181,10 @@ pub spec fn phase_when_cued(network: Network, cues: [Cue], timer: Int, tick: Int
 
   tuned = tuning(network, cues, timer, tick)
   before = phase_after(network, cues, timer, tick - 1)
-  kept = tuning(network, cues, timer, tick - 1).after_retune(before, tuned.period)
+  kept = tuning(network, cues, timer, tick - 1).after_retune_spec(before, tuned.period)
   if is_stopped(cues, timer, tick) { return kept }
   if has_cue(cues, timer, tick, :strike) { return tuned.period }
-  tuned.after_taps(kept + 1, hardest_first(taps(cues, timer, tick)))
+  tuned.after_taps_spec(kept + 1, hardest_first(taps(cues, timer, tick)))
 }
 
 pub spec fn pulses_for(network: Network, cues: [Cue], timer: Int, tick: Int, fired: [Int]) -> Int {
@@ -266,8 +266,10 @@ pub proof fn no_tap_cancels_a_firing(
 
   spec tuned = tuning(network, cues, index, tick)
   spec before = phase_after(network, cues, index, tick - 1)
-  spec grown = tuning(network, cues, index, tick - 1).after_retune(before, tuned.period) + 1
-  claim if tuned.after_taps(grown, [strength]) == tuned.period { fires(network, cues, index, tick) }
+  spec grown = tuning(network, cues, index, tick - 1).after_retune_spec(before, tuned.period) + 1
+  claim if tuned.after_taps_spec(grown, [strength]) == tuned.period {
+    fires(network, cues, index, tick)
+  }
 
   phases_stay_in_the_cycle(network, cues, index, tick - 1)
   timers_follow_their_pulses(network, cues, index, tick)

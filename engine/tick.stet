@@ -5,8 +5,8 @@ part proofs/tick
 import ./cue { Cue, is_cued, last_cue }
 import ./cycles { Cycles, parked }
 import ./flight {
-  Flight, have_same_copies, have_same_firings, next_arrival_is_earliest, same_flights_may_match,
-  slowest_pulses_agree, travel_together,
+  Flight, have_same_copies, next_arrival_is_earliest, same_flights_may_match, slowest_pulses_agree,
+  travel_together,
 }
 import ./lists { is_ascending }
 import ./network { Link, Network, links_are_in_order }
@@ -154,7 +154,7 @@ inline fn deliver_next(
     == network.links.count(link => not has_landed(network, cues, tick, old flight, fired, link))
   prove every index in 0..network.timers.size {
     if not fired.has(index) {
-      cycles.phase(network, index, tick) == phase_on_hearing(
+      cycles.phase_spec(network, index, tick) == phase_on_hearing(
         network,
         cues,
         index,

@@ -50,20 +50,20 @@ internal fn Timer.problem(self) -> TimerProblem? {
 }
 
 // Returns the phase after one pulse. If that's the whole period, the timer has been triggered.
-internal fn Timer.nudged(self, phase: Int) -> Int {
+internal fn Timer.after_pulse(self, phase: Int) -> Int {
   require 0 <= phase < @period
   claim 0 <= result <= @period
-  claim if @is_valid() { result == @after_pulse(phase) }
+  claim if @is_valid() { result == @after_pulse_spec(phase) }
 
   shift = @shift_at(phase) else return phase
   phase + shift.clamp(-phase, @period - phase)
 }
 
 // Returns the phase after one tap.
-internal fn Timer.tapped(self, phase: Int, strength: Int) -> Int {
+internal fn Timer.after_tap(self, phase: Int, strength: Int) -> Int {
   require 0 <= phase < @period
   claim 0 <= result <= @period
-  claim if @is_valid() { result == @after_tap(phase, strength) }
+  claim if @is_valid() { result == @after_tap_spec(phase, strength) }
 
   shift = @shift_at(phase) else return phase
 
@@ -73,23 +73,23 @@ internal fn Timer.tapped(self, phase: Int, strength: Int) -> Int {
 }
 
 // Returns the phase after several taps in one tick, in the order of the list.
-internal fn Timer.tapped_in_turn(self, phase: Int, strengths: [Int]) -> Int {
+internal fn Timer.after_taps(self, phase: Int, strengths: [Int]) -> Int {
   require 0 <= phase <= @period
   claim 0 <= result <= @period
-  claim if @is_valid() { result == @after_taps(phase, strengths) }
+  claim if @is_valid() { result == @after_taps_spec(phase, strengths) }
 
   var reached = phase
   for strength in strengths {
-    if reached < @period { reached = @tapped(reached, strength) }
+    if reached < @period { reached = @after_tap(reached, strength) }
   }
 
   reached
 }
 
 // Returns the phase that's as far through a cycle of another period, rounded down.
-internal fn Timer.rescaled(self, phase: Int, period: Int) -> Int {
+internal fn Timer.after_retune(self, phase: Int, period: Int) -> Int {
   require 0 <= phase < @period, period > 0
-  claim result == @after_retune(phase, period)
+  claim result == @after_retune_spec(phase, period)
 
   phase.mul_div(period, @period, :floor) else never
 }
@@ -115,7 +115,7 @@ pub spec fn Timer.fires_alone_at(self, tick: Int) -> Bool {
 }
 
 // A pulse adds the shift of the last row that has begun, and stops at the ends of the cycle.
-pub spec fn Timer.after_pulse(self, phase: Int) -> Int {
+pub spec fn Timer.after_pulse_spec(self, phase: Int) -> Int {
   opaque
 
   claim if 0 <= @period { 0 <= result <= @period }
@@ -125,7 +125,7 @@ pub spec fn Timer.after_pulse(self, phase: Int) -> Int {
 }
 
 // A tap does the same with a percentage of that shift, rounded toward zero.
-pub spec fn Timer.after_tap(self, phase: Int, strength: Int) -> Int {
+pub spec fn Timer.after_tap_spec(self, phase: Int, strength: Int) -> Int {
   opaque
 
   claim if 0 <= @period { 0 <= result <= @period }
@@ -135,7 +135,7 @@ pub spec fn Timer.after_tap(self, phase: Int, strength: Int) -> Int {
 }
 
 // A retune keeps a timer's place in its cycle, rounded down.
-pub spec fn Timer.after_retune(self, phase: Int, period: Int) -> Int {
+pub spec fn Timer.after_retune_spec(self, phase: Int, period: Int) -> Int {
   opaque
 
   require @period > 0
@@ -145,32 +145,33 @@ pub spec fn Timer.after_retune(self, phase: Int, period: Int) -> Int {
   phase * period / @period
 }
 
-// Pulses that arrive together apply one after another, until the timer reaches its period.
-pub spec fn Timer.after_pulses(self, phase: Int, count: Int) -> Int {
+// Pulses that arrive together apply one after another, until the timer reaches its period. The code
+// has no such function, since `Cycles.receive` takes them one at a time.
+pub spec fn Timer.after_pulses_spec(self, phase: Int, count: Int) -> Int {
   decreases count
   claim if 0 <= phase <= @period { 0 <= result <= @period }
   claim if phase == @period { result == @period }
 
   if count <= 0 { return phase }
-  before = @after_pulses(phase, count - 1)
-  if before == @period { before } else { @after_pulse(before) }
+  before = @after_pulses_spec(phase, count - 1)
+  if before == @period { before } else { @after_pulse_spec(before) }
 }
 
-// So do taps, in the order of the list.
-pub spec fn Timer.after_taps(self, phase: Int, strengths: [Int]) -> Int {
+// Taps that share a tick do the same, in the order of the list.
+pub spec fn Timer.after_taps_spec(self, phase: Int, strengths: [Int]) -> Int {
   decreases strengths.size
   claim if 0 <= phase <= @period { 0 <= result <= @period }
 
   strength = strengths.last() else return phase
-  before = @after_taps(phase, strengths[..strengths.size - 1])
-  if before == @period { before } else { @after_tap(before, strength) }
+  before = @after_taps_spec(phase, strengths[..strengths.size - 1])
+  if before == @period { before } else { @after_tap_spec(before, strength) }
 }
 
 // Taps of strength 100 are so many pulses, as plain taps were before they had a strength.
 pub proof fn plain_taps_are_pulses(timer: Timer, phase: Int, strengths: [Int]) {
   require every strength in strengths { strength == 100 }
   decreases strengths.size
-  claim timer.after_taps(phase, strengths) == timer.after_pulses(phase, strengths.size)
+  claim timer.after_taps_spec(phase, strengths) == timer.after_pulses_spec(phase, strengths.size)
 
   if strengths.size > 0 {
     plain_taps_are_pulses(timer, phase, strengths[..strengths.size - 1])
@@ -181,8 +182,8 @@ pub proof fn plain_taps_are_pulses(timer: Timer, phase: Int, strengths: [Int]) {
 pub proof fn harder_taps_go_further(timer: Timer, phase: Int, softer: Int, harder: Int) {
   require 0 <= phase < timer.period, 0 <= softer <= harder
 
-  spec near = timer.after_tap(phase, softer)
-  spec far = timer.after_tap(phase, harder)
-  claim timer.after_tap(phase, 0) == phase
+  spec near = timer.after_tap_spec(phase, softer)
+  spec far = timer.after_tap_spec(phase, harder)
+  claim timer.after_tap_spec(phase, 0) == phase
   claim 0 <= far <= near <= phase or phase <= near <= far <= timer.period
 }

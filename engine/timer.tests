@@ -2,22 +2,22 @@ import /tests/helpers { with_rows }
 
 test "a row lasts until the next, and phases before the first are deaf" {
   timer = with_rows(10, [(2, -1), (5, 0), (7, 2)])
-  expect List.filled_by(10, phase => timer.nudged(phase)) == [0, 1, 1, 2, 3, 5, 6, 9, 10, 10]
+  expect List.filled_by(10, phase => timer.after_pulse(phase)) == [0, 1, 1, 2, 3, 5, 6, 9, 10, 10]
 }
 
 test "the largest shifts stop at the ends of the cycle" {
   phase = each(0..10)
-  expect with_rows(10, [(0, Int.max_value())]).nudged(phase) == 10
-  expect with_rows(10, [(0, Int.min_value())]).nudged(phase) == 0
+  expect with_rows(10, [(0, Int.max_value())]).after_pulse(phase) == 10
+  expect with_rows(10, [(0, Int.min_value())]).after_pulse(phase) == 0
 }
 
 test "a tap's shift is scaled by its strength, and rounded toward zero" {
   strengths = [0, 33, 34, 50, 100, 133, 134, 1000]
-  expect strengths.map(strength => with_rows(10, [(0, 3)]).tapped(5, strength))
+  expect strengths.map(strength => with_rows(10, [(0, 3)]).after_tap(5, strength))
     == [5, 5, 6, 6, 8, 8, 9, 10]
-  expect strengths.map(strength => with_rows(10, [(0, -3)]).tapped(5, strength))
+  expect strengths.map(strength => with_rows(10, [(0, -3)]).after_tap(5, strength))
     == [5, 5, 4, 4, 2, 2, 1, 0]
-  expect with_rows(10, [(6, 3)]).tapped(5, max_strength) == 5
+  expect with_rows(10, [(6, 3)]).after_tap(5, max_strength) == 5
 }
 
 test "a tap is exact for the largest shifts" {
@@ -26,13 +26,13 @@ test "a tap is exact for the largest shifts" {
     responses: [Response { from_phase: 0, shift: Int.max_value() }],
   }
 
-  expect forward.tapped(1, 0) == 1
-  expect forward.tapped(1, 10) == 1 + 922_337_203_685_477_580
-  expect forward.tapped(1, each(11, max_strength)) == max_tick
+  expect forward.after_tap(1, 0) == 1
+  expect forward.after_tap(1, 10) == 1 + 922_337_203_685_477_580
+  expect forward.after_tap(1, each(11, max_strength)) == max_tick
 
   back = Timer { period: max_tick, responses: [Response { from_phase: 0, shift: Int.min_value() }] }
-  expect back.tapped(max_tick - 1, 7) == max_tick - 1 - 645_636_042_579_834_306
-  expect back.tapped(max_tick - 1, each(11, max_strength)) == 0
+  expect back.after_tap(max_tick - 1, 7) == max_tick - 1 - 645_636_042_579_834_306
+  expect back.after_tap(max_tick - 1, each(11, max_strength)) == 0
 }
 
 test "a period or a phase that's out of range is a problem" {

@@ -54,20 +54,20 @@ spec fn Wave.firing(self, network: Network, shift: Int) -> (Int, Int) {
   (next.from, @arrival - next.delay + shift)
 }
 
-spec fn Flight.exact_fingerprint(self, network: Network, shift: Int) -> Int {
-  @waves.items().sum(wave => wave.exact_hash(network, shift))
+spec fn Flight.fingerprint_spec(self, network: Network, shift: Int) -> Int {
+  @waves.items().sum(wave => wave.hash_spec(network, shift))
 }
 
-spec fn Wave.exact_hash(self, network: Network, shift: Int) -> Int {
+spec fn Wave.hash_spec(self, network: Network, shift: Int) -> Int {
   (sender, tick) = @firing(network, shift)
-  hashing.exact_hash(sender, tick)
+  hashing.firing_hash_spec(sender, tick)
 }
 
 proof fn shifting_multiplies(network: Network, waves: [Wave], shift: Int) {
   require shift >= 0, every wave in waves { wave.belongs_to(network) }
   decreases waves.size
-  claim waves.sum(wave => wave.exact_hash(network, shift))
-    == waves.sum(wave => wave.exact_hash(network, 0)) * hashing.exact_weight(shift)
+  claim waves.sum(wave => wave.hash_spec(network, shift))
+    == waves.sum(wave => wave.hash_spec(network, 0)) * hashing.tick_weight_spec(shift)
 
   if waves.last() is some(last) {
     shifting_multiplies(network, waves[..waves.size - 1], shift)
@@ -90,16 +90,16 @@ internal spec fn have_same_copies(
   }
 }
 
-internal spec fn have_same_firings(
+internal spec fn Flight.has_same_firings_spec(
+  self,
   network: Network,
-  a: Flight,
-  a_now: Int,
-  b: Flight,
-  b_now: Int,
+  now: Int,
+  other: Flight,
+  other_now: Int,
 ) -> Bool {
   is_permutation(
-    a.waves.items().map(wave => wave.firing(network, b_now)),
-    b.waves.items().map(wave => wave.firing(network, a_now)),
+    @waves.items().map(wave => wave.firing(network, other_now)),
+    other.waves.items().map(wave => wave.firing(network, now)),
   )
 }
 
@@ -156,7 +156,7 @@ internal proof fn same_flights_may_match(
   require a.belongs_to(network),
     b.belongs_to(network),
     have_same_copies(network, a, a_now, b, b_now)
-  claim have_same_firings(network, a, a_now, b, b_now)
+  claim a.has_same_firings_spec(network, a_now, b, b_now)
   claim a.may_match(a_now, b, b_now)
 
   ours = a.waves.items().map(wave => wave.firing(network, b_now))
@@ -174,12 +174,12 @@ internal proof fn same_flights_may_match(
   }
 
   prove is_permutation(ours, theirs)
-  permutation_sum(ours, theirs, firing => hashing.exact_hash(firing.0, firing.1))
-  prove a.exact_fingerprint(network, b_now) == b.exact_fingerprint(network, a_now)
+  permutation_sum(ours, theirs, firing => hashing.firing_hash_spec(firing.0, firing.1))
+  prove a.fingerprint_spec(network, b_now) == b.fingerprint_spec(network, a_now)
   shifting_multiplies(network, a.waves.items(), b_now)
   shifting_multiplies(network, b.waves.items(), a_now)
-  hashing.products_wrap(a.exact_fingerprint(network, 0), hashing.exact_weight(b_now))
-  hashing.products_wrap(b.exact_fingerprint(network, 0), hashing.exact_weight(a_now))
+  hashing.products_wrap(a.fingerprint_spec(network, 0), hashing.tick_weight_spec(b_now))
+  hashing.products_wrap(b.fingerprint_spec(network, 0), hashing.tick_weight_spec(a_now))
 }
 
 // If the same firings have waves, then a sender's slowest link carries the same pulses.
@@ -193,7 +193,7 @@ internal proof fn slowest_pulses_agree(
   ticks_left: Int,
 ) {
   require a.belongs_to(network), b.belongs_to(network)
-  require have_same_firings(network, a, a_now, b, b_now)
+  require a.has_same_firings_spec(network, a_now, b, b_now)
   require every link in network.links {
     if link.from == slowest.from { link.delay <= slowest.delay }
   }

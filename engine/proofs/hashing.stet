@@ -4,7 +4,8 @@ part of hashing
 
 internal proof fn later_firings_weigh_more(sender: Int, tick: Int, shift: Int) {
   require tick >= 0, shift >= 0
-  claim exact_hash(sender, tick + shift) == exact_hash(sender, tick) * exact_weight(shift)
+  claim firing_hash_spec(sender, tick + shift)
+    == firing_hash_spec(sender, tick) * tick_weight_spec(shift)
 
   power_of_sum(splitmix.increment, tick, shift)
 }

@@ -5,8 +5,8 @@ part of tick
 spec fn is_set(network: Network, cues: [Cue], cycles: Cycles, timer: Int, tick: Int) -> Bool {
   require 0 <= timer < network.timers.size, cycles.last_fired.size == network.timers.size
 
-  cycles.tuning(network, timer) == tuning(network, cues, timer, tick)
-    and cycles.is_stopped(timer) == is_stopped(cues, timer, tick)
+  cycles.tuning_spec(network, timer) == tuning(network, cues, timer, tick)
+    and cycles.is_stopped_spec(timer) == is_stopped(cues, timer, tick)
 }
 
 spec fn has_played(network: Network, cues: [Cue], cycles: Cycles, timer: Int, tick: Int) -> Bool {
@@ -14,7 +14,7 @@ spec fn has_played(network: Network, cues: [Cue], cycles: Cycles, timer: Int, ti
 
   is_set(network, cues, cycles, timer, tick)
     and cycles.last_fired[timer] <= tick
-    and cycles.phase(network, timer, tick) == phase_after(network, cues, timer, tick)
+    and cycles.phase_spec(network, timer, tick) == phase_after(network, cues, timer, tick)
 }
 
 spec fn has_obeyed(network: Network, cues: [Cue], cycles: Cycles, timer: Int, tick: Int) -> Bool {
@@ -22,7 +22,7 @@ spec fn has_obeyed(network: Network, cues: [Cue], cycles: Cycles, timer: Int, ti
 
   is_set(network, cues, cycles, timer, tick)
     and cycles.last_fired[timer] < tick
-    and cycles.phase(network, timer, tick) == phase_when_cued(network, cues, timer, tick)
+    and cycles.phase_spec(network, timer, tick) == phase_when_cued(network, cues, timer, tick)
 }
 
 // What's true while a tick's cues are being carried out.
@@ -51,7 +51,7 @@ proof fn uncued_timers_have_obeyed(network: Network, cues: [Cue], cycles: Cycles
   }
 
   prove every timer in 0..network.timers.size {
-    cycles.phase(network, timer, tick - 1) < cycles.tuning(network, timer).period
+    cycles.phase_spec(network, timer, tick - 1) < cycles.tuning_spec(network, timer).period
   } by {
     rules.phases_stay_in_the_cycle(network, cues, timer, tick - 1)
   }
@@ -83,7 +83,7 @@ spec fn are_partway(
     })
     and (every index in 0..network.timers.size { is_set(network, cues, cycles, index, tick) })
     and (every index in 0..network.timers.size {
-      cycles.phase(network, index, tick)
+      cycles.phase_spec(network, index, tick)
         == if fired.has(index) {
           0
         } else {
@@ -268,7 +268,7 @@ internal proof fn events_are_ahead(
 
   next_arrival_is_earliest(flight, network)
   prove every timer in 0..network.timers.size {
-    cycles.phase(network, timer, now) < cycles.tuning(network, timer).period
+    cycles.phase_spec(network, timer, now) < cycles.tuning_spec(network, timer).period
   } by {
     rules.phases_stay_in_the_cycle(network, cues, timer, now)
   }
@@ -331,7 +331,7 @@ internal proof fn same_states_look_alike(
     follow_the_rules(network, cues, b_cycles, b_flight, b)
   require a >= last_cue(cues), b >= last_cue(cues)
   claim if is_same_state(network, cues, a, b) {
-    a_flight.may_match(a, b_flight, b) and have_same_firings(network, a_flight, a, b_flight, b)
+    a_flight.may_match(a, b_flight, b) and a_flight.has_same_firings_spec(network, a, b_flight, b)
   }
 
   claim if is_same_state(network, cues, a, b) {
@@ -365,11 +365,11 @@ internal proof fn same_firings_send_the_same_pulses(
 ) {
   require follow_the_rules(network, cues, a_cycles, a_flight, a),
     follow_the_rules(network, cues, b_cycles, b_flight, b)
-  claim if have_same_firings(network, a_flight, a, b_flight, b) {
+  claim if a_flight.has_same_firings_spec(network, a, b_flight, b) {
     rules.have_same_pulses(network, cues, a, b)
   }
 
-  if have_same_firings(network, a_flight, a, b_flight, b) {
+  if a_flight.has_same_firings_spec(network, a, b_flight, b) {
     links_are_in_order(network)
     prove every link in network.links {
       every ticks_left in 1..=link.delay {

@@ -4,16 +4,16 @@ part of timer
 
 pub proof fn pulses_add_up(timer: Timer, phase: Int, first: Int, more: Int) {
   require first >= 0, more >= 0
-  claim timer.after_pulses(timer.after_pulses(phase, first), more)
-    == timer.after_pulses(phase, first + more)
+  claim timer.after_pulses_spec(timer.after_pulses_spec(phase, first), more)
+    == timer.after_pulses_spec(phase, first + more)
 }
 
 // If a tap would bring a timer to its period, so do any taps that begin with one as hard.
 pub proof fn the_first_tap_fires(timer: Timer, phase: Int, strength: Int, strengths: [Int]) {
   require 0 <= phase <= timer.period, strengths.size > 0, 0 <= strength <= strengths[0]
   decreases strengths.size
-  claim if timer.after_taps(phase, [strength]) == timer.period {
-    timer.after_taps(phase, strengths) == timer.period
+  claim if timer.after_taps_spec(phase, [strength]) == timer.period {
+    timer.after_taps_spec(phase, strengths) == timer.period
   }
 
   if strengths.size > 1 {
