@@ -81,7 +81,8 @@ internal fn Cycles.obey(edit self, network: Network, index: Int, take plan: Plan
     @tuning_spec(network, index),
     plan.retuned else (old self).tuning_spec(network, index),
   )
-  claim @is_stopped_spec(index) == (plan.stops else (old self).is_stopped_spec(index))
+  claim @is_stopped_spec(index)
+    == (plan.switch is :stop or (plan.switch is :unchanged and (old self).is_stopped_spec(index)))
   claim @phase_spec(network, index, tick) == phase_by_plan(
     plan,
     @tuning_spec(network, index),
@@ -99,7 +100,13 @@ internal fn Cycles.obey(edit self, network: Network, index: Int, take plan: Plan
   }
 
   timer = @tuning(network, index)
-  if plan.stops else @is_stopped(index) {
+  is_stopped = match plan.switch {
+    :stop => true
+    :start => false
+    :unchanged => @is_stopped(index)
+  }
+
+  if is_stopped {
     @agenda.reschedule(index, parked + timer.period - kept)
     return
   }

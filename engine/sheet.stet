@@ -7,12 +7,14 @@ import ./cue {
 import ./network { Network }
 import ./timer { Timer, plain_strength }
 
+// Whether a timer's cues for one tick stop it, start it or leave it as it is.
+internal type Switch = stop | start | unchanged
+
 // All of one timer's cues for one tick.
 internal data Plan {
   // Its new period and table.
   retuned: Timer? = none,
-  // True for a stop, and false for a start.
-  stops: Bool? = none,
+  switch: Switch = :unchanged,
   is_struck: Bool = false,
   // The strengths of its taps, in the order that they were given.
   taps: List<Int> = [],
@@ -22,8 +24,8 @@ fn Plan.clash(self, action: Action) -> CueProblem? {
   match action {
     :retune(period, responses)
       if @retuned is some(timer) and timer != Timer { period, responses } => :clashing_retunes
-    :stop if @stops == false => :stop_and_start
-    :start if @stops == true => :stop_and_start
+    :stop if @switch is :start => :stop_and_start
+    :start if @switch is :stop => :stop_and_start
     else => none
   }
 }
@@ -39,8 +41,8 @@ fn Plan.add(edit self, cue: Cue, given: ProofOnly<List<Cue>>) {
     :tap_with(strength) => @taps.push(strength)
     :strike => @is_struck = true
     :retune(period, responses) => @retuned = Timer { period, responses }
-    :stop => @stops = true
-    :start => @stops = false
+    :stop => @switch = :stop
+    :start => @switch = :start
   }
 }
 
@@ -200,10 +202,7 @@ internal spec fn Sheet.is_waiting(self, timer: Int, tick: Int) -> Bool {
 
   claim if result { is_cued(@given, timer, tick) }
 
-  // An Int's limits are spelled out, since the code calls `Int.max_value` (see pulses.stet).
-  -(1 << 63) <= timer < 1 << 63
-    and -(1 << 63) <= tick < 1 << 63
-    and @plans.get((tick, timer)) is not none
+  @plans.get((tick, timer)) is not none
 }
 
 // It still has any others that were given for the cue's timer and tick.
@@ -213,8 +212,8 @@ spec fn Sheet.remembers(self, cue: Cue) -> Bool {
 
 internal spec fn Plan.stands_for(self, cues: [Cue], timer: Int, tick: Int) -> Bool {
   @retuned == retuning(cues, timer, tick)
-    and (@stops == true) == has_cue(cues, timer, tick, :stop)
-    and (@stops == false) == has_cue(cues, timer, tick, :start)
+    and (@switch is :stop) == has_cue(cues, timer, tick, :stop)
+    and (@switch is :start) == has_cue(cues, timer, tick, :start)
     and @is_struck == has_cue(cues, timer, tick, :strike)
     and @taps == taps(cues, timer, tick)
 }
