@@ -7,8 +7,8 @@ import ./sheet { Plan }
 import ./timer { Timer, max_tick }
 
 // A stopped timer waits in the agenda as if the time were always this tick. That keeps its phase,
-// and puts it after any running timer.
-internal const parked = 2 * max_tick
+// and puts it after any running timer. Other modules ask `is_stopped` or `are_all_stopped`.
+const parked = 2 * max_tick
 
 // It keeps ticks and not phases, so that time can pass without touching any timer.
 internal type Cycles {
@@ -63,6 +63,8 @@ internal fn Cycles.is_stopped(self, timer: Int) -> Bool {
 
   @agenda.tick_of(timer) > parked
 }
+
+internal fn Cycles.are_all_stopped(self) -> Bool { @agenda.earliest_tick() > parked }
 
 // Carries out a timer's cues, before anything else happens in their tick. Its taps go hardest
 // first, so that a softer one can't cancel a firing, and the order they were given in can't matter.

@@ -7,7 +7,7 @@ import ./beat {
   unlinked_keep_their_periods,
 }
 import ./cue { Cue, Refusal, are_welcome, is_welcome, last_cue }
-import ./cycles { Cycles, parked }
+import ./cycles { Cycles }
 import ./flight { Flight, Pulse, listings_agree }
 import ./lists { is_ascending }
 import ./network { Network }
@@ -213,7 +213,7 @@ internal fn Player.seek(edit self, target: Player, until: Tick, max_work: u64? =
     proof only_one_tick_can_match(self, target)
     proof at_rest_all_ticks_match_or_none(self, target)
     event = @next_event()
-    candidate = if event > parked { max(@now, start + 1) } else { event - wait }
+    candidate = if @is_at_rest() { max(@now, start + 1) } else { event - wait }
     if start < candidate and @now <= candidate <= until {
       @idle_until(candidate)
       if @may_match(target, running) and @has_same_state(target) { return true }
@@ -304,12 +304,17 @@ fn Player.phase(self, timer: Int) -> Int {
   @cycles.phase(@network, timer, @now)
 }
 
-// Returns the next tick at which a timer is due, a pulse arrives or a cue is waiting. If there's
-// none, it's after `parked`.
+// Says whether no event is left, so that only a new cue could change anything.
+fn Player.is_at_rest(self) -> Bool {
+  @cycles.are_all_stopped() and @flight.next_arrival() is none and @sheet.next_tick() is none
+}
+
+// Returns the next tick at which a timer is due, a pulse arrives or a cue is waiting. At rest, it's
+// a tick that no `until` can reach. An optional would slow the playing of each event.
 fn Player.next_event(self) -> Int {
   claim terminates
   claim never panics
-  claim @now < result <= @now + max_tick or parked < result <= parked + max_tick by {
+  claim if @is_at_rest() { max_tick < result } else { @now < result <= @now + max_tick } by {
     events_are_ahead(@network, @given(), @cycles, @flight, @now)
   }
 

@@ -3,7 +3,7 @@
 part proofs/tick
 
 import ./cue { Cue, is_cued, last_cue }
-import ./cycles { Cycles, parked }
+import ./cycles { Cycles }
 import ./flight {
   Flight, have_same_copies, next_arrival_is_earliest, same_flights_may_match, slowest_pulses_agree,
   travel_together,

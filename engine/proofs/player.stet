@@ -18,7 +18,7 @@ proof fn only_one_tick_can_match(player: Player, target: Player) {
   require player.is_same_show(target), player.is_past_its_cues(), target.is_past_its_cues()
   claim every tick in player.now..min(player.next_event(), max_tick + 1) {
     if is_same_state(player.network, player.given(), tick, target.now) {
-      player.next_event() > parked or player.next_event() - tick == target.next_event() - target.now
+      player.is_at_rest() or player.next_event() - tick == target.next_event() - target.now
     }
   } by {
     time_passes(player.network, player.given(), player.cycles, player.flight, player.now, tick)
@@ -38,7 +38,7 @@ proof fn only_one_tick_can_match(player: Player, target: Player) {
 proof fn at_rest_all_ticks_match_or_none(player: Player, target: Player) {
   require player.is_past_its_cues()
   claim every tick in player.now..=max_tick {
-    if player.next_event() > parked {
+    if player.is_at_rest() {
       is_same_state(player.network, player.given(), tick, target.now)
         == is_same_state(player.network, player.given(), player.now, target.now)
     }

@@ -260,8 +260,10 @@ internal proof fn events_are_ahead(
   now: Int,
 ) {
   require follow_the_rules(network, cues, cycles, flight, now)
-  claim every due in cycles.agenda.ticks() {
-    now < due <= now + max_tick or parked < due <= parked + max_tick
+  claim if cycles.are_all_stopped() {
+    now + max_tick < cycles.agenda.earliest_tick()
+  } else {
+    now < cycles.agenda.earliest_tick() <= now + max_tick
   }
 
   claim if flight.next_arrival() is some(arrival) { now < arrival <= now + max_tick }
@@ -309,7 +311,7 @@ internal proof fn rest_lasts(
 ) {
   require follow_the_rules(network, cues, cycles, flight, now),
     last_cue(cues) <= now <= later <= max_tick
-  require cycles.agenda.earliest_tick() > parked, flight.next_arrival() is none
+  require cycles.are_all_stopped(), flight.next_arrival() is none
   claim is_same_state(network, cues, later, now) and is_same_state(network, cues, now, later)
 
   time_passes(network, cues, cycles, flight, now, later)
@@ -388,7 +390,7 @@ internal proof fn same_firings_send_the_same_pulses(
 internal spec fn is_due_as_soon(cycles: Cycles, now: Int, other: Cycles, other_now: Int) -> Bool {
   ours = cycles.agenda.earliest_tick()
   theirs = other.agenda.earliest_tick()
-  theirs > parked or (ours <= parked and ours - now <= theirs - other_now)
+  other.are_all_stopped() or (not cycles.are_all_stopped() and ours - now <= theirs - other_now)
 }
 
 proof fn same_phases_are_due_as_soon(
