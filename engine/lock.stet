@@ -8,8 +8,9 @@ part proofs/lock
 import ./beat { Beat, are_the_beats, fires_at }
 import ./cue { Cue, last_cue }
 import ./network { Network }
-import ./player { Player, is_not_seen }
+import ./player { Player }
 import ./rules { fires, is_same_state, same_states_stay_the_same }
+import ./seek { have_same_state, is_not_seen, running_timers, seek }
 import ./timer { Tick, Until, max_tick }
 
 // The state after tick `start + length` is the state after tick `start`, so the beats between them
@@ -98,7 +99,7 @@ fn find_recurrence(origin: Player, until: Tick) -> Recurrence? {
 
     if player.now == until { break }
     mark = copy player
-    if player.seek(mark, until, max_work: mark.work()) {
+    if seek(edit player, mark, until, max_work: mark.cycles.work) {
       return Recurrence { tick: mark.now, length: player.now - mark.now }
     }
   }
@@ -121,9 +122,12 @@ fn recurrence_of_last_state(origin: Player, last: Player) -> Recurrence? {
   proof sameness_is_an_equivalence(origin.network, origin.given())
 
   // This finds the state at the end of the run, if not before.
-  if not player.has_same_state(last) { _ = player.seek(last, last.now) }
+  if not have_same_state(player, last, running_timers(last)) {
+    _ = seek(edit player, last, last.now)
+  }
+
   tick = player.now
-  if player.seek(last, last.now) { return Recurrence { tick, length: player.now - tick } }
+  if seek(edit player, last, last.now) { return Recurrence { tick, length: player.now - tick } }
   proof new_state_rules_out_recurrence(origin.network, origin.given(), last.now)
   none
 }
@@ -137,6 +141,7 @@ fn first_recurring_tick(origin: Player, recurrence: Recurrence) -> Int {
   claim result == origin.now
     or not is_same_state(origin.network, origin.given(), result - 1, result - 1 + recurrence.length)
 
+  running = running_timers(origin)
   var behind = copy origin, ahead = moved_to(origin, origin.now + recurrence.length)
   var low = origin.now, high = recurrence.tick
   while low < high {
@@ -150,7 +155,7 @@ fn first_recurring_tick(origin: Player, recurrence: Recurrence) -> Int {
     middle = low + (high - low) / 2
     early = moved_to(behind, middle)
     late = moved_to(ahead, middle + recurrence.length)
-    if early.has_same_state(late) {
+    if have_same_state(early, late, running) {
       high = middle
     } else {
       low = middle + 1

@@ -12,12 +12,11 @@ import ./flight { Flight, Pulse, listings_agree }
 import ./lists { is_ascending }
 import ./network { Network }
 import ./rules
-import ./rules { are_firing, fires, is_left_alone, is_same_state, is_silent, phase_after }
+import ./rules { are_firing, fires, is_left_alone, is_silent, phase_after }
 import ./sheet { Sheet }
 import ./snapshot { Snapshot, is_the_snapshot }
 import ./tick {
-  events_are_ahead, follow_the_rules, later_cues_are_followed, rest_lasts, play_cues, play_tick,
-  same_firings_send_the_same_pulses, same_states_look_alike, time_passes,
+  events_are_ahead, follow_the_rules, later_cues_are_followed, play_cues, play_tick, time_passes,
 }
 import ./timer { Tick, Until, max_tick }
 
@@ -26,8 +25,8 @@ pub type Player {
   internal readonly network: Frozen<Network>,
   // Everything up to and including this tick has happened.
   pub readonly now: Int,
-  cycles: Cycles,
-  flight: Flight,
+  internal readonly cycles: Cycles,
+  internal readonly flight: Flight,
   sheet: Sheet,
 }
   claim follow_the_rules(@network, @sheet.given, @cycles, @flight, @now)
@@ -173,130 +172,6 @@ pub fn Player.snapshot(self) -> Snapshot {
   }
 }
 
-// Returns the tick of the last cue, or 0 if it has had none.
-internal fn Player.last_cue(self) -> Int {
-  claim result == last_cue(@given()) and 0 <= result <= max_tick
-
-  @sheet.last_tick
-}
-
-// Counts the firings and the pulses that it has played, which is what playing costs.
-internal fn Player.work(self) -> u64 { @cycles.work }
-
-// Moves to the first tick after `now` at which its state is the target's, and returns true. It
-// gives up at `until`, or once it has done more than `max_work`. Both have to have played all their
-// cues.
-internal fn Player.seek(edit self, target: Player, until: Tick, max_work: u64? = none) -> Bool {
-  proved require @is_same_show(target) and @is_past_its_cues() and target.is_past_its_cues()
-  claim terminates
-  claim @is_same_show(old self) and old @now <= @now <= max(old @now, until)
-  claim if result {
-    old @now < @now and is_same_state(@network, @given(), @now, target.now)
-  }
-
-  claim is_not_seen(@network, @given(), target.now, old @now, if result { @now - 1 } else { @now })
-  claim result or @now >= until or (max_work is not none and old @now < @now)
-
-  // Equal states have equally long to wait, so only one tick before each event can match. With no
-  // event left, the state never changes again.
-  wait = target.next_event() - target.now
-  running = @running_timers()
-  start = @now
-  work_before = @work()
-  for reached in start..until + 1 {
-    // Each event took at least a tick.
-    invariant @is_same_show(old self) and reached <= @now <= max(start, until)
-
-    // No tick that has been left behind was a match.
-    invariant is_not_seen(@network, @given(), target.now, start, @now - 1)
-
-    proof only_one_tick_can_match(self, target)
-    proof at_rest_all_ticks_match_or_none(self, target)
-    event = @next_event()
-    candidate = if @is_at_rest() { max(@now, start + 1) } else { event - wait }
-    if start < candidate and @now <= candidate <= until {
-      @idle_until(candidate)
-      if @may_match(target, running) and @has_same_state(target) { return true }
-    }
-
-    if event > until { break }
-    if max_work is some(most) and @work() -% work_before > most { return false }
-    _ = @play_next_event()
-  }
-
-  @idle_until(until)
-  false
-}
-
-fn Player.running_timers(self) -> List<Int> {
-  claim every timer in result { 0 <= timer < @network.timers.size }
-
-  var running = List<Int>()
-  for timer in 0..@network.timers.size {
-    if not @cycles.is_stopped(timer) { running.push(timer) }
-  }
-
-  running
-}
-
-// Rules out nearly all states that differ, by the pulses and the phases of just these timers. A
-// stopped timer's phase always matches, so a search mustn't look at each of those after each event.
-fn Player.may_match(self, other: Player, timers: [Int]) -> Bool {
-  proved require @is_same_show(other) and @is_past_its_cues() and other.is_past_its_cues()
-  proved require every timer in timers { 0 <= timer < @network.timers.size }
-  claim if is_same_state(@network, @given(), @now, other.now) { result }
-
-  proof same_states_look_alike(
-    @network,
-    @given(),
-    @cycles,
-    @flight,
-    @now,
-    other.cycles,
-    other.flight,
-    other.now,
-  )
-  for timer in timers {
-    if @phase(timer) != other.phase(timer) { return false }
-  }
-
-  @flight.may_match(@now, other.flight, other.now)
-}
-
-// Says whether two players of one network have the same phases and pulses in flight, without making
-// snapshots.
-internal fn Player.has_same_state(self, other: Player) -> Bool {
-  proved require @is_same_show(other) and @is_past_its_cues() and other.is_past_its_cues()
-  claim result == is_same_state(@network, @given(), @now, other.now)
-
-  proof same_states_look_alike(
-    @network,
-    @given(),
-    @cycles,
-    @flight,
-    @now,
-    other.cycles,
-    other.flight,
-    other.now,
-  )
-  for timer in 0..@network.timers.size {
-    if @phase(timer) != other.phase(timer) { return false }
-  }
-
-  proof same_firings_send_the_same_pulses(
-    @network,
-    @given(),
-    @cycles,
-    @flight,
-    @now,
-    other.cycles,
-    other.flight,
-    other.now,
-  )
-  @flight.may_match(@now, other.flight, other.now)
-    and @flight.has_same_firings(@network, @now, other.flight, other.now)
-}
-
 fn Player.phase(self, timer: Int) -> Int {
   require 0 <= timer < @network.timers.size
   claim result == phase_after(@network, @given(), timer, @now)
@@ -304,14 +179,23 @@ fn Player.phase(self, timer: Int) -> Int {
   @cycles.phase(@network, timer, @now)
 }
 
+// The public calls end here. They're built from the steps below, and so is the search for a lock.
+
+// Returns the tick of the last cue, or 0 if it has had none.
+internal fn Player.last_cue(self) -> Int {
+  claim result == last_cue(@given()) and 0 <= result <= max_tick
+
+  @sheet.last_tick
+}
+
 // Says whether no event is left, so that only a new cue could change anything.
-fn Player.is_at_rest(self) -> Bool {
+internal fn Player.is_at_rest(self) -> Bool {
   @cycles.are_all_stopped() and @flight.next_arrival() is none and @sheet.next_tick() is none
 }
 
 // Returns the next tick at which a timer is due, a pulse arrives or a cue is waiting. At rest, it's
 // a tick that no `until` can reach. An optional would slow the playing of each event.
-fn Player.next_event(self) -> Int {
+internal fn Player.next_event(self) -> Int {
   claim terminates
   claim never panics
   claim if @is_at_rest() { max_tick < result } else { @now < result <= @now + max_tick } by {
@@ -326,7 +210,7 @@ fn Player.next_event(self) -> Int {
   next
 }
 
-fn Player.idle_until(edit self, tick: Until) {
+internal fn Player.idle_until(edit self, tick: Until) {
   require tick < @next_event()
   claim @is_same_show(old self) and @now == max(old @now, tick)
   claim is_silent(@network, @given(), old @now, @now)
@@ -336,7 +220,7 @@ fn Player.idle_until(edit self, tick: Until) {
 }
 
 // Plays the whole of the next event's tick, and returns the timers that fired.
-fn Player.play_next_event(edit self) -> List<Int> {
+internal fn Player.play_next_event(edit self) -> List<Int> {
   require @next_event() <= max_tick
   claim @is_same_show(old self)
   claim @now == (old self).next_event() and @now > old @now
@@ -365,14 +249,3 @@ pub spec fn Player.is_same_show(self, other: Player) -> Bool {
 internal spec fn Player.is_at_last_cue(self) -> Bool { @now == last_cue(@given()) }
 
 internal spec fn Player.is_past_its_cues(self) -> Bool { @now >= last_cue(@given()) }
-
-// The state after tick `target` isn't that of any tick after `after` and up to `until`.
-internal spec fn is_not_seen(
-  network: Network,
-  cues: [Cue],
-  target: Int,
-  after: Int,
-  until: Int,
-) -> Bool {
-  every tick in after + 1..=until { not is_same_state(network, cues, tick, target) }
-}

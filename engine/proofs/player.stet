@@ -1,4 +1,4 @@
-// Why a player keeps its rules, and which ticks a search has to look at.
+// Why a player keeps the rules for unlinked timers and for the order of cues.
 
 part of player
 
@@ -11,40 +11,6 @@ proof fn unlinked_fire_alone(network: Network, cues: [Cue]) {
     }
   } by {
     rules.unlinked_timers_keep_their_periods(network, cues, index, 0, tick)
-  }
-}
-
-proof fn only_one_tick_can_match(player: Player, target: Player) {
-  require player.is_same_show(target), player.is_past_its_cues(), target.is_past_its_cues()
-  claim every tick in player.now..min(player.next_event(), max_tick + 1) {
-    if is_same_state(player.network, player.given(), tick, target.now) {
-      player.is_at_rest() or player.next_event() - tick == target.next_event() - target.now
-    }
-  } by {
-    time_passes(player.network, player.given(), player.cycles, player.flight, player.now, tick)
-    same_states_look_alike(
-      player.network,
-      player.given(),
-      player.cycles,
-      player.flight,
-      tick,
-      target.cycles,
-      target.flight,
-      target.now,
-    )
-  }
-}
-
-proof fn at_rest_all_ticks_match_or_none(player: Player, target: Player) {
-  require player.is_past_its_cues()
-  claim every tick in player.now..=max_tick {
-    if player.is_at_rest() {
-      is_same_state(player.network, player.given(), tick, target.now)
-        == is_same_state(player.network, player.given(), player.now, target.now)
-    }
-  } by {
-    events_are_ahead(player.network, player.given(), player.cycles, player.flight, player.now)
-    rest_lasts(player.network, player.given(), player.cycles, player.flight, player.now, tick)
   }
 }
 

@@ -188,6 +188,21 @@ pub proof fn settings_are_final(network: Network, cues: [Cue], a: Int, b: Int) {
   }
 }
 
+// A timer that the cues leave stopped keeps its phase for good.
+pub proof fn last_stop_holds(network: Network, cues: [Cue], timer: Int, tick: Int) {
+  require 0 <= timer < network.timers.size,
+    tick >= last_cue(cues),
+    is_stopped(cues, timer, last_cue(cues))
+  decreases tick
+  claim phase_after(network, cues, timer, tick) == phase_after(network, cues, timer, last_cue(cues))
+
+  if tick > last_cue(cues) {
+    last_stop_holds(network, cues, timer, tick - 1)
+    settings_last(network, cues, timer, last_cue(cues), tick)
+    stops_and_strikes_are_obeyed(network, cues, timer, tick)
+  }
+}
+
 proof fn same_phases_are_reached(network: Network, cues: [Cue], a: Int, b: Int, fired: [Int]) {
   require a >= last_cue(cues), b >= last_cue(cues), is_same_state(network, cues, a, b)
   claim every timer in 0..network.timers.size {
