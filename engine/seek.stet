@@ -4,14 +4,15 @@
 part proofs/seek
 
 import ./cue { Cue, last_cue }
-import ./network { Network }
+import ./cycles { Cycles }
+import ./flight {
+  Flight, have_same_copies, next_arrival_is_earliest, same_flights_may_match, slowest_pulses_agree,
+}
+import ./network { Network, links_are_in_order }
 import ./player { Player }
 import ./rules
-import ./rules { is_same_state, is_stopped, phase_after }
-import ./tick {
-  events_are_ahead, rest_lasts, same_firings_send_the_same_pulses, same_states_look_alike,
-  time_passes,
-}
+import ./rules { is_in_flight, is_same_state, is_stopped, phase_after }
+import ./tick { cycle_by_the_rules, events_are_ahead, follow_the_rules, time_passes }
 import ./timer { Tick, max_tick }
 
 // Moves a player to the first later tick at which its state is the target's, and returns true. It

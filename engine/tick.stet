@@ -2,21 +2,18 @@
 
 part proofs/tick
 
-import ./cue { Cue, is_cued, last_cue }
+import ./cue { Cue, is_cued }
 import ./cycles { Cycles }
-import ./flight {
-  Flight, have_same_copies, next_arrival_is_earliest, same_flights_may_match, slowest_pulses_agree,
-  travel_together,
-}
+import ./flight { Flight, next_arrival_is_earliest, travel_together }
 import ./lists { is_ascending }
-import ./network { Link, Network, links_are_in_order }
+import ./network { Link, Network }
 import ./rules
 import ./rules {
-  are_firing, fires, is_in_flight, is_same_state, is_silent, is_stopped, phase_after,
-  phase_on_hearing, phase_when_cued, tuning,
+  are_firing, fires, is_in_flight, is_silent, is_stopped, phase_after, phase_on_hearing,
+  phase_when_cued, tuning,
 }
 import ./sheet { Sheet }
-import ./timer { Tick, max_tick, pulses_add_up }
+import ./timer { max_tick, pulses_add_up }
 
 // Carries out the cues for a tick, which comes before the rest of its work.
 internal inline fn play_cues(network: Network, tick: Int, edit cycles: Cycles, edit sheet: Sheet) {
