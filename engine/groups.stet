@@ -5,7 +5,7 @@ part proofs/groups
 import ./beat { Beat, fires_at }
 import ./cue { Cue }
 import ./lists { is_ascending }
-import ./lock { Lock, a_lock_repeats_forever, is_a_lock }
+import ./lock { Lock, a_lock_repeats_forever, has_its_beats, is_a_span }
 import ./network { Network }
 import ./rules { fires }
 import ./timer { Until }

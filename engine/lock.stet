@@ -1,5 +1,13 @@
 // Finds the first exact repetition of a network's state, from its last cue on.
 //
+// A lap runs from a tick to the next one that has the same state, and a lock is the first lap. The
+// search for it has four steps:
+// 1. `origin_of` moves a player to its last cue, since no lock starts before that.
+// 2. `any_lap` plays on until it sees some lap, and all laps are equally long. Where a run has been
+//    played already, `lap_through` does this from the run's last state.
+// 3. `first_lap` moves that lap back to the earliest start that it can have.
+// 4. `with_beats` plays it once more to collect its beats, if the caller wants them.
+//
 // Remembering every state would take memory in proportion to the timers times the events. This
 // keeps just a few players, and pays for that by playing some stretches again.
 
@@ -18,11 +26,8 @@ import ./timer { Tick, Until, max_tick }
 // shorter length would do.
 pub data Lock { start: Int, length: Int, beats: List<Beat> }
 
-// A lock's start and length, without its beats.
+// A lap's start and length, without its beats. A caller only ever gets those of a lock.
 pub data Span { start: Int, length: Int }
-
-// A tick whose state next comes back `length` ticks later.
-data Recurrence { tick: Int, length: Int }
 
 // Plays every event until it finds a lock, and then plays one lap to collect its beats.
 pub fn find(take player: Player, until: Until) -> Lock? {
@@ -30,9 +35,9 @@ pub fn find(take player: Player, until: Until) -> Lock? {
   claim terminates
   claim is_the_first_lock(player.network, player.given(), until, result)
 
-  if until <= player.last_cue() { return none }
-  origin = moved_to(player, player.last_cue())
-  first_lock(origin, try find_recurrence(origin, until))
+  origin = try origin_of(player, until)
+  lap = try any_lap(origin, until)
+  with_beats(origin, first_lap(origin, lap))
 }
 
 // Makes the same search, and keeps no beats.
@@ -41,9 +46,9 @@ pub fn find_span(take player: Player, until: Until) -> Span? {
   claim terminates
   claim is_the_first_span(player.network, player.given(), until, result)
 
-  if until <= player.last_cue() { return none }
-  origin = moved_to(player, player.last_cue())
-  first_span(origin, try find_recurrence(origin, until))
+  origin = try origin_of(player, until)
+  lap = try any_lap(origin, until)
+  first_lap(origin, lap)
 }
 
 // Returns the lock in a run that has been played already, from `first` to `last`.
@@ -52,45 +57,31 @@ pub fn find_in_run(take first: Player, last: Player) -> Lock? {
   claim terminates
   claim is_the_first_lock(first.network, first.given(), last.now, result)
 
-  if last.now <= last.last_cue() { return none }
-  origin = moved_to(first, last.last_cue())
-  first_lock(origin, try recurrence_of_last_state(origin, last))
+  origin = try origin_of(first, last.now)
+  lap = try lap_through(origin, last)
+  with_beats(origin, first_lap(origin, lap))
 }
 
-// Here and below, `origin` has just played its last cue.
-fn first_lock(origin: Player, recurrence: Recurrence) -> Lock {
-  proved require origin.is_at_last_cue()
-    and recurrence.holds(origin.network, origin.given(), max_tick)
-  claim is_a_lock(origin.network, origin.given(), recurrence.tick + recurrence.length, result)
-  claim comes_first(origin.network, origin.given(), result.start, result.length)
+// Moves a player to its last cue. Returns none if that leaves no tick for a lap before `until`.
+fn origin_of(take player: Player, until: Until) -> Player? {
+  proved require player.now == 0
+  claim if result is some(origin) {
+    origin.is_same_show(player) and origin.is_at_last_cue() and origin.now < until
+  } else {
+    nothing_recurs(player.network, player.given(), until)
+  }
 
-  Span { start, length } = first_span(origin, recurrence)
-  var player = moved_to(origin, start)
-  Lock { start, length, beats: player.play(start + length) }
-}
-
-fn first_span(origin: Player, recurrence: Recurrence) -> Span {
-  proved require origin.is_at_last_cue()
-    and recurrence.holds(origin.network, origin.given(), max_tick)
-  claim is_a_span(origin.network, origin.given(), recurrence.tick + recurrence.length, result)
-  claim comes_first(origin.network, origin.given(), result.start, result.length)
-
-  start = first_recurring_tick(origin, recurrence)
-  proof first_recurrence_comes_first(origin.network, origin.given(), recurrence, start)
-  Span { start, length: recurrence.length }
+  if until <= player.last_cue() { return none }
+  moved_to(player, player.last_cue())
 }
 
 // This is Brent's method: mark a state, and wait for it to come back for as long as it took to get
 // there. The wait is counted in firings and pulses, since one tick may have none and another a
 // million, as when a scattered crowd falls into step.
-fn find_recurrence(origin: Player, until: Tick) -> Recurrence? {
+fn any_lap(origin: Player, until: Tick) -> Span? {
   proved require origin.is_at_last_cue() and origin.now <= until
   claim terminates
-  claim if result is some(found) {
-    found.holds(origin.network, origin.given(), until)
-  } else {
-    nothing_recurs(origin.network, origin.given(), until)
-  }
+  claim is_any_lap(origin.network, origin.given(), until, result)
 
   var player = copy origin
   for reached in origin.now..until {
@@ -100,23 +91,19 @@ fn find_recurrence(origin: Player, until: Tick) -> Recurrence? {
     if player.now == until { break }
     mark = copy player
     if seek(edit player, mark, until, max_work: mark.cycles.work) {
-      return Recurrence { tick: mark.now, length: player.now - mark.now }
+      return Span { start: mark.now, length: player.now - mark.now }
     }
   }
 
   // The wait may have been too short to notice a late lock.
-  recurrence_of_last_state(origin, player)
+  lap_through(origin, player)
 }
 
 // If any state has recurred then so has the last one, so this replays the run to see whether that
 // comes up twice.
-fn recurrence_of_last_state(origin: Player, last: Player) -> Recurrence? {
+fn lap_through(origin: Player, last: Player) -> Span? {
   proved require origin.is_same_show(last) and origin.is_at_last_cue() and origin.now <= last.now
-  claim if result is some(found) {
-    found.holds(origin.network, origin.given(), last.now)
-  } else {
-    nothing_recurs(origin.network, origin.given(), last.now)
-  }
+  claim is_any_lap(origin.network, origin.given(), last.now, result)
 
   var player = copy origin
   proof sameness_is_an_equivalence(origin.network, origin.given())
@@ -126,35 +113,31 @@ fn recurrence_of_last_state(origin: Player, last: Player) -> Recurrence? {
     _ = seek(edit player, last, last.now)
   }
 
-  tick = player.now
-  if seek(edit player, last, last.now) { return Recurrence { tick, length: player.now - tick } }
+  start = player.now
+  if seek(edit player, last, last.now) { return Span { start, length: player.now - start } }
   proof new_state_rules_out_recurrence(origin.network, origin.given(), last.now)
   none
 }
 
 // Once a state recurs, so does each one after it, which allows a binary search.
-fn first_recurring_tick(origin: Player, recurrence: Recurrence) -> Int {
-  proved require origin.is_at_last_cue()
-    and recurrence.holds(origin.network, origin.given(), max_tick)
-  claim origin.now <= result <= recurrence.tick
-  claim is_same_state(origin.network, origin.given(), result, result + recurrence.length)
-  claim result == origin.now
-    or not is_same_state(origin.network, origin.given(), result - 1, result - 1 + recurrence.length)
+fn first_lap(origin: Player, lap: Span) -> Span {
+  proved require origin.is_at_last_cue() and is_a_lap(origin.network, origin.given(), max_tick, lap)
+  claim is_the_first_span(origin.network, origin.given(), lap.start + lap.length, result)
 
   running = running_timers(origin)
-  var behind = copy origin, ahead = moved_to(origin, origin.now + recurrence.length)
-  var low = origin.now, high = recurrence.tick
+  var behind = copy origin, ahead = moved_to(origin, origin.now + lap.length)
+  var low = origin.now, high = lap.start
   while low < high {
     invariant behind.is_same_show(origin) and origin.now <= behind.now <= low
-    invariant ahead.is_same_show(origin) and ahead.now <= low + recurrence.length
-    invariant origin.now <= low <= high <= recurrence.tick
-    invariant is_same_state(origin.network, origin.given(), high, high + recurrence.length)
+    invariant ahead.is_same_show(origin) and ahead.now <= low + lap.length
+    invariant origin.now <= low <= high <= lap.start
+    invariant is_same_state(origin.network, origin.given(), high, high + lap.length)
     invariant low == origin.now
-      or not is_same_state(origin.network, origin.given(), low - 1, low - 1 + recurrence.length)
+      or not is_same_state(origin.network, origin.given(), low - 1, low - 1 + lap.length)
 
     middle = low + (high - low) / 2
     early = moved_to(behind, middle)
-    late = moved_to(ahead, middle + recurrence.length)
+    late = moved_to(ahead, middle + lap.length)
     if have_same_state(early, late, running) {
       high = middle
     } else {
@@ -164,7 +147,18 @@ fn first_recurring_tick(origin: Player, recurrence: Recurrence) -> Int {
     }
   }
 
-  high
+  proof first_lap_comes_first(origin.network, origin.given(), lap, high)
+  Span { start: high, length: lap.length }
+}
+
+fn with_beats(origin: Player, lap: Span) -> Lock {
+  proved require origin.is_at_last_cue()
+    and is_a_span(origin.network, origin.given(), max_tick, lap)
+  claim result.span() == lap and has_its_beats(origin.network, origin.given(), result)
+
+  Span { start, length } = lap
+  var player = moved_to(origin, start)
+  Lock { start, length, beats: player.play(start + length) }
 }
 
 fn moved_to(take player: Player, tick: Tick) -> Player {
@@ -174,16 +168,17 @@ fn moved_to(take player: Player, tick: Tick) -> Player {
   player
 }
 
-// There's a lock exactly when some state from the last cue on has come back by tick `until`, and
+// There's a span exactly when some state from the last cue on has come back by tick `until`, and
 // it's the first.
-pub spec fn is_the_first_lock(network: Network, cues: [Cue], until: Int, found: Lock?) -> Bool {
-  lock = found else return nothing_recurs(network, cues, until)
-  is_a_lock(network, cues, until, lock) and comes_first(network, cues, lock.start, lock.length)
-}
-
 pub spec fn is_the_first_span(network: Network, cues: [Cue], until: Int, found: Span?) -> Bool {
   span = found else return nothing_recurs(network, cues, until)
   is_a_span(network, cues, until, span) and comes_first(network, cues, span.start, span.length)
+}
+
+// A lock is that span with its beats.
+pub spec fn is_the_first_lock(network: Network, cues: [Cue], until: Int, found: Lock?) -> Bool {
+  lock = found else return nothing_recurs(network, cues, until)
+  is_the_first_span(network, cues, until, lock.span()) and has_its_beats(network, cues, lock)
 }
 
 pub spec fn nothing_recurs(network: Network, cues: [Cue], until: Int) -> Bool {
@@ -207,18 +202,22 @@ pub spec fn is_a_span(network: Network, cues: [Cue], until: Int, span: Span) -> 
   last_cue(cues) <= span.start < end <= until and is_same_state(network, cues, span.start, end)
 }
 
-// They've recurred, and the beats are those in between.
-pub spec fn is_a_lock(network: Network, cues: [Cue], until: Int, lock: Lock) -> Bool {
-  is_a_span(network, cues, until, lock.span())
-    and are_the_beats(network, cues, lock.start, lock.start + lock.length, lock.beats)
+pub spec fn has_its_beats(network: Network, cues: [Cue], lock: Lock) -> Bool {
+  are_the_beats(network, cues, lock.start, lock.start + lock.length, lock.beats)
 }
 
 pub spec fn Lock.span(self) -> Span { Span { start: @start, length: @length } }
 
-spec fn Recurrence.holds(self, network: Network, cues: [Cue], until: Int) -> Bool {
-  last_cue(cues) <= @tick < @tick + @length <= until
-    and is_same_state(network, cues, @tick, @tick + @length)
-    and is_not_seen(network, cues, @tick, @tick, @tick + @length - 1)
+// The state comes back at the span's end, and no sooner.
+spec fn is_a_lap(network: Network, cues: [Cue], until: Int, span: Span) -> Bool {
+  is_a_span(network, cues, until, span)
+    and is_not_seen(network, cues, span.start, span.start, span.start + span.length - 1)
+}
+
+// It's a lap that has ended by tick `until`, or none if there's no such lap.
+spec fn is_any_lap(network: Network, cues: [Cue], until: Int, found: Span?) -> Bool {
+  lap = found else return nothing_recurs(network, cues, until)
+  is_a_lap(network, cues, until, lap)
 }
 
 // Unless more cues are given, a lock never breaks: each later lap has exactly the firings that are
@@ -231,7 +230,7 @@ pub proof fn a_lock_repeats_forever(
   laps: Int,
   tick: Int,
 ) {
-  require is_a_lock(network, cues, until, lock)
+  require is_a_span(network, cues, until, lock.span()), has_its_beats(network, cues, lock)
   require laps >= 0, lock.start < tick <= lock.start + lock.length
   decreases laps
   claim every timer in 0..network.timers.size {

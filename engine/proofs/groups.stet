@@ -61,7 +61,8 @@ pub proof fn hold_forever(
   b: Int,
   tick: Int,
 ) {
-  require is_a_lock(network, cues, until, lock), is_a_group(lock.beats, group)
+  require is_a_span(network, cues, until, lock.span()), has_its_beats(network, cues, lock)
+  require is_a_group(lock.beats, group)
   require tick > lock.start, group.has(a), group.has(b)
   claim fires(network, cues, a, tick) == fires(network, cues, b, tick)
 

@@ -52,18 +52,13 @@ proof fn lengths_are_shared(
   }
 }
 
-proof fn first_recurrence_comes_first(
-  network: Network,
-  cues: [Cue],
-  recurrence: Recurrence,
-  start: Int,
-) {
-  require recurrence.holds(network, cues, max_tick), start >= last_cue(cues)
+proof fn first_lap_comes_first(network: Network, cues: [Cue], lap: Span, start: Int) {
+  require is_a_lap(network, cues, max_tick, lap), start >= last_cue(cues)
   require start == last_cue(cues)
-    or not is_same_state(network, cues, start - 1, start - 1 + recurrence.length)
-  claim comes_first(network, cues, start, recurrence.length)
+    or not is_same_state(network, cues, start - 1, start - 1 + lap.length)
+  claim comes_first(network, cues, start, lap.length)
 
-  Recurrence { tick, length } = recurrence
+  (tick, length) = (lap.start, lap.length)
   prove every end in 0..=max_tick {
     every other in last_cue(cues)..end {
       if is_same_state(network, cues, other, end) { start <= other and length <= end - other }
