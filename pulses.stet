@@ -20,7 +20,6 @@ import ./engine/groups
 import ./engine/lock as locks
 import ./engine/network as networks
 import ./engine/player
-import ./engine/rules
 import ./engine/snapshot
 import ./engine/timer
 
@@ -92,6 +91,10 @@ fn run_from(take origin: Player, until: Until) -> Run {
   lock = locks.find_in_run(origin, playing)
   second_half = beats_after(beats, until / 2)
   together = if lock is some(found) { groups_in(found.beats) } else { groups_in(second_half) }
+  proof if lock is some(found) {
+    groups.hold_forever(playing.its_network(), playing.given(), until, found, together)
+  }
+
   Run { beats, groups: together, lock }
 }
 
@@ -145,6 +148,7 @@ pub fn groups_in(beats: [Beat]) -> List<List<Int>> {
   groups.find(beats)
 }
 
+// All that `run` and `run_with_cues` promise of their answer.
 pub spec fn is_the_run(network: Network, cues: [Cue], until: Int, outcome: Run) -> Bool {
   (every beat in outcome.beats { 1 <= beat.tick <= until })
     and no_timer_fires_twice(outcome.beats)
@@ -153,6 +157,7 @@ pub spec fn is_the_run(network: Network, cues: [Cue], until: Int, outcome: Run) 
     and locks.is_the_first_lock(network, cues, until, outcome.lock)
     and if outcome.lock is some(lock) {
       groups.are_the_groups(lock.beats, outcome.groups)
+        and groups.never_part(network, cues, lock.start, outcome.groups)
     } else {
       groups.are_the_groups(outcome.beats.filter(beat => beat.tick > until / 2), outcome.groups)
     }
@@ -164,42 +169,6 @@ pub proof fn spans_are_those_of_locks(network: Network, cues: [Cue], until: Unti
   claim find_span(network, until) == find_lock(network, until).map(lock => lock.span())
   claim if find_lock_with_cues(network, cues, until) returns found {
     find_span_with_cues(network, cues, until) == found.map(lock => lock.span())
-  }
-}
-
-// In a run that has locked, two timers of one group fire on the same ticks forever.
-pub proof fn locked_groups_never_part(network: Network, until: Until, a: Int, b: Int, tick: Int) {
-  spec outcome = run(network, until)
-  claim every group in outcome.groups {
-    if outcome.lock is some(lock) and tick > lock.start and group.has(a) and group.has(b) {
-      rules.fires(network, [], a, tick) == rules.fires(network, [], b, tick)
-    }
-  } by {
-    if outcome.lock is some(found) {
-      groups.hold_forever(network, [], until, found, group, a, b, tick)
-    }
-  }
-}
-
-// The same goes for a run with cues, unless more are given.
-pub proof fn cued_groups_never_part(
-  network: Network,
-  cues: [Cue],
-  until: Until,
-  outcome: Run,
-  a: Int,
-  b: Int,
-  tick: Int,
-) {
-  require is_the_run(network, cues, until, outcome)
-  claim every group in outcome.groups {
-    if outcome.lock is some(lock) and tick > lock.start and group.has(a) and group.has(b) {
-      rules.fires(network, cues, a, tick) == rules.fires(network, cues, b, tick)
-    }
-  } by {
-    if outcome.lock is some(found) {
-      groups.hold_forever(network, cues, until, found, group, a, b, tick)
-    }
   }
 }
 

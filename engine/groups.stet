@@ -168,3 +168,19 @@ pub spec fn is_a_group(beats: [Beat], group: [Int]) -> Bool {
 pub spec fn fire_together(beats: [Beat], a: Int, b: Int) -> Bool {
   every tick: Int { fires_at(beats, a, tick) == fires_at(beats, b, tick) }
 }
+
+// Unless more cues are given, two timers of one group fire on the same ticks forever, from the tick
+// after `start` on.
+pub spec fn never_part(network: Network, cues: [Cue], start: Int, groups: [List<Int>]) -> Bool {
+  every group in groups {
+    every a in group {
+      every b in group {
+        every tick: Int {
+          if tick > start {
+            fires(network, cues, a, tick) == fires(network, cues, b, tick)
+          }
+        }
+      }
+    }
+  }
+}

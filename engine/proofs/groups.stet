@@ -1,4 +1,4 @@
-// Why timers share a list of ticks just when they fire together.
+// Why timers share a list of ticks just when they fire together, and why a lock's groups last.
 
 part of groups
 
@@ -52,6 +52,32 @@ proof fn sorted_timers_are_a_group(beats: [Beat], ticks: List<Int>, timers: [Int
 }
 
 pub proof fn hold_forever(
+  network: Network,
+  cues: [Cue],
+  until: Until,
+  lock: Lock,
+  groups: [List<Int>],
+) {
+  require is_a_span(network, cues, until, lock.span()), has_its_beats(network, cues, lock)
+  require are_the_groups(lock.beats, groups)
+  claim never_part(network, cues, lock.start, groups)
+
+  prove every group in groups {
+    every a in group {
+      every b in group {
+        every tick: Int {
+          if tick > lock.start {
+            fires(network, cues, a, tick) == fires(network, cues, b, tick)
+          }
+        }
+      }
+    }
+  } by {
+    laps_keep_a_pair_together(network, cues, until, lock, group, a, b, tick)
+  }
+}
+
+proof fn laps_keep_a_pair_together(
   network: Network,
   cues: [Cue],
   until: Until,
