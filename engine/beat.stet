@@ -3,7 +3,7 @@
 import ./cue { Cue }
 import ./lists { is_ascending }
 import ./network { Network }
-import ./rules { are_firing, fires, is_left_alone }
+import ./rules { are_firing, fires, phase_alone, runs_alone }
 
 // The timers that fired in one tick, in ascending order.
 pub data Beat { tick: Int, timers: List<Int> }
@@ -54,9 +54,9 @@ pub spec fn no_timer_fires_twice(beats: [Beat]) -> Bool {
     and every beat in beats { is_ascending(beat.timers) }
 }
 
-// In the ticks after `after` and up to `until`, each timer that no link reaches is in the beats
-// exactly when its own period says, until its first cue. rules.stet covers the ticks between its
-// cues.
+// Between its own cues, a running timer that no link reaches keeps its exact period. From any tick
+// `since`, it goes on from the phase that it had then, and is in the beats just when it comes to
+// its period. The beats are those of the ticks after `after` and up to `until`.
 pub spec fn unlinked_keep_their_periods(
   network: Network,
   cues: [Cue],
@@ -64,30 +64,11 @@ pub spec fn unlinked_keep_their_periods(
   until: Int,
   beats: [Beat],
 ) -> Bool {
-  every index, timer in network.timers {
-    if network.is_unlinked(index) {
-      every tick in after + 1..=until {
-        if is_left_alone(cues, index, 0, tick) {
-          timer.fires_alone_at(tick) == fires_at(beats, index, tick)
-        }
-      }
-    }
-  }
-}
-
-// The same rule, for a stretch that's silent until its last tick, when `fired` fire.
-pub spec fn unlinked_fire_on_time(
-  network: Network,
-  cues: [Cue],
-  after: Int,
-  until: Int,
-  fired: [Int],
-) -> Bool {
-  every index, timer in network.timers {
-    if network.is_unlinked(index) {
-      every tick in after + 1..=until {
-        if is_left_alone(cues, index, 0, tick) {
-          timer.fires_alone_at(tick) == (tick == until and fired.has(index))
+  every timer in 0..network.timers.size {
+    every tick in after + 1..=until {
+      every since in 0..tick {
+        if runs_alone(network, cues, timer, since, tick) {
+          fires_at(beats, timer, tick) == (phase_alone(network, cues, timer, since, tick) == 0)
         }
       }
     }

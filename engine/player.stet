@@ -2,17 +2,14 @@
 
 part proofs/player
 
-import ./beat {
-  Beat, are_the_beats, is_a_beat, no_timer_fires_twice, unlinked_fire_on_time,
-  unlinked_keep_their_periods,
-}
+import ./beat { Beat, are_the_beats, is_a_beat, no_timer_fires_twice, unlinked_keep_their_periods }
 import ./cue { Cue, Refusal, are_welcome, is_welcome, last_cue }
 import ./cycles { Cycles }
 import ./flight { Flight, Pulse, listings_agree }
 import ./lists { is_ascending }
 import ./network { Network }
 import ./rules
-import ./rules { are_firing, fires, is_left_alone, is_silent, phase_after }
+import ./rules { are_firing, fires, is_silent, phase_after, phase_alone, runs_alone }
 import ./sheet { Sheet }
 import ./snapshot { Snapshot, is_the_snapshot }
 import ./tick {
@@ -99,12 +96,12 @@ pub fn Player.next_beat(edit self, until: Until = max_tick) -> Beat? {
     is_silent(@network, @given(), old @now, @now)
   }
 
-  claim unlinked_fire_on_time(
+  claim unlinked_keep_their_periods(
     @network,
     @given(),
     old @now,
     @now,
-    if result is some(beat) { beat.timers } else { [] },
+    if result is some(beat) { [beat] } else { [] },
   ) by {
     unlinked_fire_alone(@network, @given())
   }
@@ -130,7 +127,9 @@ pub fn Player.play(edit self, until: Until) -> List<Beat> {
   claim every beat in result { old @now < beat.tick <= until }
   claim no_timer_fires_twice(result)
   claim are_the_beats(@network, @given(), old @now, @now, result)
-  claim unlinked_keep_their_periods(@network, @given(), old @now, @now, result)
+  claim unlinked_keep_their_periods(@network, @given(), old @now, @now, result) by {
+    unlinked_fire_alone(@network, @given())
+  }
 
   var beats = List<Beat>()
   for reached in @now..until {

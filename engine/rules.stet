@@ -300,31 +300,19 @@ pub spec fn is_left_alone(cues: [Cue], timer: Int, after: Int, until: Int) -> Bo
   every cue in cues { not (cue.timer == timer and after < cue.tick <= until) }
 }
 
-// Between its own cues, a running timer that no link reaches goes on from the phase that it had
-// after tick `after`, and fires each time that it comes to its period.
-pub proof fn unlinked_timers_keep_their_periods(
-  network: Network,
-  cues: [Cue],
-  index: Int,
-  after: Int,
-  tick: Int,
-) {
-  require 0 <= index < network.timers.size, network.is_unlinked(index), 0 <= after <= tick
-  require not is_stopped(cues, index, after), is_left_alone(cues, index, after, tick)
-  decreases tick
+// In the ticks after `since` and up to `tick`, the timer is running, and no link or cue reaches it.
+pub spec fn runs_alone(network: Network, cues: [Cue], timer: Int, since: Int, tick: Int) -> Bool {
+  network.is_unlinked(timer)
+    and not is_stopped(cues, timer, since)
+    and is_left_alone(cues, timer, since, tick)
+}
 
-  spec period = tuning(network, cues, index, after).period
-  spec phase = (phase_after(network, cues, index, after) + tick - after).floor_mod(period)
-  claim phase_after(network, cues, index, tick) == phase
-  claim if tick > after { fires(network, cues, index, tick) == (phase == 0) }
+// The phase that a timer would have after `tick`, if nothing but time had moved it after `since`.
+pub spec fn phase_alone(network: Network, cues: [Cue], timer: Int, since: Int, tick: Int) -> Int {
+  require 0 <= timer < network.timers.size
 
-  phases_stay_in_the_cycle(network, cues, index, after)
-  if tick > after {
-    unlinked_timers_keep_their_periods(network, cues, index, after, tick - 1)
-    settings_last(network, cues, index, after, tick)
-    uncued_phase_grows(network, cues, index, tick)
-    timers_follow_their_pulses(network, cues, index, tick)
-  }
+  period = tuning(network, cues, timer, since).period
+  (phase_after(network, cues, timer, since) + tick - since).floor_mod(period)
 }
 
 // Once the cues are over, the state decides all that follows it.

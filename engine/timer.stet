@@ -109,11 +109,6 @@ pub spec fn Timer.is_valid(self) -> Bool {
     }
 }
 
-// Whether the timer would fire at this tick if it never received a pulse.
-pub spec fn Timer.fires_alone_at(self, tick: Int) -> Bool {
-  @period > 0 and (@phase + tick).floor_mod(@period) == 0
-}
-
 // A pulse adds the shift of the last row that has begun, and stops at the ends of the cycle.
 pub spec fn Timer.after_pulse_spec(self, phase: Int) -> Int {
   opaque

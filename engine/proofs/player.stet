@@ -3,14 +3,16 @@
 part of player
 
 proof fn unlinked_fire_alone(network: Network, cues: [Cue]) {
-  claim every index, timer in network.timers {
+  claim every timer in 0..network.timers.size {
     every tick in 1..=max_tick {
-      if network.is_unlinked(index) and is_left_alone(cues, index, 0, tick) {
-        fires(network, cues, index, tick) == timer.fires_alone_at(tick)
+      every since in 0..tick {
+        if runs_alone(network, cues, timer, since, tick) {
+          fires(network, cues, timer, tick) == (phase_alone(network, cues, timer, since, tick) == 0)
+        }
       }
     }
   } by {
-    rules.unlinked_timers_keep_their_periods(network, cues, index, 0, tick)
+    rules.only_time_moves_a_lone_timer(network, cues, timer, since, tick)
   }
 }
 

@@ -177,6 +177,30 @@ pub proof fn uncued_phase_grows(network: Network, cues: [Cue], timer: Int, tick:
     == phase_after(network, cues, timer, tick - 1) + Int(not is_stopped(cues, timer, tick))
 }
 
+pub proof fn only_time_moves_a_lone_timer(
+  network: Network,
+  cues: [Cue],
+  timer: Int,
+  since: Int,
+  tick: Int,
+) {
+  require 0 <= timer < network.timers.size, 0 <= since <= tick
+  require runs_alone(network, cues, timer, since, tick)
+  decreases tick
+
+  spec phase = phase_alone(network, cues, timer, since, tick)
+  claim phase_after(network, cues, timer, tick) == phase
+  claim if tick > since { fires(network, cues, timer, tick) == (phase == 0) }
+
+  phases_stay_in_the_cycle(network, cues, timer, since)
+  if tick > since {
+    only_time_moves_a_lone_timer(network, cues, timer, since, tick - 1)
+    settings_last(network, cues, timer, since, tick)
+    uncued_phase_grows(network, cues, timer, tick)
+    timers_follow_their_pulses(network, cues, timer, tick)
+  }
+}
+
 pub proof fn settings_are_final(network: Network, cues: [Cue], a: Int, b: Int) {
   require a >= last_cue(cues), b >= last_cue(cues)
   claim every timer in 0..network.timers.size {
