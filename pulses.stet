@@ -4,9 +4,10 @@ pub module
 
 // A live show can't afford a panic or a hang. These cover all of the package's code.
 //
-// A program that says `must not panic` proves that again, and can't if one of our `proved require`s
-// leads to a function that the code under it also calls. So those use only spec functions, and a
-// condition that needs code is a plain `require`. test/release.sh checks this.
+// A user's program may say `must not panic` too, and its release then checks our code again. That
+// release fails if a `proved require` of ours calls an ordinary function that also runs, even by
+// way of a spec function. So call only spec functions in a `proved require`, and write a plain
+// `require` where you need an ordinary one. test/release.sh catches a slip.
 must not panic
 must terminate
 
@@ -39,13 +40,18 @@ pub type TimerProblem = timer.TimerProblem
 
 // Playing one.
 pub type Player = player.Player
-pub type Tick = timer.Tick
-pub type Until = timer.Until
 pub type Beat = beat.Beat
 pub type Snapshot = snapshot.Snapshot
 pub type Pulse = flight.Pulse
 pub type Lock = locks.Lock
 pub type Span = locks.Span
+
+// The tick that a call goes up to. It's any Int up to `max_tick`, and one below 0 acts as 0 does.
+pub type Until = timer.Until
+
+// A tick from 0 to `max_tick`, for a program's own use. No call takes one, so give the type `Until`
+// to a value that you pass on as an `until`.
+pub type Tick = timer.Tick
 
 // Cueing one from outside.
 pub type Cue = cue.Cue

@@ -39,7 +39,7 @@ fn long_echo(delay: Int) -> Network {
   Network([Timer { period: 2 }], [Link { from: 0, to: 0, delay }])
 }
 
-fn time(name: Str, network: Network, until: pulses.Tick) {
+fn time(name: Str, network: Network, until: pulses.Until) {
   start = Clock.monotonic()
   run = pulses.run(network, until)
   elapsed = Clock.monotonic() - start

@@ -41,7 +41,8 @@ internal spec fn firing_hash_spec(sender: Int, tick: Int) -> Int {
   if Size.of(sender) is some(known) { sender_hash(u64(known)) * tick_weight_spec(tick) } else { 0 }
 }
 
-// This spells out `splitmix.mix`, which a spec can't call while the code does (see pulses.stet).
+// This spells out `splitmix.mix`, because a `proved require` leads here, and so it can't call code
+// that also runs. The comment above `must not panic` in pulses.stet says why.
 spec fn sender_hash(sender: u64) -> u64 {
   once = (sender ^ (sender >> 30)) *% 0xbf58_476d_1ce4_e5b9
   twice = (once ^ (once >> 27)) *% 0x94d0_49bb_1331_11eb

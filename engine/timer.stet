@@ -5,6 +5,7 @@ part proofs/timer
 // The longest period, delay or run. A few of these have to add up within an Int.
 pub const max_tick = 1_000_000_000_000_000_000
 
+// A tick that a player can be at.
 pub type Tick = Int where 0 <= it <= max_tick
 
 // A tick to go up to. One below 0 has passed before anything starts, so it acts just as 0 does.
@@ -162,7 +163,7 @@ pub spec fn Timer.after_taps_spec(self, phase: Int, strengths: [Int]) -> Int {
   if before == @period { before } else { @after_tap_spec(before, strength) }
 }
 
-// Taps of strength 100 are so many pulses, as plain taps were before they had a strength.
+// Some taps of strength 100 move a timer just as that many pulses do.
 pub proof fn plain_taps_are_pulses(timer: Timer, phase: Int, strengths: [Int]) {
   require every strength in strengths { strength == 100 }
   decreases strengths.size
