@@ -131,6 +131,8 @@ fn first_lap(origin: Player, lap: Span) -> Span {
     invariant behind.is_same_show(origin) and origin.now <= behind.now <= low
     invariant ahead.is_same_show(origin) and ahead.now <= low + lap.length
     invariant origin.now <= low <= high <= lap.start
+
+    // A lap starts at `high`, and none starts just before `low`.
     invariant is_same_state(origin.network, origin.given(), high, high + lap.length)
     invariant low == origin.now
       or not is_same_state(origin.network, origin.given(), low - 1, low - 1 + lap.length)

@@ -74,7 +74,6 @@ proof fn at_rest_all_ticks_match_or_none(player: Player, target: Player) {
         == is_same_state(player.network, player.given(), player.now, target.now)
     }
   } by {
-    events_are_ahead(player.network, player.given(), player.cycles, player.flight, player.now)
     rest_lasts(player.network, player.given(), player.cycles, player.flight, player.now, tick)
   }
 }
